@@ -1,0 +1,37 @@
+// Spells out the next turns of a merge where both branches are full, as in "msms".
+fn busy_turns(edit zipper: Zipper, count: Int) -> Text {
+  var turns = ""
+  for _ in 0..count {
+    turns.add(if zipper.choose(true, true) == some(:main) { "m" } else { "s" })
+  }
+
+  turns
+}
+
+fn pattern(main: Turns, side: Turns, count: Int) -> Text {
+  var zipper = Zipper(Ratio { main, side })
+  busy_turns(edit zipper, count)
+}
+
+expect pattern(1, 1, 6) == "msmsms"
+expect pattern(3, 1, 8) == "mmmsmmms"
+expect pattern(1, 3, 8) == "msssmsss"
+expect pattern(3, 2, 10) == "mmsmsmmsms"
+
+test "an empty branch is passed over, and the round goes on where it left off" {
+  var zipper = Zipper(Ratio { main: 2, side: 1 })
+  expect busy_turns(edit zipper, 2) == "mm"
+  expect zipper.choose(true, false) == some(:main)
+  expect zipper.choose(false, false) is none
+  expect busy_turns(edit zipper, 2) == "sm"
+  expect zipper.choose(false, true) == some(:side)
+  expect busy_turns(edit zipper, 2) == "ms"
+}
+
+test "a round is split in the ratio, wherever it starts" (main: u8, side: u8, skipped: u8) {
+  ratio = Ratio { main: Int(main) + 1, side: Int(side) + 1 }
+  var zipper = Zipper(ratio)
+  _ = busy_turns(edit zipper, skipped)
+  round = busy_turns(edit zipper, ratio.main + ratio.side)
+  expect round.bytes.count(turn => turn == 'm') == ratio.main
+}
