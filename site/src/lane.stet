@@ -5,6 +5,8 @@ import ./zipper { Zipper }
 // A car is known by the number of the spot that it was parked in.
 pub type Car = Int
 
+pub type Slots = Int where it >= 1
+
 // `due` is the tick at which the car would reach the lane's mouth if nothing were in its way.
 pub data Driver { car: Car, due: Int }
 
@@ -19,7 +21,7 @@ pub data Merge { zipper: Zipper, main: Lane, side: Lane }
 pub data Lane {
   track: Int,
   start: Int,
-  length: Int,
+  length: Slots,
   queue: Deque<Driver> = Deque(),
   passed: Int = 0,
   source: Source,
@@ -41,6 +43,18 @@ pub spec fn copies(cars: [Car], car: Car) -> Int { cars.count(other => other == 
 
 pub spec fn copies_in(found: Car?, car: Car) -> Int {
   if found == some(car) { 1 } else { 0 }
+}
+
+// The most ticks that can pass before a car is waiting at the lane's mouth, if any is left.
+pub spec fn delay(lane: Lane, now: Int) -> Int {
+  claim result >= 0
+
+  if cars_behind(lane).is_empty() { return 0 }
+  if lane.queue.first() is some(first) { return max(first.due - now, 0) }
+  match lane.source {
+    :field(_) => lane.length
+    :merge(merge) => lane.length + max(delay(merge.main, now), delay(merge.side, now))
+  }
 }
 
 // The car that's waiting at the lane's mouth, if one has got that far.
@@ -97,6 +111,13 @@ fn Merge.let_through(edit self, now: Int) -> Car? {
 pub fn Lane.advance(edit self, now: Int, edit pulled_out: List<Car>) {
   claim every car: Car {
     copies(cars_behind(self), car) == copies(cars_behind(old self), car)
+  }
+
+  claim cars_behind(self).size == cars_behind(old self).size
+
+  // The lanes never lock up: if no car is at the mouth, one gets nearer to it.
+  claim if (old self).waiting(now) is none and not cars_behind(old self).is_empty() {
+    delay(self, now + 1) < delay(old self, now)
   }
 
   if @queue.size < @length and @source.next(now, edit pulled_out) is some(car) {

@@ -1,0 +1,53 @@
+// All the cars of one night, from their spots to the gate. Other modules can only change a Traffic
+// through these methods, so its rules hold whatever they do.
+import ./lane { Car, Lane, Slots, cars_behind, copies, delay }
+
+// `road` is the lane that ends at the gate, and `gone` lists the cars that have passed it.
+pub type Traffic {
+  pub readonly car_count: Size,
+  pub readonly road: Lane,
+  pub readonly gone: List<Car> = [],
+  pub readonly now: Int = 0,
+}
+  // Each car is in exactly one place: parked, in a lane, or gone. So none is lost or leaves twice.
+  claim every car: Car {
+    copies(cars_behind(@road), car) + copies(@gone, car)
+      == (if 0 <= car < @car_count { 1 } else { 0 })
+  }
+  claim cars_behind(@road).size + @gone.size == @car_count
+
+// At first there's only the road, which is track 0, and its field holds every car. They'll pull
+// out in the order of `rank`, lowest first.
+pub fn Traffic.new(car_count: Size, length: Slots, rank: fn(Car) -> Int) -> Traffic {
+  claim result.car_count == car_count and result.gone.is_empty()
+
+  var parked = List<Car>()
+  for car in 0..car_count { parked.push(car) }
+  parked.sort_by(car => -rank(car))
+  Traffic { car_count, road: Lane { track: 0, start: 0, length, source: :field(parked) } }
+}
+
+pub fn Traffic.is_over(self) -> Bool {
+  claim if result {
+    every car in 0..@car_count { copies(@gone, car) == 1 }
+  }
+
+  @gone.size == @car_count
+}
+
+// Plays one tick, and adds any cars that pull out of their spots to `pulled_out`.
+pub fn Traffic.step(edit self, edit pulled_out: List<Car>) {
+  spec at_gate = (old @road).waiting(old @now)
+
+  claim @car_count == old @car_count and @now == old @now + 1
+
+  // A car at the gate leaves. If there's none, one gets nearer, so in the end every car leaves.
+  claim if at_gate is some(car) { @gone == old @gone + [car] } else { @gone == old @gone }
+  claim if at_gate is none and not (old self).is_over() {
+    delay(@road, @now) < delay(old @road, old @now)
+  }
+
+  if @road.let_out(@now) is some(car) { @gone.push(car) }
+  @road.advance(@now, edit pulled_out)
+  @now += 1
+}
