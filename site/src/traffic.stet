@@ -1,6 +1,7 @@
 // All the cars of one night, from their spots to the gate. Other modules can only change a Traffic
 // through these methods, so its rules hold whatever they do.
 import ./lane { Car, Lane, Slots, cars_behind, copies, delay }
+import ./merges
 
 // `road` is the lane that ends at the gate, and `gone` lists the cars that have passed it.
 pub type Traffic {
@@ -50,4 +51,12 @@ pub fn Traffic.step(edit self, edit pulled_out: List<Car>) {
   if @road.let_out(@now) is some(car) { @gone.push(car) }
   @road.advance(@now, edit pulled_out)
   @now += 1
+}
+
+// Sets the ratio of the merge where `track` joins, and of no other.
+pub fn Traffic.set_ratio(edit self, track: Int, order: merges.Order) {
+  claim merges.all_obey(old @road, @road, track, order)
+  claim identical(self, Traffic { ..old self, road: @road })
+
+  merges.set(edit @road, track, order)
 }

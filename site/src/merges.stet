@@ -1,0 +1,85 @@
+// Setting the ratios of the merges, and reading them back. A merge is known by the number of the
+// track that joins there.
+import ./lane { Lane, cars_behind }
+import ./zipper { Ratio, Zipper }
+
+// A ratio is either given, or worked out as a marshal does it, from the cars behind each branch.
+pub type Order = given(Ratio) | by_count
+
+// How one merge stands: its ratio, and how many cars have yet to come through each branch.
+pub data Standing { track: Int, ratio: Ratio, main_cars: Int, side_cars: Int }
+
+pub spec data Truth { track: Int, ratio: Ratio, main_cars: Int, side_cars: Int }
+
+pub spec fn truths(lane: Lane) -> [Truth] {
+  :merge(merge) = lane.source else return []
+  here = Truth {
+    track: merge.side.track,
+    ratio: merge.zipper.ratio,
+    main_cars: cars_behind(merge.main).size,
+    side_cars: cars_behind(merge.side).size,
+  }
+
+  [here] + truths(merge.main) + truths(merge.side)
+}
+
+// Whether a merge went from `before` to `after` as an order for `track` should have made it.
+pub spec fn obeys(before: Truth, after: Truth, track: Int, order: Order) -> Bool {
+  if before.track != track { return after == before }
+  match order {
+    :given(ratio) => after == Truth { ..before, ratio }
+    :by_count if before.main_cars == 0 or before.side_cars == 0 => after == before
+    :by_count => after == Truth { ..before, ratio: after.ratio }
+      and after.ratio.main == before.main_cars
+      and after.ratio.side == before.side_cars
+  }
+}
+
+pub spec fn all_obey(before: Lane, after: Lane, track: Int, order: Order) -> Bool {
+  truths(after).size == truths(before).size and every k in 0..truths(before).size {
+    obeys(truths(before)[k], truths(after)[k], track, order)
+  }
+}
+
+fn count_behind(lane: Lane) -> Int {
+  claim result == cars_behind(lane).size
+
+  upstream = match lane.source {
+    :field(parked) => parked.size
+    :merge(merge) => count_behind(merge.main) + count_behind(merge.side)
+  }
+
+  lane.queue.size + upstream
+}
+
+// Sets the ratio of one merge, which starts a new round there. There's nothing for a marshal to
+// settle if a branch has no cars left, so the ratio then stays as it is.
+pub fn set(edit lane: Lane, track: Int, order: Order) {
+  claim cars_behind(lane) == cars_behind(old lane) and lane.track == old lane.track
+  claim all_obey(old lane, lane, track, order)
+
+  :merge(merge) = edit lane.source else return
+  set(edit merge.main, track, order)
+  set(edit merge.side, track, order)
+  if merge.side.track != track { return }
+  match order {
+    :given(ratio) => merge.zipper = Zipper(ratio)
+    :by_count => {
+      (main, side) = (count_behind(merge.main), count_behind(merge.side))
+      if main > 0 and side > 0 { merge.zipper = Zipper(Ratio { main, side }) }
+    }
+  }
+}
+
+// Every merge upstream of the lane, with each one before those that feed it.
+pub fn survey(lane: Lane) -> List<Standing> {
+  :merge(merge) = lane.source else return []
+  here = Standing {
+    track: merge.side.track,
+    ratio: merge.zipper.ratio,
+    main_cars: count_behind(merge.main),
+    side_cars: count_behind(merge.side),
+  }
+
+  [here] + survey(merge.main) + survey(merge.side)
+}

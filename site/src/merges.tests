@@ -1,0 +1,39 @@
+import ./helpers { drain, field_lane, merged }
+
+// Fields of 60, 30 and 10 cars. The second joins the first, and the third joins nearer the gate.
+fn three_fields() -> Lane {
+  merged(merged(field_lane(0, 60), field_lane(100, 30)), field_lane(200, 10))
+}
+
+fn ratios(road: Lane) -> List<(Int, Int)> { survey(road).map(at => (at.ratio.main, at.ratio.side)) }
+
+test "a ratio is given to one merge alone" {
+  var road = three_fields()
+  set(edit road, 100, :given(Ratio { main: 5, side: 2 }))
+  expect ratios(road) == [(1, 1), (5, 2)]
+}
+
+test "a marshal counts the cars in the lanes as well as those still parked" {
+  var road = three_fields(), pulled_out = List<Int>()
+  for now in 0..20 { road.advance(now, edit pulled_out) }
+  for track in [100, 200] { set(edit road, track, :by_count) }
+
+  // The road has taken three cars from the third field, which reached its merge first, and the
+  // lane between the merges has taken two from the first field and one from the second.
+  expect ratios(road) == [(90, 7), (58, 29)]
+}
+
+test "a marshal leaves a merge alone if a branch has no cars" {
+  var road = merged(field_lane(0, 60), field_lane(100, 0))
+  set(edit road, 100, :by_count)
+  expect ratios(road) == [(1, 1)]
+}
+
+test "with a marshal's ratios, each field has its share of the first half of the cars" {
+  var road = three_fields()
+  for track in [100, 200] { set(edit road, track, :by_count) }
+
+  // The third field's first three cars reach the merge before any others, and go without a turn.
+  half = drain(road, 200)[..53]
+  expect List.filled_by(3, field => half.count(car => car / 100 == field)) == [30, 15, 8]
+}
