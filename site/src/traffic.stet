@@ -1,5 +1,6 @@
 // All the cars of one night, from their spots to the gate. Other modules can only change a Traffic
 // through these methods, so its rules hold whatever they do.
+import ./graft
 import ./lane { Car, Lane, Slots, cars_behind, copies, delay }
 import ./merges
 
@@ -59,4 +60,28 @@ pub fn Traffic.set_ratio(edit self, track: Int, order: merges.Order) {
   claim identical(self, Traffic { ..old self, road: @road })
 
   merges.set(edit @road, track, order)
+}
+
+// Opens a new lane as `track`. It takes over the parked cars that have a `distance` from its mouth.
+// Any that stand in its way pull out at once, and are added to `pulled_out`.
+pub fn Traffic.open_lane(
+  edit self,
+  track: Int,
+  length: Slots,
+  junction: graft.Junction,
+  distance: fn(Car) -> Int?,
+  edit pulled_out: List<Car>,
+) {
+  claim identical(self, Traffic { ..old self, road: @road })
+
+  cars = graft.release(edit @road, car => distance(car) is not none)
+  side = graft.branch(
+    track,
+    length,
+    cars,
+    car => distance(car) else panic("only cars with a distance were released"),
+    @now,
+    edit pulled_out,
+  )
+  graft.join(edit @road, junction, side, @now)
 }
