@@ -1,0 +1,13 @@
+// The colors that mean something, for both the picture and the text around it.
+import shading { Rgb, srgb }
+
+// The cars of each track have their own color.
+const track_codes: [u32; 24] = [
+  0xfff3dc, 0xff4f4f, 0x35c4ff, 0xffc933, 0xa876ff, 0x3fe08f, 0xff7fc4, 0x4a7bff,
+  0xff8a2b, 0x2fe6dc, 0xc4f03c, 0xe04bff, 0xffb59a, 0x9fd0ff, 0xd42a6b, 0x1fae5a,
+  0xfff27a, 0x7458f0, 0xc9772f, 0xa8ffd0, 0xe2c2ff, 0x149bb0, 0x9aa82a, 0xa9b4c4,
+]
+
+const track_colors: List<Rgb> = track_codes.map(code => srgb(code))
+
+pub fn of_track(track: Int) -> Rgb { track_colors[track.floor_mod(24)] }
