@@ -3,9 +3,9 @@ import browser
 import gpu
 import graphics
 import extra/gestures
-import ./grounds { Grounds }
 import ./lens { Lens }
 import ./scene { Scene }
+import ./world { World }
 
 var screen: HTMLCanvasElement? = none
 var has_gpu: Bool? = none
@@ -27,13 +27,18 @@ task find_gpu {
 task play {
   run while @has_gpu == true and @screen is some(canvas)
 
-  picture = Scene(Grounds())
+  var world = World(), last_frame = await Window.next_frame()
+  picture = Scene(world.grounds)
   loop {
-    _ = await Window.next_frame()
+    now = await Window.next_frame()
+
+    // A hidden tab gets no frames, so the gap is limited.
+    world.step(F32(min(now - last_frame, 500.0) / 1000.0))
+    last_frame = now
     graphics.resize_to_display(canvas)
     (width, height) = Window.size()
     @lens = Lens { ..@lens, width: F64(width), height: F64(height) }
-    picture.draw(canvas, @lens)
+    picture.draw(canvas, world, @lens)
   }
 }
 

@@ -47,3 +47,20 @@ pub fn Body.color_at(self, place: Vec2, light: Light, lit: Rgb) -> Rgba {
 
   black.with_alpha(shadow * 0.5 * light.shows(1.5)).mix(color.opaque(), cover)
 }
+
+// The quad around the light that a moving car casts on the ground.
+pub fn Body.glow_quad(self) -> Quad {
+  Quad { center: @at + @facing * 2, across: @facing * 8, down: @facing.perpendicular() * 6 }
+}
+
+// A haze of the car's own color, which from high up makes its strand shine, and its lamps, which
+// only show from close by.
+pub fn Body.glow_at(self, place: Vec2, light: Light) -> Rgb {
+  local = @local(place)
+  haze = smoothstep(5.5, 0, local.length()) * 0.1
+  beam = smoothstep(0.5, -0.6, abs(local.y) - 0.7 - (local.x - 2.3) * 0.25)
+    * smoothstep(2.1, 2.5, local.x) * smoothstep(9, 2, local.x).powi(2)
+  tail = smoothstep(0.7, 0, (vec2(local.x, abs(local.y)) - vec2(-2.4, 0.7)).length())
+  lamps = rgb(1, 0.85, 0.55) * (beam * 0.22) + rgb(1, 0.03, 0.01) * tail
+  (@paint * haze + lamps * light.shows(1.5)) * (0.4 + 0.6 * light.dark)
+}

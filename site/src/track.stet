@@ -12,8 +12,8 @@ pub const rank_length: F32 = 12
 pub const approach_slots = 200
 
 pub table Gauge | rank_size: Int | half_width: F32 {
-  road      | 24             | 20
-  lane      | 12             | 11
+  road          | 24             | 20
+  lane          | 12             | 11
 }
 
 // The path runs from the mouth to the tip. Slot 0 is `stop_line` meters along it, where cars are

@@ -1,0 +1,117 @@
+// One night's departure: the traffic, the tracks that it follows, and how long each spot waited.
+import shading { Vec2 }
+import ./grounds { Spot }
+import ./lane { Car }
+import ./merges { Order }
+import ./track { Track }
+import ./traffic { Traffic }
+
+// The gate lets out two cars a second.
+pub const ticks_per_hour = 7200
+
+pub const still_parked: i32 = -1
+
+// For each spot, `homes` has the track that its car leaves by, and `waits` has the tick at which
+// it pulled out.
+pub type Night {
+  pub readonly traffic: Traffic,
+  pub readonly tracks: List<Track>,
+  pub readonly homes: List<i32>,
+  pub readonly waits: List<i32>,
+}
+
+// The first track is the road.
+pub fn Night.new(spots: [Spot], tracks: [Track]) -> Night {
+  road = tracks[0]
+  drives = spots.map(spot => drive(spot, road.tip()))
+  var night = Night {
+    traffic: Traffic(spots.size, road.length(), car => drives[car]),
+    tracks: [road],
+    homes: List.filled(spots.size, 0),
+    waits: List.filled(spots.size, still_parked),
+  }
+
+  for track in tracks[1..] { night.open(track, spots) }
+  night
+}
+
+pub fn Night.hours(self) -> F32 { F32(@traffic.now) / ticks_per_hour }
+
+// Plays this many ticks, or until the last car has gone.
+pub fn Night.play(edit self, ticks: Int) {
+  for _ in 0..ticks {
+    if @traffic.is_over() { return }
+    var pulled_out = List<Car>()
+    now = @traffic.now
+    @traffic.step(edit pulled_out)
+    for car in pulled_out { @waits[car] = i32(now) }
+  }
+}
+
+pub fn Night.set_ratio(edit self, track: Int, order: Order) { @traffic.set_ratio(track, order) }
+
+// The new lane takes the parked cars that stand on it, and those that prefer its tip to their own.
+pub fn Night.open(edit self, take track: Track, spots: [Spot]) {
+  junction = track.junction else panic("only the road joins nothing")
+  distances = @catchment(track, spots)
+  var pulled_out = List<Car>()
+  @traffic.open_lane(@tracks.size, track.length(), junction, car => distances[car], edit pulled_out)
+  for car, distance in distances {
+    if distance is not none { @homes[car] = i32(@tracks.size) }
+  }
+
+  for car in pulled_out { @waits[car] = i32(@traffic.now) }
+  @tracks.push(track)
+}
+
+// For each car that a new track would take, how far it is from that track's mouth. That's in slots
+// for one that stands on the track, and is past the last slot for any other.
+fn Night.catchment(self, track: Track, spots: [Spot]) -> List<Int?> {
+  reach = track.gauge.half_width + 2
+  bounds = track.path.bounds(reach)
+  (tip, length) = (Tip(track), track.length())
+  tips = @tracks.map(other => Tip(other))
+  List.filled_by(spots.size, car => {
+    spot = spots[car]
+    if @waits[car] != still_parked { return none }
+    if bounds.has(spot.at) {
+      offset = track.path.offset_of(spot.at)
+      if offset.away < reach { return max(track.slot_at(offset.along), 0) }
+    }
+
+    if tip.cost(spot) < tips[@homes[car]].cost(spot) { length + drive(spot, tip.at) } else { none }
+  })
+}
+
+data Tip { at: Vec2, field: Int }
+
+fn Tip.new(track: Track) -> Tip {
+  Tip { at: track.tip(), field: grounds.nearest_field(track.tip()) }
+}
+
+// Drivers make for the nearest tip, but only go through a hedge if their own field has none.
+fn Tip.cost(self, spot: Spot) -> F32 {
+  (@at - spot.at).length() + (if spot.field == @field { 0 } else { 1000 })
+}
+
+// The way to a tip, in centimeters, for a car that drives along its row and then turns. Cars pull
+// out in this order, so that the grass which they cross is already empty.
+fn drive(spot: Spot, tip: Vec2) -> Int {
+  offset = tip - spot.at
+  ((offset.dot(spot.facing).abs() + offset.cross(spot.facing).abs()) * 100).to_int_clamped()
+}
+
+// The mean wait of each track's cars so far, in hours, or none for a track that has no cars.
+pub fn Night.mean_waits(self) -> List<F32?> {
+  var cars = List.filled(@tracks.size, 0), ticks = List.filled(@tracks.size, 0)
+  for car, home in @homes {
+    cars[home] += 1
+    ticks[home] += if @waits[car] == still_parked { @traffic.now } else { Int(@waits[car]) }
+  }
+
+  List.filled_by(cars.size, track => if cars[track] > 0 {
+    F32(ticks[track]) / F32(cars[track]) / ticks_per_hour
+  } else {
+    none
+  })
+}

@@ -1,0 +1,66 @@
+import shading { vec2 }
+import ./grounds { Grounds }
+import ./plans { Plan }
+import ./sketch
+
+fn fishbone_night(land: Grounds) -> Night { Night(land.spots, Plan.fishbone.tracks(land.road)) }
+
+fn play_out(edit night: Night) {
+  night.play(60_000)
+  expect night.traffic.is_over()
+}
+
+fn hours_waited(night: Night) -> List<F32> { night.mean_waits().filter_map(hours => hours) }
+
+test "under every plan, all fifty thousand cars leave once, without a pause" {
+  land = Grounds()
+  var night = Night(land.spots, each(Plan.fishbone, Plan.delta, Plan.bare).tracks(land.road))
+  play_out(edit night)
+  expect night.traffic.gone.sorted() == List.filled_by(50_000, car => Int(car))
+  expect not night.waits.has(still_parked)
+
+  // The gate is only idle while the first cars are on their way to it.
+  expect night.traffic.now <= 50_000 + night.tracks[0].length()
+}
+
+test "with polite merges the back fields wait for hours, and the front one doesn't" {
+  var night = fishbone_night(Grounds())
+  play_out(edit night)
+  waits = hours_waited(night)
+  expect waits[1] < 0.7 and waits[10] > 4
+}
+
+test "a marshal evens out the fields' waits, without making the night any longer" {
+  land = Grounds()
+  var polite = fishbone_night(land), night = fishbone_night(land)
+  for track in 1..night.tracks.size { night.set_ratio(track, :by_count) }
+  play_out(edit polite)
+  play_out(edit night)
+  waits = hours_waited(night).sorted()
+  expect waits.size == 11 and waits[10] - waits[0] < 0.5
+  expect night.traffic.now == polite.traffic.now
+}
+
+test "a lane drawn late takes the parked cars near its tip, and no others" {
+  land = Grounds()
+  var night = fishbone_night(land)
+  night.play(5000)
+  before = night
+  night.open(
+    sketch.track_from([vec2(1050, 90), vec2(900, 100), vec2(880, 470)], night.tracks),
+    land.spots,
+  )
+  taken = List.filled_by(50_000, car => Int(car)).filter(car => night.homes[car] == 11)
+  expect taken.size > 1000
+  expect taken.all(car => before.waits[car] == still_parked and land.spots[car].field is 2 | 3)
+  play_out(edit night)
+  expect not night.waits.has(still_parked)
+}
+
+test "a wait runs until the car pulls out, and a parked car's is still growing" {
+  land = Grounds()
+  var night = Night(land.spots[..2], Plan.bare.tracks(land.road))
+  night.play(1)
+  expect night.waits.sorted() == [still_parked, 0]
+  expect night.mean_waits() == [some(0.5 / ticks_per_hour)]
+}

@@ -1,0 +1,38 @@
+// Everything that goes on, apart from how it's drawn.
+import shading { exp }
+import ./braid { Braid }
+import ./grounds { Grounds }
+import ./night { Night }
+import ./plans { Plan }
+
+const ticks_per_second: F32 = 300
+
+// A car is drawn about this many ticks behind its true place, which smooths its path.
+const lag_ticks: F32 = 20
+
+// `seconds` is the time since the page opened, and `unplayed` is a fraction of a tick.
+pub type World {
+  pub readonly grounds: Grounds,
+  pub readonly night: Night,
+  pub readonly braid: Braid,
+  pub readonly seconds: F32 = 0,
+  unplayed: F32 = 0,
+}
+
+pub fn World.new() -> World {
+  land = Grounds()
+  World {
+    night: Night(land.spots, Plan.fishbone.tracks(land.road)),
+    braid: Braid(land.spots),
+    grounds: land,
+  }
+}
+
+pub fn World.step(edit self, seconds: F32) {
+  ticks = seconds * ticks_per_second
+  @seconds += seconds
+  @unplayed += ticks
+  @night.play(@unplayed.to_int_clamped())
+  @unplayed -= @unplayed.floor()
+  @braid.follow(@night, @grounds.spots, 1 - exp(-ticks / lag_ticks))
+}
