@@ -4,8 +4,8 @@ import ./plans { Plan }
 // The fishbone's polite merges, once the road has filled.
 fn busy_night(land: Grounds) -> (Night, Braid) {
   var night = Night(land.spots, Plan.fishbone.tracks(land.road)), braid = Braid(land.spots)
-  night.play(3000)
-  braid.follow(night, land.spots, 1)
+  night.play(8000)
+  braid.follow(night, land.spots, 8000)
   (night, braid)
 }
 
@@ -16,7 +16,7 @@ test "every car that has left its spot and not the gate is drawn once" {
   expect (drawn + night.traffic.gone).sorted() == pulled_out
 }
 
-test "the road's cars are on the road, face the gate, and don't sit on each other" {
+test "the road's cars are on the road, face the gate, and only overlap where one strand is over another" {
   land = Grounds()
   (night, braid) = busy_night(land)
   on_road = braid.moving[24..night.traffic.road.queue.size - 24]
@@ -24,15 +24,17 @@ test "the road's cars are on the road, face the gate, and don't sit on each othe
   for k, pose in on_road {
     offset = land.road.offset_of(pose.at)
     expect offset.away < 19 and pose.facing.dot(land.road.at(offset.along).1) < -0.8
-    expect on_road[..k].all(other => (other.at - pose.at).length() > 2)
+    expect on_road[max(k - 72, 0)..k].all(
+      other => (other.at - pose.at).length() > 2 or other.lift * pose.lift < 0
+    )
   }
 }
 
-test "the nearest field's strand is half of each ring, and the next one's is a quarter" {
+test "the nearest field's stripe is half of each rank, and the next one's is a quarter" {
   (night, braid) = busy_night(Grounds())
   road = night.traffic.road
   first = 240 - road.passed % 24
-  ring = List.filled_by(24, k => road.queue[first + k].car).sorted_by(car => braid.seats[car])
-  strands = ring.map(car => night.homes[car]).filter(home => home is 1 | 2)
+  rank = List.filled_by(24, k => road.queue[first + k].car).sorted_by(car => braid.riders[car].seat)
+  strands = rank.map(car => night.homes[car]).filter(home => home is 1 | 2)
   expect strands == List.filled(12, i32(1)) + List.filled(6, i32(2))
 }

@@ -1,5 +1,7 @@
 // What a car looks like from above.
-import shading { Quad, Rgb, Rgba, Vec2, abs, black, gray, random, rgb, smoothstep, vec2 }
+import shading {
+  Quad, Rgb, Rgba, Vec2, abs, black, gray, mix, random, rgb, smoothstep, vec2, white,
+}
 import ./grounds { Spot }
 import ./light { Light, box_distance }
 
@@ -9,17 +11,16 @@ const half_size = vec2(2.35, 1.1)
 pub data Body { at: Vec2, facing: Vec2, paint: Rgb }
 
 // No two cars from a lane are quite the same shade.
-pub fn shade(color: Rgb, car: Int) -> Rgb {
-  color.mix(gray(0.8), random(car).powi(4) * 0.3) * (0.7 + 0.45 * random(car *% 7))
-}
+pub fn shade(color: Rgb, car: Int) -> Rgb { color * (0.8 + 0.3 * random(car *% 7)) }
 
-// Nobody parks quite straight.
+// Nobody parks quite straight. Until a car pulls out, its own black, silver or white shows through
+// its lane's color.
 pub fn parked(spot: Spot, car: Int, color: Rgb) -> Body {
   slip = vec2(random(car *% 3), random(car *% 5)) - 0.5
   Body {
     at: spot.at + slip * 0.5,
     facing: (spot.facing + slip * 0.12).normalize_or_zero(),
-    paint: shade(color, car),
+    paint: color.mix(gray(random(car *% 7).powi(3) * 1.2), 0.1 + 0.75 * random(car).powi(3)),
   }
 }
 
@@ -48,19 +49,26 @@ pub fn Body.color_at(self, place: Vec2, light: Light, lit: Rgb) -> Rgba {
   black.with_alpha(shadow * 0.5 * light.shows(1.5)).mix(color.opaque(), cover)
 }
 
-// The quad around the light that a moving car casts on the ground.
-pub fn Body.glow_quad(self) -> Quad {
-  Quad { center: @at + @facing * 2, across: @facing * 8, down: @facing.perpendicular() * 6 }
+// A moving car's quad also has room for its lamps.
+pub fn Body.moving_quad(self, light: Light) -> Quad {
+  Quad {
+    center: @at + @facing * 1.5,
+    across: @facing * (6 + light.pixel),
+    down: @facing.perpendicular() * (3.5 + light.pixel),
+  }
 }
 
-// A haze of the car's own color, which from high up makes its strand shine, and its lamps, which
-// only show from close by.
-pub fn Body.glow_at(self, place: Vec2, light: Light) -> Rgb {
+// Moving cars light each other, so they stay bright all night. Each sits in a pool of its own
+// color, which joins it to the rest of its strand, and its lamps show from close by.
+pub fn Body.moving_color_at(self, place: Vec2, light: Light) -> Rgba {
   local = @local(place)
-  haze = smoothstep(5.5, 0, local.length()) * 0.1
+  pool = smoothstep(1.9, 0.2, box_distance(local, half_size, 0.6)) * 0.7
   beam = smoothstep(0.5, -0.6, abs(local.y) - 0.7 - (local.x - 2.3) * 0.25)
-    * smoothstep(2.1, 2.5, local.x) * smoothstep(9, 2, local.x).powi(2)
-  tail = smoothstep(0.7, 0, (vec2(local.x, abs(local.y)) - vec2(-2.4, 0.7)).length())
-  lamps = rgb(1, 0.85, 0.55) * (beam * 0.22) + rgb(1, 0.03, 0.01) * tail
-  (@paint * haze + lamps * light.shows(1.5)) * (0.4 + 0.6 * light.dark)
+    * smoothstep(2.1, 2.5, local.x) * smoothstep(7.5, 2, local.x).powi(2)
+  tail = smoothstep(0.6, 0, (vec2(local.x, abs(local.y)) - vec2(-2.4, 0.7)).length())
+  lamps = (rgb(1, 0.85, 0.55) * (beam * 0.15) + rgb(1, 0.03, 0.01) * tail) * light.shows(1.5)
+
+  car = @color_at(place, light, white)
+  ground = (@paint * mix(0.5, 0.06, light.shows(2))).opaque() * pool
+  car + ground * (1 - car.a) + (lamps * (0.3 + 0.7 * light.dark)).with_alpha(0)
 }

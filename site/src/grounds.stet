@@ -1,11 +1,11 @@
 // The festival's grounds: the fields, the spots in them, and the line of the road.
 import shading { Vec2, direction, vec2 }
-import ./path { Path }
+import ./path { Bounds, Path }
 
 pub const car_count = 50_000
 
-// The part of the country that the window shows at first reaches from (0, 0) to here.
-pub const extent = vec2(1720, 900)
+// The window shows at least this much of the country, and lanes can be drawn anywhere in it.
+pub const bounds = Bounds { low: vec2(-70, 50), high: vec2(1740, 975) }
 
 pub const festival = vec2(1590, 150)
 
@@ -55,11 +55,13 @@ pub fn Grounds.new() -> Grounds {
   Grounds { road, spots: ranked[..car_count].map(((_, spot)) => spot) }
 }
 
-// The road begins at the gate, which is out of sight, and ends in the farthest field.
+// The road begins at the gate, which is out of sight. It runs round the near side of the grounds,
+// and then up between the fields to the farthest one.
 fn lay_road() -> Path {
   corners = [
-    vec2(-260, 600), vec2(60, 560), vec2(300, 440), vec2(560, 390), vec2(820, 470),
-    vec2(1080, 490), vec2(1300, 420), vec2(1480, 430), vec2(1580, 570),
+    vec2(2020, 900), vec2(1700, 880), vec2(1400, 935), vec2(1050, 930), vec2(650, 945),
+    vec2(250, 945), vec2(0, 880), vec2(-50, 660), vec2(60, 550), vec2(300, 440), vec2(560, 390),
+    vec2(820, 470), vec2(1080, 490), vec2(1300, 420), vec2(1480, 430), vec2(1580, 570),
   ]
   Path.through(corners, 120)
 }

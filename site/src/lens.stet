@@ -7,7 +7,7 @@ import ./grounds
 pub const most_zoom = 12.0
 
 // This many meters of country show beyond the grounds.
-const margin: F32 = 20
+const margin: F32 = 10
 
 // The bars along the top and the bottom take about this many pixels between them.
 const bars_height = 130.0
@@ -31,7 +31,7 @@ fn Lens.size(self) -> Vec2 { vec2(F32(@width), F32(@height)) }
 // How many meters the window covers each way, when it isn't zoomed in.
 fn Lens.reach(self) -> Vec2 {
   room = vec2(F32(@width), F32(max(@height - bars_height, @height * 0.7)))
-  needed = @turn(grounds.extent + margin * 2) / room
+  needed = @turn(grounds.bounds.size() + margin * 2) / room
   @size() * max(needed.x, needed.y)
 }
 
@@ -41,11 +41,11 @@ pub fn Lens.place_at(self, x: F64, y: F64) -> Vec2 {
     F32(zoom.point_at(x, @zoom.x, @zoom.scale, @across())),
     F32(zoom.point_at(y, @zoom.y, @zoom.scale, @down())),
   )
-  grounds.extent / 2 + @turn((share - 0.5) * @reach())
+  grounds.bounds.center() + @turn((share - 0.5) * @reach())
 }
 
 pub fn Lens.pixel_of(self, place: Vec2) -> (F64, F64) {
-  share = @turn(place - grounds.extent / 2) / @reach() + 0.5
+  share = @turn(place - grounds.bounds.center()) / @reach() + 0.5
   (
     zoom.drawn_at(share.x, @zoom.x, @zoom.scale, @across()),
     zoom.drawn_at(share.y, @zoom.y, @zoom.scale, @down()),

@@ -6,7 +6,7 @@ fn shows(lens: Lens, place: Vec2) -> Bool {
 test "any window shows all of the grounds" {
   size = each((1280.0, 800.0), (390.0, 800.0), (2000.0, 500.0))
   lens = Lens { width: size.0, height: size.1 }
-  expect shows(lens, Vec2.zero()) and shows(lens, grounds.extent)
+  expect shows(lens, grounds.bounds.low) and shows(lens, grounds.bounds.high)
 }
 
 test "zooming keeps the place under the pointer where it is" {
@@ -15,5 +15,5 @@ test "zooming keeps the place under the pointer where it is" {
   lens.follow(Motion { x: 200.0, y: 300.0, scale: 4.0 })
   (x, y) = lens.pixel_of(place)
   expect (x - 200.0).abs() < 0.1 and (y - 300.0).abs() < 0.1
-  expect not shows(lens, Vec2.zero())
+  expect not shows(lens, grounds.bounds.low)
 }

@@ -72,7 +72,6 @@ pub fn Path.offset_of(self, place: Vec2) -> Offset {
   Offset { along: F32(nearest) * @spacing(), away: least.sqrt() }
 }
 
-// A box that's quick to test a place against, before asking for its offset.
 pub data Bounds { low: Vec2, high: Vec2 }
 
 pub fn Path.bounds(self, margin: F32) -> Bounds {
@@ -84,3 +83,9 @@ pub fn Path.bounds(self, margin: F32) -> Bounds {
 pub fn Bounds.has(self, place: Vec2) -> Bool {
   @low.x <= place.x <= @high.x and @low.y <= place.y <= @high.y
 }
+
+pub fn Bounds.nearest(self, place: Vec2) -> Vec2 { place.max(@low).min(@high) }
+
+pub fn Bounds.size(self) -> Vec2 { @high - @low }
+
+pub fn Bounds.center(self) -> Vec2 { (@low + @high) / 2 }

@@ -2,7 +2,7 @@
 import browser
 import gpu
 import graphics { Frame, RenderPass }
-import shading { black, transparent, vec2, white }
+import shading { black, mix, smoothstep, transparent, vec2 }
 import ./braid { Pose }
 import ./cars { Body }
 import ./colors
@@ -71,31 +71,32 @@ fn Scene.draw_parked(
   )
 }
 
-fn moving_body(poses: [Pose], homes: [i32], k: Int) -> Body? {
-  pose = try poses.get(k)
-  paint = cars.shade(colors.of_track(try homes.get(pose.car)), pose.car)
-  Body { at: pose.at, facing: pose.facing, paint }
+// A strand is shaded where it dips under another.
+fn moving_body(pose: Pose, homes: [i32]) -> Body? {
+  color =
+    colors.of_track(try homes.get(pose.car)) * mix(0.22, 1.05, smoothstep(-1.1, 0.5, pose.lift))
+  Body { at: pose.at, facing: pose.facing, paint: cars.shade(color, pose.car) }
 }
 
-// Moving cars are lit by each other's lamps, so they stay bright all night.
+// The strands that pass under are drawn first.
 fn draw_moving(
   edit pass: RenderPass,
   poses: gpu.Buffer<Pose>,
   homes: gpu.Buffer<i32>,
   light: Light,
 ) {
-  crowd.draw(
-    edit pass,
-    poses.size,
-    :add,
-    k => moving_body(poses.items(), homes.items(), k).map(body => (body.glow_quad(), body)),
-    (place, body) => body.glow_at(place, light).opaque(),
-  )
-  crowd.draw(
-    edit pass,
-    poses.size,
-    :premultiplied,
-    k => moving_body(poses.items(), homes.items(), k).map(body => (body.quad(light), body)),
-    (place, body) => body.color_at(place, light, white),
-  )
+  for is_over in [false, true] {
+    crowd.draw(
+      edit pass,
+      poses.size,
+      :premultiplied,
+      k => {
+        pose = try poses.items().get(k)
+        if (pose.lift > 0) != is_over { return none }
+        body = try moving_body(pose, homes.items())
+        (body.moving_quad(light), body)
+      },
+      (place, body) => body.moving_color_at(place, light),
+    )
+  }
 }

@@ -1,5 +1,5 @@
 // Turns a stroke of the pointer into a track that merges smoothly with one of the others.
-import shading { Vec2, vec2 }
+import shading { Vec2 }
 import ./graft { Junction }
 import ./grounds
 import ./path { Offset, Path }
@@ -41,8 +41,7 @@ pub fn track_from(stroke: [Vec2], tracks: [Track]) -> Track {
   if tracks.size >= most_tracks { fail Refusal.too_many }
   if stroke.is_empty() { fail Refusal.too_short }
 
-  var points =
-    Path.through(stroke.map(point => point.max(Vec2.zero()).min(grounds.extent)), 0).points
+  var points = Path.through(stroke.map(point => grounds.bounds.nearest(point)), 0).points
   clearance = neighbor_of(points[0], tracks).offset.away
   last_clearance = neighbor_of(points[points.size - 1], tracks).offset.away
   if max(clearance, last_clearance) < shortest { fail Refusal.too_short }

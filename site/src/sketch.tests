@@ -1,3 +1,5 @@
+import shading { vec2 }
+
 // A straight road, whose gate is at the left.
 fn road() -> Track {
   Track { path: Path.through([vec2(0, 400), vec2(1200, 400)], 0), gauge: :road }

@@ -1,14 +1,10 @@
 // Everything that goes on, apart from how it's drawn.
-import shading { exp }
 import ./braid { Braid }
 import ./grounds { Grounds }
 import ./night { Night }
 import ./plans { Plan }
 
 const ticks_per_second: F32 = 300
-
-// A car is drawn about this many ticks behind its true place, which smooths its path.
-const lag_ticks: F32 = 20
 
 // `seconds` is the time since the page opened, and `unplayed` is a fraction of a tick.
 pub type World {
@@ -34,5 +30,5 @@ pub fn World.step(edit self, seconds: F32) {
   @unplayed += ticks
   @night.play(@unplayed.to_int_clamped())
   @unplayed -= @unplayed.floor()
-  @braid.follow(@night, @grounds.spots, 1 - exp(-ticks / lag_ticks))
+  @braid.follow(@night, @grounds.spots, ticks)
 }
