@@ -32,7 +32,7 @@ pub data Pose { car: i32, at: Vec2, facing: Vec2, lift: F32 }
 data Goal { at: Vec2, heading: Vec2, lift: F32 = 1 }
 
 // Where a car was last drawn, and the slot and the seat in its rank that it had then.
-data Rider { at: Vec2, slot: Int = 0, seat: Int = 0 }
+data Rider { at: Vec2, slot: Int? = none, seat: Int = 0 }
 
 // `riders` has an entry for every car, and `moving` for each that's in a lane.
 pub type Braid { riders: List<Rider>, pub readonly moving: List<Pose> = [] }
@@ -61,7 +61,7 @@ fn Braid.follow_lane(edit self, lane: Lane, night: Night, spots: [Spot], ticks: 
       cross_grass(spots[driver.car].at, track.tip(), F32(slot - stretch.slots) / approach_slots)
     }
 
-    @steer(driver.car, slot, goal, ticks)
+    @steer(driver.car, slot, lane.length, goal, ticks)
   }
 
   if lane.source is :merge(merge) {
@@ -71,10 +71,15 @@ fn Braid.follow_lane(edit self, lane: Lane, night: Night, spots: [Spot], ticks: 
 }
 
 // A car that's far from its goal, as when it crosses a merge, points toward it.
-fn Braid.steer(edit self, car: Car, slot: Int, goal: Goal, ticks: F32) {
+fn Braid.steer(edit self, car: Car, slot: Int, lane_length: Int, goal: Goal, ticks: F32) {
   edit rider = @riders[car]
-  slots_gained = F32(max(rider.slot - slot, 0))
-  rider.at = goal.at.mix(rider.at, exp(-ticks / lag_ticks - slots_gained / lag_slots))
+  slots_gained = match rider.slot {
+    none => 0
+    some(before) if before >= slot => before - slot
+    some(_) => max(lane_length - slot, 0)  // It has just crossed a merge.
+  }
+
+  rider.at = goal.at.mix(rider.at, exp(-ticks / lag_ticks - F32(slots_gained) / lag_slots))
   rider.slot = slot
   facing = (goal.at - rider.at + goal.heading * 6).normalize_or_zero()
   @moving.push(Pose { car: i32(car), at: rider.at, facing, lift: goal.lift })

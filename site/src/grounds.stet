@@ -5,7 +5,7 @@ import ./path { Bounds, Path }
 pub const car_count = 50_000
 
 // The window shows at least this much of the country, and lanes can be drawn anywhere in it.
-pub const bounds = Bounds { low: vec2(-70, 50), high: vec2(1740, 975) }
+pub const bounds = Bounds { low: vec2(-70, 25), high: vec2(1740, 975) }
 
 pub const festival = vec2(1590, 150)
 
@@ -36,7 +36,7 @@ pub const fields: [Field; _] = [
 
 const meadows: [Vec2; _] = [
   festival,
-  vec2(90, -120), vec2(430, -170), vec2(790, -190), vec2(1030, -190), vec2(1370, -170),
+  vec2(90, -120), vec2(430, -140), vec2(780, -170), vec2(1030, -160), vec2(1350, -140),
   vec2(170, 1060), vec2(520, 1110), vec2(750, 1090), vec2(1080, 1070), vec2(1340, 1080),
   vec2(1650, 1060), vec2(1840, 520), vec2(-140, 270), vec2(-150, 740),
 ]

@@ -1,8 +1,9 @@
-test "there are fifty thousand spots, clear of the road and the hedges" {
+test "there are fifty thousand spots, in sight and clear of the road and the hedges" {
   grounds = Grounds()
   expect grounds.spots.size == 50_000
   expect grounds.spots.all(spot => depth_in(spot.field, spot.at) > 10)
   expect grounds.spots.all(spot => grounds.road.offset_of(spot.at).away > 25)
+  expect grounds.spots.all(spot => bounds.has(spot.at - 8) and bounds.has(spot.at + 8))
   for field in 0..fields.size {
     expect grounds.spots.count(spot => spot.field == field) > 3000
   }

@@ -67,7 +67,7 @@ pub fn Night.open(edit self, take track: Track, spots: [Spot]) {
 // For each car that a new track would take, how far it is from that track's mouth. That's in slots
 // for one that stands on the track, and is past the last slot for any other.
 fn Night.catchment(self, track: Track, spots: [Spot]) -> List<Int?> {
-  reach = track.gauge.half_width + 2
+  reach = track.gauge.half_width + 1
   bounds = track.path.bounds(reach)
   (tip, length) = (Tip(track), track.length())
   tips = @tracks.map(other => Tip(other))

@@ -5,7 +5,7 @@ import ./light { Light }
 import ./track { Track }
 
 const asphalt = rgb(0.012, 0.013, 0.018)
-const verge_width: F32 = 1.4
+const verge_width: F32 = 1.8
 
 // A short stroke with round ends, which starts `along` meters from its track's mouth.
 pub data Patch { from: Vec2, to: Vec2, radius: F32, along: F32, color: Rgb, is_paved: Bool }

@@ -31,9 +31,11 @@ pub fn Scene.draw(self, canvas: HTMLCanvasElement, world: World, lens: Lens) {
   light = Light(world.night.hours(), lens.camera().size.x / F32(width), world.seconds)
   (homes, waits) = (gpu.Buffer.of(world.night.homes), gpu.Buffer.of(world.night.waits))
 
+  map = grass.map_waits(edit frame, @spots, waits)
   picture = frame.render_to_texture(width, height, transparent, (edit pass) => {
     pass.camera = lens.camera()
-    pass.fill(pixel => grass.color_at(pixel.position_2d(), light))
+    pass.fill(pixel => grass.color_at(pixel, map, light))
+    grass.draw_patches(edit pass, @spots, waits, light)
     pass.draw_quads(
       gpu.Buffer.of(roads.patches(world.night.tracks)),
       :alpha,
