@@ -66,3 +66,42 @@ test "cars wait in their fields, weave down the road, and leave the grass colore
   draw_frame(tab)
   expect colors_along(tab, front_field, front_field + 20).all(is_green)
 }
+
+fn point_at(tab: BrowserTab, place: Vec2) {
+  (x, y) = pixel_of(place)
+  tab.point_at(css("canvas"), x, y)
+}
+
+// Presses at the first place and drags through the others, without letting go.
+fn drag_through(tab: BrowserTab, places: [Vec2]) {
+  point_at(tab, places[0])
+  tab.pointer_down()
+  for place in places[1..] { point_at(tab, place) }
+}
+
+fn is_magenta(color: TestColor) -> Bool { min(color.r, color.b) > color.g + 30 }
+
+test "a stroke shows as a lane while it's drawn, and then gathers the cars around its tip" {
+  set_time_limit(3m)
+  tab = open_world()
+  drag_through(tab, [vec2(1640, 680), vec2(1640, 800), vec2(1640, 880)])
+  draw_frame(tab)
+  (on_lane, by_tip) = (vec2(1634, 760), vec2(1670, 640))
+  expect is_dark(color_at(tab, vec2(1634, 690)))
+  expect not colors_along(tab, by_tip, by_tip + 20).any(is_magenta)
+
+  tab.pointer_up()
+  wait(3s)
+  draw_frame(tab)
+  expect colors_along(tab, by_tip, by_tip + 20).count(is_magenta) >= 4
+  expect colors_along(tab, on_lane, on_lane + vec2(12, 30)).count(is_magenta) >= 6
+}
+
+test "a stroke that stays by the road is refused, with a reason" {
+  set_time_limit(3m)
+  tab = open_world()
+  drag_through(tab, [vec2(800, 940), vec2(900, 940)])
+  tab.pointer_up()
+  wait(1s)
+  expect tab.is_visible("Draw a longer lane, out into the parked cars.")
+}

@@ -1,5 +1,6 @@
 import shading { vec2 }
 import ./grounds { Grounds }
+import ./path { Path }
 import ./plans { Plan }
 import ./sketch
 
@@ -63,4 +64,26 @@ test "a wait runs until the car pulls out, and a parked car's is still growing" 
   night.play(1)
   expect night.waits.sorted() == [still_parked, 0]
   expect night.mean_waits() == [some(0.5 / ticks_per_hour)]
+}
+
+type Across = Int where -200 <= it <= 1900
+type Down = Int where -100 <= it <= 1100
+
+test "whatever is scribbled, and whenever, every car leaves" (strokes: List<List<(Across, Down)>>) {
+  spots = List.filled_by(200, k => Spot {
+    at: vec2(F32(k * 8), F32(k * 37 % 900)),
+    facing: vec2(0, 1),
+    field: 0,
+  })
+
+  road = Track { path: Path.through([vec2(0, 400), vec2(800, 450)], 0), gauge: :road }
+  var night = Night(spots, [road])
+  for points in strokes {
+    stroke = points.map(((x, y)) => vec2(F32(x), F32(y)))
+    night.open(sketch.track_from(stroke, night.tracks) catch _ { continue }, spots)
+    night.play(30)
+  }
+
+  night.play(1_000_000)
+  expect night.traffic.gone.sorted() == List.filled_by(200, car => Int(car))
 }

@@ -1,14 +1,22 @@
 // What the tracks look like.
-import shading { Quad, Rgb, Rgba, Vec2, abs, fract, rgb, saturate }
+import shading { Quad, Rgb, Rgba, Vec2, abs, fract, gray, rgb, saturate }
 import ./colors
 import ./light { Light }
+import ./sketch
 import ./track { Track }
 
 const asphalt = rgb(0.012, 0.013, 0.018)
 const verge_width: F32 = 1.8
 
 // A short stroke with round ends, which starts `along` meters from its track's mouth.
-pub data Patch { from: Vec2, to: Vec2, radius: F32, along: F32, color: Rgb, is_paved: Bool }
+pub data Patch {
+  from: Vec2,
+  to: Vec2,
+  radius: F32,
+  color: Rgb,
+  along: F32 = 0,
+  is_paved: Bool = false,
+}
 
 // All the verges come first, so that the paving covers them wherever two tracks join.
 pub fn patches(tracks: [Track]) -> List<Patch> {
@@ -22,6 +30,22 @@ pub fn patches(tracks: [Track]) -> List<Patch> {
   }
 
   verges + paving
+}
+
+// A stroke that's still being drawn, as the lane that it would make, or else as a plain line.
+pub fn sketch_patches(stroke: [Vec2], tracks: [Track]) -> List<Patch> {
+  lane = sketch.track_from(stroke, tracks) catch _ { return line(stroke, 3, gray(0.8)) }
+  line(lane.path.points, lane.gauge.half_width + verge_width, colors.of_track(tracks.size))
+    + paving_of(lane)
+}
+
+fn line(points: [Vec2], radius: F32, color: Rgb) -> List<Patch> {
+  List.filled_by(max(points.size - 1, 0), k => Patch {
+    from: points[k],
+    to: points[k + 1],
+    radius,
+    color,
+  })
 }
 
 fn paving_of(track: Track) -> List<Patch> {

@@ -2,7 +2,7 @@
 import browser
 import gpu
 import graphics { Frame, RenderPass }
-import shading { black, mix, smoothstep, transparent, vec2 }
+import shading { Vec2, black, mix, smoothstep, transparent, vec2 }
 import ./braid { Pose }
 import ./cars { Body }
 import ./colors
@@ -19,7 +19,7 @@ pub type Scene { spots: gpu.Buffer<Spot> }
 
 pub fn Scene.new(land: Grounds) -> Scene { Scene { spots: gpu.Buffer.of(land.spots) } }
 
-pub fn Scene.draw(self, canvas: HTMLCanvasElement, world: World, lens: Lens) {
+pub fn Scene.draw(self, canvas: HTMLCanvasElement, world: World, lens: Lens, stroke: [Vec2]) {
   var frame = Frame.new(canvas)
   is_upright = lens.is_upright()
   (width, height) = if is_upright {
@@ -36,20 +36,25 @@ pub fn Scene.draw(self, canvas: HTMLCanvasElement, world: World, lens: Lens) {
     pass.camera = lens.camera()
     pass.fill(pixel => grass.color_at(pixel, map, light))
     grass.draw_patches(edit pass, @spots, waits, light)
-    pass.draw_quads(
-      gpu.Buffer.of(roads.patches(world.night.tracks)),
-      :alpha,
-      patch => patch.quad(light),
-      (pixel, patch) => patch.color_at(pixel.position_2d(), light),
-    )
+    draw_roads(edit pass, roads.patches(world.night.tracks), light)
     @draw_parked(edit pass, homes, waits, light)
     draw_moving(edit pass, gpu.Buffer.of(world.braid.moving), homes, light)
+    draw_roads(edit pass, roads.sketch_patches(stroke, world.night.tracks), light)
   })
 
   frame.render_to_screen(black, (edit pass) => pass.fill(pixel => {
     uv = if is_upright { vec2(pixel.uv.y, pixel.uv.x) } else { pixel.uv }
     pixel.sample(picture, uv).rgb() * (1 - (uv - 0.5).length_squared().powi(2) * 2)
   }))
+}
+
+fn draw_roads(edit pass: RenderPass, patches: [roads.Patch], light: Light) {
+  pass.draw_quads(
+    gpu.Buffer.of(patches),
+    :alpha,
+    patch => patch.quad(light),
+    (pixel, patch) => patch.color_at(pixel.position_2d(), light),
+  )
 }
 
 fn Scene.draw_parked(

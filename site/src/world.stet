@@ -1,8 +1,10 @@
 // Everything that goes on, apart from how it's drawn.
+import shading { Vec2 }
 import ./braid { Braid }
 import ./grounds { Grounds }
 import ./night { Night }
 import ./plans { Plan }
+import ./sketch
 
 const ticks_per_second: F32 = 300
 
@@ -31,4 +33,9 @@ pub fn World.step(edit self, seconds: F32) {
   @night.play(@unplayed.to_int_clamped())
   @unplayed -= @unplayed.floor()
   @braid.follow(@night, @grounds.spots, ticks)
+}
+
+// Opens a lane along the stroke, without stopping the traffic.
+pub fn World.draw_lane(edit self, stroke: [Vec2]) {
+  @night.open(sketch.track_from(stroke, @night.tracks), @grounds.spots)
 }

@@ -1,0 +1,61 @@
+// Runs the world. The rest of the page sends it wishes, which it grants at the next frame.
+import browser
+import gpu
+import graphics
+import shading { Vec2 }
+import widgets/toasts
+import ./hand
+import ./scene { Scene }
+import ./world { World }
+
+pub type Wish = draw_lane(List<Vec2>)
+
+// This is none until the browser has answered, and again for a moment if the GPU is lost.
+pub var has_gpu: Bool? = none
+
+var wishes: List<Wish> = []
+
+pub fn wish(take wanted: Wish) { @wishes.push(wanted) }
+
+// A browser may take its GPU away, as after a long sleep. The world then waits for it to come back.
+pub fn run(canvas: HTMLCanvasElement) {
+  var world = World()
+  loop {
+    _ = await Window.next_frame()
+    if @has_gpu == true { await show(edit world, canvas) }
+  }
+}
+
+task find_gpu {
+  loop {
+    @has_gpu = await gpu.start()
+    if @has_gpu == true {
+      await gpu.lost()
+      @has_gpu = none
+    }
+
+    await sleep(2s)
+  }
+}
+
+fn show(edit world: World, canvas: HTMLCanvasElement) {
+  picture = Scene(world.grounds)
+  var last_frame = await Window.next_frame()
+  while @has_gpu == true {
+    for wanted in replace(edit @wishes, []) { grant(edit world, wanted) }
+    graphics.resize_to_display(canvas)
+    hand.fit_window()
+    picture.draw(canvas, world, hand.lens, hand.stroke)
+
+    // A hidden tab gets no frames, so the gap is limited.
+    now = await Window.next_frame()
+    world.step(F32(min(now - last_frame, 500.0) / 1000.0))
+    last_frame = now
+  }
+}
+
+fn grant(edit world: World, wanted: Wish) {
+  match wanted {
+    :draw_lane(stroke) => world.draw_lane(stroke) catch refusal { toasts.show(refusal.advice) }
+  }
+}
