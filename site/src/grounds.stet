@@ -67,6 +67,8 @@ fn lay_road() -> Path {
 }
 
 fn add_spots(edit ranked: List<(F32, Spot)>, field: Int, road: Path) {
+  hedges = hedges_of(field)
+  roadside = road.points.filter(point => depth_in(hedges, point) > -road_clearance)
   along = direction(fields[field].angle)
   across = along.perpendicular()
   for row in -46..46 {
@@ -74,9 +76,9 @@ fn add_spots(edit ranked: List<(F32, Spot)>, field: Int, road: Path) {
     offset = F32(row.floor_div(2)) * (2 * spot_length + aisle_width) + side * spot_length / 2
     for place in -110..110 {
       at = fields[field].center + across * offset + along * (F32(place) * spot_width)
-      inside = depth_in(field, at)
-      if inside <= 0 { continue }
-      depth = min(inside, road.offset_of(at).away - road_clearance)
+      var depth = depth_in(hedges, at)
+      if depth <= 0 { continue }
+      for point in roadside { depth = min(depth, (point - at).length() - road_clearance) }
       if depth > 0 {
         ranked.push((depth, Spot { at, facing: across * -side, field: i32(field) }))
       }
@@ -84,21 +86,24 @@ fn add_spots(edit ranked: List<(F32, Spot)>, field: Int, road: Path) {
   }
 }
 
-// How far a place is inside a field's hedges. It's negative outside them.
-pub fn depth_in(field: Int, at: Vec2) -> F32 {
-  center = fields[field].center
-  var depth: F32 = 1000
-  for k, other in fields {
-    if k != field { depth = min(depth, depth_toward(center, other.center, at)) }
-  }
+// A straight line, `distance` meters from (0, 0) in the direction `outward`.
+pub data Hedge { outward: Vec2, distance: F32 }
 
-  for meadow in meadows { depth = min(depth, depth_toward(center, meadow, at)) }
-  depth
+// A hedge runs midway between a field's center and each other one that's near enough to matter.
+pub fn hedges_of(field: Int) -> List<Hedge> {
+  center = fields[field].center
+  others = fields.map(other => other.center) + meadows
+  others.filter(other => 0 < (other - center).length() < 650).map(other => {
+    outward = (other - center).normalize_or_zero()
+    Hedge { outward, distance: outward.dot((center + other) / 2) }
+  })
 }
 
-// The distance to the hedge that runs midway between two centers.
-fn depth_toward(center: Vec2, other: Vec2, at: Vec2) -> F32 {
-  ((center + other) / 2 - at).dot((other - center).normalize_or_zero())
+// How far a place is inside a field's hedges. It's negative outside them.
+pub fn depth_in(hedges: [Hedge], at: Vec2) -> F32 {
+  var depth: F32 = 1000
+  for hedge in hedges { depth = min(depth, hedge.distance - hedge.outward.dot(at)) }
+  depth
 }
 
 pub fn nearest_field(at: Vec2) -> Int {

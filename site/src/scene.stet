@@ -3,7 +3,7 @@ import browser
 import gpu
 import graphics { Frame, RenderPass }
 import shading { Vec2, black, mix, smoothstep, transparent, vec2 }
-import ./braid { Pose }
+import ./braid { Rider }
 import ./cars { Body }
 import ./colors
 import ./crowd
@@ -15,9 +15,15 @@ import ./night { still_parked }
 import ./roads
 import ./world { World }
 
-pub type Scene { spots: gpu.Buffer<Spot> }
+pub type Scene { spots: gpu.Buffer<Spot>, riders: gpu.Buffer<Rider> }
 
-pub fn Scene.new(land: Grounds) -> Scene { Scene { spots: gpu.Buffer.of(land.spots) } }
+pub fn Scene.new(land: Grounds) -> Scene {
+  Scene { spots: gpu.Buffer.of(land.spots), riders: braid.parked_riders(land.spots) }
+}
+
+pub fn Scene.follow(edit self, world: World, ticks: F32) {
+  braid.follow(edit @riders, @spots, world.roster, world.night.tracks, ticks)
+}
 
 pub fn Scene.draw(self, canvas: HTMLCanvasElement, world: World, lens: Lens, stroke: [Vec2]) {
   var frame = Frame.new(canvas)
@@ -38,7 +44,7 @@ pub fn Scene.draw(self, canvas: HTMLCanvasElement, world: World, lens: Lens, str
     grass.draw_patches(edit pass, @spots, waits, light)
     draw_roads(edit pass, roads.patches(world.night.tracks), light)
     @draw_parked(edit pass, homes, waits, light)
-    draw_moving(edit pass, gpu.Buffer.of(world.braid.moving), homes, light)
+    @draw_moving(edit pass, homes, light)
     draw_roads(edit pass, roads.sketch_patches(stroke, world.night.tracks), light)
   })
 
@@ -78,29 +84,19 @@ fn Scene.draw_parked(
   )
 }
 
-// A strand is shaded where it dips under another.
-fn moving_body(pose: Pose, homes: [i32]) -> Body? {
-  color =
-    colors.of_track(try homes.get(pose.car)) * mix(0.22, 1.05, smoothstep(-1.1, 0.5, pose.lift))
-  Body { at: pose.at, facing: pose.facing, paint: cars.shade(color, pose.car) }
-}
-
-// The strands that pass under are drawn first.
-fn draw_moving(
-  edit pass: RenderPass,
-  poses: gpu.Buffer<Pose>,
-  homes: gpu.Buffer<i32>,
-  light: Light,
-) {
+// The strands that pass under are drawn first, and are shaded where they dip.
+fn Scene.draw_moving(self, edit pass: RenderPass, homes: gpu.Buffer<i32>, light: Light) {
   for is_over in [false, true] {
     crowd.draw(
       edit pass,
-      poses.size,
+      @riders.size,
       :premultiplied,
-      k => {
-        pose = try poses.items().get(k)
-        if (pose.lift > 0) != is_over { return none }
-        body = try moving_body(pose, homes.items())
+      car => {
+        rider = try @riders.items().get(car)
+        if not rider.is_moving() or (rider.lift > 0) != is_over { return none }
+        paint = cars.shade(colors.of_track(try homes.items().get(car)), car)
+          * mix(0.22, 1.05, smoothstep(-1.1, 0.5, rider.lift))
+        body = Body { at: rider.at, facing: rider.facing, paint }
         (body.moving_quad(light), body)
       },
       (place, body) => body.moving_color_at(place, light),

@@ -39,18 +39,20 @@ task find_gpu {
 }
 
 fn show(edit world: World, canvas: HTMLCanvasElement) {
-  picture = Scene(world.grounds)
-  var last_frame = await Window.next_frame()
-  while @has_gpu == true {
+  var picture = Scene(world.grounds), last_frame = await Window.next_frame()
+  loop {
+    now = await Window.next_frame()
+    if @has_gpu != true { return }
+
     for wanted in replace(edit @wishes, []) { grant(edit world, wanted) }
-    graphics.resize_to_display(canvas)
-    hand.fit_window()
-    picture.draw(canvas, world, hand.lens, hand.stroke)
 
     // A hidden tab gets no frames, so the gap is limited.
-    now = await Window.next_frame()
-    world.step(F32(min(now - last_frame, 500.0) / 1000.0))
+    ticks = world.step(F32(min(now - last_frame, 500.0) / 1000.0))
     last_frame = now
+    graphics.resize_to_display(canvas)
+    hand.fit_window()
+    picture.follow(world, ticks)
+    picture.draw(canvas, world, hand.lens, hand.stroke)
   }
 }
 

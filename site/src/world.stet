@@ -1,9 +1,9 @@
 // Everything that goes on, apart from how it's drawn.
 import shading { Vec2 }
-import ./braid { Braid }
 import ./grounds { Grounds }
 import ./night { Night }
 import ./plans { Plan }
+import ./roster { Roster }
 import ./sketch
 
 const ticks_per_second: F32 = 300
@@ -12,7 +12,7 @@ const ticks_per_second: F32 = 300
 pub type World {
   pub readonly grounds: Grounds,
   pub readonly night: Night,
-  pub readonly braid: Braid,
+  pub readonly roster: Roster,
   pub readonly seconds: F32 = 0,
   unplayed: F32 = 0,
 }
@@ -21,18 +21,20 @@ pub fn World.new() -> World {
   land = Grounds()
   World {
     night: Night(land.spots, Plan.fishbone.tracks(land.road)),
-    braid: Braid(land.spots),
+    roster: Roster(land.spots.size),
     grounds: land,
   }
 }
 
-pub fn World.step(edit self, seconds: F32) {
+// Returns how many ticks that was.
+pub fn World.step(edit self, seconds: F32) -> F32 {
   ticks = seconds * ticks_per_second
   @seconds += seconds
   @unplayed += ticks
   @night.play(@unplayed.to_int_clamped())
   @unplayed -= @unplayed.floor()
-  @braid.follow(@night, @grounds.spots, ticks)
+  @roster.update(@night)
+  ticks
 }
 
 // Opens a lane along the stroke, without stopping the traffic.
