@@ -2,10 +2,12 @@
 import widgets/toasts
 import ./hand
 import ./session
+import ./signs
 
 view Page() {
   <main class="dark">
     <hand.Field/>
+    <signs.Signs/>
     if session.has_gpu == false { <p class="no-gpu">"This page needs WebGPU."</p> }
     <toasts.ToastList/>
   </main>

@@ -105,3 +105,23 @@ test "a stroke that stays by the road is refused, with a reason" {
   wait(1s)
   expect tab.is_visible("Draw a longer lane, out into the parked cars.")
 }
+
+fn shares(tab: BrowserTab) -> List<Text> { tab.texts(css(".tip .figure")) }
+
+test "each polite merge halves the share of the fields behind it, until its ratio is changed" {
+  set_time_limit(3m)
+  tab = open_world()
+  expect tab.texts(css(".ratio")) == List.filled(10, "1:1")
+  expect shares(tab)[..4] == ["1/1024", "1/2", "1/4", "1/8"]
+
+  tab.click("Where the red lane joins")
+  tab.type("Turns from behind", "3")
+  wait(1s)
+  expect tab.texts(css(".ratio"))[..2] == ["3:1", "1:1"]
+  expect shares(tab)[1..4] == ["1/4", "38%", "19%"]
+  expect tab.count(css(".teeth .side")) == 6
+
+  tab.click("One for one")
+  wait(1s)
+  expect shares(tab)[1..4] == ["1/2", "1/4", "1/8"]
+}

@@ -1,16 +1,27 @@
 // The colors that mean something, for both the picture and the text around it.
 import shading { Rgb, saturate, srgb }
 
-// The cars of each track have their own color.
-const track_codes: [u32; 24] = [
-  0xfff3dc, 0xff4f4f, 0x35c4ff, 0xffc933, 0xa876ff, 0x3fe08f, 0xff7fc4, 0x4a7bff,
-  0xff8a2b, 0x2fe6dc, 0xc4f03c, 0xe04bff, 0xffb59a, 0x9fd0ff, 0xd42a6b, 0x1fae5a,
-  0xfff27a, 0x7458f0, 0xc9772f, 0xa8ffd0, 0xe2c2ff, 0x149bb0, 0x9aa82a, 0xa9b4c4,
+// The cars of each track have their own color, which is also its name.
+const paints: [(Str, u32); 24] = [
+  ("cream", 0xfff3dc), ("red", 0xff4f4f), ("sky blue", 0x35c4ff), ("yellow", 0xffc933),
+  ("violet", 0xa876ff), ("green", 0x3fe08f), ("pink", 0xff7fc4), ("blue", 0x4a7bff),
+  ("orange", 0xff8a2b), ("turquoise", 0x2fe6dc), ("lime", 0xc4f03c), ("magenta", 0xe04bff),
+  ("peach", 0xffb59a), ("ice blue", 0x9fd0ff), ("cherry", 0xe83a7a), ("emerald", 0x1fae5a),
+  ("lemon", 0xfff27a), ("indigo", 0x8468ff), ("copper", 0xc9772f), ("mint", 0xa8ffd0),
+  ("lilac", 0xe2c2ff), ("teal", 0x149bb0), ("olive", 0x9aa82a), ("silver", 0xa9b4c4),
 ]
 
-const track_colors: List<Rgb> = track_codes.map(code => srgb(code))
+const track_colors: List<Rgb> = paints.map(((_, code)) => srgb(code))
 
 pub fn of_track(track: Int) -> Rgb { track_colors[track.floor_mod(24)] }
+
+pub fn name_of(track: Int) -> Str { paints[track].0 }
+
+// A color's red, green and blue as CSS counts them.
+pub fn bytes_of(color: Rgb) -> (u8, u8, u8) {
+  packed = color.opaque().to_packed()
+  (u8.wrap(packed), u8.wrap(packed >> 8), u8.wrap(packed >> 16))
+}
 
 // The scale of waits ends here.
 pub const longest_hours: F32 = 7

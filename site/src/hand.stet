@@ -22,7 +22,8 @@ var pointers = gestures.Pointers.new()
 
 pub fn fit_window() {
   (width, height) = Window.size()
-  @lens = Lens { ..@lens, width: F64(max(width, 1)), height: F64(max(height, 1)) }
+  fitted = Lens { ..@lens, width: F64(max(width, 1)), height: F64(max(height, 1)) }
+  if fitted != @lens { @lens = fitted }
 }
 
 fn press(event: PointerEvent) {

@@ -37,3 +37,9 @@ test "with a marshal's ratios, each field has its share of the first half of the
   half = drain(road, 200)[..53]
   expect List.filled_by(3, field => half.count(car => car / 100 == field)) == [30, 15, 8]
 }
+
+test "a field's share is the product of its turns, and an empty branch takes none" {
+  var road = merged(three_fields(), field_lane(300, 0))
+  set(edit road, 100, :given(Ratio { main: 3, side: 1 }))
+  expect shares(road) == [(0, 0.375), (100, 0.125), (200, 0.5)]
+}

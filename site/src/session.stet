@@ -5,13 +5,18 @@ import graphics
 import shading { Vec2 }
 import widgets/toasts
 import ./hand
+import ./report { Report }
 import ./scene { Scene }
-import ./world { World }
+import ./world { Manner, World }
 
-pub type Wish = draw_lane(List<Vec2>)
+const report_gap_ms = 200.0
+
+pub type Wish = draw_lane(List<Vec2>) | set_manner(track: Int, manner: Manner)
 
 // This is none until the browser has answered, and again for a moment if the GPU is lost.
 pub var has_gpu: Bool? = none
+
+pub var news = Report {}
 
 var wishes: List<Wish> = []
 
@@ -39,16 +44,22 @@ task find_gpu {
 }
 
 fn show(edit world: World, canvas: HTMLCanvasElement) {
-  var picture = Scene(world.grounds), last_frame = await Window.next_frame()
+  var picture = Scene(world.grounds), last_frame = await Window.next_frame(), next_report = 0.0
   loop {
     now = await Window.next_frame()
     if @has_gpu != true { return }
 
-    for wanted in replace(edit @wishes, []) { grant(edit world, wanted) }
+    granted = replace(edit @wishes, [])
+    for wanted in granted { grant(edit world, wanted) }
 
     // A hidden tab gets no frames, so the gap is limited.
     ticks = world.step(F32(min(now - last_frame, 500.0) / 1000.0))
     last_frame = now
+    if now >= next_report or not granted.is_empty() {
+      @news = Report.of(world)
+      next_report = now + report_gap_ms
+    }
+
     graphics.resize_to_display(canvas)
     hand.fit_window()
     picture.follow(world, ticks)
@@ -59,5 +70,6 @@ fn show(edit world: World, canvas: HTMLCanvasElement) {
 fn grant(edit world: World, wanted: Wish) {
   match wanted {
     :draw_lane(stroke) => world.draw_lane(stroke) catch refusal { toasts.show(refusal.advice) }
+    :set_manner(track, manner) => world.set_manner(track, manner)
   }
 }

@@ -1,0 +1,57 @@
+// What the page says about the world, which is worked out a few times a second.
+import shading { Vec2 }
+import ./merges { Standing }
+import ./track { Track }
+import ./world { Manner, World }
+
+// The sign for the merge where `track` joins `host`.
+pub data Sign { key track: Int, host: Int, at: Vec2, manner: Manner, standing: Standing }
+
+// How the cars that leave by `track` are doing. `share` is none once they've all merged, and
+// `hours` is their mean wait so far.
+pub data Fortune { key track: Int, at: Vec2, share: F64?, hours: F32 }
+
+pub data Report { signs: List<Sign> = [], fortunes: List<Fortune> = [] }
+
+pub fn Report.of(world: World) -> Report {
+  Report {
+    signs: merges.survey(world.night.traffic.road).map(standing => sign_for(standing, world)),
+    fortunes: fortunes(world),
+  }
+}
+
+// A sign stands across the host from the lane that joins it, where it doesn't hide the merge.
+fn sign_for(standing: Standing, world: World) -> Sign {
+  lane = world.night.tracks[standing.track]
+  junction = lane.junction else panic("only the road joins nothing")
+  host = world.night.tracks[junction.track]
+  (center, upstream) = host.path.at(host.along(junction.slot))
+  side = shading.sign(upstream.cross(lane.path.at(lane.stop_line).0 - center))
+  Sign {
+    track: standing.track,
+    host: junction.track,
+    at: center - upstream.perpendicular() * (side * (host.gauge.half_width + 17)),
+    manner: world.manners[standing.track],
+    standing,
+  }
+}
+
+fn fortunes(world: World) -> List<Fortune> {
+  shares = Map.of(merges.shares(world.night.traffic.road), pair => pair)
+  var all = List<Fortune>()
+  for track, wait in world.night.mean_waits() {
+    hours = wait else continue
+    all.push(Fortune {
+      track,
+      at: beyond_tip(world.night.tracks[track]),
+      share: shares.get(track),
+      hours,
+    })
+  }
+
+  all
+}
+
+fn beyond_tip(track: Track) -> Vec2 {
+  track.path.at(track.path.length + track.gauge.half_width + 44).0
+}

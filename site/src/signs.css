@@ -1,0 +1,30 @@
+.signs { position: fixed; inset: 0; overflow: clip; pointer-events: none; }
+.pin { position: absolute; translate: -50% -50%; white-space: nowrap; }
+.figure { color: var(--tint, inherit); font-weight: 700; font-variant-numeric: tabular-nums; }
+
+.tip { display: grid; justify-items: center; padding: 3px 8px; border-radius: 8px; line-height: 1.1; color: white; background: #060d0cb8; }
+.tip .figure { font-size: 15px; }
+.tip small { font-size: 10px; color: #c6d2cd; }
+
+.ratio { display: block; min-height: 0; padding: 2px 8px; border: 1px solid #fff9; border-radius: 99px; font-size: 12px; font-weight: 700; color: white; background: #0b1413; cursor: pointer; pointer-events: auto; transition: scale 0.1s, opacity 0.5s; }
+.ratio.idle { opacity: 0.5; }
+.ratio:hover, .ratio[aria-expanded=true] { scale: 1.2; opacity: 1; }
+.pin :global(.floating-panel) { white-space: normal; pointer-events: auto; }
+
+.editor h2 { margin: 0; font-size: 1rem; }
+.branch { display: grid; grid-template-columns: 1fr auto; align-items: center; }
+.branch small { display: block; color: var(--muted-foreground); }
+.branch output { font-size: 1.5rem; }
+.branch input { grid-column: span 2; accent-color: var(--tint); }
+
+/* The turns are drawn as the teeth of a zipper. */
+.teeth { display: flex; gap: 2px; height: 26px; }
+.teeth span { flex: 1; height: 17px; border-radius: 2px 2px 5px 5px; background: var(--tint); }
+.teeth .side { align-self: end; border-radius: 5px 5px 2px 2px; }
+
+@media (max-width: 700px), (max-height: 500px) {
+  .tip { padding: 2px 5px; }
+  .tip .figure { font-size: 12px; }
+  .tip small { display: none; }
+  .ratio { padding: 1px 5px; font-size: 11px; }
+}

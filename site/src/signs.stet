@@ -1,0 +1,120 @@
+// The signs that stand on the field: one at each merge, which opens to set its ratio, and one at
+// each tip, which says how that field's cars are doing.
+import widgets/floating
+import widgets/menus
+import ./colors
+import ./hand
+import ./report { Fortune, Sign }
+import ./session
+import ./words
+import ./zipper { Ratio, Turns, Zipper }
+
+const teeth_shown = 26
+
+pub view Signs() {
+  <div class="signs">
+    for fortune in session.news.fortunes { <TipSign fortune={fortune}/> }
+    for sign in session.news.signs { <MergeSign sign={sign}/> }
+  </div>
+}
+
+// Gives what's inside it a track's color, as --tint.
+pub view Tinted(track: Int, children: view(), ...span) {
+  (red, green, blue) = colors.bytes_of(colors.of_track(track))
+  <span style.--tint="rgb({red} {green} {blue})" ...>children()</span>
+}
+
+view TipSign(fortune: Fortune) {
+  (x, y) = hand.lens.pixel_of(fortune.at)
+
+  <div class="pin tip" style.left="{x}px" style.top="{y}px">
+    if fortune.share is some(share) {
+      <Tinted track={fortune.track} class="figure">{words.share(share)}</Tinted>
+      <small>"of the road"</small>
+    } else {
+      <span class="figure">{words.duration(fortune.hours)}</span>
+      <small>"mean wait"</small>
+    }
+  </div>
+}
+
+view MergeSign(sign: Sign) {
+  (x, y) = hand.lens.pixel_of(sign.at)
+  (main, side) = words.short_ratio(sign.standing.ratio)
+  title = "Where the {colors.name_of(sign.track)} lane joins"
+
+  <div class="pin" style.left="{x}px" style.top="{y}px">
+    <menus.Popover
+      class="ratio plain"
+      class.idle={sign.standing.main_cars == 0 or sign.standing.side_cars == 0}
+      aria-label={title}
+      popup_label={title}
+      placement={floating.Placement { align: :center, gap: 48 }}
+    >
+      view label() {
+        "{main}:" <Tinted track={sign.track} class="figure">{side}</Tinted>
+      }
+      <RatioEditor sign={sign} title={title}/>
+    </menus.Popover>
+  </div>
+}
+
+view RatioEditor(sign: Sign, title: Str) {
+  live ratio = sign.standing.ratio
+  live rough = words.by_hand(@ratio)
+
+  fn set(wanted: Ratio) { session.wish(:set_manner(sign.track, :by_hand(wanted))) }
+
+  <div class="editor stack">
+    <h2>{title}</h2>
+    <Branch
+      name="From behind"
+      track={sign.host}
+      turns={@ratio.main}
+      setting={@rough.main}
+      cars={sign.standing.main_cars}
+      on.set={set(Ratio { ..@rough, main: value })}
+    />
+    <Branch
+      name="From the side"
+      track={sign.track}
+      turns={@ratio.side}
+      setting={@rough.side}
+      cars={sign.standing.side_cars}
+      on.set={set(Ratio { ..@rough, side: value })}
+    />
+    <div class="teeth" aria-hidden="true">
+      for k, is_side in first_turns(@ratio) key k {
+        <Tinted track={if is_side { sign.track } else { sign.host }} class.side={is_side}>
+          ""
+        </Tinted>
+      }
+    </div>
+    <div class="row">
+      <button class="small" on.click={session.wish(:set_manner(sign.track, :polite))}>
+        "One for one"
+      </button>
+    </div>
+  </div>
+}
+
+view Branch(name: Str, track: Int, turns: Int, setting: Turns, cars: Int, on.set: Turns) {
+  <Tinted track={track} class="branch">
+    <span>{name} <small>"{cars.with_noun("car", "cars")} to come"</small></span>
+    <output class="figure">{turns.with_commas()}</output>
+    <input
+      type="range"
+      aria-label="Turns {name.lower_ascii()}"
+      min="1"
+      max={words.most_turns}
+      value={setting}
+      on.input={on.set(value)}
+    />
+  </Tinted>
+}
+
+// For each of a round's first turns, whether it goes to the side lane.
+fn first_turns(ratio: Ratio) -> List<Bool> {
+  var turns = Zipper(ratio)
+  List.filled_by(teeth_shown, _ => turns.choose(true, true) == some(:side))
+}

@@ -1,0 +1,52 @@
+// How the page writes its numbers.
+import ./zipper { Ratio }
+
+// Ratios that are set by hand go up to this many turns a side.
+pub const most_turns = 16
+
+fn is_small(ratio: Ratio) -> Bool { max(ratio.main, ratio.side) <= most_turns }
+
+// The two sides of a ratio. Numbers that are too long for a sign are scaled, so that one is 1.
+pub fn short_ratio(ratio: Ratio) -> (Text, Text) {
+  if is_small(ratio) { return ("{ratio.main}", "{ratio.side}") }
+  times = F64(max(ratio.main, ratio.side)) / F64(min(ratio.main, ratio.side))
+  more = times.to_fixed(if times < 9.95 { 1 } else { 0 })
+  if ratio.main > ratio.side { (more, "1") } else { ("1", more) }
+}
+
+// A ratio that's like this one, and that could be set by hand.
+pub fn by_hand(ratio: Ratio) -> Ratio {
+  if is_small(ratio) { return ratio }
+  fewer = min(ratio.main, ratio.side)
+  Ratio {
+    main: ((ratio.main + fewer / 2) / fewer).clamp(1, most_turns),
+    side: ((ratio.side + fewer / 2) / fewer).clamp(1, most_turns),
+  }
+}
+
+// A share is written as a fraction if that's exact, as in "1/8".
+pub fn share(part: F64) -> Text {
+  parts = 1.0 / part
+  if (parts - parts.round()).abs() > 1e-6 {
+    return if part < 0.001 {
+      "<0.1%"
+    } else {
+      "{(part * 100.0).to_fixed(if part < 0.0095 { 1 } else { 0 })}%"
+    }
+  }
+
+  if parts < 1.5 { "all" } else { "1/{parts.to_fixed(0)}" }
+}
+
+pub fn duration(hours: F32) -> Text {
+  minutes = (hours * 60).round().to_int_clamped()
+  if minutes < 60 { "{minutes} min" } else { "{minutes / 60} h {(minutes % 60).zero_pad(2)}" }
+}
+
+expect short_ratio(Ratio { main: 6, side: 4 }) == ("6", "4")
+expect short_ratio(Ratio { main: 45_297, side: 4703 }) == ("9.6", "1")
+expect short_ratio(Ratio { main: 10, side: 4703 }) == ("1", "470")
+expect by_hand(Ratio { main: 45_297, side: 4703 }) == Ratio { main: 10, side: 1 }
+expect by_hand(Ratio { main: 10, side: 4703 }) == Ratio { main: 1, side: 16 }
+expect [1.0, 0.125, 0.75, 0.0042, 0.0003].map(share) == ["all", "1/8", "75%", "0.4%", "<0.1%"]
+expect duration(0.5) == "30 min" and duration(2.1) == "2 h 06"
