@@ -1,5 +1,7 @@
 // The page: the field, with its controls laid over it.
 import widgets/toasts
+import widgets/tooltips
+import ./bars
 import ./hand
 import ./session
 import ./signs
@@ -9,6 +11,8 @@ view Page() {
     <hand.Field/>
     <signs.Signs/>
     if session.has_gpu == false { <p class="no-gpu">"This page needs WebGPU."</p> }
+    <bars.Toolbar/>
+    <tooltips.Tooltips/>
     <toasts.ToastList/>
   </main>
 }

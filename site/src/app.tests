@@ -1,6 +1,7 @@
 import shading { Vec2, vec2 }
 import test_tabs { BrowserTab, TestColor, css, open_blank_tab, open_tab, wait }
 import ./lens { Lens }
+import ./marshal
 
 with test_tabs
 
@@ -124,4 +125,23 @@ test "each polite merge halves the share of the fields behind it, until its rati
   tab.click("One for one")
   wait(1s)
   expect shares(tab)[1..4] == ["1/2", "1/4", "1/8"]
+}
+
+fn is_lime(color: TestColor) -> Bool { color.g > 220 and color.r > 180 and color.b < 120 }
+
+test "the marshal's buggy goes round the merges, and leaves each field a fair share" {
+  set_time_limit(3m)
+  tab = open_world()
+  draw_frame(tab)
+  (nose, tail) = (marshal.post + vec2(12, 0), marshal.post - vec2(12, 0))
+  expect colors_along(tab, nose, tail).any(is_lime)
+
+  tab.click("Marshal")
+  wait(2s)
+  draw_frame(tab)
+  expect not colors_along(tab, nose, tail).any(is_lime)
+
+  wait(10s)
+  expect shares(tab).all(share => share is "8%" | "9%" | "10%" | "11%")
+  expect tab.attribute("Marshal", "aria-pressed") == "true"
 }

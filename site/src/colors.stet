@@ -1,5 +1,6 @@
 // The colors that mean something, for both the picture and the text around it.
-import shading { Rgb, saturate, srgb }
+import math { tau }
+import shading { Rgb, modulo, saturate, srgb }
 
 // The cars of each track have their own color, which is also its name.
 const paints: [(Str, u32); 24] = [
@@ -14,6 +15,13 @@ const paints: [(Str, u32); 24] = [
 const track_colors: List<Rgb> = paints.map(((_, code)) => srgb(code))
 
 pub fn of_track(track: Int) -> Rgb { track_colors[track.floor_mod(24)] }
+
+// Sorting tracks by this puts their colors in the order of a rainbow, from red.
+pub fn hue_of(track: Int) -> F32 { hues[track] }
+
+const hues: List<F32> = track_colors.map(color => {
+  modulo((1.732 * (color.g - color.b)).atan2(2 * color.r - color.g - color.b), F32(tau))
+})
 
 pub fn name_of(track: Int) -> Str { paints[track].0 }
 

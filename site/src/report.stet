@@ -11,12 +11,13 @@ pub data Sign { key track: Int, host: Int, at: Vec2, manner: Manner, standing: S
 // `hours` is their mean wait so far.
 pub data Fortune { key track: Int, at: Vec2, share: F64?, hours: F32 }
 
-pub data Report { signs: List<Sign> = [], fortunes: List<Fortune> = [] }
+pub data Report { signs: List<Sign> = [], fortunes: List<Fortune> = [], usual: Manner = :polite }
 
 pub fn Report.of(world: World) -> Report {
   Report {
     signs: merges.survey(world.night.traffic.road).map(standing => sign_for(standing, world)),
     fortunes: fortunes(world),
+    usual: world.usual,
   }
 }
 

@@ -1,6 +1,7 @@
 // Says where each moving car belongs. The rules only give a car a place in a queue. Here the queue
 // is cut into ranks, in which cars from the same field sit together. So each field is a stripe in
 // the plait, which is as thick as its share of the traffic.
+import ./colors
 import ./lane { Lane }
 import ./night { Night }
 import ./sketch { most_tracks }
@@ -72,10 +73,10 @@ fn slot_of(lane: Lane, k: Int, night: Night) -> Int {
   max(k, lane.queue[k].due - night.traffic.now)
 }
 
-// Seats a part of the queue in the order of the cars' homes.
+// Seats a part of the queue in the order of a rainbow, so that thin stripes don't blur to gray.
 fn Roster.seat_rank(edit self, lane: Lane, from: Int, to: Int, homes: [i32]) {
   cars = List.filled_by(to - from, k => lane.queue[from + k].car)
-  for seat, car in cars.sorted_by(car => homes[car]) {
+  for seat, car in cars.sorted_by(car => colors.hue_of(homes[car])) {
     (@lanes[car], @seats[car]) = (number_of(lane), i32(seat))
   }
 }

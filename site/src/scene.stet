@@ -4,6 +4,7 @@ import gpu
 import graphics { Frame, RenderPass }
 import shading { Vec2, black, mix, smoothstep, transparent, vec2 }
 import ./braid { Rider }
+import ./buggy { Buggy }
 import ./cars { Body }
 import ./colors
 import ./crowd
@@ -45,6 +46,12 @@ pub fn Scene.draw(self, canvas: HTMLCanvasElement, world: World, lens: Lens, str
     draw_roads(edit pass, roads.patches(world.night.tracks), light)
     @draw_parked(edit pass, homes, waits, light)
     @draw_moving(edit pass, homes, light)
+    pass.draw_quads(
+      gpu.Buffer.of([Buggy.of(world.marshal)]),
+      :premultiplied,
+      cart => cart.quad(),
+      (pixel, cart) => cart.color_at(pixel.position_2d(), light),
+    )
     draw_roads(edit pass, roads.sketch_patches(stroke, world.night.tracks), light)
   })
 

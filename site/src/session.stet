@@ -11,7 +11,7 @@ import ./world { Manner, World }
 
 const report_gap_ms = 200.0
 
-pub type Wish = draw_lane(List<Vec2>) | set_manner(track: Int, manner: Manner)
+pub type Wish = draw_lane(List<Vec2>) | set_manner(track: Int, manner: Manner) | set_all(Manner)
 
 // This is none until the browser has answered, and again for a moment if the GPU is lost.
 pub var has_gpu: Bool? = none
@@ -71,5 +71,6 @@ fn grant(edit world: World, wanted: Wish) {
   match wanted {
     :draw_lane(stroke) => world.draw_lane(stroke) catch refusal { toasts.show(refusal.advice) }
     :set_manner(track, manner) => world.set_manner(track, manner)
+    :set_all(manner) => world.set_all(manner)
   }
 }

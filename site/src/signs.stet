@@ -46,6 +46,7 @@ view MergeSign(sign: Sign) {
   <div class="pin" style.left="{x}px" style.top="{y}px">
     <menus.Popover
       class="ratio plain"
+      class.marshaled={sign.manner == :marshaled}
       class.idle={sign.standing.main_cars == 0 or sign.standing.side_cars == 0}
       aria-label={title}
       popup_label={title}
@@ -93,6 +94,9 @@ view RatioEditor(sign: Sign, title: Str) {
     <div class="row">
       <button class="small" on.click={session.wish(:set_manner(sign.track, :polite))}>
         "One for one"
+      </button>
+      <button class="small" on.click={session.wish(:set_manner(sign.track, :marshaled))}>
+        "Call the marshal"
       </button>
     </div>
   </div>

@@ -1,6 +1,7 @@
 // Everything that goes on, apart from how it's drawn.
 import shading { Vec2 }
 import ./grounds { Grounds }
+import ./marshal { Call, Marshal }
 import ./night { Night }
 import ./plans { Plan }
 import ./roster { Roster }
@@ -9,16 +10,22 @@ import ./zipper { Ratio }
 
 const ticks_per_second: F32 = 300
 
-// How a merge gets its ratio.
-pub type Manner = polite | by_hand(Ratio)
+// The marshal goes round again after a break this long, since a ratio drifts from the counts
+// whenever one branch has no car at the merge.
+const break_seconds: F32 = 20
 
-// `manners` has an entry for each track. `seconds` is the time since the page opened, and
-// `unplayed` is a fraction of a tick.
+// How a merge gets its ratio.
+pub type Manner = polite | by_hand(Ratio) | marshaled
+
+// `manners` has an entry for each track, and a new track's is `usual`. `seconds` is the time since
+// the page opened, and `unplayed` is a fraction of a tick.
 pub type World {
   pub readonly grounds: Grounds,
   pub readonly night: Night,
   pub readonly roster: Roster,
   pub readonly manners: List<Manner>,
+  pub readonly usual: Manner = :polite,
+  pub readonly marshal: Marshal = Marshal(),
   pub readonly seconds: F32 = 0,
   unplayed: F32 = 0,
 }
@@ -27,34 +34,52 @@ pub fn World.new() -> World {
   land = Grounds()
   tracks = Plan.fishbone.tracks(land.road)
   World {
-    manners: List.filled(tracks.size, :polite),
     night: Night(land.spots, tracks),
     roster: Roster(land.spots.size),
+    manners: List.filled(tracks.size, :polite),
     grounds: land,
   }
 }
 
 // Returns how many ticks that was.
-pub fn World.step(edit self, seconds: F32) -> F32 {
+pub fn World.step(edit self, seconds: F32) -> ignorable F32 {
   ticks = seconds * ticks_per_second
   @seconds += seconds
   @unplayed += ticks
   @night.play(@unplayed.to_int_clamped())
   @unplayed -= @unplayed.floor()
+  if @marshal.idle_seconds > break_seconds { @recall_marshal() }
+  if @marshal.step(seconds) is some(track) { @night.set_ratio(track, :by_count) }
   @roster.update(@night)
   ticks
 }
 
-// Opens a lane along the stroke, without stopping the traffic.
+// Opens a lane along the stroke, without stopping the traffic. That changes the counts behind the
+// other merges, so the marshal has to go round again.
 pub fn World.draw_lane(edit self, stroke: [Vec2]) {
   @night.open(sketch.track_from(stroke, @night.tracks), @grounds.spots)
-  @manners.push(:polite)
+  @manners.push(@usual)
+  @recall_marshal()
 }
 
+fn World.recall_marshal(edit self) {
+  for track in 1..@manners.size {
+    if @manners[track] == :marshaled { @set_manner(track, :marshaled) }
+  }
+}
+
+// A marshaled merge keeps its old ratio until the marshal has been there.
 pub fn World.set_manner(edit self, track: Int, manner: Manner) {
   @manners[track] = manner
+  @marshal.cancel(track)
   match manner {
     :polite => @night.set_ratio(track, :given(zipper.one_for_one))
     :by_hand(ratio) => @night.set_ratio(track, :given(ratio))
+    :marshaled => @marshal.call(Call { track, at: @night.tracks[track].path.points[0] })
   }
+}
+
+pub fn World.set_all(edit self, manner: Manner) {
+  @usual = manner
+  for track in 1..@manners.size { @set_manner(track, manner) }
 }
