@@ -1,17 +1,17 @@
 // The page: the field, with its controls laid over it.
 import widgets/toasts
 import widgets/tooltips
-import ./bars
+import ./toolbar
 import ./hand
 import ./session
 import ./signs
 
 view Page() {
-  <main class="dark">
+  <main class="dark" on.keydown={toolbar.press(event)}>
     <hand.Field/>
     <signs.Signs/>
     if session.has_gpu == false { <p class="no-gpu">"This page needs WebGPU."</p> }
-    <bars.Toolbar/>
+    <toolbar.Toolbar/>
     <tooltips.Tooltips/>
     <toasts.ToastList/>
   </main>

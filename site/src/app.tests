@@ -145,3 +145,23 @@ test "the marshal's buggy goes round the merges, and leaves each field a fair sh
   expect shares(tab).all(share => share is "8%" | "9%" | "10%" | "11%")
   expect tab.attribute("Marshal", "aria-pressed") == "true"
 }
+
+test "the menu changes the lanes, and keys work the toolbar" {
+  set_time_limit(3m)
+  tab = open_world()
+  for (item, merges) in [
+    ("River delta", 13),
+    ("Start again without the last lane", 12),
+    ("Just the road", 0),
+  ] {
+    tab.click("Lanes")
+    tab.click(item)
+    wait(1s)
+    expect tab.count(css(".ratio")) == merges
+  }
+
+  expect shares(tab) == ["all"]
+  tab.press("1")
+  wait(1s)
+  expect tab.attribute("Pause", "aria-pressed") == "true"
+}

@@ -29,6 +29,8 @@ pub fn Marshal.call(edit self, call: Call) {
 
 pub fn Marshal.cancel(edit self, track: Int) { @calls.retain(call => call.track != track) }
 
+pub fn Marshal.cancel_all(edit self) { @calls.clear() }
+
 // Answers the nearest call first. When a count is finished, this returns the merge's track.
 pub fn Marshal.step(edit self, seconds: F32) -> Int? {
   call = @calls.min_by(other => (other.at - @at).length())

@@ -2,7 +2,7 @@
 import shading { Vec2 }
 import ./merges { Standing }
 import ./track { Track }
-import ./world { Manner, World }
+import ./world { Manner, Pace, World }
 
 // The sign for the merge where `track` joins `host`.
 pub data Sign { key track: Int, host: Int, at: Vec2, manner: Manner, standing: Standing }
@@ -11,13 +11,19 @@ pub data Sign { key track: Int, host: Int, at: Vec2, manner: Manner, standing: S
 // `hours` is their mean wait so far.
 pub data Fortune { key track: Int, at: Vec2, share: F64?, hours: F32 }
 
-pub data Report { signs: List<Sign> = [], fortunes: List<Fortune> = [], usual: Manner = :polite }
+pub data Report {
+  signs: List<Sign> = [],
+  fortunes: List<Fortune> = [],
+  usual: Manner = :polite,
+  pace: Pace = :steady,
+}
 
 pub fn Report.of(world: World) -> Report {
   Report {
     signs: merges.survey(world.night.traffic.road).map(standing => sign_for(standing, world)),
     fortunes: fortunes(world),
     usual: world.usual,
+    pace: world.pace,
   }
 }
 

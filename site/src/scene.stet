@@ -16,14 +16,23 @@ import ./night { still_parked }
 import ./roads
 import ./world { World }
 
-pub type Scene { spots: gpu.Buffer<Spot>, riders: gpu.Buffer<Rider> }
+// `night_number` says which night the riders belong to.
+pub type Scene { spots: gpu.Buffer<Spot>, riders: gpu.Buffer<Rider>, night_number: Int? = none }
 
 pub fn Scene.new(land: Grounds) -> Scene {
   Scene { spots: gpu.Buffer.of(land.spots), riders: braid.parked_riders(land.spots) }
 }
 
+// In a night's first frame, the cars go straight to their places.
 pub fn Scene.follow(edit self, world: World, ticks: F32) {
-  braid.follow(edit @riders, @spots, world.roster, world.night.tracks, ticks)
+  is_first = replace(edit @night_number, world.night_number) != world.night_number
+  braid.follow(
+    edit @riders,
+    @spots,
+    world.roster,
+    world.night.tracks,
+    if is_first { 1000 } else { ticks },
+  )
 }
 
 pub fn Scene.draw(self, canvas: HTMLCanvasElement, world: World, lens: Lens, stroke: [Vec2]) {

@@ -5,13 +5,21 @@ import graphics
 import shading { Vec2 }
 import widgets/toasts
 import ./hand
+import ./plans { Plan }
 import ./report { Report }
 import ./scene { Scene }
-import ./world { Manner, World }
+import ./world { Manner, Pace, World }
 
 const report_gap_ms = 200.0
 
-pub type Wish = draw_lane(List<Vec2>) | set_manner(track: Int, manner: Manner) | set_all(Manner)
+pub type Wish =
+  | draw_lane(List<Vec2>)
+  | set_manner(track: Int, manner: Manner)
+  | set_all(Manner)
+  | set_pace(Pace)
+  | start_night
+  | remove_last_lane
+  | use_plan(Plan)
 
 // This is none until the browser has answered, and again for a moment if the GPU is lost.
 pub var has_gpu: Bool? = none
@@ -70,7 +78,12 @@ fn show(edit world: World, canvas: HTMLCanvasElement) {
 fn grant(edit world: World, wanted: Wish) {
   match wanted {
     :draw_lane(stroke) => world.draw_lane(stroke) catch refusal { toasts.show(refusal.advice) }
-    :set_manner(track, manner) => world.set_manner(track, manner)
+    // The lane may have been removed since its sign was drawn.
+    :set_manner(track, manner) => if track < world.manners.size { world.set_manner(track, manner) }
     :set_all(manner) => world.set_all(manner)
+    :set_pace(pace) => world.pace = pace
+    :start_night => world.start_night()
+    :remove_last_lane => world.remove_last_lane()
+    :use_plan(plan) => world.use_plan(plan)
   }
 }

@@ -6,9 +6,15 @@ import ./night { Night }
 import ./plans { Plan }
 import ./roster { Roster }
 import ./sketch
+import ./track { Track }
 import ./zipper { Ratio }
 
-const ticks_per_second: F32 = 300
+pub table Pace | label: Str | ticks_per_second: F32 {
+  paused       | "Pause"    | 0
+  slow         | "Slow"     | 30
+  steady       | "Steady"   | 300
+  fast         | "Fast"     | 1200
+}
 
 // The marshal goes round again after a break this long, since a ratio drifts from the counts
 // whenever one branch has no car at the merge.
@@ -26,6 +32,8 @@ pub type World {
   pub readonly manners: List<Manner>,
   pub readonly usual: Manner = :polite,
   pub readonly marshal: Marshal = Marshal(),
+  pub pace: Pace = :steady,
+  pub readonly night_number: Int = 1,
   pub readonly seconds: F32 = 0,
   unplayed: F32 = 0,
 }
@@ -43,7 +51,7 @@ pub fn World.new() -> World {
 
 // Returns how many ticks that was.
 pub fn World.step(edit self, seconds: F32) -> ignorable F32 {
-  ticks = seconds * ticks_per_second
+  ticks = seconds * @pace.ticks_per_second
   @seconds += seconds
   @unplayed += ticks
   @night.play(@unplayed.to_int_clamped())
@@ -82,4 +90,27 @@ pub fn World.set_manner(edit self, track: Int, manner: Manner) {
 pub fn World.set_all(edit self, manner: Manner) {
   @usual = manner
   for track in 1..@manners.size { @set_manner(track, manner) }
+}
+
+// Parks all the cars again, with the same lanes and the same manners.
+pub fn World.start_night(edit self) { @start_night_on(@night.tracks) }
+
+// Cars may be on the lane that's removed, so the night has to start again.
+pub fn World.remove_last_lane(edit self) {
+  if @night.tracks.size > 1 { @start_night_on(@night.tracks[..@night.tracks.size - 1]) }
+}
+
+pub fn World.use_plan(edit self, plan: Plan) {
+  tracks = plan.tracks(@grounds.road)
+  @manners = List.filled(tracks.size, @usual)
+  @start_night_on(tracks)
+}
+
+fn World.start_night_on(edit self, take tracks: List<Track>) {
+  @night = Night(@grounds.spots, tracks)
+  @night_number += 1
+  @roster = Roster(@grounds.spots.size)
+  @manners.truncate(tracks.size)
+  @marshal.cancel_all()
+  for track in 1..tracks.size { @set_manner(track, @manners[track]) }
 }

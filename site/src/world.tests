@@ -46,3 +46,31 @@ test "a new lane has the marshal count again, but not where the ratio was set by
   expect standing(world, 4).ratio == Ratio { main: 5, side: 2 }
   expect merges.survey(world.night.traffic.road).all(at => at.track == 4 or is_fair(at))
 }
+
+test "a new night keeps the lanes and their ratios, and parks the cars again" {
+  var world = World()
+  world.set_manner(4, :by_hand(Ratio { main: 5, side: 2 }))
+  run_for(edit world, 20)
+  world.start_night()
+  expect world.night.traffic.now == 0 and world.night.traffic.gone.is_empty()
+  expect world.night.tracks.size == 11 and standing(world, 4).ratio == Ratio { main: 5, side: 2 }
+}
+
+test "lanes can be removed until only the road is left, even while the marshal is on the way" {
+  var world = World()
+  world.set_all(:marshaled)
+  for _ in 0..12 {
+    world.remove_last_lane()
+    world.step(0.1)
+  }
+
+  expect world.night.tracks.size == 1 and not world.marshal.is_busy()
+}
+
+test "each pace plays its own number of ticks" {
+  var world = World()
+  world.pace = each(Pace.paused, Pace.slow, Pace.steady, Pace.fast)
+  before = world.night.traffic.now
+  for _ in 0..64 { world.step(1.0 / 64.0) }
+  expect F32(world.night.traffic.now - before) == world.pace.ticks_per_second
+}
