@@ -3,6 +3,7 @@
 import widgets/floating
 import widgets/menus
 import ./colors
+import ./elbow_room
 import ./hand
 import ./report { Fortune, Sign }
 import ./session
@@ -12,9 +13,11 @@ import ./zipper { Ratio, Turns, Zipper }
 const teeth_shown = 26
 
 pub view Signs() {
+  live centers = elbow_room.spread(session.news.signs.map(sign => hand.lens.pixel_of(sign.at)))
+
   <div class="signs">
     for fortune in session.news.fortunes { <TipSign fortune={fortune}/> }
-    for sign in session.news.signs { <MergeSign sign={sign}/> }
+    for k, sign in session.news.signs { <MergeSign sign={sign} center={@centers[k]}/> }
   </div>
 }
 
@@ -38,8 +41,8 @@ view TipSign(fortune: Fortune) {
   </div>
 }
 
-view MergeSign(sign: Sign) {
-  (x, y) = hand.lens.pixel_of(sign.at)
+view MergeSign(sign: Sign, center: (F64, F64)) {
+  (x, y) = center
   (main, side) = words.short_ratio(sign.standing.ratio)
   title = "Where the {colors.name_of(sign.track)} lane joins"
 
