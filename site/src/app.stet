@@ -3,6 +3,7 @@ import widgets/toasts
 import widgets/tooltips
 import ./toolbar
 import ./hand
+import ./header
 import ./session
 import ./signs
 
@@ -11,6 +12,7 @@ view Page() {
     <hand.Field/>
     <signs.Signs/>
     if session.has_gpu == false { <p class="no-gpu">"This page needs WebGPU."</p> }
+    <header.Header/>
     <toolbar.Toolbar/>
     <tooltips.Tooltips/>
     <toasts.ToastList/>

@@ -1,5 +1,5 @@
 import shading { Vec2, vec2 }
-import test_tabs { BrowserTab, TestColor, css, open_blank_tab, open_tab, wait }
+import test_tabs { BrowserTab, TestColor, css, open_blank_tab, open_tab, role, wait }
 import ./lens { Lens }
 import ./marshal
 
@@ -50,6 +50,7 @@ fn is_dark(color: TestColor) -> Bool { max(color.r, max(color.g, color.b)) < 75 
 test "cars wait in their fields, weave down the road, and leave the grass colored by their wait" {
   set_time_limit(3m)
   tab = open_world()
+  tab.click("New night")
   draw_frame(tab)
   front_field = vec2(70, 400)
   (near_verge, far_verge) = (vec2(1200, 915), vec2(1260, 950))
@@ -132,6 +133,7 @@ fn is_lime(color: TestColor) -> Bool { color.g > 220 and color.r > 180 and color
 test "the marshal's buggy goes round the merges, and leaves each field a fair share" {
   set_time_limit(3m)
   tab = open_world()
+  tab.click("New night")
   draw_frame(tab)
   (nose, tail) = (marshal.post + vec2(12, 0), marshal.post - vec2(12, 0))
   expect colors_along(tab, nose, tail).any(is_lime)
@@ -164,4 +166,26 @@ test "the menu changes the lanes, and keys work the toolbar" {
   tab.press("1")
   wait(1s)
   expect tab.attribute("Pause", "aria-pressed") == "true"
+}
+
+fn is_violet(color: TestColor) -> Bool { color.g + 40 < min(color.r, color.b) }
+
+test "a polite night ends with the back fields violet, and the next one has a marshal" {
+  set_time_limit(4m)
+  tab = open_world()
+  expect tab.texts(css(".clock time")) == ["21:57"]
+  expect tab.texts(css(".clock small")) == ["50,000 still to leave"]
+
+  tab.click("Fast")
+  wait(45s)
+  draw_frame(tab)
+  expect tab.texts(role(:status))[0]
+    == "Everyone's out. The lime cars waited 4 h 13 longer than the red ones."
+  expect tab.texts(css(".tonight")) == ["33 min to 4 h 46"] and shares(tab)[1] == "33 min"
+  expect colors_along(tab, vec2(1420, 790), vec2(1480, 800)).all(is_violet)
+  expect colors_along(tab, vec2(70, 400), vec2(90, 420)).all(is_green)
+
+  wait(20s)
+  expect tab.texts(css(".last-night")) == ["33 min to 4 h 46"]
+  expect tab.attribute("Marshal", "aria-pressed") == "true"
 }

@@ -16,6 +16,10 @@ pub data Report {
   fortunes: List<Fortune> = [],
   usual: Manner = :polite,
   pace: Pace = :steady,
+  hours: F32 = 0,
+  gone: Int = 0,
+  seconds_to_next: Int? = none,
+  last_night: List<F32> = [],
 }
 
 pub fn Report.of(world: World) -> Report {
@@ -24,6 +28,10 @@ pub fn Report.of(world: World) -> Report {
     fortunes: fortunes(world),
     usual: world.usual,
     pace: world.pace,
+    hours: world.night.hours(),
+    gone: world.night.traffic.gone.size,
+    seconds_to_next: world.seconds_to_next_night().map(seconds => seconds.ceil().to_int_clamped()),
+    last_night: world.last_night,
   }
 }
 

@@ -35,7 +35,7 @@ view TipSign(fortune: Fortune) {
       <Tinted track={fortune.track} class="figure">{words.share(share)}</Tinted>
       <small>"of the road"</small>
     } else {
-      <span class="figure">{words.duration(fortune.hours)}</span>
+      <Tinted track={fortune.track} class="figure">{words.duration(fortune.hours)}</Tinted>
       <small>"mean wait"</small>
     }
   </div>

@@ -43,6 +43,18 @@ pub fn duration(hours: F32) -> Text {
   if minutes < 60 { "{minutes} min" } else { "{minutes / 60} h {(minutes % 60).zero_pad(2)}" }
 }
 
+// From the shortest of some waits to the longest.
+pub fn range(waits: [F32]) -> Text {
+  (least, most) = (duration(waits.min() else 0), duration(waits.max() else 0))
+  if least == most { least } else { "{least} to {most}" }
+}
+
+// The show ends at half past nine.
+pub fn time_of_night(hours: F32) -> Text {
+  minutes = 21 * 60 + 30 + (hours * 60).to_int_clamped()
+  "{(minutes / 60 % 24).zero_pad(2)}:{(minutes % 60).zero_pad(2)}"
+}
+
 expect short_ratio(Ratio { main: 6, side: 4 }) == ("6", "4")
 expect short_ratio(Ratio { main: 45_297, side: 4703 }) == ("9.6", "1")
 expect short_ratio(Ratio { main: 10, side: 4703 }) == ("1", "470")
@@ -50,3 +62,5 @@ expect by_hand(Ratio { main: 45_297, side: 4703 }) == Ratio { main: 10, side: 1 
 expect by_hand(Ratio { main: 10, side: 4703 }) == Ratio { main: 1, side: 16 }
 expect [1.0, 0.125, 0.75, 0.0042, 0.0003].map(share) == ["all", "1/8", "75%", "0.4%", "<0.1%"]
 expect duration(0.5) == "30 min" and duration(2.1) == "2 h 06"
+expect range([2.5, 0.25, 1]) == "15 min to 2 h 30" and range([1]) == "1 h 00"
+expect time_of_night(0) == "21:30" and time_of_night(3.25) == "00:45"

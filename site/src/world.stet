@@ -20,11 +20,19 @@ pub table Pace | label: Str | ticks_per_second: F32 {
 // whenever one branch has no car at the merge.
 const break_seconds: F32 = 20
 
+// The first night is this many ticks old when the page opens, so that there's a braid to see.
+const head_start = 3000
+
+// The empty fields are shown for this long before the next night begins.
+const morning_seconds: F32 = 20
+
 // How a merge gets its ratio.
 pub type Manner = polite | by_hand(Ratio) | marshaled
 
 // `manners` has an entry for each track, and a new track's is `usual`. `seconds` is the time since
-// the page opened, and `unplayed` is a fraction of a tick.
+// the page opened, and `unplayed` is a fraction of a tick. `last_night` has the fields' mean waits
+// on the last night that was played to its end, and `morning` is the time since this one's end.
+// Until someone sets a merge, the world `is_touring`, and has a marshal on every other night.
 pub type World {
   pub readonly grounds: Grounds,
   pub readonly night: Night,
@@ -35,14 +43,19 @@ pub type World {
   pub pace: Pace = :steady,
   pub readonly night_number: Int = 1,
   pub readonly seconds: F32 = 0,
+  pub readonly last_night: List<F32> = [],
   unplayed: F32 = 0,
+  morning: F32 = 0,
+  is_touring: Bool = true,
 }
 
 pub fn World.new() -> World {
   land = Grounds()
   tracks = Plan.fishbone.tracks(land.road)
+  var night = Night(land.spots, tracks)
+  night.play(head_start)
   World {
-    night: Night(land.spots, tracks),
+    night,
     roster: Roster(land.spots.size),
     manners: List.filled(tracks.size, :polite),
     grounds: land,
@@ -58,8 +71,25 @@ pub fn World.step(edit self, seconds: F32) -> ignorable F32 {
   @unplayed -= @unplayed.floor()
   if @marshal.idle_seconds > break_seconds { @recall_marshal() }
   if @marshal.step(seconds) is some(track) { @night.set_ratio(track, :by_count) }
+  if @night.traffic.is_over() and @pace != :paused { @pass_morning(seconds) }
   @roster.update(@night)
   ticks
+}
+
+fn World.pass_morning(edit self, seconds: F32) {
+  @morning += seconds
+  if @morning < morning_seconds { return }
+  if @is_touring {
+    @usual = if @usual == :polite { :marshaled } else { :polite }
+    @manners.fill(@usual)
+  }
+
+  @start_night()
+}
+
+// This is none until the last car has gone.
+pub fn World.seconds_to_next_night(self) -> F32? {
+  if @night.traffic.is_over() { morning_seconds - @morning } else { none }
 }
 
 // Opens a lane along the stroke, without stopping the traffic. That changes the counts behind the
@@ -72,15 +102,20 @@ pub fn World.draw_lane(edit self, stroke: [Vec2]) {
 
 fn World.recall_marshal(edit self) {
   for track in 1..@manners.size {
-    if @manners[track] == :marshaled { @set_manner(track, :marshaled) }
+    if @manners[track] == :marshaled { @apply_manner(track) }
   }
 }
 
-// A marshaled merge keeps its old ratio until the marshal has been there.
 pub fn World.set_manner(edit self, track: Int, manner: Manner) {
+  @is_touring = false
   @manners[track] = manner
+  @apply_manner(track)
+}
+
+// A marshaled merge keeps its old ratio until the marshal has been there.
+fn World.apply_manner(edit self, track: Int) {
   @marshal.cancel(track)
-  match manner {
+  match @manners[track] {
     :polite => @night.set_ratio(track, :given(zipper.one_for_one))
     :by_hand(ratio) => @night.set_ratio(track, :given(ratio))
     :marshaled => @marshal.call(Call { track, at: @night.tracks[track].path.points[0] })
@@ -88,7 +123,7 @@ pub fn World.set_manner(edit self, track: Int, manner: Manner) {
 }
 
 pub fn World.set_all(edit self, manner: Manner) {
-  @usual = manner
+  (@usual, @is_touring) = (manner, false)
   for track in 1..@manners.size { @set_manner(track, manner) }
 }
 
@@ -107,10 +142,12 @@ pub fn World.use_plan(edit self, plan: Plan) {
 }
 
 fn World.start_night_on(edit self, take tracks: List<Track>) {
+  if @night.traffic.is_over() { @last_night = @night.mean_waits().filter_map(hours => hours) }
+  @morning = 0
   @night = Night(@grounds.spots, tracks)
   @night_number += 1
   @roster = Roster(@grounds.spots.size)
   @manners.truncate(tracks.size)
   @marshal.cancel_all()
-  for track in 1..tracks.size { @set_manner(track, @manners[track]) }
+  for track in 1..tracks.size { @apply_manner(track) }
 }

@@ -17,7 +17,6 @@ fn is_fair(at: Standing) -> Bool {
 
 test "the marshal sets each merge on getting there, and then goes home" {
   var world = World()
-  run_for(edit world, 5)
   world.set_all(:marshaled)
   run_for(edit world, 2)
   expect is_fair(standing(world, 1)) and standing(world, 10).ratio == zipper.one_for_one
@@ -30,6 +29,7 @@ test "the marshal sets each merge on getting there, and then goes home" {
 test "a count that was taken before the lanes had filled is put right on the next round" {
   var world = World()
   world.set_all(:marshaled)
+  world.start_night()
   run_for(edit world, 15)
   expect not is_fair(standing(world, 1))
   run_for(edit world, 25)
@@ -73,4 +73,25 @@ test "each pace plays its own number of ticks" {
   before = world.night.traffic.now
   for _ in 0..64 { world.step(1.0 / 64.0) }
   expect F32(world.night.traffic.now - before) == world.pace.ticks_per_second
+}
+
+fn play_through_morning(edit world: World) {
+  night_number = world.night_number
+  while world.night_number == night_number { world.step(2) }
+}
+
+test "left alone, the world has a marshal on every other night" {
+  var world = World()
+  play_through_morning(edit world)
+  expect world.manners.all(manner => manner == :marshaled) and world.last_night.size == 11
+  play_through_morning(edit world)
+  expect world.manners.all(manner => manner == :polite)
+}
+
+test "once someone has set a merge, the next night leaves them all as they were" {
+  var world = World()
+  world.set_manner(4, :by_hand(Ratio { main: 5, side: 2 }))
+  manners = world.manners
+  play_through_morning(edit world)
+  expect world.manners == manners
 }
