@@ -170,6 +170,19 @@ test "the menu changes the lanes, and keys work the toolbar" {
 
 fn is_violet(color: TestColor) -> Bool { color.g + 40 < min(color.r, color.b) }
 
+fn brightness(color: TestColor) -> Int { color.r + color.g + color.b }
+
+test "the festival has a striped big top, and the woods have sunny sides and shadows" {
+  set_time_limit(3m)
+  tab = open_world()
+  draw_frame(tab)
+  big_top = colors_along(tab, vec2(1630, 90), vec2(1674, 90))
+  expect big_top.count(is_red) >= 2 and big_top.count(color => color.g > 140) >= 2
+
+  woods = colors_along(tab, vec2(500, 1030), vec2(1100, 1030)).map(brightness).sorted()
+  expect woods[11] - woods[0] > 50
+}
+
 test "a polite night ends with the back fields violet, and the next one has a marshal" {
   set_time_limit(4m)
   tab = open_world()

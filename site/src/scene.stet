@@ -14,13 +14,23 @@ import ./lens { Lens }
 import ./light { Light }
 import ./night { still_parked }
 import ./roads
+import ./scenery { Scenery }
 import ./world { World }
 
 // `night_number` says which night the riders belong to.
-pub type Scene { spots: gpu.Buffer<Spot>, riders: gpu.Buffer<Rider>, night_number: Int? = none }
+pub type Scene {
+  spots: gpu.Buffer<Spot>,
+  riders: gpu.Buffer<Rider>,
+  scenery: Scenery,
+  night_number: Int? = none,
+}
 
 pub fn Scene.new(land: Grounds) -> Scene {
-  Scene { spots: gpu.Buffer.of(land.spots), riders: braid.parked_riders(land.spots) }
+  Scene {
+    spots: gpu.Buffer.of(land.spots),
+    riders: braid.parked_riders(land.spots),
+    scenery: Scenery(land),
+  }
 }
 
 // In a night's first frame, the cars go straight to their places.
@@ -52,9 +62,11 @@ pub fn Scene.draw(self, canvas: HTMLCanvasElement, world: World, lens: Lens, str
     pass.camera = lens.camera()
     pass.fill(pixel => grass.color_at(pixel, map, light))
     grass.draw_patches(edit pass, @spots, waits, light)
+    @scenery.draw_below(edit pass, light)
     draw_roads(edit pass, roads.patches(world.night.tracks), light)
     @draw_parked(edit pass, homes, waits, light)
     @draw_moving(edit pass, homes, light)
+    @scenery.draw_above(edit pass, light)
     pass.draw_quads(
       gpu.Buffer.of([Buggy.of(world.marshal)]),
       :premultiplied,
@@ -96,7 +108,7 @@ fn Scene.draw_parked(
         cars.parked(try @spots.items().get(car), car, colors.of_track(try homes.items().get(car)))
       (body.quad(light), body)
     },
-    (place, body) => body.color_at(place, light, light.sky * 0.5),
+    (place, body) => body.color_at(place, light, light.sky * 0.42),
   )
 }
 

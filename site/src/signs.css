@@ -1,6 +1,6 @@
 .signs { position: fixed; inset: 0; overflow: clip; pointer-events: none; }
 .pin { position: absolute; translate: -50% -50%; white-space: nowrap; }
-.figure { color: var(--tint, inherit); font-weight: 700; font-variant-numeric: tabular-nums; }
+.figure { color: color-mix(in srgb, var(--tint) 78%, white); font-weight: 700; font-variant-numeric: tabular-nums; }
 
 .tip { display: grid; justify-items: center; padding: 3px 8px; border-radius: 8px; line-height: 1.1; color: white; background: #060d0cb8; }
 .tip .figure { font-size: 15px; }
