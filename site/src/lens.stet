@@ -9,9 +9,6 @@ pub const most_zoom = 12.0
 // This many meters of country show beyond the grounds.
 const margin: F32 = 10
 
-// The bars along the top and the bottom take about this many pixels between them.
-const bars_height = 130.0
-
 // The window's size is in CSS pixels.
 pub data Lens { width: F64 = 1280.0, height: F64 = 800.0, zoom: Zoom = Zoom.new() }
 
@@ -28,9 +25,14 @@ fn Lens.down(self) -> Extent { Extent.new(@height, @height) }
 
 fn Lens.size(self) -> Vec2 { vec2(F32(@width), F32(@height)) }
 
+// How many pixels the bars along the top and the bottom take. They wrap in a narrow window.
+fn Lens.bars_height(self) -> F64 {
+  if @width <= 900.0 { 210.0 } else { 130.0 }
+}
+
 // How many meters the window covers each way, when it isn't zoomed in.
 fn Lens.reach(self) -> Vec2 {
-  room = vec2(F32(@width), F32(max(@height - bars_height, @height * 0.7)))
+  room = vec2(F32(@width), F32(max(@height - @bars_height(), @height * 0.7)))
   needed = @turn(grounds.bounds.size() + margin * 2) / room
   @size() * max(needed.x, needed.y)
 }

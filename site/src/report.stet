@@ -1,5 +1,6 @@
 // What the page says about the world, which is worked out a few times a second.
-import shading { Vec2 }
+import shading { Vec2, vec2 }
+import ./grounds
 import ./merges { Standing }
 import ./track { Track }
 import ./world { Manner, Pace, World }
@@ -45,7 +46,7 @@ fn sign_for(standing: Standing, world: World) -> Sign {
   Sign {
     track: standing.track,
     host: junction.track,
-    at: center - upstream.perpendicular() * (side * (host.gauge.half_width + 17)),
+    at: in_sight(center - upstream.perpendicular() * (side * (host.gauge.half_width + 17))),
     manner: world.manners[standing.track],
     standing,
   }
@@ -68,5 +69,11 @@ fn fortunes(world: World) -> List<Fortune> {
 }
 
 fn beyond_tip(track: Track) -> Vec2 {
-  track.path.at(track.path.length + track.gauge.half_width + 44).0
+  in_sight(track.path.at(track.path.length + track.gauge.half_width + 44).0)
+}
+
+// A sign at the very edge of the grounds would be cut off by the window.
+fn in_sight(place: Vec2) -> Vec2 {
+  margin = vec2(35, 0)
+  place.max(grounds.bounds.low + margin).min(grounds.bounds.high - margin)
 }

@@ -16,6 +16,9 @@ const merge_gap: F32 = 50
 // A lane has to end at least this many meters from the edge of any other.
 const shortest: F32 = 40
 
+// A stroke meets a track when it comes within this many meters of its edge.
+const meeting_gap: F32 = 30
+
 pub table Refusal | advice: Str {
   too_short       | "Draw a longer lane, out into the parked cars."
   crowded         | "There's no room for another merge there."
@@ -35,23 +38,30 @@ fn neighbor_of(place: Vec2, tracks: [Track]) -> Neighbor {
   all.min_by(neighbor => neighbor.offset.away) else panic("there's always a road")
 }
 
-// The stroke may go either way. Its end that's farther from the other tracks becomes the tip, and
-// from there it's followed until it meets one. If it never does, it's carried on to the nearest.
+fn clearance(place: Vec2, tracks: [Track]) -> F32 { neighbor_of(place, tracks).offset.away }
+
+// The stroke is followed from its tip until it meets a track. If it never does, it's carried on to
+// the nearest.
 pub fn track_from(stroke: [Vec2], tracks: [Track]) -> Track {
   if tracks.size >= most_tracks { fail Refusal.too_many }
   if stroke.is_empty() { fail Refusal.too_short }
 
-  var points = Path.through(stroke.map(point => grounds.bounds.nearest(point)), 0).points
-  clearance = neighbor_of(points[0], tracks).offset.away
-  last_clearance = neighbor_of(points[points.size - 1], tracks).offset.away
-  if max(clearance, last_clearance) < shortest { fail Refusal.too_short }
-  if last_clearance > clearance { points.reverse() }
-
-  if points.find_where(point => neighbor_of(point, tracks).offset.away < 30) is some(meeting) {
+  var points = from_tip(stroke, tracks)
+  if points.find_where(point => clearance(point, tracks) < meeting_gap) is some(meeting) {
     points.truncate(meeting + 1)
   }
 
   joining(points.reversed(), neighbor_of(points[points.size - 1], tracks), tracks)
+}
+
+// A stroke may go either way, and its tip is the end that's farther from the other tracks. If both
+// ends are on tracks, the tip is where it first gets clear of them.
+fn from_tip(stroke: [Vec2], tracks: [Track]) -> List<Vec2> {
+  line = Path.through(stroke.map(point => grounds.bounds.nearest(point)), 0)
+  is_outward = clearance(line.end(), tracks) > max(clearance(line.points[0], tracks), shortest)
+  points = if is_outward { line.points.reversed() } else { line.points }
+  tip = points.find_where(point => clearance(point, tracks) >= shortest) else fail Refusal.too_short
+  points[tip..]
 }
 
 // `points` run from beside the neighbor out to the tip.
@@ -71,7 +81,7 @@ fn joining(points: [Vec2], neighbor: Neighbor, tracks: [Track]) -> Track {
   }
 }
 
-// The place on a track that's nearest to `wanted` and has room for a merge.
+// The place on a track that's nearest to `wanted` and has room for a merge, in sight.
 fn free_place(track: Int, wanted: F32, tracks: [Track]) -> F32? {
   host = tracks[track]
   taken = tracks
@@ -82,5 +92,6 @@ fn free_place(track: Int, wanted: F32, tracks: [Track]) -> F32? {
     .filled_by(33, k => wanted + F32(k - 16) * 5)
     .filter(along => host.stop_line + merge_gap <= along <= host.path.length - merge_gap / 2)
     .filter(along => taken.all(other => (other - along).abs() >= merge_gap))
+    .filter(along => grounds.bounds.has(host.path.at(along).0))
     .min_by(along => (along - wanted).abs())
 }

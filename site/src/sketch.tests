@@ -29,6 +29,12 @@ test "a lane joins the first track that it meets" {
   expect second.junction?.track == 1
 }
 
+test "a stroke from one track to another makes a lane that joins the second" {
+  first = track_from([vec2(600, 100), vec2(600, 400)], [road()])
+  second = track_from([vec2(600, 200), vec2(900, 200), vec2(900, 400)], [road(), first])
+  expect second.junction?.track == 0 and 645 < second.tip().x < 660
+}
+
 test "merges keep apart, until there's no room for more" {
   var tracks: List<Track> = [road(), track_from([vec2(600, 100), vec2(600, 400)], [road()])]
   tracks.push(track_from([vec2(600, 700), vec2(600, 400)], tracks))
