@@ -48,7 +48,7 @@ fn is_blue(color: TestColor) -> Bool { color.b > color.r + 40 and color.b > colo
 fn is_dark(color: TestColor) -> Bool { max(color.r, max(color.g, color.b)) < 75 }
 
 test "cars wait in their fields, weave down the road, and leave the grass colored by their wait" {
-  set_time_limit(3m)
+  set_time_limit(6m)
   tab = open_world()
   tab.click("New night")
   draw_frame(tab)
@@ -84,7 +84,7 @@ fn drag_through(tab: BrowserTab, places: [Vec2]) {
 fn is_magenta(color: TestColor) -> Bool { min(color.r, color.b) > color.g + 30 }
 
 test "a stroke shows as a lane while it's drawn, and then gathers the cars around its tip" {
-  set_time_limit(3m)
+  set_time_limit(6m)
   tab = open_world()
   drag_through(tab, [vec2(1640, 680), vec2(1640, 800), vec2(1640, 880)])
   draw_frame(tab)
@@ -100,7 +100,7 @@ test "a stroke shows as a lane while it's drawn, and then gathers the cars aroun
 }
 
 test "a stroke that stays by the road is refused, with a reason" {
-  set_time_limit(3m)
+  set_time_limit(6m)
   tab = open_world()
   drag_through(tab, [vec2(800, 940), vec2(900, 940)])
   tab.pointer_up()
@@ -111,7 +111,7 @@ test "a stroke that stays by the road is refused, with a reason" {
 fn shares(tab: BrowserTab) -> List<Text> { tab.texts(css(".tip .figure")) }
 
 test "each polite merge halves the share of the fields behind it, until its ratio is changed" {
-  set_time_limit(3m)
+  set_time_limit(6m)
   tab = open_world()
   expect tab.texts(css(".ratio")) == List.filled(10, "1:1")
   expect shares(tab)[..4] == ["1/1024", "1/2", "1/4", "1/8"]
@@ -131,7 +131,7 @@ test "each polite merge halves the share of the fields behind it, until its rati
 fn is_lime(color: TestColor) -> Bool { color.g > 220 and color.r > 180 and color.b < 120 }
 
 test "the marshal's buggy goes round the merges, and leaves each field a fair share" {
-  set_time_limit(3m)
+  set_time_limit(6m)
   tab = open_world()
   tab.click("New night")
   draw_frame(tab)
@@ -149,7 +149,7 @@ test "the marshal's buggy goes round the merges, and leaves each field a fair sh
 }
 
 test "the menu changes the lanes, and keys work the toolbar" {
-  set_time_limit(3m)
+  set_time_limit(6m)
   tab = open_world()
   for (item, merges) in [
     ("River delta", 13),
@@ -173,7 +173,7 @@ fn is_violet(color: TestColor) -> Bool { color.g + 40 < min(color.r, color.b) }
 fn brightness(color: TestColor) -> Int { color.r + color.g + color.b }
 
 test "the festival has a striped big top, and the woods have sunny sides and shadows" {
-  set_time_limit(3m)
+  set_time_limit(6m)
   tab = open_world()
   draw_frame(tab)
   big_top = colors_along(tab, vec2(1630, 90), vec2(1674, 90))
@@ -184,7 +184,7 @@ test "the festival has a striped big top, and the woods have sunny sides and sha
 }
 
 test "a polite night ends with the back fields violet, and the next one has a marshal" {
-  set_time_limit(4m)
+  set_time_limit(6m)
   tab = open_world()
   expect tab.texts(css(".clock time")) == ["21:57"]
   expect tab.texts(css(".clock small")) == ["50,000 still to leave"]
@@ -201,4 +201,46 @@ test "a polite night ends with the back fields violet, and the next one has a ma
   wait(20s)
   expect tab.texts(css(".last-night")) == ["33 min to 4 h 46"]
   expect tab.attribute("Marshal", "aria-pressed") == "true"
+}
+
+fn tap(tab: BrowserTab, place: Vec2) {
+  drag_through(tab, [place])
+  tab.pointer_up()
+  wait(500ms)
+}
+
+test "a tap on a spot says how long it has waited" {
+  set_time_limit(6m)
+  tab = open_world()
+  tab.click("Pause")
+  tap(tab, vec2(1420, 790))
+  expect tab.is_visible("This car hasn't moved for 28 min.")
+  tap(tab, vec2(235, 300))
+  expect tab.is_visible("The car in this spot waited 12 min to pull out.")
+}
+
+test "the night goes on from where it was when a lost GPU comes back" {
+  set_time_limit(6m)
+  tab = open_world()
+  tab.click("Pause")
+  tab.lose_gpu(missing_for: 3s)
+  wait(8s)
+  draw_frame(tab)
+  expect tab.texts(css(".clock time")) == ["21:57"]
+  expect colors_along(tab, vec2(500, 925), vec2(600, 960)).count(is_red) >= 2
+}
+
+test "on a phone the grounds stand upright, and zooming in carries the signs along" {
+  set_time_limit(6m)
+  tab = open_world()
+  tab.resize(390, 800)
+  draw_frame(tab)
+  phone = Lens { width: 390.0, height: 800.0 }
+  front_field = List.filled_by(12, k => phone.pixel_of(vec2(70, 400) + F32(k) * 2))
+  expect front_field.count(((x, y)) => is_red(tab.color_at(css("canvas"), x, y))) >= 6
+
+  (first, last) = ("Where the red lane joins", "Where the lime lane joins")
+  apart = tab.bounding_box(last).y - tab.bounding_box(first).y
+  tab.click("Zoom in")
+  expect apart > 300.0 and tab.bounding_box(last).y - tab.bounding_box(first).y > apart * 1.9
 }

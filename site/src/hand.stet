@@ -1,5 +1,5 @@
-// The canvas, and what a hand does on it. One pointer draws a lane. The wheel, two fingers, or a
-// drag with Shift or another button moves the view.
+// The canvas, and what a hand does on it. One pointer draws a lane, or taps a spot to ask about it.
+// The wheel, two fingers, or a drag with Shift or another button moves the view.
 import browser
 import shading { Vec2 }
 import extra/gestures { Motion }
@@ -44,7 +44,8 @@ fn move(event: PointerEvent) {
 fn lift(event: PointerEvent) {
   is_tap = @pointers.lift(event)
   drawn = replace(edit @stroke, [])
-  if not is_tap and not drawn.is_empty() { session.wish(:draw_lane(drawn)) }
+  first = drawn.first() else return
+  session.wish(if is_tap { :ask_about(first) } else { :draw_lane(drawn) })
 }
 
 fn cancel(event: PointerEvent) {

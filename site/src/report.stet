@@ -2,6 +2,8 @@
 import shading { Vec2, vec2 }
 import ./grounds
 import ./merges { Standing }
+import ./night { still_parked, ticks_per_hour }
+import ./words
 import ./track { Track }
 import ./world { Manner, Pace, World }
 
@@ -76,4 +78,18 @@ fn beyond_tip(track: Track) -> Vec2 {
 fn in_sight(place: Vec2) -> Vec2 {
   margin = vec2(35, 0)
   place.max(grounds.bounds.low + margin).min(grounds.bounds.high - margin)
+}
+
+// What there is to say about the spot at a place, if there's one within a few meters.
+pub fn about_spot(place: Vec2, world: World) -> Text? {
+  spots = world.grounds.spots
+  nearest = try spots.min_by(spot => (spot.at - place).length())
+  if (nearest.at - place).length() > 8 { return none }
+  car = try spots.find(nearest)
+  wait = world.night.waits[car]
+  if wait == still_parked {
+    return "This car hasn't moved for {words.duration(world.night.hours())}."
+  }
+
+  "The car in this spot waited {words.duration(F32(wait) / ticks_per_hour)} to pull out."
 }

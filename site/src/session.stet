@@ -14,6 +14,7 @@ const report_gap_ms = 200.0
 
 pub type Wish =
   | draw_lane(List<Vec2>)
+  | ask_about(Vec2)
   | set_manner(track: Int, manner: Manner)
   | set_all(Manner)
   | set_pace(Pace)
@@ -78,6 +79,7 @@ fn show(edit world: World, canvas: HTMLCanvasElement) {
 fn grant(edit world: World, wanted: Wish) {
   match wanted {
     :draw_lane(stroke) => world.draw_lane(stroke) catch refusal { toasts.show(refusal.advice) }
+    :ask_about(place) => if report.about_spot(place, world) is some(text) { toasts.show(text) }
     // The lane may have been removed since its sign was drawn.
     :set_manner(track, manner) => if track < world.manners.size { world.set_manner(track, manner) }
     :set_all(manner) => world.set_all(manner)
