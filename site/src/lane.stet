@@ -1,6 +1,6 @@
 // The exit lanes form a tree. Each lane is a queue, which is fed either by a field of parked cars
 // or by a merge of two more lanes. Time goes in ticks, and in one tick a car can move up one slot.
-import ./zipper { Zipper }
+import ./zipper { Ratio, Zipper }
 
 // A car is known by the number of the spot that it was parked in.
 pub type Car = Int
@@ -43,6 +43,11 @@ pub spec fn copies(cars: [Car], car: Car) -> Int { cars.count(other => other == 
 
 pub spec fn copies_in(found: Car?, car: Car) -> Int {
   if found == some(car) { 1 } else { 0 }
+}
+
+pub spec fn ratios(lane: Lane) -> [Ratio] {
+  :merge(merge) = lane.source else return []
+  [merge.zipper.ratio] + ratios(merge.main) + ratios(merge.side)
 }
 
 // The most ticks that can pass before a car is waiting at the lane's mouth, if any is left.
@@ -114,6 +119,14 @@ pub fn Lane.advance(edit self, now: Int, edit pulled_out: List<Car>) {
   }
 
   claim cars_behind(self).size == cars_behind(old self).size
+
+  // If there's room past a merge, a waiting car goes through it, and no ratio changes by itself.
+  claim if (old self).source is :merge(before) and (old self).queue.size < old @length {
+    before.main.waiting(now) is none and before.side.waiting(now) is none
+      or @queue.size == (old self).queue.size + 1
+  }
+
+  claim ratios(self) == ratios(old self)
 
   // The lanes never lock up: if no car is at the mouth, one gets nearer to it.
   claim if (old self).waiting(now) is none and not cars_behind(old self).is_empty() {

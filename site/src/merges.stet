@@ -9,6 +9,7 @@ pub type Order = given(Ratio) | by_count
 // How one merge stands: its ratio, and how many cars have yet to come through each branch.
 pub data Standing { track: Int, ratio: Ratio, main_cars: Int, side_cars: Int }
 
+// The same, with the counts taken from the lists of the cars themselves.
 pub spec data Truth { track: Int, ratio: Ratio, main_cars: Int, side_cars: Int }
 
 pub spec fn truths(lane: Lane) -> [Truth] {
@@ -73,6 +74,14 @@ pub fn set(edit lane: Lane, track: Int, order: Order) {
 
 // Every merge upstream of the lane, with each one before those that feed it.
 pub fn survey(lane: Lane) -> List<Standing> {
+  claim result.size == truths(lane).size
+  claim every k, truth in truths(lane) {
+    result[k].track == truth.track
+      and result[k].ratio == truth.ratio
+      and result[k].main_cars == truth.main_cars
+      and result[k].side_cars == truth.side_cars
+  }
+
   :merge(merge) = lane.source else return []
   here = Standing {
     track: merge.side.track,

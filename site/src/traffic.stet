@@ -1,7 +1,7 @@
 // All the cars of one night, from their spots to the gate. Other modules can only change a Traffic
 // through these methods, so its rules hold whatever they do.
 import ./graft
-import ./lane { Car, Lane, Slots, cars_behind, copies, delay }
+import ./lane { Car, Lane, Slots, cars_behind, copies, delay, ratios }
 import ./merges
 
 // `road` is the lane that ends at the gate, and `gone` lists the cars that have passed it.
@@ -42,6 +42,7 @@ pub fn Traffic.step(edit self, edit pulled_out: List<Car>) {
   spec at_gate = (old @road).waiting(old @now)
 
   claim @car_count == old @car_count and @now == old @now + 1
+  claim ratios(@road) == ratios(old @road)
 
   // A car at the gate leaves. If there's none, one gets nearer, so in the end every car leaves.
   claim if at_gate is some(car) { @gone == old @gone + [car] } else { @gone == old @gone }
