@@ -223,8 +223,14 @@ test "the night goes on from where it was when a lost GPU comes back" {
   set_time_limit(6m)
   tab = open_world()
   tab.click("Pause")
+  wait(500ms)
+
+  // A hidden tab has no frames in which to notice that its GPU has gone.
+  tab.hide()
   tab.lose_gpu(missing_for: 3s)
   wait(8s)
+  tab.show()
+  wait(2s)
   draw_frame(tab)
   expect tab.texts(css(".clock time")) == ["21:57"]
   expect colors_along(tab, vec2(500, 925), vec2(600, 960)).count(is_red) >= 2

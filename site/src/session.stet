@@ -25,6 +25,9 @@ pub type Wish =
 // This is none until the browser has answered, and again for a moment if the GPU is lost.
 pub var has_gpu: Bool? = none
 
+// A Scene is no use after a loss, even if the GPU is back by the next frame.
+var gpus_lost = 0
+
 pub var news = Report {}
 
 var wishes: List<Wish> = []
@@ -46,6 +49,7 @@ task find_gpu {
     if @has_gpu == true {
       await gpu.lost()
       @has_gpu = none
+      @gpus_lost += 1
     }
 
     await sleep(2s)
@@ -53,10 +57,11 @@ task find_gpu {
 }
 
 fn show(edit world: World, canvas: HTMLCanvasElement) {
+  lost_before = @gpus_lost
   var picture = Scene(world.grounds), last_frame = await Window.next_frame(), next_report = 0.0
   loop {
     now = await Window.next_frame()
-    if @has_gpu != true { return }
+    if @gpus_lost != lost_before { return }
 
     granted = replace(edit @wishes, [])
     for wanted in granted { grant(edit world, wanted) }
