@@ -236,6 +236,16 @@ test "the night goes on from where it was when a lost GPU comes back" {
   expect colors_along(tab, vec2(500, 925), vec2(600, 960)).count(is_red) >= 2
 }
 
+test "the signs and the toolbar's buttons don't cover each other" {
+  set_time_limit(6m)
+  tab = open_world()
+  tab.resize(each(1280, 390), 800)
+  wait(1s)
+  boxes = tab.bounding_boxes(css(".ratio, footer button, .zoom button"))
+  expect boxes.size == 21
+  for k, box in boxes { expect not boxes[..k].any(other => other.overlaps(box)) }
+}
+
 test "on a phone the grounds stand upright, and zooming in carries the signs along" {
   set_time_limit(6m)
   tab = open_world()

@@ -1,9 +1,10 @@
 // The colors that mean something, for both the picture and the text around it.
 import math { tau }
 import shading { Rgb, modulo, saturate, srgb }
+import ./sketch { most_tracks }
 
 // The cars of each track have their own color, which is also its name.
-const paints: [(Str, u32); 24] = [
+const paints: [(Str, u32); most_tracks] = [
   ("cream", 0xfff3dc), ("red", 0xff4f4f), ("sky blue", 0x35c4ff), ("yellow", 0xffc933),
   ("violet", 0xa876ff), ("green", 0x3fe08f), ("pink", 0xff7fc4), ("blue", 0x4a7bff),
   ("orange", 0xff8a2b), ("turquoise", 0x2fe6dc), ("lime", 0xc4f03c), ("magenta", 0xe04bff),
@@ -14,7 +15,7 @@ const paints: [(Str, u32); 24] = [
 
 const track_colors: List<Rgb> = paints.map(((_, code)) => srgb(code))
 
-pub fn of_track(track: Int) -> Rgb { track_colors[track.floor_mod(24)] }
+pub fn of_track(track: Int) -> Rgb { track_colors[track.floor_mod(most_tracks)] }
 
 // Sorting tracks by this puts their colors in the order of a rainbow, from red.
 pub fn hue_of(track: Int) -> F32 { hues[track] }

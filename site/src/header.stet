@@ -47,7 +47,7 @@ view WaitScale(tonight: [Fortune], last_night: [F32]) {
   <figure>
     <figcaption>
       <span>
-        "Fields' waits: "
+        "Mean waits: "
         <b class="tonight">{words.range(tonight.map(fortune => fortune.hours))}</b>
       </span>
       if not last_night.is_empty() {
