@@ -1,7 +1,11 @@
 import shading { Vec2, vec2 }
 import test_tabs { BrowserTab, TestColor, css, open_blank_tab, open_tab, role, wait }
+import extra/gestures { Motion }
 import ./lens { Lens }
+import ./grounds { Grounds }
 import ./marshal
+import ./plait
+import ./plans { Plan }
 
 with test_tabs
 
@@ -47,6 +51,13 @@ fn is_blue(color: TestColor) -> Bool { color.b > color.r + 40 and color.b > colo
 
 fn is_dark(color: TestColor) -> Bool { max(color.r, max(color.g, color.b)) < 75 }
 
+// The places on the last stretch of the road where the first strand passes over another.
+fn crossings(land: Grounds) -> List<Vec2> {
+  (courses, points) = plait.courses(Plan.bare.tracks(land.road))
+  goals = List.filled_by(100, k => courses[0].goal(points, Vec2.zero(), F32(900 + k * 3), 3))
+  goals.filter_map(goal => goal).filter(goal => goal.lift > 0.9).map(goal => goal.at)
+}
+
 test "cars wait in their fields, weave down the road, and leave the grass colored by their wait" {
   set_time_limit(6m)
   tab = open_world()
@@ -63,6 +74,8 @@ test "cars wait in their fields, weave down the road, and leave the grass colore
   braid = colors_along(tab, near_verge, far_verge)
     + colors_along(tab, near_verge - vec2(50, 0), far_verge - vec2(90, 0))
   expect braid.count(is_red) >= 4 and braid.count(is_blue) >= 2
+  on_top = crossings(Grounds()).map(place => color_at(tab, place))
+  expect on_top.size > 8 and on_top.all(color => is_red(color) and color.r > 150)
 
   wait(15s)
   draw_frame(tab)
@@ -198,9 +211,31 @@ test "a polite night ends with the back fields violet, and the next one has a ma
   expect colors_along(tab, vec2(1420, 790), vec2(1480, 800)).all(is_violet)
   expect colors_along(tab, vec2(70, 400), vec2(90, 420)).all(is_green)
 
+  // The red field's dot is 33 minutes along a scale of seven hours.
+  (scale, dot) = (tab.bounding_box(css(".scale")), tab.bounding_boxes(css(".dot"))[1])
+  expect 32.0 < (dot.x + dot.width / 2.0 - scale.x) / scale.width * 420.0 < 34.0
+
   wait(20s)
   expect tab.texts(css(".last-night")) == ["33 min to 4 h 46"]
   expect tab.attribute("Marshal", "aria-pressed") == "true"
+}
+
+test "from close by, an empty spot is a paler patch than the aisle behind it" {
+  set_time_limit(6m)
+  tab = open_world()
+  tab.click("Fast")
+  wait(40s)
+  var close = Lens { width: 960.0, height: 600.0 }
+  for _ in 0..3 {
+    tab.click("Zoom in")
+    close.follow(Motion { x: 480.0, y: 300.0, scale: 2.0 })
+  }
+
+  draw_frame(tab)
+  spot = Grounds().spots.min_by(near => (near.at - vec2(860, 550)).length()) else panic("no spots")
+  (patch, aisle) = (close.pixel_of(spot.at), close.pixel_of(spot.at - spot.facing * 4.5))
+  expect brightness(tab.color_at(css("canvas"), patch.0, patch.1))
+    > brightness(tab.color_at(css("canvas"), aisle.0, aisle.1)) + 15
 }
 
 fn tap(tab: BrowserTab, place: Vec2) {
