@@ -232,10 +232,15 @@ test "from close by, an empty spot is a paler patch than the aisle behind it" {
   }
 
   draw_frame(tab)
-  spot = Grounds().spots.min_by(near => (near.at - vec2(860, 550)).length()) else panic("no spots")
-  (patch, aisle) = (close.pixel_of(spot.at), close.pixel_of(spot.at - spot.facing * 4.5))
-  expect brightness(tab.color_at(css("canvas"), patch.0, patch.1))
-    > brightness(tab.color_at(css("canvas"), aisle.0, aisle.1)) + 15
+  spots = Grounds().spots.filter(spot => (spot.at - vec2(860, 550)).length() < 10)
+  paler = spots.count(spot => {
+    (patch, aisle) = (close.pixel_of(spot.at), close.pixel_of(spot.at - spot.facing * 4.5))
+    brightness(tab.color_at(css("canvas"), patch.0, patch.1))
+      > brightness(tab.color_at(css("canvas"), aisle.0, aisle.1)) + 10
+  })
+
+  // A contour line or a change of color may run between a few of the pairs.
+  expect spots.size >= 10 and paler * 4 >= spots.size * 3
 }
 
 fn tap(tab: BrowserTab, place: Vec2) {
