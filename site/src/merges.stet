@@ -9,14 +9,15 @@ pub type Order = given(Ratio) | by_count
 // How one merge stands: its ratio, and how many cars have yet to come through each branch.
 pub data Standing { track: Int, ratio: Ratio, main_cars: Int, side_cars: Int }
 
-// The same, with the counts taken from the lists of the cars themselves.
-pub spec data Truth { track: Int, ratio: Ratio, main_cars: Int, side_cars: Int }
+// The same, with the counts taken from the lists of the cars themselves, and with the whole zipper,
+// which has the merge's place in its round as well as its ratio.
+pub spec data Truth { track: Int, zipper: Zipper, main_cars: Int, side_cars: Int }
 
 pub spec fn truths(lane: Lane) -> [Truth] {
   :merge(merge) = lane.source else return []
   here = Truth {
     track: merge.side.track,
-    ratio: merge.zipper.ratio,
+    zipper: merge.zipper,
     main_cars: cars_behind(merge.main).size,
     side_cars: cars_behind(merge.side).size,
   }
@@ -27,19 +28,28 @@ pub spec fn truths(lane: Lane) -> [Truth] {
 // Whether a merge went from `before` to `after` as an order for `track` should have made it.
 pub spec fn obeys(before: Truth, after: Truth, track: Int, order: Order) -> Bool {
   if before.track != track { return after == before }
-  match order {
-    :given(ratio) => after == Truth { ..before, ratio }
-    :by_count if before.main_cars == 0 or before.side_cars == 0 => after == before
-    :by_count => after == Truth { ..before, ratio: after.ratio }
-      and after.ratio.main == before.main_cars
-      and after.ratio.side == before.side_cars
+  (main, side) = match order {
+    :given(ratio) => (ratio.main, ratio.side)
+    :by_count => (before.main_cars, before.side_cars)
   }
+
+  if main == 0 or side == 0 { return after == before }
+  after == Truth { ..before, zipper: after.zipper } and after.zipper.starts_round_of(main, side)
 }
 
 pub spec fn all_obey(before: Lane, after: Lane, track: Int, order: Order) -> Bool {
   truths(after).size == truths(before).size and every k in 0..truths(before).size {
     obeys(truths(before)[k], truths(after)[k], track, order)
   }
+}
+
+// Whether two trees have the same lanes, with every car in the same place and due at the same time.
+pub spec fn differ_only_in_zippers(a: Lane, b: Lane) -> Bool {
+  :merge(first) = a.source else return identical(a, b)
+  :merge(second) = b.source else return false
+  identical(a, Lane { ..b, source: a.source })
+    and differ_only_in_zippers(first.main, second.main)
+    and differ_only_in_zippers(first.side, second.side)
 }
 
 fn count_behind(lane: Lane) -> Int {
@@ -58,6 +68,7 @@ fn count_behind(lane: Lane) -> Int {
 pub fn set(edit lane: Lane, track: Int, order: Order) {
   claim cars_behind(lane) == cars_behind(old lane) and lane.track == old lane.track
   claim all_obey(old lane, lane, track, order)
+  claim differ_only_in_zippers(old lane, lane)
 
   :merge(merge) = edit lane.source else return
   set(edit merge.main, track, order)
@@ -77,7 +88,7 @@ pub fn survey(lane: Lane) -> List<Standing> {
   claim result.size == truths(lane).size
   claim every k, truth in truths(lane) {
     result[k].track == truth.track
-      and result[k].ratio == truth.ratio
+      and result[k].ratio == truth.zipper.ratio
       and result[k].main_cars == truth.main_cars
       and result[k].side_cars == truth.side_cars
   }

@@ -13,6 +13,29 @@ test "a ratio is given to one merge alone" {
   expect ratios(road) == [(1, 1), (5, 2)]
 }
 
+// Each merge's place in its round, in the order of `survey`.
+fn rounds(road: Lane) -> List<(Int, Int)> {
+  :merge(merge) = road.source else return []
+  [(merge.zipper.from_main, merge.zipper.from_side)] + rounds(merge.main) + rounds(merge.side)
+}
+
+test "setting a ratio starts a new round there, even if it's the same ratio, and nowhere else" {
+  var road = three_fields(), pulled_out = List<Int>()
+  for now in 0..12 {
+    _ = road.let_out(now)
+    road.advance(now, edit pulled_out)
+  }
+
+  before = rounds(road)
+  expect not before.has((0, 0)) and survey(road).all(at => at.side_cars > 0)
+
+  order = each(Order.given(zipper.one_for_one), Order.by_count)
+  var outer = copy road, inner = copy road
+  set(edit outer, 200, order)
+  set(edit inner, 100, order)
+  expect rounds(outer) == [(0, 0), before[1]] and rounds(inner) == [before[0], (0, 0)]
+}
+
 test "a marshal counts the cars in the lanes as well as those still parked" {
   var road = three_fields(), pulled_out = List<Int>()
   for now in 0..20 { road.advance(now, edit pulled_out) }

@@ -18,8 +18,12 @@ pub type Zipper {
   // Neither branch is ever a whole car ahead of its share, so the turns are spread evenly.
   claim 0 <= @from_main * @ratio.side - @from_side * @ratio.main < @ratio.main + @ratio.side
 
+pub spec fn Zipper.starts_round_of(self, main: Int, side: Int) -> Bool {
+  @ratio.main == main and @ratio.side == side and @from_main == 0 and @from_side == 0
+}
+
 pub fn Zipper.new(ratio: Ratio) -> Zipper {
-  claim result.ratio == ratio and result.from_main == 0 and result.from_side == 0
+  claim result.starts_round_of(ratio.main, ratio.side)
 
   Zipper { ratio }
 }
