@@ -1,8 +1,10 @@
 import shading { vec2 }
 import ./grounds { Grounds }
+import ./lane { Lane }
 import ./path { Path }
 import ./plans { Plan }
 import ./sketch
+import ./zipper { Ratio }
 
 fn fishbone_night(land: Grounds) -> Night { Night(land.spots, Plan.fishbone.tracks(land.road)) }
 
@@ -22,6 +24,54 @@ test "under every plan, all fifty thousand cars leave once, without a pause" {
 
   // The gate is only idle while the first cars are on their way to it.
   expect night.traffic.now <= 50_000 + night.tracks[0].length()
+}
+
+// What someone standing at a merge can see of one branch.
+data Sight { has_car: Bool, passed: Int }
+data MergeSight { track: Int, main: Sight, side: Sight, has_room: Bool }
+
+fn look_at_merges(lane: Lane, now: Int) -> List<MergeSight> {
+  :merge(merge) = lane.source else return []
+  here = MergeSight {
+    track: merge.side.track,
+    main: look_at_branch(merge.main, now),
+    side: look_at_branch(merge.side, now),
+    has_room: lane.queue.size < lane.length,
+  }
+
+  [here] + look_at_merges(merge.main, now) + look_at_merges(merge.side, now)
+}
+
+fn look_at_branch(lane: Lane, now: Int) -> Sight {
+  Sight { has_car: (lane.queue.first()?.due else now + 1) <= now, passed: lane.passed }
+}
+
+test "all night long, every merge repeats its round, and holds no turn for an empty branch" {
+  land = Grounds()
+  var night = Night(land.spots, Plan.delta.tracks(land.road))
+  for track in 1..night.tracks.size { night.set_ratio(track, :given(Ratio { main: 4, side: 3 })) }
+
+  // For each merge, this has who went on each turn that both branches wanted.
+  var turns: List<Text> = List.filled(night.tracks.size, "")
+  var seen = look_at_merges(night.traffic.road, 0)
+  while not night.traffic.is_over() {
+    night.play(1)
+    next = look_at_merges(night.traffic.road, night.traffic.now)
+    for k, was in seen {
+      (main, side) = (next[k].main.passed - was.main.passed, next[k].side.passed - was.side.passed)
+      expect main + side == 1 or not (next[k].has_room and (was.main.has_car or was.side.has_car))
+      if was.main.has_car and was.side.has_car {
+        turns[was.track].add("m".repeat(main) + "s".repeat(side))
+      }
+    }
+
+    seen = next
+  }
+
+  for track in 1..turns.size {
+    expect turns[track].size > 1000
+    expect "mmsmsms".repeat(turns[track].size).starts_with(turns[track])
+  }
 }
 
 test "with polite merges the back fields wait for hours, and the front one doesn't" {

@@ -3,6 +3,7 @@
 import ./graft
 import ./lane { Car, Lane, Slots, cars_behind, copies, delay, ratios }
 import ./merges
+import ./turns { is_same_stretch, took_all_turns }
 
 // `road` is the lane that ends at the gate, and `gone` lists the cars that have passed it.
 pub type Traffic {
@@ -43,6 +44,9 @@ pub fn Traffic.step(edit self, edit pulled_out: List<Car>) {
 
   claim @car_count == old @car_count and @now == old @now + 1
   claim ratios(@road) == ratios(old @road)
+
+  // Every merge in the tree goes on with its round, and holds no turn for an empty branch.
+  claim took_all_turns(old @road.source, @road, old @now) and is_same_stretch(old @road, @road)
 
   // A car at the gate leaves. If there's none, one gets nearer, so in the end every car leaves.
   claim if at_gate is some(car) { @gone == old @gone + [car] } else { @gone == old @gone }

@@ -1,0 +1,54 @@
+// What one tick has to do at every merge of a tree. This is only for proofs, and speaks of the cars
+// that moved, so it doesn't depend on how the code picks them.
+import ./lane { Lane, Merge, Source, cars_behind }
+
+// Whether the tick `now` took its turn at each merge of a lane, whose source had been `before`.
+pub spec fn took_all_turns(before: Source, after: Lane, now: Int) -> Bool {
+  :merge(was) = before else return after.source is :field(_)
+  :merge(merge) = after.source else return false
+  kept_its_lanes(was, merge)
+    and held_no_turn(was, merge, after, now)
+    and counted_its_turn(was, merge, now)
+    and took_all_turns(was.main.source, merge.main, now)
+    and took_all_turns(was.side.source, merge.side, now)
+}
+
+pub spec fn is_same_stretch(a: Lane, b: Lane) -> Bool {
+  a.track == b.track and a.start == b.start and a.length == b.length
+}
+
+spec fn kept_its_lanes(was: Merge, merge: Merge) -> Bool {
+  is_same_stretch(was.main, merge.main) and is_same_stretch(was.side, merge.side)
+}
+
+// How many cars came out of the main branch, and how many out of the side one.
+spec fn went_through(was: Merge, merge: Merge) -> (Int, Int) {
+  (
+    cars_behind(was.main).size - cars_behind(merge.main).size,
+    cars_behind(was.side).size - cars_behind(merge.side).size,
+  )
+}
+
+// One waiting car joined the back of the lane `past` the merge, unless there was none or no room.
+spec fn held_no_turn(was: Merge, merge: Merge, past: Lane, now: Int) -> Bool {
+  (main_car, side_car) = (was.main.waiting(now), was.side.waiting(now))
+  (from_main, from_side) = went_through(was, merge)
+  if from_main == 0 and from_side == 0 {
+    return (main_car is none and side_car is none) or past.queue.size >= past.length
+  }
+
+  newest = past.queue.last() else return false
+  past.queue.size <= past.length
+    and ((from_main == 1 and from_side == 0 and main_car == some(newest.car))
+      or (from_main == 0 and from_side == 1 and side_car == some(newest.car)))
+}
+
+// The round moved on by just the car that went, and only if both branches had one waiting. Since a
+// Zipper's counts always keep to its ratio, so do the cars.
+spec fn counted_its_turn(was: Merge, merge: Merge, now: Int) -> Bool {
+  is_contested = was.main.waiting(now) is not none and was.side.waiting(now) is not none
+  (from_main, from_side) = if is_contested { went_through(was, merge) } else { (0, 0) }
+  merge.zipper.ratio == was.zipper.ratio
+    and merge.zipper.from_main == was.zipper.from_main + from_main
+    and merge.zipper.from_side == was.zipper.from_side + from_side
+}
