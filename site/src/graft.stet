@@ -1,5 +1,5 @@
 // Adding a lane while the cars are on the move.
-import ./lane { Car, Driver, Lane, Merge, Slots, cars_behind, copies }
+import ./lane { Car, Driver, Lane, Merge, Slots, cars_behind, copies, zippers }
 import ./zipper { Zipper }
 
 // A place on a track, `slot` slots from its mouth.
@@ -13,6 +13,7 @@ pub fn release(edit lane: Lane, wanted: fn(Car) -> Bool) -> List<Car> {
   }
 
   claim cars_behind(lane).size + result.size == cars_behind(old lane).size
+  claim zippers(lane) == zippers(old lane) and lane.track == old lane.track
 
   match edit lane.source {
     :merge(merge) => release(edit merge.main, wanted) + release(edit merge.side, wanted)
@@ -45,6 +46,7 @@ pub fn branch(
 ) -> Lane {
   claim every car: Car { copies(cars_behind(result), car) == copies(cars, car) }
   claim cars_behind(result).size == cars.size
+  claim result.track == track and result.source is :field(_)
 
   var parked = cars.sorted_by(car => -distance(car)), queue = Deque<Driver>()
   while parked.last() is some(car) and distance(car) < length {
@@ -77,6 +79,13 @@ pub fn join(edit lane: Lane, junction: Junction, take side: Lane, now: Int) {
 
   claim cars_behind(lane).size == cars_behind(old lane).size + cars_behind(side).size
 
+  // There's one more merge, and the old ones are just as they were.
+  claim lane.track == old lane.track
+  claim is_permutation(
+    zippers(lane),
+    zippers(old lane) + [(side.track, Zipper(zipper.one_for_one))] + zippers(side),
+  )
+
   if is_inside(junction, lane) {
     main = split(edit lane, junction.slot - lane.start, now)
     lane.source = :merge(Merge { zipper: Zipper(zipper.one_for_one), main, side })
@@ -95,6 +104,7 @@ fn split(edit lane: Lane, cut: Slots, now: Int) -> Lane {
   require cut < lane.length
   claim cars_behind(lane) + cars_behind(result) == cars_behind(old lane)
   claim lane.source == :field([])
+  claim identical(result.source, old lane.source) and lane.track == old lane.track
 
   var behind = Deque<Driver>()
   while lane.queue.last() is some(last) and (lane.queue.size > cut or last.due - now > cut) {

@@ -51,6 +51,12 @@ pub spec fn ratios(lane: Lane) -> [Ratio] {
   [merge.zipper.ratio] + ratios(merge.main) + ratios(merge.side)
 }
 
+// Each merge's ratio and its place in its round, with the track that joins there.
+pub spec fn zippers(lane: Lane) -> [(Int, Zipper)] {
+  :merge(merge) = lane.source else return []
+  [(merge.side.track, merge.zipper)] + zippers(merge.main) + zippers(merge.side)
+}
+
 // The most ticks that can pass before a car is waiting at the lane's mouth, if any is left.
 pub spec fn delay(lane: Lane, now: Int) -> Int {
   claim result >= 0

@@ -1,9 +1,10 @@
 // All the cars of one night, from their spots to the gate. Other modules can only change a Traffic
 // through these methods, so its rules hold whatever they do.
 import ./graft
-import ./lane { Car, Lane, Slots, cars_behind, copies, delay, ratios }
+import ./lane { Car, Lane, Slots, cars_behind, copies, delay, ratios, zippers }
 import ./merges
 import ./turns { is_same_stretch, took_all_turns }
+import ./zipper { Zipper, one_for_one }
 
 // `road` is the lane that ends at the gate, and `gone` lists the cars that have passed it.
 pub type Traffic {
@@ -80,6 +81,9 @@ pub fn Traffic.open_lane(
   edit pulled_out: List<Car>,
 ) {
   claim identical(self, Traffic { ..old self, road: @road })
+
+  // The old merges keep their ratios and their places in their rounds. The new one is one for one.
+  claim is_permutation(zippers(@road), zippers(old @road) + [(track, Zipper(one_for_one))])
 
   cars = graft.release(edit @road, car => distance(car) is not none)
   side = graft.branch(

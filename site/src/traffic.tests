@@ -7,6 +7,12 @@ fn run_out(edit traffic: Traffic) -> ignorable List<Car> {
   pulled_out
 }
 
+fn zipper_at(lane: Lane, track: Int) -> Zipper? {
+  :merge(merge) = lane.source else return none
+  if merge.side.track == track { return merge.zipper }
+  if zipper_at(merge.main, track) is some(found) { found } else { zipper_at(merge.side, track) }
+}
+
 test "cars leave in the order of their rank, one at each tick" {
   var traffic = Traffic(5, 10, car => (car - 2).abs())
   run_out(edit traffic)
@@ -32,6 +38,23 @@ test "a new lane takes over parked cars, and those in its way go first" {
   expect pulled_out == [0, 1, 8, 9]
   run_out(edit traffic)
   expect traffic.gone == [8, 0, 9, 1, 11, 2, 10, 3, 4, 5, 6, 7]
+}
+
+test "a new lane leaves an old merge's ratio and round alone, wherever it joins" {
+  var traffic = Traffic(90, 8, car => car), pulled_out = List<Car>()
+  first = graft.Junction { track: 0, slot: 4 }
+  traffic.open_lane(1, 6, first, car => if car >= 60 { car - 60 } else { none }, edit pulled_out)
+  traffic.set_ratio(1, :given(zipper.Ratio { main: 3, side: 2 }))
+  for _ in 0..7 { traffic.step(edit pulled_out) }
+  before = zipper_at(traffic.road, 1) else panic("track 1 was opened")
+  expect (before.from_main, before.from_side) == (2, 1)
+
+  // These are past the old merge, on its main branch and on its side branch.
+  (track, slot) = each((0, 2), (0, 6), (1, 3))
+  second = graft.Junction { track, slot }
+  traffic.open_lane(2, 6, second, car => if car % 2 == 0 { car } else { none }, edit pulled_out)
+  expect zipper_at(traffic.road, 1) == before
+  expect zipper_at(traffic.road, 2) == Zipper(one_for_one)
 }
 
 type Small = Int where 1 <= it <= 6
