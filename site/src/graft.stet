@@ -1,5 +1,7 @@
 // Adding a lane while the cars are on the move.
-import ./lane { Car, Driver, Lane, Merge, Slots, cars_behind, copies, zippers }
+import ./lane {
+  Car, Driver, Lane, Merge, Slots, cars_behind, copies, lists_leavers, parked_in, zippers,
+}
 import ./zipper { Zipper }
 
 // A place on a track, `slot` slots from its mouth.
@@ -10,6 +12,11 @@ pub data Junction { track: Int, slot: Int }
 pub fn release(edit lane: Lane, wanted: fn(Car) -> Bool) -> List<Car> {
   claim every car: Car {
     copies(cars_behind(lane), car) + copies(result, car) == copies(cars_behind(old lane), car)
+  }
+
+  claim every car: Car {
+    copies(parked_in(lane.source), car) + copies(result, car)
+      == copies(parked_in(old lane.source), car)
   }
 
   claim cars_behind(lane).size + result.size == cars_behind(old lane).size
@@ -47,6 +54,7 @@ pub fn branch(
   claim every car: Car { copies(cars_behind(result), car) == copies(cars, car) }
   claim cars_behind(result).size == cars.size
   claim result.track == track and result.source is :field(_)
+  claim lists_leavers(cars, parked_in(result.source), old pulled_out, pulled_out)
 
   var parked = cars.sorted_by(car => -distance(car)), queue = Deque<Driver>()
   while parked.last() is some(car) and distance(car) < length {
@@ -75,6 +83,11 @@ pub fn join(edit lane: Lane, junction: Junction, take side: Lane, now: Int) {
   claim every car: Car {
     copies(cars_behind(lane), car)
       == copies(cars_behind(old lane), car) + copies(cars_behind(side), car)
+  }
+
+  claim every car: Car {
+    copies(parked_in(lane.source), car)
+      == copies(parked_in(old lane.source), car) + copies(parked_in(side.source), car)
   }
 
   claim cars_behind(lane).size == cars_behind(old lane).size + cars_behind(side).size

@@ -40,10 +40,26 @@ pub spec fn cars_in(source: Source) -> [Car] {
   }
 }
 
+// The cars that are still in their spots, in all the fields upstream.
+pub spec fn parked_in(source: Source) -> [Car] {
+  match source {
+    :field(parked) => parked
+    :merge(merge) => parked_in(merge.main.source) + parked_in(merge.side.source)
+  }
+}
+
 pub spec fn copies(cars: [Car], car: Car) -> Int { cars.count(other => other == car) }
 
 pub spec fn copies_in(found: Car?, car: Car) -> Int {
   if found == some(car) { 1 } else { 0 }
+}
+
+// Whether `pulled_out` grew by just the cars that left their spots, given those that are parked
+// before and after.
+pub spec fn lists_leavers(before: [Car], after: [Car], listed: [Car], pulled_out: [Car]) -> Bool {
+  pulled_out.size >= listed.size and pulled_out[..listed.size] == listed and every car: Car {
+    copies(pulled_out, car) - copies(listed, car) == copies(before, car) - copies(after, car)
+  }
 }
 
 pub spec fn ratios(lane: Lane) -> [Ratio] {
@@ -126,6 +142,8 @@ pub fn Lane.advance(edit self, now: Int, edit pulled_out: List<Car>) {
   }
 
   claim cars_behind(self).size == cars_behind(old self).size
+
+  claim lists_leavers(parked_in(old @source), parked_in(@source), old pulled_out, pulled_out)
 
   // If there's room past a merge, a waiting car goes through it, and no ratio changes by itself.
   claim if (old self).source is :merge(before) and (old self).queue.size < old @length {

@@ -1,6 +1,6 @@
 // Setting the ratios of the merges, and reading them back. A merge is known by the number of the
 // track that joins there.
-import ./lane { Lane, cars_behind }
+import ./lane { Lane, cars_behind, parked_in }
 import ./zipper { Ratio, Zipper }
 
 // A ratio is either given, or worked out as a marshal does it, from the cars behind each branch.
@@ -69,6 +69,7 @@ pub fn set(edit lane: Lane, track: Int, order: Order) {
   claim cars_behind(lane) == cars_behind(old lane) and lane.track == old lane.track
   claim all_obey(old lane, lane, track, order)
   claim differ_only_in_zippers(old lane, lane)
+  claim parked_in(lane.source) == parked_in(old lane.source)
 
   :merge(merge) = edit lane.source else return
   set(edit merge.main, track, order)

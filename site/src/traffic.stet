@@ -1,7 +1,9 @@
 // All the cars of one night, from their spots to the gate. Other modules can only change a Traffic
 // through these methods, so its rules hold whatever they do.
 import ./graft
-import ./lane { Car, Lane, Slots, cars_behind, copies, delay, ratios, zippers }
+import ./lane {
+  Car, Lane, Slots, cars_behind, copies, delay, lists_leavers, parked_in, ratios, zippers,
+}
 import ./merges
 import ./turns { is_same_stretch, took_all_turns }
 import ./zipper { Zipper, one_for_one }
@@ -20,10 +22,13 @@ pub type Traffic {
   }
   claim cars_behind(@road).size + @gone.size == @car_count
 
+pub spec fn Traffic.parked(self) -> [Car] { parked_in(@road.source) }
+
 // At first there's only the road, which is track 0, and its field holds every car. They'll pull
 // out in the order of `rank`, lowest first.
 pub fn Traffic.new(car_count: Size, length: Slots, rank: fn(Car) -> Int) -> Traffic {
   claim result.car_count == car_count and result.gone.is_empty()
+  claim every car in 0..car_count { copies(result.parked(), car) == 1 }
 
   var parked = List<Car>()
   for car in 0..car_count { parked.push(car) }
@@ -49,6 +54,8 @@ pub fn Traffic.step(edit self, edit pulled_out: List<Car>) {
   // Every merge in the tree goes on with its round, and holds no turn for an empty branch.
   claim took_all_turns(old @road.source, @road, old @now) and is_same_stretch(old @road, @road)
 
+  claim lists_leavers((old self).parked(), @parked(), old pulled_out, pulled_out)
+
   // A car at the gate leaves. If there's none, one gets nearer, so in the end every car leaves.
   claim if at_gate is some(car) { @gone == old @gone + [car] } else { @gone == old @gone }
   claim if at_gate is none and not (old self).is_over() {
@@ -64,7 +71,7 @@ pub fn Traffic.step(edit self, edit pulled_out: List<Car>) {
 // keeps its ratio and its place in its round, and no car moves.
 pub fn Traffic.set_ratio(edit self, track: Int, order: merges.Order) {
   claim merges.all_obey(old @road, @road, track, order)
-  claim merges.differ_only_in_zippers(old @road, @road)
+  claim merges.differ_only_in_zippers(old @road, @road) and @parked() == (old self).parked()
   claim identical(self, Traffic { ..old self, road: @road })
 
   merges.set(edit @road, track, order)
@@ -81,6 +88,7 @@ pub fn Traffic.open_lane(
   edit pulled_out: List<Car>,
 ) {
   claim identical(self, Traffic { ..old self, road: @road })
+  claim lists_leavers((old self).parked(), @parked(), old pulled_out, pulled_out)
 
   // The old merges keep their ratios and their places in their rounds. The new one is one for one.
   claim is_permutation(zippers(@road), zippers(old @road) + [(track, Zipper(one_for_one))])
