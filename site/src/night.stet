@@ -1,7 +1,7 @@
 // One night's departure: the traffic, the tracks that it follows, and how long each spot waited.
 import shading { Vec2 }
 import ./grounds { Spot }
-import ./lane { Car }
+import ./lane { Car, copies }
 import ./merges { Order }
 import ./track { Track }
 import ./traffic { Traffic }
@@ -18,6 +18,20 @@ pub type Night {
   pub readonly tracks: List<Track>,
   pub readonly homes: List<i32>,
   pub readonly waits: List<i32>,
+}
+  // A spot has a wait just when its car has left it, and that's a tick that has been played.
+  claim @waits.size == @traffic.car_count and @traffic.now >= 0
+  claim every car, wait in @waits {
+    copies(@traffic.parked(), car) == (if wait == still_parked { 1 } else { 0 })
+  }
+  claim every wait in @waits { wait == still_parked or 0 <= wait <= @traffic.now }
+
+// Whether the cars that left their spots were given the time, and no other wait changed.
+spec fn timed_leavers(before: Night, after: Night) -> Bool {
+  after.waits.size == before.waits.size and every car, wait in before.waits {
+    has_left = before.traffic.parked().has(car) and not after.traffic.parked().has(car)
+    after.waits[car] == if has_left { before.traffic.now } else { wait }
+  }
 }
 
 // The first track is the road.
@@ -39,19 +53,52 @@ pub fn Night.hours(self) -> F32 { F32(@traffic.now) / ticks_per_hour }
 
 // Plays this many ticks, or until the last car has gone.
 pub fn Night.play(edit self, ticks: Int) {
+  // A wait that has ended never changes, and the others can only end during these ticks.
+  claim @waits.size == old @waits.size
+  claim every car, wait in old @waits {
+    @waits[car] == wait or (wait == still_parked and old @traffic.now <= @waits[car] < @traffic.now)
+  }
+
   for _ in 0..ticks {
+    invariant @traffic.now >= old @traffic.now and @waits.size == old @waits.size
+    invariant every car, wait in old @waits {
+      @waits[car] == wait
+        or (wait == still_parked and old @traffic.now <= @waits[car] < @traffic.now)
+    }
+
     if @traffic.is_over() { return }
-    var pulled_out = List<Car>()
-    now = @traffic.now
-    @traffic.step(edit pulled_out)
-    for car in pulled_out { @waits[car] = i32(now) }
+    @tick()
   }
 }
 
-pub fn Night.set_ratio(edit self, track: Int, order: Order) { @traffic.set_ratio(track, order) }
+fn Night.tick(edit self) {
+  claim timed_leavers(old self, self)
+
+  var pulled_out = List<Car>()
+  now = @traffic.now
+  @traffic.step(edit pulled_out)
+  end_waits(edit @waits, pulled_out, now)
+}
+
+fn end_waits(edit waits: List<i32>, pulled_out: [Car], now: Int) {
+  claim waits.size == old waits.size
+  claim every car, wait in old waits {
+    waits[car] == if pulled_out.has(car) { now } else { wait }
+  }
+
+  for car in pulled_out { waits[car] = i32(now) }
+}
+
+pub fn Night.set_ratio(edit self, track: Int, order: Order) {
+  claim identical(self, Night { ..old self, traffic: @traffic })
+
+  @traffic.set_ratio(track, order)
+}
 
 // The new lane takes the parked cars that stand on it, and those that prefer its tip to their own.
 pub fn Night.open(edit self, take track: Track, spots: [Spot]) {
+  claim timed_leavers(old self, self)
+
   junction = track.junction else panic("only the road joins nothing")
   distances = @catchment(track, spots)
   var pulled_out = List<Car>()
@@ -60,7 +107,7 @@ pub fn Night.open(edit self, take track: Track, spots: [Spot]) {
     if distance is not none { @homes[car] = i32(@tracks.size) }
   }
 
-  for car in pulled_out { @waits[car] = i32(@traffic.now) }
+  end_waits(edit @waits, pulled_out, @traffic.now)
   @tracks.push(track)
 }
 

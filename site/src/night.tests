@@ -116,6 +116,20 @@ test "a wait runs until the car pulls out, and a parked car's is still growing" 
   expect night.mean_waits() == [some(0.5 / ticks_per_hour)]
 }
 
+test "the cars that stand in a new lane's way have waited until it's opened" {
+  land = Grounds()
+  var night = fishbone_night(land)
+  night.play(700)
+  before = night.waits
+  stroke = [vec2(1640, 680), vec2(1640, 880)]
+  night.open(sketch.track_from(stroke, night.tracks), land.spots)
+
+  moved = List.filled_by(50_000, car => Int(car)).filter(car => night.waits[car] != before[car])
+  expect moved.size > 50
+  expect moved.all(car => before[car] == still_parked and night.waits[car] == 700)
+  expect moved.all(car => night.tracks[11].path.offset_of(land.spots[car].at).away < 12)
+}
+
 type Across = Int where -200 <= it <= 1900
 type Down = Int where -100 <= it <= 1100
 

@@ -27,7 +27,7 @@ pub spec fn Traffic.parked(self) -> [Car] { parked_in(@road.source) }
 // At first there's only the road, which is track 0, and its field holds every car. They'll pull
 // out in the order of `rank`, lowest first.
 pub fn Traffic.new(car_count: Size, length: Slots, rank: fn(Car) -> Int) -> Traffic {
-  claim result.car_count == car_count and result.gone.is_empty()
+  claim result.car_count == car_count and result.gone.is_empty() and result.now == 0
   claim every car in 0..car_count { copies(result.parked(), car) == 1 }
 
   var parked = List<Car>()
