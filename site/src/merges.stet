@@ -1,6 +1,6 @@
 // Setting the ratios of the merges, and reading them back. A merge is known by the number of the
 // track that joins there.
-import ./lane { Lane, cars_behind, parked_in }
+import ./lane { Lane, cars_behind, parked_in, zippers }
 import ./zipper { Ratio, Zipper }
 
 // A ratio is either given, or worked out as a marshal does it, from the cars behind each branch.
@@ -14,6 +14,9 @@ pub data Standing { track: Int, ratio: Ratio, main_cars: Int, side_cars: Int }
 pub spec data Truth { track: Int, zipper: Zipper, main_cars: Int, side_cars: Int }
 
 pub spec fn truths(lane: Lane) -> [Truth] {
+  claim result.size == zippers(lane).size
+  claim every k, truth in result { zippers(lane)[k] == (truth.track, truth.zipper) }
+
   :merge(merge) = lane.source else return []
   here = Truth {
     track: merge.side.track,

@@ -1,10 +1,12 @@
 // One night's departure: the traffic, the tracks that it follows, and how long each spot waited.
 import shading { Vec2 }
 import ./grounds { Spot }
-import ./lane { Car, copies }
+import ./lane { Car, copies, zippers }
 import ./merges { Order }
 import ./track { Track }
 import ./traffic { Traffic }
+import ./turns { all_go_on, took_all_turns }
+import ./zipper { Zipper, one_for_one }
 
 // The gate lets out two cars a second.
 pub const ticks_per_hour = 7200
@@ -26,6 +28,14 @@ pub type Night {
   }
   claim every wait in @waits { wait == still_parked or 0 <= wait <= @traffic.now }
 
+  // Each track but the road joins at just one merge, so an order for a track reaches one merge.
+  claim @tracks.size >= 1
+  claim every track: Int {
+    @zippers().count(merge => merge.0 == track) == (if 1 <= track < @tracks.size { 1 } else { 0 })
+  }
+
+pub spec fn Night.zippers(self) -> [(Int, Zipper)] { zippers(@traffic.road) }
+
 // Whether the cars that left their spots were given the time, and no other wait changed.
 spec fn timed_leavers(before: Night, after: Night) -> Bool {
   after.waits.size == before.waits.size and every car, wait in before.waits {
@@ -36,6 +46,9 @@ spec fn timed_leavers(before: Night, after: Night) -> Bool {
 
 // The first track is the road.
 pub fn Night.new(spots: [Spot], tracks: [Track]) -> Night {
+  claim result.tracks.size == tracks.size
+  claim every merge in result.zippers() { merge.1 == Zipper(one_for_one) }
+
   road = tracks[0]
   drives = spots.map(spot => drive(spot, road.tip()))
   var night = Night {
@@ -53,6 +66,9 @@ pub fn Night.hours(self) -> F32 { F32(@traffic.now) / ticks_per_hour }
 
 // Plays this many ticks, or until the last car has gone.
 pub fn Night.play(edit self, ticks: Int) {
+  claim @traffic.now == old @traffic.now + max(ticks, 0) or @traffic.gone.size == @traffic.car_count
+  claim all_go_on((old self).zippers(), @zippers()) and @tracks.size == old @tracks.size
+
   // A wait that has ended never changes, and the others can only end during these ticks.
   claim @waits.size == old @waits.size
   claim every car, wait in old @waits {
@@ -72,6 +88,7 @@ pub fn Night.play(edit self, ticks: Int) {
 }
 
 fn Night.tick(edit self) {
+  claim took_all_turns(old @traffic.road.source, @traffic.road, old @traffic.now)
   claim timed_leavers(old self, self)
 
   var pulled_out = List<Car>()
@@ -90,6 +107,7 @@ fn end_waits(edit waits: List<i32>, pulled_out: [Car], now: Int) {
 }
 
 pub fn Night.set_ratio(edit self, track: Int, order: Order) {
+  claim merges.all_obey(old @traffic.road, @traffic.road, track, order)
   claim identical(self, Night { ..old self, traffic: @traffic })
 
   @traffic.set_ratio(track, order)
@@ -97,6 +115,8 @@ pub fn Night.set_ratio(edit self, track: Int, order: Order) {
 
 // The new lane takes the parked cars that stand on it, and those that prefer its tip to their own.
 pub fn Night.open(edit self, take track: Track, spots: [Spot]) {
+  claim @tracks.size == old @tracks.size + 1
+  claim is_permutation(@zippers(), (old self).zippers() + [(old @tracks.size, Zipper(one_for_one))])
   claim timed_leavers(old self, self)
 
   junction = track.junction else panic("only the road joins nothing")

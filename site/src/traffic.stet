@@ -5,7 +5,7 @@ import ./lane {
   Car, Lane, Slots, cars_behind, copies, delay, lists_leavers, parked_in, ratios, zippers,
 }
 import ./merges
-import ./turns { is_same_stretch, took_all_turns }
+import ./turns { all_go_on, is_same_stretch, took_all_turns }
 import ./zipper { Zipper, one_for_one }
 
 // `road` is the lane that ends at the gate, and `gone` lists the cars that have passed it.
@@ -28,6 +28,7 @@ pub spec fn Traffic.parked(self) -> [Car] { parked_in(@road.source) }
 // out in the order of `rank`, lowest first.
 pub fn Traffic.new(car_count: Size, length: Slots, rank: fn(Car) -> Int) -> Traffic {
   claim result.car_count == car_count and result.gone.is_empty() and result.now == 0
+  claim zippers(result.road).is_empty()
   claim every car in 0..car_count { copies(result.parked(), car) == 1 }
 
   var parked = List<Car>()
@@ -53,6 +54,7 @@ pub fn Traffic.step(edit self, edit pulled_out: List<Car>) {
 
   // Every merge in the tree goes on with its round, and holds no turn for an empty branch.
   claim took_all_turns(old @road.source, @road, old @now) and is_same_stretch(old @road, @road)
+  claim all_go_on(zippers(old @road), zippers(@road))
 
   claim lists_leavers((old self).parked(), @parked(), old pulled_out, pulled_out)
 
@@ -64,6 +66,7 @@ pub fn Traffic.step(edit self, edit pulled_out: List<Car>) {
 
   if @road.let_out(@now) is some(car) { @gone.push(car) }
   @road.advance(@now, edit pulled_out)
+  proof turns.turns_keep_rounds(old @road, @road, @now)
   @now += 1
 }
 

@@ -1,6 +1,7 @@
 // What one tick has to do at every merge of a tree. This is only for proofs, and speaks of the cars
 // that moved, so it doesn't depend on how the code picks them.
-import ./lane { Lane, Merge, Source, cars_behind }
+import ./lane { Lane, Merge, Source, cars_behind, zippers }
+import ./zipper { Zipper }
 
 // Whether the tick `now` took its turn at each merge of a lane, whose source had been `before`.
 pub spec fn took_all_turns(before: Source, after: Lane, now: Int) -> Bool {
@@ -51,4 +52,27 @@ spec fn counted_its_turn(was: Merge, merge: Merge, now: Int) -> Bool {
   merge.zipper.ratio == was.zipper.ratio
     and merge.zipper.from_main == was.zipper.from_main + from_main
     and merge.zipper.from_side == was.zipper.from_side + from_side
+}
+
+// What any number of ticks may do to a merge: it keeps its ratio, and never goes back in its round.
+pub spec fn goes_on(before: (Int, Zipper), after: (Int, Zipper)) -> Bool {
+  ((track, was), (later_track, is_now)) = (before, after)
+  later_track == track
+    and is_now.ratio == was.ratio
+    and is_now.from_main >= was.from_main
+    and is_now.from_side >= was.from_side
+}
+
+pub spec fn all_go_on(before: [(Int, Zipper)], after: [(Int, Zipper)]) -> Bool {
+  after.size == before.size and every k, merge in before { goes_on(merge, after[k]) }
+}
+
+pub proof fn turns_keep_rounds(before: Lane, after: Lane, now: Int) {
+  require took_all_turns(before.source, after, now)
+  claim all_go_on(zippers(before), zippers(after))
+
+  if before.source is :merge(was) and after.source is :merge(merge) {
+    turns_keep_rounds(was.main, merge.main, now)
+    turns_keep_rounds(was.side, merge.side, now)
+  }
 }
