@@ -16,7 +16,7 @@ pub type Marshal {
   pub readonly facing: Vec2 = vec2(1, 0),
   pub readonly counted: F32 = 0,
   pub readonly idle_seconds: F32 = 0,
-  calls: List<Call> = [],
+  pub readonly calls: List<Call> = [],
 }
 
 pub fn Marshal.new() -> Marshal { Marshal {} }

@@ -29,7 +29,7 @@ pub type Night {
   claim every wait in @waits { wait == still_parked or 0 <= wait <= @traffic.now }
 
   // Each track but the road joins at just one merge, so an order for a track reaches one merge.
-  claim @tracks.size >= 1
+  claim @tracks.size >= 1 and every merge in @zippers() { 1 <= merge.0 < @tracks.size }
   claim every track: Int {
     @zippers().count(merge => merge.0 == track) == (if 1 <= track < @tracks.size { 1 } else { 0 })
   }

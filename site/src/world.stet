@@ -48,6 +48,20 @@ pub type World {
   morning: F32 = 0,
   is_touring: Bool = true,
 }
+  // A merge has the ratio that was chosen for it, whatever lanes are added or nights begun.
+  claim @manners.size == @night.tracks.size
+  claim every merge in @night.zippers() { allows(@manners[merge.0], merge.1.ratio) }
+
+  // The marshal is only ever on the way to a merge that has been left to the marshal.
+  claim every call in @marshal.calls { @manners.get(call.track) == some(:marshaled) }
+
+spec fn allows(manner: Manner, ratio: Ratio) -> Bool {
+  match manner {
+    :polite => ratio.main == 1 and ratio.side == 1
+    :by_hand(chosen) => ratio == chosen
+    :marshaled => true
+  }
+}
 
 pub fn World.new() -> World {
   land = Grounds()
@@ -81,10 +95,10 @@ fn World.pass_morning(edit self, seconds: F32) {
   if @morning < morning_seconds { return }
   if @is_touring {
     @usual = if @usual == :polite { :marshaled } else { :polite }
-    @manners.fill(@usual)
+    @start_as_usual(@night.tracks)
+  } else {
+    @start_night()
   }
-
-  @start_night()
 }
 
 // This is none until the last car has gone.
@@ -95,30 +109,48 @@ pub fn World.seconds_to_next_night(self) -> F32? {
 // Opens a lane along the stroke, without stopping the traffic. That changes the counts behind the
 // other merges, so the marshal has to go round again.
 pub fn World.draw_lane(edit self, stroke: [Vec2]) {
+  track = @night.tracks.size
   @night.open(sketch.track_from(stroke, @night.tracks), @grounds.spots)
   @manners.push(@usual)
+  apply_manner(edit @night, edit @marshal, track, @usual)
   @recall_marshal()
 }
 
 fn World.recall_marshal(edit self) {
   for track in 1..@manners.size {
-    if @manners[track] == :marshaled { @apply_manner(track) }
+    if @manners[track] == :marshaled { apply_manner(edit @night, edit @marshal, track, :marshaled) }
   }
 }
 
 pub fn World.set_manner(edit self, track: Int, manner: Manner) {
   @is_touring = false
   @manners[track] = manner
-  @apply_manner(track)
+  apply_manner(edit @night, edit @marshal, track, manner)
 }
 
 // A marshaled merge keeps its old ratio until the marshal has been there.
-fn World.apply_manner(edit self, track: Int) {
-  @marshal.cancel(track)
-  match @manners[track] {
-    :polite => @night.set_ratio(track, :given(zipper.one_for_one))
-    :by_hand(ratio) => @night.set_ratio(track, :given(ratio))
-    :marshaled => @marshal.call(Call { track, at: @night.tracks[track].path.points[0] })
+fn apply_manner(edit night: Night, edit marshal: Marshal, track: Int, manner: Manner) {
+  claim night.tracks.size == old night.tracks.size
+    and night.zippers().size == (old night).zippers().size
+  claim if manner == :marshaled { identical(night, old night) }
+  claim every k, merge in night.zippers() {
+    was = (old night).zippers()[k]
+    merge.0 == was.0 and if merge.0 == track { allows(manner, merge.1.ratio) } else { merge == was }
+  }
+
+  claim every call in marshal.calls {
+    if call.track == track {
+      manner == :marshaled
+    } else {
+      any earlier in old marshal.calls { earlier.track == call.track }
+    }
+  }
+
+  marshal.cancel(track)
+  match manner {
+    :polite => night.set_ratio(track, :given(zipper.one_for_one))
+    :by_hand(ratio) => night.set_ratio(track, :given(ratio))
+    :marshaled => marshal.call(Call { track, at: night.tracks[track].path.points[0] })
   }
 }
 
@@ -128,26 +160,39 @@ pub fn World.set_all(edit self, manner: Manner) {
 }
 
 // Parks all the cars again, with the same lanes and the same manners.
-pub fn World.start_night(edit self) { @start_night_on(@night.tracks) }
+pub fn World.start_night(edit self) { @start_night_on(@night.tracks, @manners) }
 
 // Cars may be on the lane that's removed, so the night has to start again.
 pub fn World.remove_last_lane(edit self) {
-  if @night.tracks.size > 1 { @start_night_on(@night.tracks[..@night.tracks.size - 1]) }
+  kept = @night.tracks.size - 1
+  if kept > 0 { @start_night_on(@night.tracks[..kept], @manners[..kept]) }
 }
 
-pub fn World.use_plan(edit self, plan: Plan) {
-  tracks = plan.tracks(@grounds.road)
-  @manners = List.filled(tracks.size, @usual)
-  @start_night_on(tracks)
+pub fn World.use_plan(edit self, plan: Plan) { @start_as_usual(plan.tracks(@grounds.road)) }
+
+fn World.start_as_usual(edit self, take tracks: List<Track>) {
+  manners = List.filled(tracks.size, @usual)
+  @start_night_on(tracks, manners)
 }
 
-fn World.start_night_on(edit self, take tracks: List<Track>) {
+fn World.start_night_on(edit self, take tracks: List<Track>, take manners: List<Manner>) {
+  proved require manners.size == tracks.size
+
   if @night.traffic.is_over() { @last_night = @night.mean_waits().filter_map(hours => hours) }
   @morning = 0
   @night = Night(@grounds.spots, tracks)
   @night_number += 1
   @roster = Roster(@grounds.spots.size)
-  @manners.truncate(tracks.size)
+  @manners = manners
   @marshal.cancel_all()
-  for track in 1..tracks.size { @apply_manner(track) }
+  for track in 1..tracks.size {
+    invariant @night.tracks.size == @manners.size
+    invariant every merge in @night.zippers() {
+      merge.0 >= track or allows(@manners[merge.0], merge.1.ratio)
+    }
+
+    invariant every call in @marshal.calls { @manners.get(call.track) == some(:marshaled) }
+
+    apply_manner(edit @night, edit @marshal, track, @manners[track])
+  }
 }

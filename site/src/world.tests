@@ -47,6 +47,23 @@ test "a new lane has the marshal count again, but not where the ratio was set by
   expect merges.survey(world.night.traffic.road).all(at => at.track == 4 or is_fair(at))
 }
 
+test "a new lane's merge gets the ratio that was set for them all" {
+  var world = World()
+  world.set_all(:by_hand(Ratio { main: 5, side: 2 }))
+  world.draw_lane([vec2(1640, 680), vec2(1640, 880)])
+  expect standing(world, 11).ratio == Ratio { main: 5, side: 2 }
+}
+
+test "a ratio that's set by hand while the marshal is on the way there is left alone" {
+  var world = World()
+  world.set_manner(10, :marshaled)
+  run_for(edit world, 1)
+  expect world.marshal.is_busy()
+  world.set_manner(10, :by_hand(Ratio { main: 5, side: 2 }))
+  run_for(edit world, 30)
+  expect standing(world, 10).ratio == Ratio { main: 5, side: 2 }
+}
+
 test "a new night keeps the lanes and their ratios, and parks the cars again" {
   var world = World()
   world.set_manner(4, :by_hand(Ratio { main: 5, side: 2 }))
