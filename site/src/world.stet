@@ -2,11 +2,13 @@
 import shading { Vec2 }
 import ./grounds { Grounds }
 import ./marshal { Call, Marshal }
+import ./merges { truths }
 import ./night { Night }
 import ./plans { Plan }
 import ./roster { Roster }
 import ./sketch
 import ./track { Track }
+import ./turns { goes_on }
 import ./zipper { Ratio }
 
 pub table Pace | label: Str | ticks_per_second: F32 {
@@ -76,8 +78,21 @@ pub fn World.new() -> World {
   }
 }
 
+// Whether each merge went on with its round, or else the marshal has just given it the true counts.
+spec fn only_marshal_steps_in(before: World, after: World) -> Bool {
+  (merges_before, merges_after) = (before.night.zippers(), truths(after.night.traffic.road))
+  merges_after.size == merges_before.size and every k, truth in merges_after {
+    goes_on(merges_before[k], (truth.track, truth.zipper))
+      or (after.manners.get(truth.track) == some(:marshaled)
+        and truth.zipper.starts_round_of(truth.main_cars, truth.side_cars))
+  }
+}
+
 // Returns how many ticks that was.
 pub fn World.step(edit self, seconds: F32) -> ignorable F32 {
+  claim if @night_number == old @night_number { only_marshal_steps_in(old self, self) }
+  claim if not old @is_touring { @manners == old @manners and not @is_touring }
+
   ticks = seconds * @pace.ticks_per_second
   @seconds += seconds
   @unplayed += ticks
@@ -109,6 +124,10 @@ pub fn World.seconds_to_next_night(self) -> F32? {
 // Opens a lane along the stroke, without stopping the traffic. That changes the counts behind the
 // other merges, so the marshal has to go round again.
 pub fn World.draw_lane(edit self, stroke: [Vec2]) {
+  // The old merges keep their manners, their ratios and their places in their rounds.
+  claim if fails { identical(self, old self) } else { @manners == old @manners + [@usual] }
+  claim every merge in (old @night).zippers() { @night.zippers().has(merge) }
+
   track = @night.tracks.size
   @night.open(sketch.track_from(stroke, @night.tracks), @grounds.spots)
   @manners.push(@usual)
@@ -117,12 +136,17 @@ pub fn World.draw_lane(edit self, stroke: [Vec2]) {
 }
 
 fn World.recall_marshal(edit self) {
+  claim identical(self, World { ..old self, marshal: @marshal })
+
   for track in 1..@manners.size {
     if @manners[track] == :marshaled { apply_manner(edit @night, edit @marshal, track, :marshaled) }
   }
 }
 
 pub fn World.set_manner(edit self, track: Int, manner: Manner) {
+  claim @manners == (old @manners).with_item_at(track, manner) and not @is_touring
+  claim every merge in (old @night).zippers() { merge.0 == track or @night.zippers().has(merge) }
+
   @is_touring = false
   @manners[track] = manner
   apply_manner(edit @night, edit @marshal, track, manner)
@@ -160,7 +184,11 @@ pub fn World.set_all(edit self, manner: Manner) {
 }
 
 // Parks all the cars again, with the same lanes and the same manners.
-pub fn World.start_night(edit self) { @start_night_on(@night.tracks, @manners) }
+pub fn World.start_night(edit self) {
+  claim @manners == old @manners
+
+  @start_night_on(@night.tracks, @manners)
+}
 
 // Cars may be on the lane that's removed, so the night has to start again.
 pub fn World.remove_last_lane(edit self) {
@@ -177,6 +205,9 @@ fn World.start_as_usual(edit self, take tracks: List<Track>) {
 
 fn World.start_night_on(edit self, take tracks: List<Track>, take manners: List<Manner>) {
   proved require manners.size == tracks.size
+  claim @manners == manners
+    and @night_number == old @night_number + 1
+    and @is_touring == old @is_touring
 
   if @night.traffic.is_over() { @last_night = @night.mean_waits().filter_map(hours => hours) }
   @morning = 0
