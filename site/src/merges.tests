@@ -66,3 +66,8 @@ test "a field's share is the product of its turns, and an empty branch takes non
   set(edit road, 100, :given(Ratio { main: 3, side: 1 }))
   expect shares(road) == [(0, 0.375), (100, 0.125), (200, 0.5)]
 }
+
+test "when the main branch is empty, the side has all of its share" {
+  road = merged(merged(field_lane(0, 0), field_lane(100, 30)), field_lane(200, 10))
+  expect shares(road) == [(100, 0.5), (200, 0.5)]
+}

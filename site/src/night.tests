@@ -130,6 +130,39 @@ test "the cars that stand in a new lane's way have waited until it's opened" {
   expect moved.all(car => night.tracks[11].path.offset_of(land.spots[car].at).away < 12)
 }
 
+// The track of the field that each car is parked in, or none if it has pulled out.
+fn note_fields(lane: Lane, edit fields: List<Int?>) {
+  match lane.source {
+    :field(parked) => for car in parked { fields[car] = lane.track }
+    :merge(merge) => {
+      note_fields(merge.main, edit fields)
+      note_fields(merge.side, edit fields)
+    }
+  }
+}
+
+test "a track's mean wait is that of the cars that really leave by it" {
+  land = Grounds()
+  var night = Night(land.spots, Plan.delta.tracks(land.road))
+  var fields: List<Int?> = List.filled(50_000, none)
+  note_fields(night.traffic.road, edit fields)
+
+  // Those that are in no field stood in a lane's way, and left by it.
+  expect fields.count(field => field is not none) > 40_000
+  for car, field in fields { expect field is none or field == Int(night.homes[car]) }
+
+  night.play(each(20_000, 60_000))
+  means = night.mean_waits()
+  for track in 0..night.tracks.size {
+    ticks = List
+      .filled_by(50_000, car => Int(car))
+      .filter(car => night.homes[car] == track)
+      .map(car => if night.waits[car] < 0 { night.traffic.now } else { Int(night.waits[car]) })
+    hours = F64(ticks.sum()) / F64(ticks.size) / 7200.0
+    expect (F64(means[track] else -1) - hours).abs() < 0.00001
+  }
+}
+
 type Across = Int where -200 <= it <= 1900
 type Down = Int where -100 <= it <= 1100
 
