@@ -179,6 +179,8 @@ fn apply_manner(edit night: Night, edit marshal: Marshal, track: Int, manner: Ma
 }
 
 pub fn World.set_all(edit self, manner: Manner) {
+  claim @usual == manner and every track in 1..@manners.size { @manners[track] == manner }
+
   (@usual, @is_touring) = (manner, false)
   for track in 1..@manners.size { @set_manner(track, manner) }
 }
@@ -192,6 +194,8 @@ pub fn World.start_night(edit self) {
 
 // Cars may be on the lane that's removed, so the night has to start again.
 pub fn World.remove_last_lane(edit self) {
+  claim @manners == (old @manners)[..max(old @manners.size - 1, 1)]
+
   kept = @night.tracks.size - 1
   if kept > 0 { @start_night_on(@night.tracks[..kept], @manners[..kept]) }
 }

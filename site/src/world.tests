@@ -1,5 +1,7 @@
 import shading { vec2 }
+import ./lane { Car, Lane }
 import ./merges { Standing }
+import ./report { Report }
 
 fn run_for(edit world: World, seconds: Int) {
   for _ in 0..seconds * 10 { world.step(0.1) }
@@ -111,4 +113,94 @@ test "once someone has set a merge, the next night leaves them all as they were"
   manners = world.manners
   play_through_morning(edit world)
   expect world.manners == manners
+}
+
+test "a night that's cut short isn't kept as last night" {
+  var world = World()
+  world.start_night()
+  expect world.last_night.is_empty()
+
+  play_through_morning(edit world)
+  waits = world.last_night
+  run_for(edit world, 5)
+  world.start_night()
+  expect world.last_night == waits
+}
+
+test "a pause holds the empty fields on the screen, and puts off the next night" {
+  var world = World()
+  while not world.night.traffic.is_over() { world.step(2) }
+  left = world.seconds_to_next_night()
+  world.pace = :paused
+  for _ in 0..20 { world.step(2) }
+  expect world.night_number == 1 and world.seconds_to_next_night() == left
+}
+
+// These are places on a grid that covers the grounds, so that most strokes make a lane.
+type Column = Int where 0 <= it <= 17
+type Row = Int where 0 <= it <= 9
+type Few = Int where 1 <= it <= 16
+
+type Deed =
+  | draw(from: (Column, Row), to: (Column, Row))
+  | choose(track: Few, manner: Choice)
+  | choose_for_all(Choice)
+  | wait(seconds: Few)
+  | start_night
+  | remove_last_lane
+  | use_plan(Plan)
+
+type Choice = polite | marshaled | by_hand(Few, Few)
+type Deeds = List<Deed> where it.size <= 12
+
+fn manner_of(choice: Choice) -> Manner {
+  match choice {
+    :polite => :polite
+    :marshaled => :marshaled
+    :by_hand(main, side) => :by_hand(Ratio { main, side })
+  }
+}
+
+fn place_of(cell: (Column, Row)) -> Vec2 { vec2(F32(cell.0 * 100), F32(cell.1 * 100 + 50)) }
+
+fn carry_out(edit world: World, deed: Deed) {
+  match deed {
+    :draw(from, to) => world.draw_lane([place_of(from), place_of(to)]) catch _ {}
+    :choose(track, choice) => if track < world.manners.size {
+      world.set_manner(track, manner_of(choice))
+    }
+    :choose_for_all(choice) => world.set_all(manner_of(choice))
+    :wait(seconds) => for _ in 0..seconds * 2 { world.step(0.5) }
+    :start_night => world.start_night()
+    :remove_last_lane => world.remove_last_lane()
+    :use_plan(plan) => world.use_plan(plan)
+  }
+}
+
+fn cars_in_lanes(lane: Lane) -> List<Car> {
+  here = lane.queue.map(driver => driver.car)
+  :merge(merge) = lane.source else return here
+  here + cars_in_lanes(merge.main) + cars_in_lanes(merge.side)
+}
+
+test "whatever a person does, the page accounts for every car and every merge" (deeds: Deeds) {
+  set_time_limit(5m)
+  var world = World()
+  world.pace = :fast
+  for deed in deeds {
+    carry_out(edit world, deed)
+    world.step(0.1)
+
+    // Each car is drawn parked or drawn moving, or else it's counted as gone.
+    news = Report.of(world)
+    moving = cars_in_lanes(world.night.traffic.road)
+    expect moving.all(car => world.roster.places[car] != roster.nowhere)
+    expect world.roster.places.count(place => place != roster.nowhere) == moving.size
+    expect world.night.waits.count(wait => wait < 0) + moving.size + news.gone == 50_000
+
+    expect news.signs.map(sign => sign.track).sorted()
+      == List.filled_by(world.night.tracks.size - 1, k => k + 1)
+    shares = news.fortunes.filter_map(fortune => fortune.share)
+    expect shares.is_empty() or (shares.sum() - 1.0).abs() < 1e-9
+  }
 }
