@@ -106,6 +106,12 @@ pub fn World.step(edit self, seconds: F32) -> ignorable F32 {
 }
 
 fn World.pass_morning(edit self, seconds: F32) {
+  // The next night mustn't begin by itself while a car has yet to leave.
+  proved require @night.traffic.gone.size == @night.traffic.car_count
+  claim @night_number != old @night_number
+    or identical(self, World { ..old self, morning: @morning })
+  claim if not old @is_touring { @manners == old @manners and not @is_touring }
+
   @morning += seconds
   if @morning < morning_seconds { return }
   if @is_touring {
