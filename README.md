@@ -16,18 +16,27 @@ A night takes three minutes, and the next begins by itself. Until you set a merg
 
 ## The rules, which are proved
 
-These hold for any tree of lanes, whenever lanes are added or ratios are changed.
+These hold at every merge of any tree of lanes, whenever lanes are added or ratios are changed.
 
-- **A merge follows its ratio exactly.** While both branches have a car waiting at it, neither gets a whole car ahead of its share, and any run of turns that's a whole number of rounds is split exactly in the ratio. Setting a ratio starts a new round, and nothing else changes one as the traffic moves. (zipper.stet, lane.stet)
-- **No turn is held for an empty branch.** If there's room past a merge and a car is waiting on either side, one goes through. A branch counts as empty while its next car is still on the way. (lane.stet)
-- **The marshal's ratio is the true counts.** At the moment of counting, it's exactly the number of cars behind one branch, parked or moving, to the number behind the other. No other merge changes. If a branch has none left, the ratio stays as it was. (merges.stet)
+- **A merge follows its ratio exactly.** While both branches have a car waiting at it, neither gets a whole car ahead of its share, and any run of turns that's a whole number of rounds is split exactly in the ratio. At each tick, its round moves on by just the car that went, and only if both branches had one. (zipper.stet, turns.stet, traffic.stet)
+- **A merge keeps its place in a round.** Setting a ratio starts a new round there, even if it's the same ratio. It moves no car, and every other merge keeps its ratio and its place. So does every old merge when a lane is opened. As a night runs by itself, only a marshal's count starts a round again. (merges.stet, traffic.stet, world.stet)
+- **No turn is held for an empty branch.** At each tick, if a car is waiting on either side of a merge, one goes through, unless the lane past it is full. A branch counts as empty while its next car is still on the way. (turns.stet, traffic.stet)
+- **The marshal's ratio is the true counts.** At the moment of counting, it's exactly the number of cars behind one branch, parked or moving, to the number behind the other. If a branch has none left, the ratio and the round stay as they were. (merges.stet)
+- **A merge has the ratio that you chose.** One that's polite or set by hand keeps that ratio through new lanes and new nights, and the marshal is never on the way to it. Choosing a ready-made set of lanes starts afresh. (world.stet)
 - **Every car leaves once.** Each is always in exactly one place: parked, in a lane, or gone. At each tick either a car passes the gate, or a bound on the time until one does goes down, so the lanes can't lock up. (traffic.stet)
+- **A spot's wait is the tick at which its car left it.** A spot has a wait just when its car is no longer parked, whether that pulled out in its turn or stood in a new lane's way. The wait then stays the same for the rest of the night. (traffic.stet, night.stet)
+
+### Where the proofs stop
+
+- They end at the World. That a press on the page reaches the right call, and that the page shows what the World holds, are only tested.
+- They say nothing about a call that panics, and it isn't proved that none does. In particular, that a new lane joins at a free place along another is checked each time that one is opened. Tests scribble lanes to try to break that.
+- They count in ticks. How many ticks a second plays is only tested.
 
 ## What's only tested
 
-- That a stroke becomes a lane in the right place, and that the right cars choose it.
-- That the marshal gets to each merge, counts again after a new lane and after each break, and leaves alone a ratio that was set by hand. Between visits, a ratio can drift a little from the counts.
-- The waits, and the shares of the road on the signs. A wait ends when the car pulls out of its spot, so it leaves out the time in the lanes.
+- That a stroke becomes a lane in the right place, that the right cars choose it, and that the cars on the lane that it joins keep their order and their times.
+- That the marshal gets to each merge, and counts again after a new lane and after each break. Between visits, a ratio can drift a little from the counts.
+- What's worked out from the waits, which is each field's mean and the grass's colors, and the shares of the road on the signs. A wait ends when the car pulls out of its spot, so it leaves out the time in the lanes.
 - The picture. Tests look in it for the parked cars, the braid, the colored grass, a lane that's being drawn, the marshal's buggy, the woods and the festival, and they read the page's text. They use a GPU that's drawn in software, and the page hasn't been run on a real one.
 
 The plait is only a way to draw a queue. Its strands pass over each other as real cars couldn't, and cars change seats within a rank, but they pass each merge in the order that the rules give.
@@ -39,6 +48,7 @@ It's all in site/src.
 | | |
 |-|-|
 | The rules, in whole numbers | zipper, lane, merges, graft, traffic |
+| What a tick has to do, for the proofs | turns |
 | The ground | path, grounds, track, sketch, plans |
 | What goes on | night, marshal, world, roster |
 | The picture | scene, and then grass, roads, braid, plait, cars, buggy and scenery |
