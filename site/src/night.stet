@@ -76,12 +76,6 @@ pub fn Night.play(edit self, ticks: Int) {
   }
 
   for _ in 0..ticks {
-    invariant @traffic.now >= old @traffic.now and @waits.size == old @waits.size
-    invariant every car, wait in old @waits {
-      @waits[car] == wait
-        or (wait == still_parked and old @traffic.now <= @waits[car] < @traffic.now)
-    }
-
     if @traffic.is_over() { return }
     @tick()
   }

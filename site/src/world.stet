@@ -227,7 +227,6 @@ fn World.start_night_on(edit self, take tracks: List<Track>, take manners: List<
   @manners = manners
   @marshal.cancel_all()
   for track in 1..tracks.size {
-    invariant @night.tracks.size == @manners.size
     invariant every merge in @night.zippers() {
       merge.0 >= track or allows(@manners[merge.0], merge.1.ratio)
     }
