@@ -75,6 +75,9 @@ pub fn Night.play(edit self, ticks: Int) {
     @waits[car] == wait or (wait == still_parked and old @traffic.now <= @waits[car] < @traffic.now)
   }
 
+  // Every tick goes through `tick`, which gives a wait its exact time.
+  claim never uses Traffic.step except [Night.tick]
+
   for _ in 0..ticks {
     if @traffic.is_over() { return }
     @tick()

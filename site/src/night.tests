@@ -116,6 +116,14 @@ test "a wait runs until the car pulls out, and a parked car's is still growing" 
   expect night.mean_waits() == [some(0.5 / ticks_per_hour)]
 }
 
+test "the waits are the same, however many ticks a frame plays" {
+  land = Grounds()
+  var at_once = fishbone_night(land), singly = fishbone_night(land)
+  at_once.play(3000)
+  for _ in 0..3000 { singly.play(1) }
+  expect at_once.waits == singly.waits and at_once.waits.has(2999)
+}
+
 test "the cars that stand in a new lane's way have waited until it's opened" {
   land = Grounds()
   var night = fishbone_night(land)

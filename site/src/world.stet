@@ -57,6 +57,9 @@ pub type World {
   // The marshal is only ever on the way to a merge that has been left to the marshal.
   claim every call in @marshal.calls { @manners.get(call.track) == some(:marshaled) }
 
+  // Once someone has set a merge, the world never goes back to choosing for itself.
+  claim every method { old @is_touring or not @is_touring }
+
 spec fn allows(manner: Manner, ratio: Ratio) -> Bool {
   match manner {
     :polite => ratio.main == 1 and ratio.side == 1
@@ -91,7 +94,7 @@ spec fn only_marshal_steps_in(before: World, after: World) -> Bool {
 // Returns how many ticks that was.
 pub fn World.step(edit self, seconds: F32) -> ignorable F32 {
   claim if @night_number == old @night_number { only_marshal_steps_in(old self, self) }
-  claim if not old @is_touring { @manners == old @manners and not @is_touring }
+  claim old @is_touring or @manners == old @manners
 
   ticks = seconds * @pace.ticks_per_second
   @seconds += seconds
@@ -110,7 +113,7 @@ fn World.pass_morning(edit self, seconds: F32) {
   proved require @night.traffic.gone.size == @night.traffic.car_count
   claim @night_number != old @night_number
     or identical(self, World { ..old self, morning: @morning })
-  claim if not old @is_touring { @manners == old @manners and not @is_touring }
+  claim old @is_touring or @manners == old @manners
 
   @morning += seconds
   if @morning < morning_seconds { return }
@@ -186,6 +189,7 @@ fn apply_manner(edit night: Night, edit marshal: Marshal, track: Int, manner: Ma
 
 pub fn World.set_all(edit self, manner: Manner) {
   claim @usual == manner and every track in 1..@manners.size { @manners[track] == manner }
+  claim not @is_touring
 
   (@usual, @is_touring) = (manner, false)
   for track in 1..@manners.size { @set_manner(track, manner) }
@@ -215,9 +219,7 @@ fn World.start_as_usual(edit self, take tracks: List<Track>) {
 
 fn World.start_night_on(edit self, take tracks: List<Track>, take manners: List<Manner>) {
   proved require manners.size == tracks.size
-  claim @manners == manners
-    and @night_number == old @night_number + 1
-    and @is_touring == old @is_touring
+  claim @manners == manners and @night_number == old @night_number + 1
 
   if @night.traffic.is_over() { @last_night = @night.mean_waits().filter_map(hours => hours) }
   @morning = 0
