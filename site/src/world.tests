@@ -183,6 +183,31 @@ fn cars_in_lanes(lane: Lane) -> List<Car> {
   here + cars_in_lanes(merge.main) + cars_in_lanes(merge.side)
 }
 
+// The share of the road that goes to the last cars from a merge, which has none left behind it.
+// Their fields' signs have turned to their waits, so no sign shows this.
+fn share_of_stragglers(lane: Lane) -> F64 {
+  :merge(merge) = lane.source else return 0.0
+  at = merges.survey(lane)[0]
+  main = if at.main_cars > 0 { F64(at.ratio.main) } else { 0.0 }
+  side = if at.side_cars > 0 { F64(at.ratio.side) } else { 0.0 }
+  if main + side == 0.0 { return 1.0 }
+  (main * share_of_stragglers(merge.main) + side * share_of_stragglers(merge.side)) / (main + side)
+}
+
+test "the signs' shares leave out the cars that have passed their own merge but not the next" {
+  var world = World()
+  world.start_night()
+  world.draw_lane([vec2(0, 50)])
+  while standing(world, 11).main_cars + standing(world, 11).side_cars > 0 { world.step(0.1) }
+  expect Report.of(world).fortunes.filter_map(fortune => fortune.share).sum() == 0.5
+
+  // Those cars really do take the other half.
+  before = standing(world, 1)
+  world.step(0.2)
+  after = standing(world, 1)
+  expect (before.main_cars - after.main_cars, before.side_cars - after.side_cars) == (30, 30)
+}
+
 test "whatever a person does, the page accounts for every car and every merge" (deeds: Deeds) {
   set_time_limit(5m)
   var world = World()
@@ -201,6 +226,7 @@ test "whatever a person does, the page accounts for every car and every merge" (
     expect news.signs.map(sign => sign.track).sorted()
       == List.filled_by(world.night.tracks.size - 1, k => k + 1)
     shares = news.fortunes.filter_map(fortune => fortune.share)
-    expect shares.is_empty() or (shares.sum() - 1.0).abs() < 1e-9
+    unsigned = share_of_stragglers(world.night.traffic.road)
+    expect shares.is_empty() or (shares.sum() + unsigned - 1.0).abs() < 1e-9
   }
 }
