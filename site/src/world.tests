@@ -66,6 +66,19 @@ test "a ratio that's set by hand while the marshal is on the way there is left a
   expect standing(world, 10).ratio == Ratio { main: 5, side: 2 }
 }
 
+test "the farthest merge goes on one for one, however often someone asks for that" {
+  var world = World()
+  before = standing(world, 10)
+  for _ in 0..30 {
+    world.set_all(:polite)
+    world.step(1)
+  }
+
+  after = standing(world, 10)
+  (main, side) = (before.main_cars - after.main_cars, before.side_cars - after.side_cars)
+  expect main >= 5 and (main - side).abs() <= 1
+}
+
 test "a new night keeps the lanes and their ratios, and parks the cars again" {
   var world = World()
   world.set_manner(4, :by_hand(Ratio { main: 5, side: 2 }))
