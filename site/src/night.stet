@@ -5,7 +5,7 @@ import ./lane { Car, copies, zippers }
 import ./merges { Order }
 import ./track { Track }
 import ./traffic { Traffic }
-import ./turns { all_go_on, took_all_turns }
+import ./turns { all_go_on, none_goes_back, took_all_turns }
 import ./zipper { Zipper, one_for_one }
 
 // The gate lets out two cars a second.
@@ -33,6 +33,9 @@ pub type Night {
   claim every track: Int {
     @zippers().count(merge => merge.0 == track) == (if 1 <= track < @tracks.size { 1 } else { 0 })
   }
+
+  // While a merge's ratio stays the same, nothing can give a branch its turn over again.
+  claim every method { none_goes_back((old self).zippers(), @zippers()) }
 
 pub spec fn Night.zippers(self) -> [(Int, Zipper)] { zippers(@traffic.road) }
 

@@ -67,6 +67,15 @@ pub spec fn all_go_on(before: [(Int, Zipper)], after: [(Int, Zipper)]) -> Bool {
   after.size == before.size and every k, merge in before { goes_on(merge, after[k]) }
 }
 
+// Whether each merge either has a new ratio, or has gone on from where it was in its round.
+pub spec fn none_goes_back(before: [(Int, Zipper)], after: [(Int, Zipper)]) -> Bool {
+  every was in before {
+    any later in after {
+      goes_on(was, later) or (later.0 == was.0 and later.1.ratio != was.1.ratio)
+    }
+  }
+}
+
 pub proof fn turns_keep_rounds(before: Lane, after: Lane, now: Int) {
   require took_all_turns(before.source, after, now)
   claim all_go_on(zippers(before), zippers(after))
