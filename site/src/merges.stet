@@ -36,7 +36,8 @@ pub spec fn obeys(before: Truth, after: Truth, track: Int, order: Order) -> Bool
     :by_count => (before.main_cars, before.side_cars)
   }
 
-  if main == 0 or side == 0 { return after == before }
+  is_same = before.zipper.ratio.main == main and before.zipper.ratio.side == side
+  if main == 0 or side == 0 or is_same { return after == before }
   after == Truth { ..before, zipper: after.zipper } and after.zipper.starts_round_of(main, side)
 }
 
@@ -66,8 +67,8 @@ fn count_behind(lane: Lane) -> Int {
   lane.queue.size + upstream
 }
 
-// Sets the ratio of one merge, which starts a new round there. There's nothing for a marshal to
-// settle if a branch has no cars left, so the ratio then stays as it is.
+// Sets the ratio of one merge, which starts a new round there if it's a new ratio. There's nothing
+// for a marshal to settle if a branch has no cars left, so the ratio then stays as it is.
 pub fn set(edit lane: Lane, track: Int, order: Order) {
   claim cars_behind(lane) == cars_behind(old lane) and lane.track == old lane.track
   claim all_obey(old lane, lane, track, order)
@@ -78,13 +79,16 @@ pub fn set(edit lane: Lane, track: Int, order: Order) {
   set(edit merge.main, track, order)
   set(edit merge.side, track, order)
   if merge.side.track != track { return }
-  match order {
-    :given(ratio) => merge.zipper = Zipper(ratio)
+  ratio = match order {
+    :given(given) => given
     :by_count => {
       (main, side) = (count_behind(merge.main), count_behind(merge.side))
-      if main > 0 and side > 0 { merge.zipper = Zipper(Ratio { main, side }) }
+      if main == 0 or side == 0 { return }
+      Ratio { main, side }
     }
   }
+
+  if ratio != merge.zipper.ratio { merge.zipper = Zipper(ratio) }
 }
 
 // Every merge upstream of the lane, with each one before those that feed it.

@@ -19,7 +19,7 @@ fn rounds(road: Lane) -> List<(Int, Int)> {
   [(merge.zipper.from_main, merge.zipper.from_side)] + rounds(merge.main) + rounds(merge.side)
 }
 
-test "setting a ratio starts a new round there, even if it's the same ratio, and nowhere else" {
+test "a new ratio starts a new round there and nowhere else, and the same ratio starts none" {
   var road = three_fields(), pulled_out = List<Int>()
   for now in 0..12 {
     _ = road.let_out(now)
@@ -29,11 +29,14 @@ test "setting a ratio starts a new round there, even if it's the same ratio, and
   before = rounds(road)
   expect not before.has((0, 0)) and survey(road).all(at => at.side_cars > 0)
 
-  order = each(Order.given(zipper.one_for_one), Order.by_count)
+  order = each(Order.given(Ratio { main: 2, side: 1 }), Order.by_count)
   var outer = copy road, inner = copy road
   set(edit outer, 200, order)
   set(edit inner, 100, order)
   expect rounds(outer) == [(0, 0), before[1]] and rounds(inner) == [before[0], (0, 0)]
+
+  for track in [100, 200] { set(edit road, track, :given(zipper.one_for_one)) }
+  expect rounds(road) == before
 }
 
 test "a marshal counts the cars in the lanes as well as those still parked" {

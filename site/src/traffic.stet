@@ -70,8 +70,8 @@ pub fn Traffic.step(edit self, edit pulled_out: List<Car>) {
   @now += 1
 }
 
-// Sets the ratio of the merge where `track` joins, and starts a new round there. Every other merge
-// keeps its ratio and its place in its round, and no car moves.
+// Sets the ratio of the merge where `track` joins, and a new ratio starts a new round there. Every
+// other merge keeps its ratio and its place in its round, and no car moves.
 pub fn Traffic.set_ratio(edit self, track: Int, order: merges.Order) {
   claim merges.all_obey(old @road, @road, track, order)
   claim merges.differ_only_in_zippers(old @road, @road) and @parked() == (old self).parked()
