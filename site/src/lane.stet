@@ -1,6 +1,6 @@
 // The exit lanes form a tree. Each lane is a queue, which is fed either by a field of parked cars
 // or by a merge of two more lanes. Time goes in ticks, and in one tick a car can move up one slot.
-import ./turns { is_same_stretch, took_all_turns }
+import ./turns { slowed_no_car, took_all_turns }
 import ./zipper { Ratio, Zipper }
 
 // A car is known by the number of the spot that it was parked in.
@@ -154,7 +154,7 @@ pub fn Lane.advance(edit self, now: Int, edit pulled_out: List<Car>) {
   claim ratios(self) == ratios(old self)
 
   // Every merge upstream does the same, and keeps its place in its round.
-  claim took_all_turns(old @source, self, now) and is_same_stretch(old self, self)
+  claim took_all_turns(old @source, self, now) and slowed_no_car(old self, self, 0, now)
 
   // The lanes never lock up: if no car is at the mouth, one gets nearer to it.
   claim if (old self).waiting(now) is none and not cars_behind(old self).is_empty() {

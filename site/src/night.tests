@@ -74,6 +74,27 @@ test "all night long, every merge repeats its round, and holds no turn for an em
   }
 }
 
+// Whether every branch that has cars behind it has one at its merge.
+fn has_no_gaps(road: Lane, now: Int) -> Bool {
+  sights = look_at_merges(road, now)
+  for k, at in merges.survey(road) {
+    if sights[k].main.has_car != (at.main_cars > 0) { return false }
+    if sights[k].side.has_car != (at.side_cars > 0) { return false }
+  }
+
+  true
+}
+
+test "once the lanes have filled, a branch has a car at its merge until it has none left" {
+  land = Grounds()
+  var night = Night(land.spots, each(Plan.fishbone, Plan.delta).tracks(land.road))
+  night.play(2000)
+  while not night.traffic.is_over() {
+    expect has_no_gaps(night.traffic.road, night.traffic.now)
+    night.play(7)
+  }
+}
+
 test "with polite merges the back fields wait for hours, and the front one doesn't" {
   var night = fishbone_night(Grounds())
   play_out(edit night)

@@ -38,6 +38,7 @@ pub fn Traffic.new(car_count: Size, length: Slots, rank: fn(Car) -> Int) -> Traf
 }
 
 pub fn Traffic.is_over(self) -> Bool {
+  claim result == cars_behind(@road).is_empty()
   claim if result {
     every car in 0..@car_count { copies(@gone, car) == 1 }
   }

@@ -5,9 +5,9 @@ import ./zipper { Zipper }
 
 // Whether the tick `now` took its turn at each merge of a lane, whose source had been `before`.
 pub spec fn took_all_turns(before: Source, after: Lane, now: Int) -> Bool {
-  :merge(was) = before else return after.source is :field(_)
+  :merge(was) = before else return held_no_car(before, after)
   :merge(merge) = after.source else return false
-  kept_its_lanes(was, merge)
+  kept_its_lanes(was, merge, now)
     and held_no_turn(was, merge, after, now)
     and counted_its_turn(was, merge, now)
     and took_all_turns(was.main.source, merge.main, now)
@@ -18,8 +18,29 @@ pub spec fn is_same_stretch(a: Lane, b: Lane) -> Bool {
   a.track == b.track and a.start == b.start and a.length == b.length
 }
 
-spec fn kept_its_lanes(was: Merge, merge: Merge) -> Bool {
-  is_same_stretch(was.main, merge.main) and is_same_stretch(was.side, merge.side)
+// A merge only counts a branch whose car has got there, so a car that's held up on the way would
+// lose its turn. These two rule that out.
+
+// A car pulled out of the field, unless there was none or no room in the lane.
+spec fn held_no_car(before: Source, lane: Lane) -> Bool {
+  (:field(was), :field(parked)) = (before, lane.source) else return false
+  parked.size == was.size - 1 or was.is_empty() or lane.queue.size >= lane.length
+}
+
+// Once `left` cars had left the lane, the others kept their order and their times. Any that came in
+// is due at the mouth as soon as it can drive there.
+pub spec fn slowed_no_car(was: Lane, lane: Lane, left: Int, now: Int) -> Bool {
+  stayed = was.queue.size - left
+  is_same_stretch(was, lane) and 0 <= left <= 1 and lane.queue.size >= stayed
+    and every k, driver in lane.queue {
+      if k < stayed { driver == was.queue[k + left] } else { driver.due == now + lane.length }
+    }
+}
+
+spec fn kept_its_lanes(was: Merge, merge: Merge, now: Int) -> Bool {
+  (from_main, from_side) = went_through(was, merge)
+  slowed_no_car(was.main, merge.main, from_main, now)
+    and slowed_no_car(was.side, merge.side, from_side, now)
 }
 
 // How many cars came out of the main branch, and how many out of the side one.
