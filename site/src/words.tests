@@ -1,3 +1,19 @@
+type Setting = Int where 1 <= it <= 16
+type Merges = List<(Setting, Setting)> where it.size <= 23
+
+test "behind any merges, a share fits on a sign, and a fraction is exact" (merges: Merges) {
+  var part = 1.0, turns: i128 = 1, out_of: i128 = 1
+  for (mine, theirs) in merges {
+    part = part / F64(mine + theirs) * F64(mine)
+    (turns, out_of) = (turns * i128(mine), out_of * i128(mine + theirs))
+    text = share(part)
+    expect text.size <= 9
+    if text.strip_prefix("1/") is some(parts) {
+      expect i128(parts.to_int() else 0) * turns == out_of
+    }
+  }
+}
+
 test "a tiny share isn't written as a fraction that's wrong, or too long for a sign" {
   // These are the last field's, behind ten and fourteen merges that are set to 1:16.
   expect share((1.0 / 17.0).powi(14)) == "<0.1%"
