@@ -24,10 +24,13 @@ pub fn by_hand(ratio: Ratio) -> Ratio {
   }
 }
 
-// A share is written as a fraction if that's exact, as in "1/8".
+// This is enough for the last field behind as many polite merges as there can be.
+const most_parts = 9_999_999.0
+
+// A share is written as a fraction if that's exact and fits on a sign, as in "1/8".
 pub fn share(part: F64) -> Text {
   parts = 1.0 / part
-  if (parts - parts.round()).abs() > 1e-6 {
+  if parts > most_parts or (parts - parts.round()).abs() > parts * 1e-13 {
     return if part < 0.001 {
       "<0.1%"
     } else {

@@ -19,3 +19,5 @@ test "a tiny share isn't written as a fraction that's wrong, or too long for a s
   expect share((1.0 / 17.0).powi(14)) == "<0.1%"
   expect share(1.0 / 2_015_993_900_449.0) == "<0.1%"
 }
+
+expect share((0.5).powi(23)) == "1/8388608" and share(1.0 / 3.0 / 7.0 / 11.0) == "1/231"
