@@ -300,3 +300,23 @@ test "on a phone the grounds stand upright, and zooming in carries the signs alo
   tab.click("Zoom in")
   expect apart > 300.0 and tab.bounding_box(last).y - tab.bounding_box(first).y > apart * 1.9
 }
+
+fn draw(tab: BrowserTab, from: Vec2, to: Vec2) {
+  drag_through(tab, [from, to])
+  tab.pointer_up()
+  wait(1s)
+}
+
+fn reload(tab: BrowserTab) {
+  tab.reload()
+  tab.set_gpu_drawing(false)
+  wait(2s)
+}
+
+test "a lane that was drawn is still there after a reload" {
+  set_time_limit(6m)
+  tab = open_world()
+  draw(tab, vec2(1640, 680), vec2(1640, 880))
+  reload(tab)
+  expect tab.count(css(".ratio")) == 11
+}
