@@ -320,3 +320,53 @@ test "a lane that was drawn is still there after a reload" {
   reload(tab)
   expect tab.count(css(".ratio")) == 11
 }
+
+// Every way in which a person changes the lanes or their ratios.
+type Change = plan | lane | marshal_everywhere | ratio | polite_here | removal | polite_everywhere
+
+fn make(tab: BrowserTab, change: Change) {
+  match change {
+    :plan => choose_from_lanes(tab, "River delta")
+    :lane => draw(tab, vec2(1640, 680), vec2(1640, 880))
+    :marshal_everywhere => tab.click("Marshal")
+    :ratio => {
+      tab.click("Where the red lane joins")
+      tab.type("Turns from behind", "3")
+      tab.press("escape")
+    }
+    :polite_here => {
+      tab.click("Where the pink lane joins")
+      tab.click("One for one")
+      tab.press("escape")
+    }
+    :removal => choose_from_lanes(tab, "Start again without the last lane")
+    :polite_everywhere => tab.click("Polite")
+  }
+
+  wait(1s)
+}
+
+fn choose_from_lanes(tab: BrowserTab, item: Str) {
+  tab.click("Lanes")
+  tab.click(item)
+}
+
+// Where each merge's sign stands, and the ratios that aren't the marshal's, which follow the
+// counts.
+fn layout_shown(tab: BrowserTab) -> (List<(F64, F64)>, List<Text>) {
+  centers = tab.bounding_boxes(css(".pin:has(.ratio)"))
+    .map(box => ((box.x + box.width / 2.0).round(), (box.y + box.height / 2.0).round()))
+  (centers, tab.texts(css(".ratio:not(.marshaled)")))
+}
+
+test "every change to the lanes or their ratios outlasts a reload" {
+  set_time_limit(6m)
+  tab = open_world()
+  for change in Change.all {
+    before = layout_shown(tab)
+    make(tab, change)
+    after = layout_shown(tab)
+    reload(tab)
+    expect after != before and layout_shown(tab) == after
+  }
+}
