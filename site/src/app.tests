@@ -331,7 +331,7 @@ fn make(tab: BrowserTab, change: Change) {
     :marshal_everywhere => tab.click("Marshal")
     :ratio => {
       tab.click("Where the red lane joins")
-      tab.type("Turns from behind", "3")
+      tab.type("Turns from behind", "13")
       tab.press("escape")
     }
     :polite_here => {
@@ -369,4 +369,16 @@ test "every change to the lanes or their ratios outlasts a reload" {
     reload(tab)
     expect after != before and layout_shown(tab) == after
   }
+}
+
+test "each tab keeps its own lanes, and a new one begins with those that were changed last" {
+  set_time_limit(6m)
+  first = open_world()
+  draw(first, vec2(1640, 680), vec2(1640, 880))
+  second = open_world()
+  expect second.count(css(".ratio")) == 11
+
+  make(second, :plan)
+  reload(first)
+  expect (first.count(css(".ratio")), second.count(css(".ratio"))) == (11, 13)
 }

@@ -3,8 +3,10 @@ import browser
 import gpu
 import graphics
 import shading { Vec2 }
+import storage
 import widgets/toasts
 import ./hand
+import ./layout { Layout }
 import ./plans { Plan }
 import ./report { Report }
 import ./scene { Scene }
@@ -32,11 +34,16 @@ pub var news = Report {}
 
 var wishes: List<Wish> = []
 
+// Each tab keeps its own layout, and a new tab begins with the one that was last changed in any.
+live saved_here = storage.slot("layout", Layout {}, area: :session)
+live saved_last = storage.slot("last layout", Layout {})
+
 pub fn wish(take wanted: Wish) { @wishes.push(wanted) }
 
 // A browser may take its GPU away, as after a long sleep. The world then waits for it to come back.
 pub fn run(canvas: HTMLCanvasElement) {
   var world = World()
+  if (@saved_here.found else @saved_last.found) is some(saved) { world.use_layout(saved) }
   loop {
     _ = await Window.next_frame()
     if @has_gpu == true { await show(edit world, canvas) }
@@ -64,7 +71,7 @@ fn show(edit world: World, canvas: HTMLCanvasElement) {
     if @gpus_lost != lost_before { return }
 
     granted = replace(edit @wishes, [])
-    for wanted in granted { grant(edit world, wanted) }
+    for wanted in granted { grant_and_save(edit world, wanted) }
 
     // A hidden tab gets no frames, so the gap is limited.
     ticks = world.step(F32(min(now - last_frame, 500.0) / 1000.0))
@@ -79,6 +86,15 @@ fn show(edit world: World, canvas: HTMLCanvasElement) {
     picture.follow(world, ticks)
     picture.draw(canvas, world, hand.lens, hand.stroke)
   }
+}
+
+fn grant_and_save(edit world: World, wanted: Wish) {
+  before = world.layout()
+  grant(edit world, wanted)
+  after = world.layout()
+  if after == before { return }
+  @saved_here.set(after)
+  @saved_last.set(after)
 }
 
 fn grant(edit world: World, wanted: Wish) {

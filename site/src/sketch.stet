@@ -51,7 +51,8 @@ pub fn track_from(stroke: [Vec2], tracks: [Track]) -> Track {
     points.truncate(meeting + 1)
   }
 
-  joining(points.reversed(), neighbor_of(points[points.size - 1], tracks), tracks)
+  lane = joining(points.reversed(), neighbor_of(points[points.size - 1], tracks), tracks)
+  Track { ..lane, stroke }
 }
 
 // A stroke may go either way, and its tip is the end that's farther from the other tracks. If both

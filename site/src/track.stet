@@ -17,8 +17,15 @@ pub table Gauge | rank_size: Int | half_width: F32 {
 }
 
 // The path runs from the mouth to the tip. Slot 0 is `stop_line` meters along it, where cars are
-// still clear of the track that they're about to join. Only the road has no junction.
-pub data Track { path: Path, gauge: Gauge, stop_line: F32 = 0, junction: Junction? = none }
+// still clear of the track that they're about to join. Only the road has no junction, and no
+// `stroke`, which is what a lane was drawn from.
+pub data Track {
+  path: Path,
+  gauge: Gauge,
+  stop_line: F32 = 0,
+  junction: Junction? = none,
+  stroke: List<Vec2> = [],
+}
 
 pub fn Track.tip(self) -> Vec2 { @path.end() }
 

@@ -31,7 +31,9 @@ spec fn held_no_car(before: Source, lane: Lane) -> Bool {
 // is due at the mouth as soon as it can drive there.
 pub spec fn slowed_no_car(was: Lane, lane: Lane, left: Int, now: Int) -> Bool {
   stayed = was.queue.size - left
-  is_same_stretch(was, lane) and 0 <= left <= 1 and lane.queue.size >= stayed
+  is_same_stretch(was, lane)
+    and 0 <= left <= 1
+    and lane.queue.size >= stayed
     and every k, driver in lane.queue {
       if k < stayed { driver == was.queue[k + left] } else { driver.due == now + lane.length }
     }

@@ -1,6 +1,8 @@
 // Everything that goes on, apart from how it's drawn.
+import json { Json }
 import shading { Vec2 }
 import ./grounds { Grounds }
+import ./layout { Drawn, Layout }
 import ./marshal { Call, Marshal }
 import ./merges { truths }
 import ./night { Night }
@@ -30,6 +32,7 @@ const morning_seconds: F32 = 20
 
 // How a merge gets its ratio.
 pub type Manner = polite | by_hand(Ratio) | marshaled
+pub Manner is Json
 
 // `manners` has an entry for each track, and a new track's is `usual`. `seconds` is the time since
 // the page opened, and `unplayed` is a fraction of a tick. `last_night` has the fields' mean waits
@@ -157,6 +160,14 @@ pub fn World.set_manner(edit self, track: Int, manner: Manner) {
   claim every merge in (old @night).zippers() { merge.0 == track or @night.zippers().has(merge) }
 
   @is_touring = false
+  @give_manner(track, manner)
+}
+
+fn World.give_manner(edit self, track: Int, manner: Manner) {
+  claim @manners == (old @manners).with_item_at(track, manner)
+  claim @is_touring == old @is_touring and @usual == old @usual
+  claim every merge in (old @night).zippers() { merge.0 == track or @night.zippers().has(merge) }
+
   @manners[track] = manner
   apply_manner(edit @night, edit @marshal, track, manner)
 }
@@ -211,6 +222,22 @@ pub fn World.remove_last_lane(edit self) {
 }
 
 pub fn World.use_plan(edit self, plan: Plan) { @start_as_usual(plan.tracks(@grounds.road)) }
+
+pub fn World.layout(self) -> Layout {
+  lanes = List.filled_by(@manners.size - 1, k => Drawn.of(@night.tracks[k + 1], @manners[k + 1]))
+  Layout { lanes, usual: @usual, is_touring: @is_touring }
+}
+
+// The night only starts again if the lanes are different.
+pub fn World.use_layout(edit self, wanted: Layout) {
+  (tracks, manners) = wanted.lay_out(@grounds.road)
+  (@usual, @is_touring) = (wanted.usual, @is_touring and wanted.is_touring)
+  if tracks == @night.tracks {
+    for track in 1..manners.size { @give_manner(track, manners[track]) }
+  } else {
+    @start_night_on(tracks, manners)
+  }
+}
 
 fn World.start_as_usual(edit self, take tracks: List<Track>) {
   manners = List.filled(tracks.size, @usual)

@@ -1,3 +1,4 @@
+import json
 import shading { vec2 }
 import ./lane { Car, Lane }
 import ./merges { Standing }
@@ -242,4 +243,32 @@ test "whatever a person does, the page accounts for every car and every merge" (
     unsigned = share_of_stragglers(world.night.traffic.road)
     expect shares.is_empty() or (shares.sum() + unsigned - 1.0).abs() < 1e-9
   }
+}
+
+fn reloaded(world: World) -> World {
+  var fresh = World()
+  fresh.use_layout(json.decode<Layout>(json.encode(world.layout())) catch e { panic("{e}") })
+  fresh
+}
+
+test "whatever a person does, what's saved makes the same lanes and manners" (deeds: Deeds) {
+  set_time_limit(5m)
+  var world = World()
+  for deed in deeds { carry_out(edit world, deed) }
+  again = reloaded(world)
+  expect again.night.tracks == world.night.tracks and again.manners[1..] == world.manners[1..]
+  expect again.usual == world.usual and again.is_touring == world.is_touring
+}
+
+test "a saved lane that can't be drawn is left out, and the next keeps its own ratio" {
+  saved = `
+    {"lanes": [
+      {"stroke": [], "manner": "marshaled"},
+      {"stroke": [[1640, 680], [1640, 880]], "manner": {"by_hand": {"main": 16, "side": 2}}}
+    ]}
+    `
+  var world = World()
+  world.use_layout(json.decode<Layout>(saved))
+  expect world.night.tracks.size == 2 and standing(world, 1).ratio == Ratio { main: 16, side: 2 }
+  expect json.decode<Layout>(saved.replace("16,", "17,")) fails _
 }

@@ -1,11 +1,12 @@
 // How a merge takes turns between the main lane and the side lane that joins it.
+import json { Json }
 
 pub type Branch = main | side
 
 pub type Turns = Int where it >= 1
 
 // In each round, `main` cars go from the main lane and `side` cars from the side lane.
-pub data Ratio { main: Turns, side: Turns }
+pub data Ratio is Json { main: Turns, side: Turns }
 
 pub const one_for_one = Ratio { main: 1, side: 1 }
 
