@@ -382,3 +382,13 @@ test "each tab keeps its own lanes, and a new one begins with those that were ch
   reload(first)
   expect (first.count(css(".ratio")), second.count(css(".ratio"))) == (11, 13)
 }
+
+test "a look at a ready-made set of lanes doesn't cost the ones that were drawn" {
+  set_time_limit(6m)
+  tab = open_world()
+  make(tab, :lane)
+  make(tab, :plan)
+  tab.press("ctrl+z")
+  wait(1s)
+  expect tab.count(css(".ratio")) == 11
+}
