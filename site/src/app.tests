@@ -392,3 +392,19 @@ test "a look at a ready-made set of lanes doesn't cost the ones that were drawn"
   wait(1s)
   expect tab.count(css(".ratio")) == 11
 }
+
+test "every change to the lanes or their ratios can be undone, back to the first" {
+  set_time_limit(6m)
+  tab = open_world()
+  var earlier = List<(List<(F64, F64)>, List<Text>)>()
+  for change in Change.all {
+    earlier.push(layout_shown(tab))
+    make(tab, change)
+  }
+
+  for wanted in reverse earlier {
+    tab.press("ctrl+z")
+    wait(1s)
+    expect layout_shown(tab) == wanted
+  }
+}
