@@ -11,6 +11,7 @@ The festival is over, and fifty thousand cars have one road to leave by. If ever
 - **Call the marshal,** to one merge or to all, who drives there and makes the ratio the number of cars behind each branch. The gate is no faster for it, but the fields share the wait.
 - **Tap a spot** to see how long it waited. Scroll or pinch to zoom, and drag with Shift, the right button or two fingers to move about.
 - The toolbar changes the pace, starts a new night, and has two ready-made sets of lanes and a bare road.
+- **Undo** any change to the lanes or their ratios with Ctrl+Z, ⌘Z or the Lanes menu, back to the last reload. If that changes the lanes, the night starts again.
 
 A night takes three minutes, and the next begins by itself. Until you set a merge, the nights are polite and marshaled in turn.
 
@@ -24,7 +25,7 @@ These hold at every merge of any tree of lanes, whenever lanes are added or rati
 - **A merge keeps its place in a round.** Setting a new ratio starts a new round there, and setting the one that it has changes nothing. Neither moves a car, and every other merge keeps its ratio and its place. So does every old merge when a lane is opened. As a night runs by itself, only a marshal's count starts a round again. (merges.stet, traffic.stet, night.stet, world.stet)
 - **No turn is held for an empty branch.** At each tick, if a car is waiting on either side of a merge, one goes through, unless the lane past it is full. A branch counts as empty while its next car is still on the way, and no tick holds that car back: a field lets one pull out whenever its lane has room, and it reaches the next merge or the queue there in the time that the drive takes. (turns.stet, traffic.stet)
 - **The marshal's ratio is the true counts.** At the moment of counting, it's exactly the number of cars behind one branch, parked or moving, to the number behind the other. If a branch has none left, the ratio and the round stay as they were. (merges.stet)
-- **A merge has the ratio that you chose.** One that you made polite or set by hand keeps that ratio through new lanes and new nights, until you set it again or choose other lanes. The marshal is never on the way to it. (world.stet)
+- **A merge has the ratio that you chose.** One that you made polite or set by hand keeps that ratio through new lanes and new nights, until you set it again, undo it or choose a ready-made set of lanes. The marshal is never on the way to it. (world.stet)
 - **Every car leaves once.** Each is always in exactly one place: parked, in a lane, or gone. At each tick either a car passes the gate, or a bound on the time until one does goes down, so the lanes can't lock up. (traffic.stet)
 - **A spot's wait is the tick at which its car left it.** A spot has a wait just when its car is no longer parked, whether that pulled out in its turn or stood in a new lane's way. The wait then stays the same for the rest of the night. (traffic.stet, night.stet)
 
@@ -37,7 +38,7 @@ These hold at every merge of any tree of lanes, whenever lanes are added or rati
 ## What's only tested
 
 - That a stroke becomes a lane in the right place, that the right cars choose it, and that the cars on the lane that it joins keep their order and their times.
-- That what's saved brings back the same lanes and ratios.
+- That a reload or an undo brings back the same lanes and ratios.
 - That the marshal gets to each merge, and counts again after a new lane and after each break. Between visits, a ratio can drift a little from the counts.
 - What's worked out from the waits, which is each field's mean and the grass's colors, and the shares of the road on the signs. A wait ends when the car pulls out of its spot, so it leaves out the time in the lanes.
 - The picture. Tests look in it for the parked cars, the braid, the colored grass, a lane that's being drawn, the marshal's buggy, the woods and the festival, and they read the page's text. They use a GPU that's drawn in software, and the page hasn't been run on a real one.

@@ -388,7 +388,7 @@ test "a look at a ready-made set of lanes doesn't cost the ones that were drawn"
   tab = open_world()
   make(tab, :lane)
   make(tab, :plan)
-  tab.press("ctrl+z")
+  choose_from_lanes(tab, "Undo the last change to a lane or a ratio")
   wait(1s)
   expect tab.count(css(".ratio")) == 11
 }

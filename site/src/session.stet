@@ -23,6 +23,7 @@ pub type Wish =
   | start_night
   | remove_last_lane
   | use_plan(Plan)
+  | undo
 
 // This is none until the browser has answered, and again for a moment if the GPU is lost.
 pub var has_gpu: Bool? = none
@@ -37,6 +38,10 @@ var wishes: List<Wish> = []
 // Each tab keeps its own layout, and a new tab begins with the one that was last changed in any.
 live saved_here = storage.slot("layout", Layout {}, area: :session)
 live saved_last = storage.slot("last layout", Layout {})
+
+// The layout as it was before each change, with the latest last.
+var earlier: List<Layout> = []
+pub live can_undo = not @earlier.is_empty()
 
 pub fn wish(take wanted: Wish) { @wishes.push(wanted) }
 
@@ -93,6 +98,7 @@ fn grant_and_save(edit world: World, wanted: Wish) {
   grant(edit world, wanted)
   after = world.layout()
   if after == before { return }
+  if wanted != :undo { @earlier.push(before) }
   @saved_here.set(after)
   @saved_last.set(after)
 }
@@ -108,5 +114,6 @@ fn grant(edit world: World, wanted: Wish) {
     :start_night => world.start_night()
     :remove_last_lane => world.remove_last_lane()
     :use_plan(plan) => world.use_plan(plan)
+    :undo => if @earlier.pop() is some(previous) { world.use_layout(previous) }
   }
 }

@@ -15,6 +15,7 @@ const commands: List<Command<Wish>> = [
   Command { id: :set_pace(:steady), label: "Steady", keys: "3" },
   Command { id: :set_pace(:fast), label: "Fast", keys: "4" },
   Command { id: :start_night, label: "New night", keys: "n" },
+  Command { id: :undo, label: "Undo", keys: "mod+z" },
 ]
 
 var listener = shortcuts.Listener()
@@ -90,6 +91,9 @@ view LanesMenu() {
       on.click={session.wish(:remove_last_lane)}
     >
       "Start again without the last lane"
+    </menus.MenuItem>
+    <menus.MenuItem disabled={not session.can_undo} on.click={session.wish(:undo)}>
+      "Undo the last change to a lane or a ratio"
     </menus.MenuItem>
   </menus.Menu>
 }

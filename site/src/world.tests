@@ -272,3 +272,12 @@ test "a saved lane that can't be drawn is left out, and the next keeps its own r
   expect world.night.tracks.size == 2 and standing(world, 1).ratio == Ratio { main: 16, side: 2 }
   expect json.decode<Layout>(saved.replace("16,", "17,")) fails _
 }
+
+test "going back to a layout with the same lanes doesn't start the night again" {
+  var world = World()
+  world.set_manner(4, :by_hand(Ratio { main: 5, side: 2 }))
+  (before, now) = (world.layout(), world.night.traffic.now)
+  world.set_all(:polite)
+  world.use_layout(before)
+  expect standing(world, 4).ratio == Ratio { main: 5, side: 2 } and world.night.traffic.now == now
+}
