@@ -408,3 +408,15 @@ test "every change to the lanes or their ratios can be undone, back to the first
     expect layout_shown(tab) == wanted
   }
 }
+
+fn press_each(tab: BrowserTab, keys: Str) {
+  for key in keys.split(' ') { tab.press(key) }
+  wait(1s)
+}
+
+test "a lane can be drawn without a pointer" {
+  set_time_limit(6m)
+  tab = open_world()
+  press_each(tab, "tab " + "down ".repeat(12) + "enter " + "down ".repeat(4) + "enter")
+  expect tab.count(css(".ratio")) == 11
+}
