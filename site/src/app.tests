@@ -491,3 +491,28 @@ test "everything that a person can ask of the world can be asked with keys alone
   ]
   expect kinds.filter(kind => not is_granted_by_keys(tab, kind)) == []
 }
+
+test "the crosshair shows while the field has the keys, and Shift moves the view in its place" {
+  set_time_limit(6m)
+  tab = open_world()
+  expect not tab.is_visible(css(".crosshair"))
+  press_each(tab, "tab +")
+  (aim, sign) = (tab.bounding_box(css(".crosshair")), tab.bounding_box("Where the pink lane joins"))
+  expect tab.is_visible(css(".crosshair"))
+
+  press_each(tab, "right")
+  expect (tab.bounding_box(css(".crosshair")).x - aim.x).round() == 12.0
+  expect tab.bounding_box("Where the pink lane joins").x == sign.x
+  press_each(tab, "shift+right")
+  expect tab.bounding_box("Where the pink lane joins").x < sign.x - 50.0
+}
+
+test "Escape gives up a lane that's being drawn" {
+  set_time_limit(6m)
+  tab = open_world()
+  drag_through(tab, [vec2(1640, 680), vec2(1640, 880)])
+  tab.press("escape")
+  tab.pointer_up()
+  wait(1s)
+  expect tab.count(css(".ratio")) == 10
+}
