@@ -516,3 +516,12 @@ test "Escape gives up a lane that's being drawn" {
   wait(1s)
   expect tab.count(css(".ratio")) == 10
 }
+
+test "two lanes that end side by side have signs that can both be read" {
+  set_time_limit(6m)
+  tab = open_world()
+  make(tab, :plan)
+  draw(tab, vec2(100, 750), vec2(-40, 700))
+  (figures, signs) = (tab.bounding_boxes(css(".tip .figure")), tab.bounding_boxes(css(".tip")))
+  expect figures.all(figure => signs.count(sign => sign.overlaps(figure)) == 1)
+}
