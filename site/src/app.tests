@@ -525,3 +525,21 @@ test "two lanes that end side by side have signs that can both be read" {
   (figures, signs) = (tab.bounding_boxes(css(".tip .figure")), tab.bounding_boxes(css(".tip")))
   expect figures.all(figure => signs.count(sign => sign.overlaps(figure)) == 1)
 }
+
+test "with as many lanes as there can be, no sign of any kind covers another's figure" {
+  set_time_limit(6m)
+  tab = open_world()
+  make(tab, :plan)
+  for x in [200, 560, 900, 1240, 1440] {
+    for y in [50, 840] { draw(tab, vec2(F32(x), F32(y)), vec2(F32(x + 20), F32(y))) }
+  }
+
+  for (width, height) in [(1280, 800), (960, 600), (390, 800), (800, 360)] {
+    tab.resize(width, height)
+    wait(1s)
+    signs = tab.bounding_boxes(css(".tip, .ratio"))
+    figures = tab.bounding_boxes(css(".tip .figure, .ratio .figure"))
+    expect tab.count(css(".ratio")) == 23 and figures.size == signs.size
+    expect figures.count(figure => signs.count(sign => sign.overlaps(figure)) > 1) == 0
+  }
+}
