@@ -23,9 +23,7 @@
 .teeth span { flex: 1; height: 17px; border-radius: 2px 2px 5px 5px; background: var(--tint); }
 .teeth .side { align-self: end; border-radius: 5px 5px 2px 2px; }
 
-@media (max-width: 700px), (max-height: 500px) {
-  .tip { padding: 2px 5px; }
-  .tip .figure { font-size: 12px; }
-  .tip small { display: none; }
-  .ratio { padding: 1px 5px; font-size: 11px; }
-}
+.small-signs .tip { padding: 2px 5px; }
+.small-signs .tip .figure { font-size: 12px; }
+.small-signs .tip small { display: none; }
+.small-signs .ratio { padding: 1px 5px; font-size: 11px; }

@@ -3,9 +3,10 @@
 import widgets/floating
 import widgets/menus
 import ./colors
-import ./elbow_room
+import ./elbow_room { Oval }
 import ./hand
-import ./report { Fortune, Sign }
+import ./lens { Lens }
+import ./report { Fortune, Report, Sign }
 import ./session
 import ./words
 import ./zipper { Ratio, Turns, Zipper }
@@ -13,12 +14,21 @@ import ./zipper { Ratio, Turns, Zipper }
 const teeth_shown = 26
 
 pub view Signs() {
-  live centers = elbow_room.spread(session.news.signs.map(sign => hand.lens.pixel_of(sign.at)))
+  live is_small = hand.lens.width <= 700.0 or hand.lens.height <= 500.0
+  live centers = elbow_room.spread(ovals(session.news, hand.lens, @is_small))
+  live tips = session.news.fortunes.size
 
-  <div class="signs">
-    for fortune in session.news.fortunes { <TipSign fortune={fortune}/> }
-    for k, sign in session.news.signs { <MergeSign sign={sign} center={@centers[k]}/> }
+  <div class="signs" class.small-signs={@is_small}>
+    for k, fortune in session.news.fortunes { <TipSign fortune={fortune} center={@centers[k]}/> }
+    for k, sign in session.news.signs { <MergeSign sign={sign} center={@centers[@tips + k]}/> }
   </div>
+}
+
+// The room that each tip's sign needs, and then each merge's.
+fn ovals(news: Report, lens: Lens, is_small: Bool) -> List<Oval> {
+  (width, height) = if is_small { (60.0, 24.0) } else { (80.0, 44.0) }
+  news.fortunes.map(fortune => Oval { center: lens.pixel_of(fortune.at), width, height })
+    + news.signs.map(sign => Oval { center: lens.pixel_of(sign.at), width: 50.0, height: 26.0 })
 }
 
 // Gives what's inside it a track's color, as --tint.
@@ -27,8 +37,8 @@ pub view Tinted(track: Int, children: view(), ...span) {
   <span style.--tint="rgb({red} {green} {blue})" ...>children()</span>
 }
 
-view TipSign(fortune: Fortune) {
-  (x, y) = hand.lens.pixel_of(fortune.at)
+view TipSign(fortune: Fortune, center: (F64, F64)) {
+  (x, y) = center
 
   <div class="pin tip" style.left="{x}px" style.top="{y}px">
     if fortune.share is some(share) {
