@@ -49,7 +49,9 @@ spec fn timed_leavers(before: Night, after: Night) -> Bool {
 
 // The first track is the road.
 pub fn Night.new(spots: [Spot], tracks: [Track]) -> Night {
-  claim result.tracks.size == tracks.size
+  claim identical(result.tracks[..], tracks)
+  claim result.traffic.now == 0 and result.traffic.gone.is_empty()
+  claim result.traffic.car_count == spots.size
   claim every merge in result.zippers() { merge.1 == Zipper(one_for_one) }
 
   road = tracks[0]
@@ -70,7 +72,7 @@ pub fn Night.hours(self) -> F32 { F32(@traffic.now) / ticks_per_hour }
 // Plays this many ticks, or until the last car has gone.
 pub fn Night.play(edit self, ticks: Int) {
   claim @traffic.now == old @traffic.now + max(ticks, 0) or @traffic.gone.size == @traffic.car_count
-  claim all_go_on((old self).zippers(), @zippers()) and @tracks.size == old @tracks.size
+  claim all_go_on((old self).zippers(), @zippers()) and identical(@tracks, old @tracks)
 
   // A wait that has ended never changes, and the others can only end during these ticks.
   claim @waits.size == old @waits.size

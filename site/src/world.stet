@@ -98,6 +98,7 @@ spec fn only_marshal_steps_in(before: World, after: World) -> Bool {
 pub fn World.step(edit self, seconds: F32) -> ignorable F32 {
   claim if @night_number == old @night_number { only_marshal_steps_in(old self, self) }
   claim old @is_touring or @manners == old @manners
+  claim identical(@night.tracks, old @night.tracks)
 
   ticks = seconds * @pace.ticks_per_second
   @seconds += seconds
@@ -117,6 +118,7 @@ fn World.pass_morning(edit self, seconds: F32) {
   claim @night_number != old @night_number
     or identical(self, World { ..old self, morning: @morning })
   claim old @is_touring or @manners == old @manners
+  claim identical(@night.tracks, old @night.tracks)
 
   @morning += seconds
   if @morning < morning_seconds { return }
@@ -174,7 +176,7 @@ fn World.give_manner(edit self, track: Int, manner: Manner) {
 
 // A marshaled merge keeps its old ratio until the marshal has been there.
 fn apply_manner(edit night: Night, edit marshal: Marshal, track: Int, manner: Manner) {
-  claim night.tracks.size == old night.tracks.size
+  claim identical(night.tracks, old night.tracks)
     and night.zippers().size == (old night).zippers().size
   claim if manner == :marshaled { identical(night, old night) }
   claim every k, merge in night.zippers() {
@@ -208,7 +210,8 @@ pub fn World.set_all(edit self, manner: Manner) {
 
 // Parks all the cars again, with the same lanes and the same manners.
 pub fn World.start_night(edit self) {
-  claim @manners == old @manners
+  claim @manners == old @manners and identical(@night.tracks, old @night.tracks)
+  claim @night.traffic.now == 0 and @night.traffic.gone.is_empty()
 
   @start_night_on(@night.tracks, @manners)
 }
@@ -247,6 +250,7 @@ fn World.start_as_usual(edit self, take tracks: List<Track>) {
 fn World.start_night_on(edit self, take tracks: List<Track>, take manners: List<Manner>) {
   proved require manners.size == tracks.size
   claim @manners == manners and @night_number == old @night_number + 1
+  claim identical(@night.tracks, tracks)
 
   if @night.traffic.is_over() { @last_night = @night.mean_waits().filter_map(hours => hours) }
   @morning = 0
