@@ -281,3 +281,15 @@ test "going back to a layout with the same lanes doesn't start the night again" 
   world.use_layout(before)
   expect standing(world, 4).ratio == Ratio { main: 5, side: 2 } and world.night.traffic.now == now
 }
+
+// How far the lights' clock goes in a second of frames, on a page that has been open this long.
+fn second_measured(hours_open: Int, frames: Int) -> F32 {
+  var world = World()
+  world.pace = :paused
+  for _ in 0..hours_open { world.step(3600) }
+  before = world.seconds
+  for _ in 0..frames { world.step(1 / F32(frames)) }
+  world.seconds - before
+}
+
+expect (second_measured(7 * 24, 60) - 1).abs() < 0.02
