@@ -293,3 +293,8 @@ fn second_measured(hours_open: Int, frames: Int) -> F32 {
 }
 
 expect (second_measured(7 * 24, 60) - 1).abs() < 0.02
+
+test "the lights keep time at any frame rate, however long the page has been open" {
+  seconds = second_measured(each(0, 1, 9, 40, 1000), each(30, 60, 144, 240))
+  expect (seconds - 1).abs() < 0.02
+}
