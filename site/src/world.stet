@@ -1,6 +1,7 @@
 // Everything that goes on, apart from how it's drawn.
 import json { Json }
-import shading { Vec2 }
+import math { tau }
+import shading { Vec2, modulo }
 import ./grounds { Grounds }
 import ./layout { Drawn, Layout }
 import ./marshal { Call, Marshal }
@@ -30,12 +31,16 @@ const head_start = 3000
 // The empty fields are shown for this long before the next night begins.
 const morning_seconds: F32 = 20
 
+// A large F32 can't count a frame, so the lights' clock goes round in this time. They all turn at
+// whole hundredths of a radian a second, so none of them jumps.
+const cycle_seconds = F32(100.0 * tau)
+
 // How a merge gets its ratio.
 pub type Manner = polite | by_hand(Ratio) | marshaled
 pub Manner is Json
 
-// `manners` has an entry for each track, and a new track's is `usual`. `seconds` is the time since
-// the page opened, and `unplayed` is a fraction of a tick. `last_night` has the fields' mean waits
+// `manners` has an entry for each track, and a new track's is `usual`. `seconds` is the clock for
+// the lights, and `unplayed` is a fraction of a tick. `last_night` has the fields' mean waits
 // on the last night that was played to its end, and `morning` is the time since this one's end.
 // Until someone sets a merge, the world `is_touring`, and has a marshal on every other night.
 pub type World {
@@ -101,7 +106,7 @@ pub fn World.step(edit self, seconds: F32) -> ignorable F32 {
   claim identical(@night.tracks, old @night.tracks)
 
   ticks = seconds * @pace.ticks_per_second
-  @seconds += seconds
+  @seconds = modulo(@seconds + seconds, cycle_seconds)
   @unplayed += ticks
   @night.play(@unplayed.to_int_clamped())
   @unplayed -= @unplayed.floor()
