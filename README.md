@@ -8,7 +8,7 @@ The festival is over, and fifty thousand cars have one road to leave by. If ever
 
 - **Drag across a field** to draw an exit lane. It merges with the first lane that it meets, and gathers the cars that are nearest to its tip. There can be 23.
 - **Press the sign at a merge** to set its ratio, from 1 to 16 turns a side.
-- **Call the marshal,** to one merge or to all, who drives there and makes the ratio the number of cars behind each branch. The gate is no faster for it, but the fields share the wait.
+- **Call the marshal,** to one merge or to all, who drives there and makes the ratio the number of cars behind each branch. The gate is no faster for it, but the fields share the wait more evenly.
 - **Tap a spot** to see how long it waited. Scroll or pinch to zoom, and drag with Shift, the right button or two fingers to move about.
 - **With a keyboard,** Tab to the field and aim with the arrows. Enter starts a lane and then opens it, Escape gives it up, and Space asks about a spot. Zoom with + and -, and move about with Shift and the arrows.
 - The toolbar changes the pace, starts a new night, and has two ready-made sets of lanes and a bare road.
@@ -18,12 +18,18 @@ A night takes three minutes, and the next begins by itself. Until you set a merg
 
 The browser keeps your lanes and ratios, so a reload only starts the night again. Each tab has its own, and a new tab begins with those that were changed last.
 
+## Open questions about the spec
+
+- **Should a field's mean wait include its time in the lanes?** It's now the spots' wait, as the grass's color is, so it ends when a car pulls out. That flatters a field with a long lane. With a marshal on the river delta, the cream field's mean wait is the second shortest, though its cars are on average the last through the gate. The means there span 98 minutes, and the mean times at the gate span 57.
+- **Does a branch "have cars" before they reach its merge?** It now doesn't, so the other branch goes freely while a new lane or a new night's lanes fill. With the ready-made lanes, that's over within the night's first 17 minutes. The alternative is to hold the turn, and leave the road empty meanwhile.
+- **Should a night begin with the marshal's ratios?** Each merge is now one for one until the marshal has driven there. On the river delta, the last is reached after 24 minutes of the night at the steady pace, and after 95 at the fast one. The alternative is to count them all before the first car moves.
+
 ## The rules, which are proved
 
 These hold at every merge of any tree of lanes, whenever lanes are added or ratios are changed.
 
 - **A merge follows its ratio exactly.** While both branches have a car waiting at it, neither gets a whole car ahead of its share, and any run of turns that's a whole number of rounds is split exactly in the ratio. At each tick, its round moves on by just the car that went, and only if both branches had one. (zipper.stet, turns.stet, traffic.stet)
-- **A merge keeps its place in a round.** Setting a new ratio starts a new round there, and setting the one that it has changes nothing. Neither moves a car, and every other merge keeps its ratio and its place. So does every old merge when a lane is opened. As a night runs by itself, only a marshal's count starts a round again. (merges.stet, traffic.stet, night.stet, world.stet)
+- **A merge keeps its place in a round.** Setting a new ratio starts a new round there, and setting the one that it has leaves its round alone. Neither moves a car, and every other merge keeps its ratio and its place. So does every old merge when a lane is opened. As a night runs by itself, only a marshal's count starts a round again. (merges.stet, traffic.stet, night.stet, world.stet)
 - **No turn is held for an empty branch.** At each tick, if a car is waiting on either side of a merge, one goes through, unless the lane past it is full. A branch counts as empty while its next car is still on the way, and no tick holds that car back: a field lets one pull out whenever its lane has room, and it reaches the next merge or the queue there in the time that the drive takes. (turns.stet, traffic.stet)
 - **The marshal's ratio is the true counts.** At the moment of counting, it's exactly the number of cars behind one branch, parked or moving, to the number behind the other. If a branch has none left, the ratio and the round stay as they were. (merges.stet)
 - **A merge has the ratio that you chose.** One that you made polite or set by hand keeps that ratio through new lanes and new nights, until you set it again, undo it or choose a ready-made set of lanes. The marshal is never on the way to it. (world.stet)
@@ -41,7 +47,7 @@ These hold at every merge of any tree of lanes, whenever lanes are added or rati
 
 - That a stroke becomes a lane in the right place, that the right cars choose it, and that the cars on the lane that it joins keep their order and their times.
 - That a reload or an undo brings back the same lanes and ratios.
-- That the marshal gets to each merge, and counts again after a new lane and after each break. Between visits, a ratio can drift a little from the counts.
+- That the marshal gets to each merge, and counts again after a new lane and after each break. Between visits, a ratio drifts from the counts whenever one branch has no car at the merge, which is mostly while lanes fill.
 - What's worked out from the waits, which is each field's mean and the grass's colors, and the shares of the road on the signs. A wait ends when the car pulls out of its spot, so it leaves out the time in the lanes.
 - The picture. Tests look in it for the parked cars, the braid, the colored grass, a lane that's being drawn, the marshal's buggy, the woods and the festival, and they read the page's text. They use a GPU that's drawn in software, and the page hasn't been run on a real one.
 
@@ -61,4 +67,4 @@ It's all in site/src.
 | The picture | scene, and then grass, roads, braid, plait, cars, buggy and scenery |
 | The page | app, session, hand, report, signs, header, toolbar |
 
-The page uses Stet's look, icons, menus, toasts, tooltips, shortcuts and gestures. It uses extra/zoomable's buttons and its rules for zooming, but not its frame, because a drag here draws a lane, and the canvas has to be drawn again at each scale.
+The page uses Stet's look, storage, icons, menus, toasts, tooltips, shortcuts and gestures. It uses extra/zoomable's buttons and its rules for zooming, but not its frame, because a drag here draws a lane, and the canvas has to be drawn again at each scale.
