@@ -25,3 +25,12 @@ test "a sign has its own merge's manner and ratio, and names the track that's jo
 test "a place with no spot has nothing to say" {
   expect about_spot(grounds.festival, World()) is none
 }
+
+test "with a marshal on the fishbone, cream is said to have done worse than red, as it has" {
+  var world = World()
+  world.set_all(:marshaled)
+  world.start_night()
+  while not world.night.traffic.is_over() { world.step(0.5) }
+  [cream, red, ..] = Report.of(world).fortunes else panic("the fishbone has eleven fields")
+  expect cream.hours > red.hours
+}
