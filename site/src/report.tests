@@ -1,3 +1,5 @@
+import ./night { Night }
+import ./plans { Plan }
 import ./zipper { Ratio, one_for_one }
 
 test "a merge's sign stands just across the road from its lane" {
@@ -33,4 +35,42 @@ test "with a marshal on the fishbone, cream is said to have done worse than red,
   while not world.night.traffic.is_over() { world.step(0.5) }
   [cream, red, ..] = Report.of(world).fortunes else panic("the fishbone has eleven fields")
   expect cream.hours > red.hours
+}
+
+// Each track's mean time in hours, as someone at the gate would make it after this many ticks.
+fn timed_at_gate(take night: Night, ticks: Int) -> List<F64> {
+  var times = List.filled(night.homes.size, ticks)
+  for now in 0..ticks {
+    passed = night.traffic.gone.size
+    night.play(1)
+    for car in night.traffic.gone[passed..] { times[car] = now }
+  }
+
+  List.filled_by(night.tracks.size, track => {
+    cars = List.filled_by(times.size, car => Int(car)).filter(car => night.homes[car] == track)
+    F64(cars.sum(car => times[car])) / F64(cars.size) / 7200.0
+  })
+}
+
+type Few = Int where 1 <= it <= 16
+
+test "at any time of night, a field's figure is its cars' mean time to the gate" (
+  plan: Plan,
+  main: Few,
+  side: Few,
+  half_hours: Few,
+) {
+  set_time_limit(5m)
+  var world = World()
+  world.set_all(:by_hand(Ratio { main, side }))
+  world.use_plan(plan)
+  at_dusk = world.night
+  world.step(F32(half_hours * 12))
+
+  wanted = timed_at_gate(at_dusk, world.night.traffic.now)
+  fortunes = Report.of(world).fortunes
+  expect fortunes.size == wanted.size
+  for fortune in fortunes {
+    expect (F64(fortune.hours) - wanted[fortune.track]).abs() < 0.00001
+  }
 }
