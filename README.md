@@ -18,10 +18,12 @@ A night takes three minutes, and the next begins by itself. Until you set a merg
 
 The browser keeps your lanes and ratios, so a reload only starts the night again. Each tab has its own, and a new tab begins with those that were changed last.
 
+## The two times
+
+A car's **wait** runs from the start of the night until it pulls out of its spot, and that's what colors the grass. Its **time to the gate** runs on until it passes the gate, so it includes the lanes. The fields' signs, the header's range and dots, last night's figures and the closing sentence all give the mean time to the gate. A car counts for the lane that it leaves by, and one that's still parked or in a lane counts with the time so far.
+
 ## Open questions about the spec
 
-- **Should a field's mean wait include its time in the lanes?** It's now the spots' wait, as the grass's color is, so it ends when a car pulls out. That flatters a field with a long lane. With a marshal on the river delta, the cream field's mean wait is the second shortest, though its cars are on average the last through the gate. The means there span 98 minutes, and the mean times at the gate span 57.
-- **Does a branch "have cars" before they reach its merge?** It now doesn't, so the other branch goes freely while a new lane or a new night's lanes fill. With the ready-made lanes, that's over within the night's first 17 minutes. The alternative is to hold the turn, and leave the road empty meanwhile.
 - **Should a night begin with the marshal's ratios?** Each merge is now one for one until the marshal has driven there. On the river delta, the last is reached after 24 minutes of the night at the steady pace, and after 95 at the fast one. The alternative is to count them all before the first car moves.
 
 ## The rules, which are proved
@@ -30,12 +32,13 @@ These hold at every merge of any tree of lanes, whenever lanes are added or rati
 
 - **A merge follows its ratio exactly.** While both branches have a car waiting at it, neither gets a whole car ahead of its share, and any run of turns that's a whole number of rounds is split exactly in the ratio. At each tick, its round moves on by just the car that went, and only if both branches had one. (zipper.stet, turns.stet, traffic.stet)
 - **A merge keeps its place in a round.** Setting a new ratio starts a new round there, and setting the one that it has leaves its round alone. Neither moves a car, and every other merge keeps its ratio and its place. So does every old merge when a lane is opened. As a night runs by itself, only a marshal's count starts a round again. (merges.stet, traffic.stet, night.stet, world.stet)
-- **No turn is held for an empty branch.** At each tick, if a car is waiting on either side of a merge, one goes through, unless the lane past it is full. A branch counts as empty while its next car is still on the way, and no tick holds that car back: a field lets one pull out whenever its lane has room, and it reaches the next merge or the queue there in the time that the drive takes. (turns.stet, traffic.stet)
+- **No turn is held for an empty branch.** At each tick, if a car is waiting on either side of a merge, one goes through, unless the lane past it is full. A branch has cars only when one is waiting at its merge, so the other goes freely while a lane fills. No tick holds back a car that's on the way: a field lets one pull out whenever its lane has room, and it reaches the next merge or the queue there in the time that the drive takes. (turns.stet, traffic.stet)
 - **The marshal's ratio is the true counts.** At the moment of counting, it's exactly the number of cars behind one branch, parked or moving, to the number behind the other. If a branch has none left, the ratio and the round stay as they were. (merges.stet)
 - **A merge has the ratio that you chose.** One that you made polite or set by hand keeps that ratio through new lanes and new nights, until you set it again, undo it or choose a ready-made set of lanes. The marshal is never on the way to it. (world.stet)
 - **The lanes outlast the night.** A new night has just the lanes that the last one had, whether you start it or it begins by itself. (night.stet, world.stet)
 - **Every car leaves once.** Each is always in exactly one place: parked, in a lane, or gone. At each tick either a car passes the gate, or a bound on the time until one does goes down, so the lanes can't lock up. (traffic.stet)
 - **A spot's wait is the tick at which its car left it.** A spot has a wait just when its car is no longer parked, whether that pulled out in its turn or stood in a new lane's way. The wait then stays the same for the rest of the night. (traffic.stet, night.stet)
+- **A car's time to the gate is the tick at which it passed the gate.** It has one just when it has passed. That's never before it pulled out, and never changes afterward. (night.stet)
 
 ### Where the proofs stop
 
@@ -48,7 +51,7 @@ These hold at every merge of any tree of lanes, whenever lanes are added or rati
 - That a stroke becomes a lane in the right place, that the right cars choose it, and that the cars on the lane that it joins keep their order and their times.
 - That a reload or an undo brings back the same lanes and ratios.
 - That the marshal gets to each merge, and counts again after a new lane and after each break. Between visits, a ratio drifts from the counts whenever one branch has no car at the merge, which is mostly while lanes fill.
-- What's worked out from the waits, which is each field's mean and the grass's colors, and the shares of the road on the signs. A wait ends when the car pulls out of its spot, so it leaves out the time in the lanes.
+- What's worked out from the two times, which is each field's mean and the grass's colors, and the shares of the road on the signs.
 - The picture. Tests look in it for the parked cars, the braid, the colored grass, a lane that's being drawn, the marshal's buggy, the woods and the festival, and they read the page's text. They use a GPU that's drawn in software, and the page hasn't been run on a real one.
 
 The plait is only a way to draw a queue. Its strands pass over each other as real cars couldn't, and cars change seats within a rank, but they pass each merge in the order that the rules give.

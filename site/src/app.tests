@@ -207,17 +207,20 @@ test "a polite night ends with the back fields violet, and the next one has a ma
   wait(45s)
   draw_frame(tab)
   expect tab.texts(role(:status))[0]
-    == "Everyone's out. The lime cars waited 4 h 13 longer than the red ones."
-  expect tab.texts(css(".tonight")) == ["33 min to 4 h 46"] and shares(tab)[1] == "33 min"
+    == "Everyone's out. The cream cars took 5 h 30 longer than the red ones to get to the gate."
+  expect tab.texts(css(".tonight")) == ["1 h 20 to 6 h 50"]
+  signs = tab.texts(css(".tip"))
+  expect [signs[1], signs[10], signs[0]]
+    == ["1 h 20 to the gate", "6 h 43 to the gate", "6 h 50 to the gate"]
   expect colors_along(tab, vec2(1420, 790), vec2(1480, 800)).all(is_violet)
   expect colors_along(tab, vec2(70, 400), vec2(90, 420)).all(is_green)
 
-  // The red field's dot is 33 minutes along a scale of seven hours.
+  // The red field's dot is 80 minutes along a scale of seven hours.
   (scale, dot) = (tab.bounding_box(css(".scale")), tab.bounding_boxes(css(".dot"))[1])
-  expect 32.0 < (dot.x + dot.width / 2.0 - scale.x) / scale.width * 420.0 < 34.0
+  expect 79.0 < (dot.x + dot.width / 2.0 - scale.x) / scale.width * 420.0 < 81.0
 
   wait(20s)
-  expect tab.texts(css(".last-night")) == ["33 min to 4 h 46"]
+  expect tab.texts(css(".last-night")) == ["1 h 20 to 6 h 50"]
   expect tab.attribute("Marshal", "aria-pressed") == "true"
 }
 

@@ -1,4 +1,4 @@
-// The bar along the top: what to do, how long each field has waited, and the time of night.
+// The bar along the top: what to do, how long each field has taken, and the time of night.
 import ./colors
 import ./grounds
 import ./report { Fortune }
@@ -39,19 +39,20 @@ fn advice() -> Text {
   ranked = fortunes.sorted_by(fortune => fortune.hours)
   (luckiest, unluckiest) = (ranked[0], ranked[ranked.size - 1])
   gap = words.duration(unluckiest.hours - luckiest.hours)
-  "Everyone's out. The {colors.name_of(unluckiest.track)} cars waited {gap} longer than the {colors.name_of(luckiest.track)} ones."
+  "Everyone's out. The {colors.name_of(unluckiest.track)} cars took {gap} longer than the {colors.name_of(luckiest.track)} ones to get to the gate."
 }
 
-// This is the key to the grass's colors, and a chart too, with a dot for each field's mean wait.
+// This is the key to the grass's colors, and a chart too, with a dot for each field's mean
+// time to the gate.
 view WaitScale(tonight: [Fortune], last_night: [F32]) {
   <figure>
     <figcaption>
       <span>
-        "Mean waits: "
+        "Mean time to the gate: "
         <b class="tonight">{words.range(tonight.map(fortune => fortune.hours))}</b>
       </span>
       if not last_night.is_empty() {
-        <span>"Last night: " <b class="last-night">{words.range(last_night)}</b></span>
+        <span>"Last night, to the gate: " <b class="last-night">{words.range(last_night)}</b></span>
       }
     </figcaption>
     <div class="scale" aria-hidden="true">

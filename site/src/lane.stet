@@ -42,6 +42,8 @@ pub spec fn cars_in(source: Source) -> [Car] {
 
 // The cars that are still in their spots, in all the fields upstream.
 pub spec fn parked_in(source: Source) -> [Car] {
+  claim every car: Car { copies(result, car) <= copies(cars_in(source), car) }
+
   match source {
     :field(parked) => parked
     :merge(merge) => parked_in(merge.main.source) + parked_in(merge.side.source)

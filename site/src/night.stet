@@ -1,4 +1,4 @@
-// One night's departure: the traffic, the tracks that it follows, and how long each spot waited.
+// One night's departure: the traffic, the tracks that it follows, and how long each car took.
 import shading { Vec2 }
 import ./grounds { Spot }
 import ./lane { Car, copies, zippers }
@@ -12,14 +12,16 @@ import ./zipper { Zipper, one_for_one }
 pub const ticks_per_hour = 7200
 
 pub const still_parked: i32 = -1
+pub const still_inside: i32 = -1
 
-// For each spot, `homes` has the track that its car leaves by, and `waits` has the tick at which
-// it pulled out.
+// For each spot, `homes` has the track that its car leaves by, `waits` has the tick at which it
+// pulled out, and `gate_times` has the tick at which it passed the gate.
 pub type Night {
   pub readonly traffic: Traffic,
   pub readonly tracks: List<Track>,
   pub readonly homes: List<i32>,
   pub readonly waits: List<i32>,
+  pub readonly gate_times: List<i32>,
 }
   // A spot has a wait just when its car has left it, and that's a tick that has been played.
   claim @waits.size == @traffic.car_count and @traffic.now >= 0
@@ -27,6 +29,19 @@ pub type Night {
     copies(@traffic.parked(), car) == (if wait == still_parked { 1 } else { 0 })
   }
   claim every wait in @waits { wait == still_parked or 0 <= wait <= @traffic.now }
+
+  // A car has a time to the gate just when it has passed the gate. That's never before it pulled
+  // out, and nothing changes it afterward.
+  claim @gate_times.size == @traffic.car_count
+  claim every car, time in @gate_times {
+    copies(@traffic.gone, car) == (if time == still_inside { 0 } else { 1 })
+  }
+  claim every car, time in @gate_times {
+    time == still_inside or 0 <= @waits[car] <= time < @traffic.now
+  }
+  claim every method {
+    every car, time in old @gate_times { time == still_inside or @gate_times.get(car) == time }
+  }
 
   // Each track but the road joins at just one merge, so an order for a track reaches one merge.
   claim @tracks.size >= 1 and every merge in @zippers() { 1 <= merge.0 < @tracks.size }
@@ -47,6 +62,14 @@ spec fn timed_leavers(before: Night, after: Night) -> Bool {
   }
 }
 
+// The same for the cars that passed the gate.
+spec fn timed_at_gate(before: Night, after: Night) -> Bool {
+  after.gate_times.size == before.gate_times.size and every car, time in before.gate_times {
+    has_passed = after.traffic.gone.has(car) and not before.traffic.gone.has(car)
+    after.gate_times[car] == if has_passed { before.traffic.now } else { time }
+  }
+}
+
 // The first track is the road.
 pub fn Night.new(spots: [Spot], tracks: [Track]) -> Night {
   claim identical(result.tracks[..], tracks)
@@ -61,6 +84,7 @@ pub fn Night.new(spots: [Spot], tracks: [Track]) -> Night {
     tracks: [road],
     homes: List.filled(spots.size, 0),
     waits: List.filled(spots.size, still_parked),
+    gate_times: List.filled(spots.size, still_inside),
   }
 
   for track in tracks[1..] { night.open(track, spots) }
@@ -80,7 +104,7 @@ pub fn Night.play(edit self, ticks: Int) {
     @waits[car] == wait or (wait == still_parked and old @traffic.now <= @waits[car] < @traffic.now)
   }
 
-  // Every tick goes through `tick`, which gives a wait its exact time.
+  // Every tick goes through `tick`, which gives a car its exact times.
   claim never uses Traffic.step except [Night.tick]
 
   for _ in 0..ticks {
@@ -91,11 +115,11 @@ pub fn Night.play(edit self, ticks: Int) {
 
 fn Night.tick(edit self) {
   claim took_all_turns(old @traffic.road.source, @traffic.road, old @traffic.now)
-  claim timed_leavers(old self, self)
+  claim timed_leavers(old self, self) and timed_at_gate(old self, self)
 
   var pulled_out = List<Car>()
   now = @traffic.now
-  @traffic.step(edit pulled_out)
+  if @traffic.step(edit pulled_out) is some(car) { @gate_times[car] = i32(now) }
   end_waits(edit @waits, pulled_out, now)
 }
 
@@ -119,7 +143,7 @@ pub fn Night.set_ratio(edit self, track: Int, order: Order) {
 pub fn Night.open(edit self, take track: Track, spots: [Spot]) {
   claim @tracks.size == old @tracks.size + 1
   claim is_permutation(@zippers(), (old self).zippers() + [(old @tracks.size, Zipper(one_for_one))])
-  claim timed_leavers(old self, self)
+  claim timed_leavers(old self, self) and @gate_times == old @gate_times
 
   junction = track.junction else panic("only the road joins nothing")
   distances = @catchment(track, spots)
@@ -170,12 +194,14 @@ fn drive(spot: Spot, tip: Vec2) -> Int {
   ((offset.dot(spot.facing).abs() + offset.cross(spot.facing).abs()) * 100).to_int_clamped()
 }
 
-// The mean wait of each track's cars so far, in hours, or none for a track that has no cars.
-pub fn Night.mean_waits(self) -> List<F32?> {
+// The mean time to the gate of each track's cars, in hours, or none for a track that has no cars.
+// A car that has yet to get there counts with the time so far.
+pub fn Night.mean_gate_times(self) -> List<F32?> {
   var cars = List.filled(@tracks.size, 0), ticks = List.filled(@tracks.size, 0)
   for car, home in @homes {
     cars[home] += 1
-    ticks[home] += if @waits[car] == still_parked { @traffic.now } else { Int(@waits[car]) }
+    time = @gate_times[car]
+    ticks[home] += if time == still_inside { @traffic.now } else { Int(time) }
   }
 
   List.filled_by(cars.size, track => if cars[track] > 0 {

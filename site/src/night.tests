@@ -13,7 +13,17 @@ fn play_out(edit night: Night) {
   expect night.traffic.is_over()
 }
 
-fn hours_waited(night: Night) -> List<F32> { night.mean_waits().filter_map(hours => hours) }
+fn cars_of(night: Night, track: Int) -> List<Int> {
+  List.filled_by(night.homes.size, car => Int(car)).filter(car => night.homes[car] == track)
+}
+
+// Each track's mean wait to pull out, on a night that's over.
+fn hours_waited(night: Night) -> List<F64> {
+  List.filled_by(night.tracks.size, track => {
+    cars = cars_of(night, track)
+    F64(cars.sum(car => Int(night.waits[car]))) / F64(cars.size) / 7200.0
+  })
+}
 
 test "under every plan, all fifty thousand cars leave once, without a pause" {
   land = Grounds()
@@ -21,6 +31,7 @@ test "under every plan, all fifty thousand cars leave once, without a pause" {
   play_out(edit night)
   expect night.traffic.gone.sorted() == List.filled_by(50_000, car => Int(car))
   expect not night.waits.has(still_parked)
+  expect night.traffic.gone.map(car => night.gate_times[car]) == night.gate_times.sorted()
 
   // The gate is only idle while the first cars are on their way to it.
   expect night.traffic.now <= 50_000 + night.tracks[0].length()
@@ -129,12 +140,18 @@ test "a lane drawn late takes the parked cars near its tip, and no others" {
   expect not night.waits.has(still_parked)
 }
 
-test "a wait runs until the car pulls out, and a parked car's is still growing" {
+test "a car that's parked or in a lane counts with the time so far, until it passes the gate" {
   land = Grounds()
   var night = Night(land.spots[..2], Plan.bare.tracks(land.road))
   night.play(1)
   expect night.waits.sorted() == [still_parked, 0]
-  expect night.mean_waits() == [some(0.5 / ticks_per_hour)]
+  expect night.gate_times == [still_inside, still_inside]
+  expect night.mean_gate_times() == [some(1.0 / ticks_per_hour)]
+
+  drive = night.tracks[0].length()
+  night.play(drive)
+  expect night.gate_times.sorted() == [still_inside, i32(drive)]
+  expect night.mean_gate_times() == [some((F32(drive) + 0.5) / ticks_per_hour)]
 }
 
 test "the waits are the same, however many ticks a frame plays" {
@@ -170,7 +187,7 @@ fn note_fields(lane: Lane, edit fields: List<Int?>) {
   }
 }
 
-test "a track's mean wait is that of the cars that really leave by it" {
+test "a track's mean time to the gate is that of the cars that really leave by it" {
   land = Grounds()
   var night = Night(land.spots, Plan.delta.tracks(land.road))
   var fields: List<Int?> = List.filled(50_000, none)
@@ -181,12 +198,11 @@ test "a track's mean wait is that of the cars that really leave by it" {
   for car, field in fields { expect field is none or field == Int(night.homes[car]) }
 
   night.play(each(20_000, 60_000))
-  means = night.mean_waits()
+  means = night.mean_gate_times()
   for track in 0..night.tracks.size {
-    ticks = List
-      .filled_by(50_000, car => Int(car))
-      .filter(car => night.homes[car] == track)
-      .map(car => if night.waits[car] < 0 { night.traffic.now } else { Int(night.waits[car]) })
+    ticks = cars_of(night, track)
+      .map(car => Int(night.gate_times[car]))
+      .map(time => if time < 0 { night.traffic.now } else { time })
     hours = F64(ticks.sum()) / F64(ticks.size) / 7200.0
     expect (F64(means[track] else -1) - hours).abs() < 0.00001
   }

@@ -11,7 +11,7 @@ import ./world { Manner, Pace, World }
 pub data Sign { key track: Int, host: Int, at: Vec2, manner: Manner, standing: Standing }
 
 // How the cars that leave by `track` are doing. `share` is none once they've all merged, and
-// `hours` is their mean wait so far.
+// `hours` is their mean time to the gate so far.
 pub data Fortune { key track: Int, at: Vec2, share: F64?, hours: F32 }
 
 pub data Report {
@@ -57,8 +57,8 @@ fn sign_for(standing: Standing, world: World) -> Sign {
 fn fortunes(world: World) -> List<Fortune> {
   shares = Map.of(merges.shares(world.night.traffic.road), pair => pair)
   var all = List<Fortune>()
-  for track, wait in world.night.mean_waits() {
-    hours = wait else continue
+  for track, mean in world.night.mean_gate_times() {
+    hours = mean else continue
     all.push(Fortune {
       track,
       at: beyond_tip(world.night.tracks[track]),

@@ -46,7 +46,7 @@ view TipSign(fortune: Fortune, center: (F64, F64)) {
       <small>"of the road"</small>
     } else {
       <Tinted track={fortune.track} class="figure">{words.duration(fortune.hours)}</Tinted>
-      <small>"mean wait"</small>
+      <small>"to the gate"</small>
     }
   </div>
 }

@@ -46,8 +46,9 @@ pub fn Traffic.is_over(self) -> Bool {
   @gone.size == @car_count
 }
 
-// Plays one tick, and adds any cars that pull out of their spots to `pulled_out`.
-pub fn Traffic.step(edit self, edit pulled_out: List<Car>) {
+// Plays one tick, and returns the car that passed the gate, if one did. Any cars that pull out of
+// their spots are added to `pulled_out`.
+pub fn Traffic.step(edit self, edit pulled_out: List<Car>) -> ignorable Car? {
   spec at_gate = (old @road).waiting(old @now)
 
   claim @car_count == old @car_count and @now == old @now + 1
@@ -60,15 +61,19 @@ pub fn Traffic.step(edit self, edit pulled_out: List<Car>) {
   claim lists_leavers((old self).parked(), @parked(), old pulled_out, pulled_out)
 
   // A car at the gate leaves. If there's none, one gets nearer, so in the end every car leaves.
+  claim result == at_gate
+  claim if result is some(car) { copies((old self).parked(), car) == 0 }
   claim if at_gate is some(car) { @gone == old @gone + [car] } else { @gone == old @gone }
   claim if at_gate is none and not (old self).is_over() {
     delay(@road, @now) < delay(old @road, old @now)
   }
 
-  if @road.let_out(@now) is some(car) { @gone.push(car) }
+  leaver = @road.let_out(@now)
+  if leaver is some(car) { @gone.push(car) }
   @road.advance(@now, edit pulled_out)
   proof turns.turns_keep_rounds(old @road, @road, @now)
   @now += 1
+  leaver
 }
 
 // Sets the ratio of the merge where `track` joins, and a new ratio starts a new round there. Every

@@ -40,9 +40,10 @@ pub type Manner = polite | by_hand(Ratio) | marshaled
 pub Manner is Json
 
 // `manners` has an entry for each track, and a new track's is `usual`. `seconds` is the clock for
-// the lights, and `unplayed` is a fraction of a tick. `last_night` has the fields' mean waits
-// on the last night that was played to its end, and `morning` is the time since this one's end.
-// Until someone sets a merge, the world `is_touring`, and has a marshal on every other night.
+// the lights, and `unplayed` is a fraction of a tick. `last_night` has the fields' mean times to
+// the gate on the last night that was played to its end, and `morning` is the time since this one's
+// end. Until someone sets a merge, the world `is_touring`, and has a marshal on every other
+// night.
 pub type World {
   pub readonly grounds: Grounds,
   pub readonly night: Night,
@@ -257,7 +258,7 @@ fn World.start_night_on(edit self, take tracks: List<Track>, take manners: List<
   claim @manners == manners and @night_number == old @night_number + 1
   claim identical(@night.tracks, tracks)
 
-  if @night.traffic.is_over() { @last_night = @night.mean_waits().filter_map(hours => hours) }
+  if @night.traffic.is_over() { @last_night = @night.mean_gate_times().filter_map(hours => hours) }
   @morning = 0
   @night = Night(@grounds.spots, tracks)
   @night_number += 1
