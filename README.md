@@ -9,7 +9,7 @@ The festival is over, and fifty thousand cars have one road to leave by. If ever
 - **Drag across a field** to draw an exit lane. It merges with the first lane that it meets, and gathers the cars that are nearest to its tip. There can be 23.
 - **Press the sign at a merge** to set its ratio, from 1 to 16 turns a side.
 - **Call the marshal,** to one merge or to all, who drives there and makes the ratio the number of cars behind each branch. The gate is no faster for it, but the fields share the wait more evenly.
-- **Tap a spot** to see how long it waited. Scroll or pinch to zoom, and drag with Shift, the right button or two fingers to move about.
+- **Tap a spot** to see how long its car waited, and when it passed the gate. Scroll or pinch to zoom, and drag with Shift, the right button or two fingers to move about.
 - **With a keyboard,** Tab to the field and aim with the arrows. Enter starts a lane and then opens it, Escape gives it up, and Space asks about a spot. Zoom with + and -, and move about with Shift and the arrows.
 - The toolbar changes the pace, starts a new night, and has two ready-made sets of lanes and a bare road.
 - **Undo** any change to the lanes or their ratios with Ctrl+Z, ⌘Z or the Lanes menu, back to the last reload. If that changes the lanes, the night starts again.

@@ -2,7 +2,7 @@
 import shading { Vec2, vec2 }
 import ./grounds
 import ./merges { Standing }
-import ./night { still_parked, ticks_per_hour }
+import ./night { still_inside, still_parked, ticks_per_hour }
 import ./words
 import ./track { Track }
 import ./world { Manner, Pace, World }
@@ -91,5 +91,12 @@ pub fn about_spot(place: Vec2, world: World) -> Text? {
     return "This car hasn't moved for {words.duration(world.night.hours())}."
   }
 
-  "The car in this spot waited {words.duration(F32(wait) / ticks_per_hour)} to pull out."
+  time = world.night.gate_times[car]
+  since = if time == still_inside {
+    "is still in the lanes"
+  } else {
+    "passed the gate after {words.duration(F32(time) / ticks_per_hour)}"
+  }
+
+  "The car in this spot waited {words.duration(F32(wait) / ticks_per_hour)} to pull out, and {since}."
 }

@@ -74,3 +74,21 @@ test "at any time of night, a field's figure is its cars' mean time to the gate"
     expect (F64(fortune.hours) - wanted[fortune.track]).abs() < 0.00001
   }
 }
+
+test "an emptied spot gives both of its car's times, or says that it's still in the lanes" {
+  var world = World()
+  world.use_plan(:bare)
+  world.step(12)
+  expect words.time_of_night(world.night.hours()) == "22:00"
+  first = world.grounds.spots[world.night.waits.find(0) else panic("a car leaves at once")]
+  expect about_spot(first.at, world)
+    == "The car in this spot waited 0 min to pull out, and is still in the lanes."
+
+  while not world.night.traffic.is_over() { world.step(2) }
+  last = world.grounds.spots[world.night.traffic.gone[49_999]]
+  expect about_spot(first.at, world)
+    == "The car in this spot waited 0 min to pull out, and passed the gate after 1 h 08."
+  expect about_spot(last.at, world)
+    == "The car in this spot waited 6 h 57 to pull out, and passed the gate after 8 h 05."
+  expect Report.of(world).fortunes.map(fortune => words.duration(fortune.hours)) == ["4 h 37"]
+}
