@@ -208,7 +208,8 @@ test "a polite night ends with the back fields violet, and the next one has a ma
   draw_frame(tab)
   expect tab.texts(role(:status))[0]
     == "Everyone's out. The cream cars took 5 h 30 longer than the red ones to get to the gate."
-  expect tab.texts(css(".tonight")) == ["1 h 20 to 6 h 50"]
+  expect tab.texts(css("figcaption")) == ["Mean time to the gate: 1 h 20 to 6 h 50"]
+  expect tab.texts(css(".key")) == ["Grass: wait to pull out"]
   signs = tab.texts(css(".tip"))
   expect [signs[1], signs[10], signs[0]]
     == ["1 h 20 to the gate", "6 h 43 to the gate", "6 h 50 to the gate"]
@@ -220,8 +221,35 @@ test "a polite night ends with the back fields violet, and the next one has a ma
   expect 79.0 < (dot.x + dot.width / 2.0 - scale.x) / scale.width * 420.0 < 81.0
 
   wait(20s)
-  expect tab.texts(css(".last-night")) == ["1 h 20 to 6 h 50"]
+  expect tab.texts(css("figcaption > span"))[1] == "Last night, to the gate: 1 h 20 to 6 h 50"
   expect tab.attribute("Marshal", "aria-pressed") == "true"
+}
+
+test "on a small phone, the signs and the header have room to say that a time is to the gate" {
+  set_time_limit(6m)
+  tab = open_world()
+  tab.resize(320, 568)
+  tab.click("Fast")
+  wait(112s)
+  expect tab.texts(css(".tip small")) == List.filled(11, "to the gate")
+  (words, signs) = (tab.bounding_boxes(css(".tip > *")), tab.bounding_boxes(css(".tip, .ratio")))
+  expect words.all(word => signs.count(sign => sign.overlaps(word)) == 1)
+  expect tab.has_text(css("figcaption"), "to the gate") and tab.is_visible(css(".last-night"))
+  expect not tab.overflows_horizontally(css("header, figcaption"))
+}
+
+test "a mean of over seven hours has its dot in the right place, on a longer scale" {
+  set_time_limit(6m)
+  tab = open_world()
+  tab.click("Where the lime lane joins")
+  tab.type("Turns from the side", "16")
+  tab.press("escape")
+  tab.click("New night")
+  tab.click("Fast")
+  wait(52s)
+  expect shares(tab)[0] == "7 h 18" and tab.texts(css(".step:not(:empty)")).last() == "7h"
+  (scale, dot) = (tab.bounding_box(css(".scale")), tab.bounding_boxes(css(".dot"))[0])
+  expect 437.0 < (dot.x + dot.width / 2.0 - scale.x) / scale.width * 480.0 < 439.0
 }
 
 test "from close by, an empty spot is a paler patch than the aisle behind it" {
@@ -260,7 +288,9 @@ test "a tap on a spot says how long it has waited" {
   tap(tab, vec2(1420, 790))
   expect tab.is_visible("This car hasn't moved for 28 min.")
   tap(tab, vec2(235, 300))
-  expect tab.is_visible("The car in this spot waited 12 min to pull out, and is still in the lanes.")
+  expect tab.is_visible(
+    "The car in this spot waited 12 min to pull out, and is still in the lanes."
+  )
 }
 
 test "the night goes on from where it was when a lost GPU comes back" {

@@ -1,4 +1,4 @@
-header { position: fixed; inset: 0 0 auto; display: grid; grid-template-columns: 1fr minmax(0, 400px) 130px; align-items: start; gap: 4px 28px; padding: 10px 18px 22px; color: white; background: linear-gradient(#040a09e8 20%, #040a09a0 65%, transparent); pointer-events: none; }
+header { position: fixed; inset: 0 0 auto; display: grid; grid-template-columns: 1fr minmax(0, 440px) 130px; align-items: start; gap: 4px 28px; padding: 10px 18px 22px; color: white; background: linear-gradient(#040a09e8 20%, #040a09a0 65%, transparent); pointer-events: none; }
 h1 { margin: 0; font: italic 600 22px/1.2 Georgia, serif; color: #fff3dc; }
 p { margin: 2px 0 0; font-size: 13px; line-height: 1.3; color: #d5e0db; }
 
@@ -6,9 +6,10 @@ p { margin: 2px 0 0; font-size: 13px; line-height: 1.3; color: #d5e0db; }
 .clock time { font-size: 22px; font-weight: 600; line-height: 1.2; }
 .clock small { font-size: 13px; color: #d5e0db; }
 
-figure { margin: 0; }
-figcaption { display: flex; justify-content: space-between; margin: 0; font-size: 12px; line-height: 16px; color: #d5e0db; white-space: nowrap; }
+figure { display: grid; grid-template-columns: 56px 1fr; align-items: end; column-gap: 4px; margin: 0; }
+figcaption { grid-column: span 2; display: flex; justify-content: space-between; margin: 0; font-size: 12px; line-height: 16px; color: #d5e0db; white-space: nowrap; }
 figcaption b { font-variant-numeric: tabular-nums; color: white; }
+.key { font-size: 10px; line-height: 11px; color: #d5e0db; text-shadow: 0 0 3px black; }
 .scale { position: relative; display: flex; margin-top: 15px; }
 .step { flex: 1; min-width: 0; height: 13px; font-size: 10px; font-weight: 700; line-height: 13px; text-indent: 2px; color: white; text-shadow: 0 0 2px black; }
 .step:not(:empty) { z-index: 1; }
@@ -20,4 +21,8 @@ figcaption b { font-variant-numeric: tabular-nums; color: white; }
   h1, .clock time { font-size: 17px; }
   p, .clock small, figcaption { font-size: 11px; }
   figure { grid-row: 2; grid-column: span 2; }
+}
+
+@media (max-width: 340px) {
+  figcaption { font-size: 10px; }
 }

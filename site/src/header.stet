@@ -6,7 +6,8 @@ import ./session
 import ./signs { Tinted }
 import ./words
 
-const key_steps = 28
+const steps_per_hour = 4
+const most_labels = 10
 
 pub view Header() {
   news = session.news
@@ -42,33 +43,43 @@ fn advice() -> Text {
   "Everyone's out. The {colors.name_of(unluckiest.track)} cars took {gap} longer than the {colors.name_of(luckiest.track)} ones to get to the gate."
 }
 
-// This is the key to the grass's colors, and a chart too, with a dot for each field's mean
-// time to the gate.
+// This is the key to the grass's colors, and a chart too, with a dot for each field's mean time to
+// the gate. That can be longer than the colors go, and the scale then runs on in the last of them.
 view WaitScale(tonight: [Fortune], last_night: [F32]) {
+  means = tonight.map(fortune => fortune.hours)
+  length = max((means + last_night).max() else 0, colors.longest_hours).ceil()
+  hours_shown = length.to_int_clamped()
+  steps_per_label = steps_per_hour * hours_shown.ceil_div(most_labels)
+
   <figure>
     <figcaption>
       <span>
-        "Mean time to the gate: "
-        <b class="tonight">{words.range(tonight.map(fortune => fortune.hours))}</b>
+        "Mean " <span class="wide-only">"time "</span> "to the gate: "
+        <b class="tonight">{words.range(means)}</b>
       </span>
       if not last_night.is_empty() {
-        <span>"Last night, to the gate: " <b class="last-night">{words.range(last_night)}</b></span>
+        <span>
+          "Last night" <span class="wide-only">", to the gate"</span> ": "
+          <b class="last-night">{words.range(last_night)}</b>
+        </span>
       }
     </figcaption>
+    <small class="key">"Grass: wait to pull out"</small>
     <div class="scale" aria-hidden="true">
       for fortune in tonight {
-        <Tinted track={fortune.track} class="dot" style.left="{percent(fortune.hours)}%">""</Tinted>
+        <Tinted track={fortune.track} class="dot" style.left="{fortune.hours / length * 100}%">
+          ""
+        </Tinted>
       }
-      for k, hours in last_night key k { <span class="mark" style.left="{percent(hours)}%"></span> }
-      for step in 0..key_steps {
-        (red, green, blue) =
-          colors.bytes_of(colors.of_wait((F32(step) + 0.5) / key_steps * colors.longest_hours))
+      for k, hours in last_night key k {
+        <span class="mark" style.left="{hours / length * 100}%"></span>
+      }
+      for step in 0..hours_shown * steps_per_hour {
+        (red, green, blue) = colors.bytes_of(colors.of_wait((F32(step) + 0.5) / steps_per_hour))
         <span class="step" style.background-color="rgb({red} {green} {blue})">
-          if step % 4 == 0 { "{step / 4}h" }
+          if step % steps_per_label == 0 { "{step / steps_per_hour}h" }
         </span>
       }
     </div>
   </figure>
 }
-
-fn percent(hours: F32) -> F32 { min(hours / colors.longest_hours, 1) * 100 }

@@ -25,5 +25,6 @@
 
 .small-signs .tip { padding: 2px 5px; }
 .small-signs .tip .figure { font-size: 12px; }
-.small-signs .tip small { display: none; }
+.small-signs .tip small { font-size: 9px; }
+.small-signs .of-road { display: none; }
 .small-signs .ratio { padding: 1px 5px; font-size: 11px; }

@@ -26,9 +26,17 @@ pub view Signs() {
 
 // The room that each tip's sign needs, and then each merge's.
 fn ovals(news: Report, lens: Lens, is_small: Bool) -> List<Oval> {
-  (width, height) = if is_small { (60.0, 24.0) } else { (80.0, 44.0) }
-  news.fortunes.map(fortune => Oval { center: lens.pixel_of(fortune.at), width, height })
-    + news.signs.map(sign => Oval { center: lens.pixel_of(sign.at), width: 50.0, height: 26.0 })
+  tips = news.fortunes.map(fortune => {
+    (width, height) = match (is_small, fortune.share) {
+      (false, _) => (80.0, 44.0)
+      (true, some(_)) => (60.0, 24.0)
+      (true, none) => (66.0, 36.0)
+    }
+
+    Oval { center: lens.pixel_of(fortune.at), width, height }
+  })
+
+  tips + news.signs.map(sign => Oval { center: lens.pixel_of(sign.at), width: 50.0, height: 26.0 })
 }
 
 // Gives what's inside it a track's color, as --tint.
@@ -43,7 +51,7 @@ view TipSign(fortune: Fortune, center: (F64, F64)) {
   <div class="pin tip" style.left="{x}px" style.top="{y}px">
     if fortune.share is some(share) {
       <Tinted track={fortune.track} class="figure">{words.share(share)}</Tinted>
-      <small>"of the road"</small>
+      <small class="of-road">"of the road"</small>
     } else {
       <Tinted track={fortune.track} class="figure">{words.duration(fortune.hours)}</Tinted>
       <small>"to the gate"</small>

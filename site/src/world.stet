@@ -258,7 +258,10 @@ fn World.start_night_on(edit self, take tracks: List<Track>, take manners: List<
   claim @manners == manners and @night_number == old @night_number + 1
   claim identical(@night.tracks, tracks)
 
-  if @night.traffic.is_over() { @last_night = @night.mean_gate_times().filter_map(hours => hours) }
+  if @night.traffic.is_over() {
+    @last_night = @night.mean_gate_times().filter_map(hours => hours)
+  }
+
   @morning = 0
   @night = Night(@grounds.spots, tracks)
   @night_number += 1
