@@ -298,3 +298,20 @@ test "the lights keep time at any frame rate, however long the page has been ope
   seconds = second_measured(each(0, 1, 9, 40, 1000), each(30, 60, 144, 240))
   expect (seconds - 1).abs() < 0.02
 }
+
+// Every car's two times, once the night has been played to its end in frames of this length.
+fn times_at_end(edit world: World, pace: Pace, seconds: F32) -> (List<i32>, List<i32>) {
+  world.pace = pace
+  while not world.night.traffic.is_over() { world.step(seconds) }
+  (world.night.waits, world.night.gate_times)
+}
+
+test "a marshaled night is the same at Slow as at Fast" {
+  set_time_limit(5m)
+  var slow = World()
+  slow.set_all(:marshaled)
+  slow.start_night()
+  var fast = copy slow
+  (_, _) = (times_at_end(edit slow, :slow, 2), times_at_end(edit fast, :fast, 0.05))
+  expect slow.night.mean_gate_times() == fast.night.mean_gate_times()
+}
