@@ -315,3 +315,56 @@ test "a marshaled night is the same at Slow as at Fast" {
   (_, _) = (times_at_end(edit slow, :slow, 2), times_at_end(edit fast, :fast, 0.05))
   expect slow.night.mean_gate_times() == fast.night.mean_gate_times()
 }
+
+// How many cars don't have the two times that they get when these lanes and settings are watched
+// in the plainest way, from New night on a fresh page.
+fn cars_timed_otherwise(layout: Layout, times: (List<i32>, List<i32>)) -> Int {
+  var plain = World()
+  plain.use_layout(layout)
+  plain.start_night()
+  (waits, gate_times) = times_at_end(edit plain, :steady, 2)
+  List
+    .filled_by(50_000, car => (waits[car], gate_times[car]) != (times.0[car], times.1[car]))
+    .count(differs => differs)
+}
+
+// Someone watches at one pace and frame rate for a while.
+data Spell { pace: Pace, frames_a_second: Few, seconds: Few }
+type Spells = List<Spell> where it.size <= 5
+type FewDeeds = List<Deed> where it.size <= 4
+
+type Beginning = by_button | by_itself | arranged_while_paused(FewDeeds)
+
+fn begin(edit world: World, beginning: Beginning) {
+  match beginning {
+    :by_button => world.start_night()
+    :by_itself => play_through_morning(edit world)
+    :arranged_while_paused(deeds) => {
+      world.pace = :paused
+      world.start_night()
+      for deed in deeds { carry_out(edit world, deed) }
+    }
+  }
+}
+
+test "a night that's left alone is the same, however it began and however it's watched" (
+  usual: Choice,
+  earlier: FewDeeds,
+  beginning: Beginning,
+  spells: Spells,
+) {
+  set_time_limit(10m)
+  var world = World()
+  world.set_all(manner_of(usual))
+  for deed in earlier { carry_out(edit world, deed) }
+  begin(edit world, beginning)
+  layout = world.layout()
+  for spell in spells {
+    world.pace = spell.pace
+    for _ in 0..spell.seconds * spell.frames_a_second {
+      if not world.night.traffic.is_over() { world.step(1 / F32(spell.frames_a_second)) }
+    }
+  }
+
+  expect cars_timed_otherwise(layout, times_at_end(edit world, :fast, 0.7)) == 0
+}
