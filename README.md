@@ -22,18 +22,22 @@ The browser keeps your lanes and ratios, so a reload only starts the night again
 
 A car's **wait** runs from the start of the night until it pulls out of its spot, and that's what colors the grass. Its **time to the gate** runs on until it passes the gate, so it includes the lanes. The fields' signs, the header's range and dots, last night's figures and the closing sentence all give the mean time to the gate. A car counts for the lane that it leaves by, and one that's still parked or in a lane counts with the time so far.
 
-## Open questions about the spec
+## The marshal
 
-- **Should a night begin with the marshal's ratios?** Each merge is now one for one until the marshal has driven there. On the river delta, the last is reached after 24 minutes of the night at the steady pace, and after 95 at the fast one. The alternative is to count them all before the first car moves.
+A night begins with the true counts at each marshaled merge, or with 1:1 where a branch is empty. A ratio then drifts from the counts whenever one branch has no car at the merge, which is mostly while lanes fill. So after each break of 50 minutes, the marshal goes round to count again. That goes by the night's clock, and stops with a pause.
+
+If you call the marshal, or open a lane, the buggy drives out at its own speed, even during a pause, and answers you before it goes on with a round. Any call that's still unanswered at the night's first tick is counted on the spot.
 
 ## The rules, which are proved
 
 These hold at every merge of any tree of lanes, whenever lanes are added or ratios are changed.
 
 - **A merge follows its ratio exactly.** While both branches have a car waiting at it, neither gets a whole car ahead of its share, and any run of turns that's a whole number of rounds is split exactly in the ratio. At each tick, its round moves on by just the car that went, and only if both branches had one. (zipper.stet, turns.stet, traffic.stet)
-- **A merge keeps its place in a round.** Setting a new ratio starts a new round there, and setting the one that it has leaves its round alone. Neither moves a car, and every other merge keeps its ratio and its place. So does every old merge when a lane is opened. As a night runs by itself, only a marshal's count starts a round again. (merges.stet, traffic.stet, night.stet, world.stet)
+- **A merge keeps its place in a round.** Setting a new ratio starts a new round there, and setting the one that it has leaves its round alone. Neither moves a car, and every other merge keeps its ratio and its place. So does every old merge when a lane is opened. As a night runs by itself, only a marshal's count starts a round again. (merges.stet, traffic.stet, night.stet, course.stet, world.stet)
 - **No turn is held for an empty branch.** At each tick, if a car is waiting on either side of a merge, one goes through, unless the lane past it is full. A branch has cars only when one is waiting at its merge, so the other goes freely while a lane fills. No tick holds back a car that's on the way: a field lets one pull out whenever its lane has room, and it reaches the next merge or the queue there in the time that the drive takes. (turns.stet, traffic.stet)
 - **The marshal's ratio is the true counts.** At the moment of counting, it's exactly the number of cars behind one branch, parked or moving, to the number behind the other. If a branch has none left, the ratio and the round stay as they were. (merges.stet)
+- **A night begins with the marshal's ratios.** However it begins, each marshaled merge has the true counts before the first tick, or 1:1 if a branch is empty. (course.stet, world.stet)
+- **A night that's left alone is always the same.** From New night, or from a night that begins by itself, every car's two times depend only on the lanes and their settings, and not on the pace, the frame rate or any pause. (course.stet, world.stet)
 - **A merge has the ratio that you chose.** One that you made polite or set by hand keeps that ratio through new lanes and new nights, until you set it again, undo it or choose a ready-made set of lanes. The marshal is never on the way to it. (world.stet)
 - **The lanes outlast the night.** A new night has just the lanes that the last one had, whether you start it or it begins by itself. (night.stet, world.stet)
 - **Every car leaves once.** Each is always in exactly one place: parked, in a lane, or gone. At each tick either a car passes the gate, or a bound on the time until one does goes down, so the lanes can't lock up. (traffic.stet)
@@ -50,7 +54,8 @@ These hold at every merge of any tree of lanes, whenever lanes are added or rati
 
 - That a stroke becomes a lane in the right place, that the right cars choose it, and that the cars on the lane that it joins keep their order and their times.
 - That a reload or an undo brings back the same lanes and ratios.
-- That the marshal gets to each merge, and counts again after a new lane and after each break. Between visits, a ratio drifts from the counts whenever one branch has no car at the merge, which is mostly while lanes fill.
+- That the marshal gets to each merge, and counts again after a new lane and after each break.
+- That a night whose lanes and settings were changed at 21:30, during a pause, is the same as one that began with them.
 - What's worked out from the two times, which is each field's mean and the grass's colors, and the shares of the road on the signs.
 - The picture. Tests look in it for the parked cars, the braid, the colored grass, a lane that's being drawn, the marshal's buggy, the woods and the festival, and they read the page's text. They use a GPU that's drawn in software, and the page hasn't been run on a real one.
 
@@ -65,7 +70,7 @@ It's all in site/src.
 | The rules, in whole numbers | zipper, lane, merges, graft, traffic |
 | What a tick has to do, for the proofs | turns |
 | The ground | path, grounds, track, sketch, plans |
-| What goes on | night, marshal, world, roster |
+| What goes on | night, marshal, course, world, roster |
 | What's saved | layout |
 | The picture | scene, and then grass, roads, braid, plait, cars, buggy and scenery |
 | The page | app, session, hand, report, signs, header, toolbar |

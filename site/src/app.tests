@@ -162,6 +162,19 @@ test "the marshal's buggy goes round the merges, and leaves each field a fair sh
   expect tab.attribute("Marshal", "aria-pressed") == "true"
 }
 
+test "a new night's signs have the marshal's counts at once" {
+  set_time_limit(6m)
+  tab = open_world()
+  for button in ["Marshal", "Pause", "New night"] { tab.click(button) }
+  wait(500ms)
+  expect tab.texts(css(".clock time")) == ["21:30"]
+  for (color, counts) in [("red", "45,257 to 4,743"), ("lime", "4,076 to 4,683")] {
+    tab.click("Where the {color} lane joins")
+    expect tab.texts(css(".branch output")).join(" to ") == counts
+    tab.press("escape")
+  }
+}
+
 test "the menu changes the lanes, and keys work the toolbar" {
   set_time_limit(6m)
   tab = open_world()

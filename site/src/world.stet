@@ -2,16 +2,15 @@
 import json { Json }
 import math { tau }
 import shading { Vec2, modulo }
+import ./course
 import ./grounds { Grounds }
 import ./layout { Drawn, Layout }
 import ./marshal { Call, Marshal }
-import ./merges { truths }
 import ./night { Night }
 import ./plans { Plan }
 import ./roster { Roster }
 import ./sketch
 import ./track { Track }
-import ./turns { goes_on }
 import ./zipper { Ratio }
 
 pub table Pace | label: Str | ticks_per_second: F32 {
@@ -20,10 +19,6 @@ pub table Pace | label: Str | ticks_per_second: F32 {
   steady       | "Steady"   | 300
   fast         | "Fast"     | 1200
 }
-
-// The marshal goes round again after a break this long, since a ratio drifts from the counts
-// whenever one branch has no car at the merge.
-const break_seconds: F32 = 20
 
 // The first night is this many ticks old when the page opens, so that there's a braid to see.
 const head_start = 3000
@@ -64,12 +59,12 @@ pub type World {
   claim every merge in @night.zippers() { allows(@manners[merge.0], merge.1.ratio) }
 
   // The marshal is only ever on the way to a merge that has been left to the marshal.
-  claim every call in @marshal.calls { @manners.get(call.track) == some(:marshaled) }
+  claim course.calls_are_wanted(@marshal, @manners)
 
   // Once someone has set a merge, the world never goes back to choosing for itself.
   claim every method { old @is_touring or not @is_touring }
 
-spec fn allows(manner: Manner, ratio: Ratio) -> Bool {
+pub spec fn allows(manner: Manner, ratio: Ratio) -> Bool {
   match manner {
     :polite => ratio.main == 1 and ratio.side == 1
     :by_hand(chosen) => ratio == chosen
@@ -90,32 +85,58 @@ pub fn World.new() -> World {
   }
 }
 
-// Whether each merge went on with its round, or else the marshal has just given it the true counts.
-spec fn only_marshal_steps_in(before: World, after: World) -> Bool {
-  (merges_before, merges_after) = (before.night.zippers(), truths(after.night.traffic.road))
-  merges_after.size == merges_before.size and every k, truth in merges_after {
-    goes_on(merges_before[k], (truth.track, truth.zipper))
-      or (after.manners.get(truth.track) == some(:marshaled)
-        and truth.zipper.starts_round_of(truth.main_cars, truth.side_cars))
-  }
+// Whether the cars' times so far are those that these lanes and manners give when they're left
+// alone, and the rest of the night is set to go the same way.
+spec fn World.is_on_course(self) -> Bool {
+  (night, marshal) =
+    course.left_alone(@grounds.spots, @night.tracks, @manners, @night.traffic.now) else return false
+  @night.waits == night.waits
+    and @night.gate_times == night.gate_times
+    and (@night.traffic.is_over()
+      or (identical(@night, night) and identical(@marshal, marshal) and not @marshal.is_summoned()))
 }
 
 // Returns how many ticks that was.
 pub fn World.step(edit self, seconds: F32) -> ignorable F32 {
-  claim if @night_number == old @night_number { only_marshal_steps_in(old self, self) }
+  // Neither the pace nor the length of a frame makes any difference to the night.
+  claim if (old self).is_on_course() or @night_number != old @night_number { @is_on_course() }
+
+  // Only a marshal's count or a new night starts a round again, as the three that are let off claim.
+  claim never uses Night.set_ratio except [course.tick, World.hurry_marshal, World.pass_morning]
+  claim if @night_number == old @night_number { course.others_go_on(old @night, @night, @manners) }
   claim old @is_touring or @manners == old @manners
   claim identical(@night.tracks, old @night.tracks)
 
   ticks = seconds * @pace.ticks_per_second
   @seconds = modulo(@seconds + seconds, cycle_seconds)
   @unplayed += ticks
-  @night.play(@unplayed.to_int_clamped())
+  @play(@unplayed.to_int_clamped())
   @unplayed -= @unplayed.floor()
-  if @marshal.idle_seconds > break_seconds { @recall_marshal() }
-  if @marshal.step(seconds) is some(track) { @night.set_ratio(track, :by_count) }
+  if @marshal.is_summoned() or @night.traffic.is_over() { @hurry_marshal(seconds) }
   if @night.traffic.is_over() and @pace != :paused { @pass_morning(seconds) }
   @roster.update(@night)
   ticks
+}
+
+// Plays this many ticks, or until the last car has gone.
+fn World.play(edit self, ticks: Int) {
+  claim if (old self).is_on_course() { @is_on_course() }
+  claim identical(self, World { ..old self, night: @night, marshal: @marshal })
+  claim course.others_go_on(old @night, @night, @manners)
+  claim identical(@night.tracks, old @night.tracks)
+
+  for _ in 0..ticks {
+    if @night.traffic.is_over() { return }
+    course.tick(edit @night, edit @marshal, @manners)
+  }
+}
+
+// Moves the buggy by the page's clock. That's for a person's call, and for when the night's clock
+// has stopped for good.
+fn World.hurry_marshal(edit self, seconds: F32) {
+  claim course.only_marshal_steps_in(old @night, @night, @manners)
+
+  if @marshal.step(seconds) is some(track) { @night.set_ratio(track, :by_count) }
 }
 
 fn World.pass_morning(edit self, seconds: F32) {
@@ -123,6 +144,7 @@ fn World.pass_morning(edit self, seconds: F32) {
   proved require @night.traffic.gone.size == @night.traffic.car_count
   claim @night_number != old @night_number
     or identical(self, World { ..old self, morning: @morning })
+  claim @night_number == old @night_number or @is_on_course()
   claim old @is_touring or @manners == old @manners
   claim identical(@night.tracks, old @night.tracks)
 
@@ -202,7 +224,8 @@ fn apply_manner(edit night: Night, edit marshal: Marshal, track: Int, manner: Ma
   match manner {
     :polite => night.set_ratio(track, :given(zipper.one_for_one))
     :by_hand(ratio) => night.set_ratio(track, :given(ratio))
-    :marshaled => marshal.call(Call { track, at: night.tracks[track].path.points[0] })
+    :marshaled =>
+      marshal.call(Call { track, at: night.tracks[track].path.points[0], is_routine: false })
   }
 }
 
@@ -218,6 +241,7 @@ pub fn World.set_all(edit self, manner: Manner) {
 pub fn World.start_night(edit self) {
   claim @manners == old @manners and identical(@night.tracks, old @night.tracks)
   claim @night.traffic.now == 0 and @night.traffic.gone.is_empty()
+  claim @is_on_course()
 
   @start_night_on(@night.tracks, @manners)
 }
@@ -230,7 +254,11 @@ pub fn World.remove_last_lane(edit self) {
   if kept > 0 { @start_night_on(@night.tracks[..kept], @manners[..kept]) }
 }
 
-pub fn World.use_plan(edit self, plan: Plan) { @start_as_usual(plan.tracks(@grounds.road)) }
+pub fn World.use_plan(edit self, plan: Plan) {
+  claim @is_on_course()
+
+  @start_as_usual(plan.tracks(@grounds.road))
+}
 
 pub fn World.layout(self) -> Layout {
   lanes = List.filled_by(@manners.size - 1, k => Drawn.of(@night.tracks[k + 1], @manners[k + 1]))
@@ -257,24 +285,15 @@ fn World.start_night_on(edit self, take tracks: List<Track>, take manners: List<
   proved require manners.size == tracks.size
   claim @manners == manners and @night_number == old @night_number + 1
   claim identical(@night.tracks, tracks)
+  claim @is_on_course() and course.is_counted_at_dusk(@night, @manners)
 
   if @night.traffic.is_over() {
     @last_night = @night.mean_gate_times().filter_map(hours => hours)
   }
 
   @morning = 0
-  @night = Night(@grounds.spots, tracks)
+  (@night, @marshal) = course.begin(@grounds.spots, tracks, manners)
   @night_number += 1
   @roster = Roster(@grounds.spots.size)
   @manners = manners
-  @marshal.cancel_all()
-  for track in 1..tracks.size {
-    invariant every merge in @night.zippers() {
-      merge.0 >= track or allows(@manners[merge.0], merge.1.ratio)
-    }
-
-    invariant every call in @marshal.calls { @manners.get(call.track) == some(:marshaled) }
-
-    apply_manner(edit @night, edit @marshal, track, @manners[track])
-  }
 }

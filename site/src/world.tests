@@ -368,3 +368,83 @@ test "a night that's left alone is the same, however it began and however it's w
 
   expect cars_timed_otherwise(layout, times_at_end(edit world, :fast, 0.7)) == 0
 }
+
+test "a night begins with the marshal's counts" {
+  var world = World()
+  world.set_all(:marshaled)
+  world.pace = :paused
+  world.start_night()
+  expect standing(world, 1).ratio == Ratio { main: 45_257, side: 4743 }
+  expect standing(world, 10).ratio == Ratio { main: 4076, side: 4683 }
+  expect not world.marshal.is_busy()
+}
+
+test "a marshaled merge with an empty branch begins at one for one, whatever it had before" {
+  var world = World()
+  world.pace = :paused
+
+  // The second lane takes the few cars that the first one had.
+  world.draw_lane([vec2(-70, 970)])
+  world.draw_lane([vec2(110, 820)])
+  world.set_manner(11, :by_hand(Ratio { main: 5, side: 2 }))
+  world.start_night()
+  world.set_manner(11, :marshaled)
+  world.pace = :slow
+  world.step(0.05)
+  expect standing(world, 11).side_cars == 0 and standing(world, 11).ratio == zipper.one_for_one
+}
+
+test "the marshal sets out about once an hour of the night, at any pace" {
+  var world = World()
+  world.set_all(:marshaled)
+  world.start_night()
+  world.pace = each(Pace.slow, Pace.steady, Pace.fast)
+  var minutes = List<Int>()
+  while world.night.hours() < 3.5 {
+    was_busy = world.marshal.is_busy()
+    world.step(30 / world.pace.ticks_per_second)
+    if world.marshal.is_busy() and not was_busy { minutes.push(world.night.traffic.now / 120) }
+  }
+
+  expect minutes == [50, 114, 179]
+}
+
+test "a pause stops the marshal's round, but not the answer to a person's call" {
+  var world = World()
+  world.set_all(:marshaled)
+  world.start_night()
+  while not world.marshal.is_busy() { world.step(0.1) }
+  world.pace = :paused
+  before = world
+  run_for(edit world, 30)
+  expect world.marshal == before.marshal and world.night == before.night
+
+  world.set_manner(10, :marshaled)
+  run_for(edit world, 30)
+  lime = standing(world, 10)
+  expect lime.ratio == Ratio { main: lime.main_cars, side: lime.side_cars }
+  expect lime.ratio != standing(before, 10).ratio and standing(world, 1) == standing(before, 1)
+}
+
+test "called while the clock is stopped, the marshal drives there, counts, and goes home" {
+  var world = World()
+  run_for(edit world, 26)
+  world.pace = :paused
+  world.set_manner(10, :marshaled)
+  run_for(edit world, 1)
+  expect standing(world, 10).ratio == zipper.one_for_one and world.marshal.at.x > 500
+
+  run_for(edit world, 5)
+  lime = standing(world, 10)
+  expect lime.ratio == Ratio { main: lime.main_cars, side: lime.side_cars }
+  expect (world.marshal.at - marshal.post).length() < 0.01 and world.night.traffic.now == 10_800
+}
+
+test "a round that the night's end overtakes is finished, and the buggy goes home" {
+  var world = World()
+  world.set_all(:marshaled)
+  world.use_plan(each(Plan.fishbone, Plan.delta))
+  _ = times_at_end(edit world, :fast, 0.5)
+  run_for(edit world, 15)
+  expect not world.marshal.is_busy() and (world.marshal.at - marshal.post).length() < 0.01
+}
