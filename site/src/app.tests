@@ -1,5 +1,5 @@
 import shading { Vec2, vec2 }
-import test_tabs { BrowserTab, TestColor, css, open_blank_tab, open_tab, role, wait }
+import test_tabs { BrowserTab, TestColor, becomes_true, css, open_blank_tab, open_tab, role, wait }
 import extra/gestures { Motion }
 import ./lens { Lens }
 import ./grounds { Grounds }
@@ -366,6 +366,25 @@ test "a lane that was drawn is still there after a reload" {
   draw(tab, vec2(1640, 680), vec2(1640, 880))
   reload(tab)
   expect tab.count(css(".ratio")) == 11
+}
+
+fn signs_at_end(tab: BrowserTab) -> List<Text> {
+  tab.click("Fast")
+  expect becomes_true(60s, () => tab.has_text(css(".clock"), "Next night"))
+  shares(tab)
+}
+
+test "a reload gives the same night as New night does" {
+  set_time_limit(6m)
+  tab = open_world()
+  tab.click("Where the red lane joins")
+  tab.type("Turns from behind", "10")
+  tab.press("escape")
+  tab.click("New night")
+  signs = signs_at_end(tab)
+  expect signs[..3] == ["6 h 46", "3 h 56", "1 h 24"]
+  reload(tab)
+  expect signs_at_end(tab) == signs
 }
 
 // Every way in which a person changes the lanes or their ratios.
