@@ -333,12 +333,13 @@ data Spell { pace: Pace, frames_a_second: Few, seconds: Few }
 type Spells = List<Spell> where it.size <= 5
 type FewDeeds = List<Deed> where it.size <= 4
 
-type Beginning = by_button | by_itself | arranged_while_paused(FewDeeds)
+type Beginning = by_button | by_itself | by_reload | arranged_while_paused(FewDeeds)
 
 fn begin(edit world: World, beginning: Beginning) {
   match beginning {
     :by_button => world.start_night()
     :by_itself => play_through_morning(edit world)
+    :by_reload => world = reloaded(world)
     :arranged_while_paused(deeds) => {
       world.pace = :paused
       world.start_night()
