@@ -16,7 +16,7 @@ The festival is over, and fifty thousand cars have one road to leave by. If ever
 
 A night takes three minutes, and the next begins by itself. Until you set a merge, the nights are polite and marshaled in turn.
 
-The browser keeps your lanes and ratios, so a reload only starts the night again. Each tab has its own, and a new tab begins with those that were changed last.
+The browser keeps your lanes and ratios, so a reload only starts the night again. The page opens 25 minutes into it, and it's the same night that New night gives. Each tab has its own, and a new tab begins with those that were changed last.
 
 ## The two times
 
@@ -37,7 +37,7 @@ These hold at every merge of any tree of lanes, whenever lanes are added or rati
 - **No turn is held for an empty branch.** At each tick, if a car is waiting on either side of a merge, one goes through, unless the lane past it is full. A branch has cars only when one is waiting at its merge, so the other goes freely while a lane fills. No tick holds back a car that's on the way: a field lets one pull out whenever its lane has room, and it reaches the next merge or the queue there in the time that the drive takes. (turns.stet, traffic.stet)
 - **The marshal's ratio is the true counts.** At the moment of counting, it's exactly the number of cars behind one branch, parked or moving, to the number behind the other. If a branch has none left, the ratio and the round stay as they were. (merges.stet)
 - **A night begins with the marshal's ratios.** However it begins, each marshaled merge has the true counts before the first tick, or 1:1 if a branch is empty. (course.stet, world.stet)
-- **A night that's left alone is always the same.** From New night, or from a night that begins by itself, every car's two times depend only on the lanes and their settings, and not on the pace, the frame rate or any pause. (course.stet, world.stet)
+- **A night that's left alone is always the same.** Whether it began with New night, with a reload or by itself, every car's two times depend only on the lanes and their settings, and not on the pace, the frame rate or any pause. (course.stet, world.stet)
 - **A merge has the ratio that you chose.** One that you made polite or set by hand keeps that ratio through new lanes and new nights, until you set it again, undo it or choose a ready-made set of lanes. The marshal is never on the way to it. (world.stet)
 - **The lanes outlast the night.** A new night has just the lanes that the last one had, whether you start it or it begins by itself. (night.stet, world.stet)
 - **Every car leaves once.** Each is always in exactly one place: parked, in a lane, or gone. At each tick either a car passes the gate, or a bound on the time until one does goes down, so the lanes can't lock up. (traffic.stet)

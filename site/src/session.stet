@@ -47,8 +47,7 @@ pub fn wish(take wanted: Wish) { @wishes.push(wanted) }
 
 // A browser may take its GPU away, as after a long sleep. The world then waits for it to come back.
 pub fn run(canvas: HTMLCanvasElement) {
-  var world = World()
-  if (@saved_here.found else @saved_last.found) is some(saved) { world.use_layout(saved) }
+  var world = World(saved: @saved_here.found else @saved_last.found)
   loop {
     _ = await Window.next_frame()
     if @has_gpu == true { await show(edit world, canvas) }

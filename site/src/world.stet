@@ -72,17 +72,29 @@ pub spec fn allows(manner: Manner, ratio: Ratio) -> Bool {
   }
 }
 
-pub fn World.new() -> World {
+// With no saved layout, the world has the fishbone's lanes.
+pub fn World.new(saved: Layout? = none) -> World {
+  claim result.is_on_course()
+
   land = Grounds()
-  tracks = Plan.fishbone.tracks(land.road)
-  var night = Night(land.spots, tracks)
-  night.play(head_start)
-  World {
-    night,
-    roster: Roster(land.spots.size),
-    manners: List.filled(tracks.size, :polite),
-    grounds: land,
+  layout = saved else Layout {
+    lanes: Plan.fishbone.tracks(land.road)[1..].map(track => Drawn.of(track, :polite)),
   }
+
+  (tracks, manners) = layout.lay_out(land.road)
+  (night, marshal) = course.begin(land.spots, tracks, manners)
+  var world = World {
+    night,
+    marshal,
+    manners,
+    roster: Roster(land.spots.size),
+    grounds: land,
+    usual: layout.usual,
+    is_touring: layout.is_touring,
+  }
+
+  world.play(head_start)
+  world
 }
 
 // Whether the cars' times so far are those that these lanes and manners give when they're left
@@ -266,7 +278,7 @@ pub fn World.layout(self) -> Layout {
   Layout { lanes, usual: @usual, is_touring: @is_touring }
 }
 
-// The night only starts again if the lanes are different.
+// This is for an undo. The night only starts again if the lanes are different.
 pub fn World.use_layout(edit self, wanted: Layout) {
   (tracks, manners) = wanted.lay_out(@grounds.road)
   (@usual, @is_touring) = (wanted.usual, @is_touring and wanted.is_touring)

@@ -246,9 +246,7 @@ test "whatever a person does, the page accounts for every car and every merge" (
 }
 
 fn reloaded(world: World) -> World {
-  var fresh = World()
-  fresh.use_layout(json.decode<Layout>(json.encode(world.layout())) catch e { panic("{e}") })
-  fresh
+  World(saved: json.decode<Layout>(json.encode(world.layout())) catch e { panic("{e}") })
 }
 
 test "whatever a person does, what's saved makes the same lanes and manners" (deeds: Deeds) {
@@ -267,8 +265,7 @@ test "a saved lane that can't be drawn is left out, and the next keeps its own r
       {"stroke": [[1640, 680], [1640, 880]], "manner": {"by_hand": {"main": 16, "side": 2}}}
     ]}
     `
-  var world = World()
-  world.use_layout(json.decode<Layout>(saved))
+  world = World(saved: json.decode<Layout>(saved))
   expect world.night.tracks.size == 2 and standing(world, 1).ratio == Ratio { main: 16, side: 2 }
   expect json.decode<Layout>(saved.replace("16,", "17,")) fails _
 }
@@ -448,4 +445,25 @@ test "a round that the night's end overtakes is finished, and the buggy goes hom
   _ = times_at_end(edit world, :fast, 0.5)
   run_for(edit world, 15)
   expect not world.marshal.is_busy() and (world.marshal.at - marshal.post).length() < 0.01
+}
+
+test "the marshaled delta has the same night at Steady, at Fast, reloaded, and the night after" {
+  set_time_limit(5m)
+  var world = World()
+  world.use_plan(:delta)
+  world.set_all(:marshaled)
+  world.start_night()
+  wanted = times_at_end(edit world, :steady, 0.1)
+  world.start_night()
+  expect times_at_end(edit world, :fast, 1.0 / 60.0) == wanted
+
+  world = reloaded(world)
+  for k in 0..60 {
+    world.pace = [Pace.slow, :paused, :fast][k % 3]
+    run_for(edit world, 1)
+  }
+
+  expect times_at_end(edit world, :fast, 0.5) == wanted
+  play_through_morning(edit world)
+  expect times_at_end(edit world, :steady, 0.5) == wanted
 }
