@@ -1,5 +1,7 @@
 import shading { Vec2, vec2 }
-import test_tabs { BrowserTab, TestColor, becomes_true, css, open_blank_tab, open_tab, role, wait }
+import test_tabs {
+  BoundingBox, BrowserTab, TestColor, becomes_true, css, open_blank_tab, open_tab, role, wait,
+}
 import extra/gestures { Motion }
 import ./lens { Lens }
 import ./grounds { Grounds }
@@ -607,4 +609,19 @@ test "with as many lanes as there can be, no sign of any kind covers another's f
     expect tab.count(css(".ratio")) == 23 and figures.size == signs.size
     expect figures.count(figure => signs.count(sign => sign.overlaps(figure)) > 1) == 0
   }
+}
+
+fn is_within(inner: BoundingBox, outer: BoundingBox) -> Bool {
+  outer.x <= inner.x
+    and outer.y <= inner.y
+    and inner.x + inner.width <= outer.x + outer.width
+    and inner.y + inner.height <= outer.y + outer.height
+}
+
+test "the red merge's panel shows both of its buttons" {
+  set_time_limit(6m)
+  tab = open_world()
+  tab.click("Where the red lane joins")
+  panel = tab.bounding_box(css(".floating-panel:has(.editor)"))
+  expect tab.bounding_boxes(css(".editor button")).count(button => is_within(button, panel)) == 2
 }
