@@ -3,6 +3,7 @@ import test_tabs {
   BoundingBox, BrowserTab, TestColor, becomes_true, css, open_blank_tab, open_tab, role, wait,
 }
 import extra/gestures { Motion }
+import ./colors
 import ./lens { Lens }
 import ./grounds { Grounds }
 import ./marshal
@@ -624,4 +625,32 @@ test "the red merge's panel shows both of its buttons" {
   tab.click("Where the red lane joins")
   panel = tab.bounding_box(css(".floating-panel:has(.editor)"))
   expect tab.bounding_boxes(css(".editor button")).count(button => is_within(button, panel)) == 2
+}
+
+fn window_of(width: Int, height: Int) -> BoundingBox {
+  BoundingBox { x: 0.0, y: 0.0, width: F64(width), height: F64(height) }
+}
+
+test "all of every merge's panel shows, in any window, polite or marshaled" {
+  set_time_limit(6m)
+  tab = open_world()
+  for button in ["Pause", each("Polite", "Marshal"), "New night"] { tab.click(button) }
+  var cut_off = List<Text>()
+  for (width, height) in [(960, 600), (1366, 650), (844, 390), (320, 568), (568, 320), (600, 600)] {
+    tab.resize(width, height)
+    wait(1s)
+    for track in 1..=10 {
+      tab.click("Where the {colors.name_of(track)} lane joins")
+      panel = tab.bounding_box(css(".floating-panel:has(.editor)"))
+      expect tab.bounding_boxes(css(".editor :is(h2, input, button)")).size == 5
+      if not is_within(panel, window_of(width, height))
+          or not tab.bounding_boxes(css(".editor *")).all(part => is_within(part, panel)) {
+        cut_off.push("{colors.name_of(track)} at {width}x{height}")
+      }
+
+      tab.press("escape")
+    }
+  }
+
+  expect cut_off == []
 }
