@@ -623,7 +623,7 @@ test "the red merge's panel shows both of its buttons" {
   set_time_limit(6m)
   tab = open_world()
   tab.click("Where the red lane joins")
-  panel = tab.bounding_box(css(".floating-panel:has(.editor)"))
+  panel = tab.bounding_box(role(:dialog))
   expect tab.bounding_boxes(css(".editor button")).count(button => is_within(button, panel)) == 2
 }
 
@@ -641,7 +641,7 @@ test "all of every merge's panel shows, in any window, polite or marshaled" {
     wait(1s)
     for track in 1..=10 {
       tab.click("Where the {colors.name_of(track)} lane joins")
-      panel = tab.bounding_box(css(".floating-panel:has(.editor)"))
+      panel = tab.bounding_box(role(:dialog))
       expect tab.bounding_boxes(css(".editor :is(h2, input, button)")).size == 5
       if not is_within(panel, window_of(width, height))
           or not tab.bounding_boxes(css(".editor *")).all(part => is_within(part, panel)) {

@@ -12,6 +12,11 @@
 .ratio:hover, .ratio[aria-expanded=true] { scale: 1.2; opacity: 1; }
 .pin :global(.floating-panel) { white-space: normal; pointer-events: auto; }
 
+/* A panel that's taller than the room beside its sign moves in over the gap, and isn't cut short. */
+.pin :global(.floating-panel) { max-height: none !important; }
+.pin :global(.floating-panel[data-side=bottom]) { translate: 0 min(0px, var(--available-height) - 100%); }
+.pin :global([role=dialog]) { max-height: calc(100dvh - 10px); }
+
 .editor h2 { margin: 0; font-size: 1rem; }
 .branch { display: grid; grid-template-columns: 1fr auto; align-items: center; }
 .branch small { display: block; color: var(--muted-foreground); }
@@ -28,3 +33,15 @@
 .small-signs .tip small { font-size: 9px; }
 .small-signs .of-road { display: none; }
 .small-signs .ratio { padding: 1px 5px; font-size: 11px; }
+
+/* In a low window, the panel is made smaller so that it leaves its sign in sight. */
+@media (max-height: 720px) {
+  .pin :global([role=dialog]) { padding: 10px 14px; }
+  .editor { --gap: 6px; }
+}
+
+@media (max-height: 540px) and (min-width: 560px) {
+  .pin :global([role=dialog]) { --popover-width: 520px; }
+  .editor { display: grid; grid-template-columns: 1fr 1fr; align-items: center; gap: 4px 18px; }
+  .editor h2 { grid-column: span 2; }
+}
