@@ -165,6 +165,10 @@ test "the marshal's buggy goes round the merges, and leaves each field a fair sh
   expect tab.attribute("Marshal", "aria-pressed") == "true"
 }
 
+fn says_counted(tab: BrowserTab) -> Bool {
+  tab.count(css(".branch"), showing: "marshal's count") == 2
+}
+
 test "a new night's signs have the marshal's counts at once" {
   set_time_limit(6m)
   tab = open_world()
@@ -173,7 +177,7 @@ test "a new night's signs have the marshal's counts at once" {
   expect tab.texts(css(".clock time")) == ["21:30"]
   for (color, counts) in [("red", "45,257 to 4,743"), ("lime", "4,076 to 4,683")] {
     tab.click("Where the {color} lane joins")
-    expect tab.texts(css(".branch output")).join(" to ") == counts
+    expect tab.texts(css(".branch output")).join(" to ") == counts and says_counted(tab)
     tab.press("escape")
   }
 }
