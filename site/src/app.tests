@@ -182,6 +182,33 @@ test "a new night's signs have the marshal's counts at once" {
   }
 }
 
+test "a panel says that its ratio is the marshal's count just while that's so" {
+  set_time_limit(6m)
+  tab = open_world()
+  wait(25s)
+  tab.click("Pause")
+  tab.click("Where the lime lane joins")
+  var said = List<Bool>()
+  for way_out in ["One for one", "Turns from behind", "Undo"] {
+    tab.click("Call the marshal")
+    wait(1s)
+    said.push(says_counted(tab))
+    wait(7s)
+    said.push(says_counted(tab))
+    match way_out {
+      "One for one" => tab.click(way_out)
+      "Undo" => tab.press("ctrl+z")
+      else => tab.type(way_out, "3")
+    }
+
+    wait(7s)
+    said.push(says_counted(tab))
+  }
+
+  // It isn't while the marshal is on the way, or once the ratio has been set in another way.
+  expect said == [false, true, false, false, true, false, false, true, false]
+}
+
 test "the menu changes the lanes, and keys work the toolbar" {
   set_time_limit(6m)
   tab = open_world()
