@@ -7,7 +7,7 @@ The festival is over, and fifty thousand cars have one road to leave by. If ever
     stet prove   # proves the rules
 
 - **Drag across a field** to draw an exit lane. It merges with the first lane that it meets, and gathers the cars that are nearest to its tip. There can be 23.
-- **Press the sign at a merge** to set its ratio, from 1 to 16 turns a side.
+- **Press the sign at a merge** to set its ratio, from 1 to 16 turns a side. Its panel says so if the ratio is the marshal's count.
 - **Call the marshal,** to one merge or to all, who drives there and makes the ratio the number of cars behind each branch. The gate is no faster for it, but the fields share the wait more evenly.
 - **Tap a spot** to see how long its car waited, and when it passed the gate. Scroll or pinch to zoom, and drag with Shift, the right button or two fingers to move about.
 - **With a keyboard,** Tab to the field and aim with the arrows. Enter starts a lane and then opens it, Escape gives it up, and Space asks about a spot. Zoom with + and -, and move about with Shift and the arrows.

@@ -14,7 +14,8 @@ pub data Driver { car: Car, due: Int }
 // A field's last car is the next to pull out.
 pub type Source = field(List<Car>) | merge(Merge)
 
-pub data Merge { zipper: Zipper, main: Lane, side: Lane }
+// `is_counted` is whether the zipper's ratio came from a count of the cars.
+pub data Merge { zipper: Zipper, main: Lane, side: Lane, is_counted: Bool = false }
 
 // A track is a line that someone drew, and its merges cut it into lanes. This lane's mouth is
 // `start` slots from the mouth of its track, and it has `length` slots. `passed` counts the cars

@@ -6,8 +6,9 @@ import ./zipper { Ratio, Zipper }
 // A ratio is either given, or worked out as a marshal does it, from the cars behind each branch.
 pub type Order = given(Ratio) | by_count
 
-// How one merge stands: its ratio, and how many cars have yet to come through each branch.
-pub data Standing { track: Int, ratio: Ratio, main_cars: Int, side_cars: Int }
+// How one merge stands: its ratio, whether that came from a count, and how many cars have yet to
+// come through each branch.
+pub data Standing { track: Int, ratio: Ratio, is_counted: Bool, main_cars: Int, side_cars: Int }
 
 // The same, with the counts taken from the lists of the cars themselves, and with the whole zipper,
 // which has the merge's place in its round as well as its ratio.
@@ -89,6 +90,7 @@ pub fn set(edit lane: Lane, track: Int, order: Order) {
   }
 
   if ratio != merge.zipper.ratio { merge.zipper = Zipper(ratio) }
+  merge.is_counted = order == :by_count
 }
 
 // Every merge upstream of the lane, with each one before those that feed it.
@@ -105,6 +107,7 @@ pub fn survey(lane: Lane) -> List<Standing> {
   here = Standing {
     track: merge.side.track,
     ratio: merge.zipper.ratio,
+    is_counted: merge.is_counted,
     main_cars: count_behind(merge.main),
     side_cars: count_behind(merge.side),
   }

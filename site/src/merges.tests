@@ -52,7 +52,7 @@ test "a marshal counts the cars in the lanes as well as those still parked" {
 test "a marshal leaves a merge alone if a branch has no cars" {
   var road = merged(field_lane(0, 60), field_lane(100, 0))
   set(edit road, 100, :by_count)
-  expect ratios(road) == [(1, 1)]
+  expect ratios(road) == [(1, 1)] and not survey(road)[0].is_counted
 }
 
 test "with a marshal's ratios, each field has its share of the first half of the cars" {

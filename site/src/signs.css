@@ -21,6 +21,8 @@
 .branch { display: grid; grid-template-columns: 1fr auto; align-items: center; }
 .branch small { display: block; color: var(--muted-foreground); }
 .branch output { font-size: 1.5rem; }
+.turns { text-align: end; }
+.turns:has(small) output { font-size: 1.25rem; line-height: 1; }
 .branch input { grid-column: span 2; accent-color: var(--tint); }
 
 /* The turns are drawn as the teeth of a zipper. */

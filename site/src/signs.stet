@@ -93,6 +93,7 @@ view RatioEditor(sign: Sign, title: Str) {
       name="From behind"
       track={sign.host}
       turns={@ratio.main}
+      is_counted={sign.standing.is_counted}
       setting={@rough.main}
       cars={sign.standing.main_cars}
       on.set={set(Ratio { ..@rough, main: value })}
@@ -101,6 +102,7 @@ view RatioEditor(sign: Sign, title: Str) {
       name="From the side"
       track={sign.track}
       turns={@ratio.side}
+      is_counted={sign.standing.is_counted}
       setting={@rough.side}
       cars={sign.standing.side_cars}
       on.set={set(Ratio { ..@rough, side: value })}
@@ -123,10 +125,13 @@ view RatioEditor(sign: Sign, title: Str) {
   </div>
 }
 
-view Branch(name: Str, track: Int, turns: Int, setting: Turns, cars: Int, on.set: Turns) {
+view Branch(name: Str, track: Int, turns: Int, is_counted: Bool, setting: Turns, cars: Int, on.set: Turns) {
   <Tinted track={track} class="branch">
     <span>{name} <small>"{cars.with_noun("car", "cars")} to come"</small></span>
-    <output class="figure">{turns.with_commas()}</output>
+    <span class="turns">
+      <output class="figure">{turns.with_commas()}</output>
+      if is_counted { <small>"marshal's count"</small> }
+    </span>
     <input
       type="range"
       aria-label="Turns {name.lower_ascii()}"
