@@ -685,3 +685,12 @@ test "all of every merge's panel shows, in any window, polite or marshaled" {
 
   expect cut_off == []
 }
+
+test "Zoom in can be pressed on a small phone" {
+  set_time_limit(6m)
+  tab = open_world()
+  tab.resize(320, 568)
+  wait(1s)
+  tab.click("Zoom in")
+  expect tab.is_enabled("Zoom out")
+}
