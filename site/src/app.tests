@@ -18,8 +18,9 @@ test "a browser without WebGPU is told so" {
 }
 
 // The page draws few frames, and none unless a test is looking, since its GPU is slow.
-fn open_world() -> BrowserTab {
+fn open_world(has_touch: Bool = false) -> BrowserTab {
   tab = open_blank_tab()
+  if has_touch { tab.add_touch_screen() }
   tab.add_gpu()
   tab.resize(960, 600)
   tab.set_frame_rate(2)
@@ -693,4 +694,23 @@ test "Zoom in can be pressed on a small phone" {
   wait(1s)
   tab.click("Zoom in")
   expect tab.is_enabled("Zoom out")
+}
+
+test "at any width, by mouse or touch, each button of the toolbar and the zoom is in reach" {
+  set_time_limit(6m)
+  tab = open_world(has_touch: each(false, true))
+  tab.click("Pause")
+  var crowded = List<Int>()
+  for width in 320..=1000 by 20 {
+    tab.resize(width, 568)
+    boxes = tab.bounding_boxes(css("footer button, .zoom button"))
+    expect boxes.size == 11
+    is_clear = boxes.all(box => {
+      is_within(box, window_of(width, 568)) and boxes.count(other => other.overlaps(box)) == 1
+    })
+
+    if not is_clear { crowded.push(width) }
+  }
+
+  expect crowded == []
 }
