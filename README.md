@@ -75,4 +75,4 @@ It's all in site/src.
 | The picture | scene, and then grass, roads, braid, plait, cars, buggy and scenery |
 | The page | app, session, hand, report, signs, header, toolbar |
 
-The page uses Stet's look, storage, icons, menus, toasts, tooltips, shortcuts and gestures. It uses extra/zoomable's buttons and its rules for zooming, but not its frame, because a drag here draws a lane, and the canvas has to be drawn again at each scale.
+The page uses Stet's look, storage, icons, menus, toasts, tooltips, shortcuts and gestures. A merge's panel is a popover, restyled so that it moves to fit the window and needn't scroll. The page uses extra/zoomable's buttons and its rules for zooming, but not its frame, because a drag here draws a lane, and the canvas has to be drawn again at each scale.

@@ -9,3 +9,14 @@ canvas { position: fixed; inset: 0; width: 100%; height: 100%; max-width: none; 
 .zoom { position: fixed; right: 0; bottom: 0; }
 .no-gpu { position: fixed; inset: 45% 0 auto; text-align: center; font-size: 1.4rem; }
 .toasts { --toasts-inset: auto 1rem 5rem auto; }
+
+/* A narrow window's toolbar reaches the corner, so the zoom's buttons stand halfway up the side. */
+@media (max-width: 900px) {
+  .zoom { bottom: calc(50% - 60px); }
+  .zoom > * { flex-direction: column; }
+}
+
+/* A phone's toolbar has two rows, which a toast has to clear. */
+@media (max-width: 540px) {
+  .toasts { --toasts-inset: auto 1rem 7.25rem auto; }
+}
