@@ -16,7 +16,7 @@ The festival is over, and fifty thousand cars have one road to leave by. If ever
 
 A night takes three minutes, and the next begins by itself. Until you set a merge, the nights are polite and marshaled in turn.
 
-The browser keeps your lanes and ratios, so a reload only starts the night again. The page opens 25 minutes into it, and it's the same night that New night gives. Each tab has its own, and a new tab begins with those that were changed last.
+The browser keeps your lanes and ratios, so a reload only starts the night again. Each tab has its own, and a new tab begins with those that were changed last. The page opens 25 minutes into the night, which is the same one that New night gives.
 
 ## The two times
 
@@ -35,7 +35,7 @@ These hold at every merge of any tree of lanes, whenever lanes are added or rati
 - **A merge follows its ratio exactly.** While both branches have a car waiting at it, neither gets a whole car ahead of its share, and any run of turns that's a whole number of rounds is split exactly in the ratio. At each tick, its round moves on by just the car that went, and only if both branches had one. (zipper.stet, turns.stet, traffic.stet)
 - **A merge keeps its place in a round.** Setting a new ratio starts a new round there, and setting the one that it has leaves its round alone. Neither moves a car, and every other merge keeps its ratio and its place. So does every old merge when a lane is opened. As a night runs by itself, only a marshal's count starts a round again. (merges.stet, traffic.stet, night.stet, course.stet, world.stet)
 - **No turn is held for an empty branch.** At each tick, if a car is waiting on either side of a merge, one goes through, unless the lane past it is full. A branch has cars only when one is waiting at its merge, so the other goes freely while a lane fills. No tick holds back a car that's on the way: a field lets one pull out whenever its lane has room, and it reaches the next merge or the queue there in the time that the drive takes. (turns.stet, traffic.stet)
-- **The marshal's ratio is the true counts.** At the moment of counting, it's exactly the number of cars behind one branch, parked or moving, to the number behind the other. If a branch has none left, the ratio and the round stay as they were. (merges.stet)
+- **The marshal's ratio is the true counts.** At the moment of counting, it's exactly the number of cars behind one branch, parked or moving, to the number behind the other. If a branch has none left during the night, the ratio and the round stay as they were. (merges.stet)
 - **A night begins with the marshal's ratios.** However it begins, each marshaled merge has the true counts before the first tick, or 1:1 if a branch is empty. (course.stet, world.stet)
 - **A night that's left alone is always the same.** Whether it began with New night, with a reload or by itself, every car's two times depend only on the lanes and their settings, and not on the pace, the frame rate or any pause. (course.stet, world.stet)
 - **A merge has the ratio that you chose.** One that you made polite or set by hand keeps that ratio through new lanes and new nights, until you set it again, undo it or choose a ready-made set of lanes. The marshal is never on the way to it. (world.stet)
@@ -57,6 +57,7 @@ These hold at every merge of any tree of lanes, whenever lanes are added or rati
 - That the marshal gets to each merge, and counts again after a new lane and after each break.
 - That a night whose lanes and settings were changed at 21:30, during a pause, is the same as one that began with them.
 - What's worked out from the two times, which is each field's mean and the grass's colors, and the shares of the road on the signs.
+- That a panel calls a ratio the marshal's count just when it is, that all of a panel shows in windows down to 320x568, and that no button of the toolbar or the zoom covers another.
 - The picture. Tests look in it for the parked cars, the braid, the colored grass, a lane that's being drawn, the marshal's buggy, the woods and the festival, and they read the page's text. They use a GPU that's drawn in software, and the page hasn't been run on a real one.
 
 The plait is only a way to draw a queue. Its strands pass over each other as real cars couldn't, and cars change seats within a rank, but they pass each merge in the order that the rules give.

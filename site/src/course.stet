@@ -25,7 +25,8 @@ pub fn begin(spots: [Spot], tracks: [Track], manners: [Manner]) -> (Night, Marsh
   var night = Night(spots, tracks), marshal = Marshal()
   for track in 1..tracks.size {
     invariant every merge in night.zippers() {
-      if merge.0 < track { allows(manners[merge.0], merge.1.ratio) } else { merge.1.ratio == one_for_one }
+      ratio = merge.1.ratio
+      if merge.0 < track { allows(manners[merge.0], ratio) } else { ratio == one_for_one }
     }
 
     if manners[track] is :by_hand(ratio) { night.set_ratio(track, :given(ratio)) }
@@ -90,7 +91,10 @@ pub spec fn calls_are_wanted(marshal: Marshal, manners: [Manner]) -> Bool {
   every call in marshal.calls { manners.get(call.track) == some(:marshaled) }
 }
 
+// Plays one tick of the night, and of the marshal's round.
 pub fn tick(edit night: Night, edit marshal: Marshal, manners: [Manner]) {
+  // The first tick is only played with the true counts, and after it only a count sets a ratio.
+  claim before Night.set_ratio(set, _, order) { set.traffic.now == 0 or order == :by_count }
   claim before Night.play(played, _) {
     played.traffic.now > 0 or is_counted_at_dusk(played, manners)
   }

@@ -125,7 +125,15 @@ view RatioEditor(sign: Sign, title: Str) {
   </div>
 }
 
-view Branch(name: Str, track: Int, turns: Int, is_counted: Bool, setting: Turns, cars: Int, on.set: Turns) {
+view Branch(
+  name: Str,
+  track: Int,
+  turns: Int,
+  is_counted: Bool,
+  setting: Turns,
+  cars: Int,
+  on.set: Turns,
+) {
   <Tinted track={track} class="branch">
     <span>{name} <small>"{cars.with_noun("car", "cars")} to come"</small></span>
     <span class="turns">

@@ -467,3 +467,19 @@ test "the marshaled delta has the same night at Steady, at Fast, reloaded, and t
   play_through_morning(edit world)
   expect times_at_end(edit world, :steady, 0.5) == wanted
 }
+
+test "with as many lanes as there can be, a marshaled night is the same at any pace" {
+  set_time_limit(5m)
+  var world = World()
+  world.use_plan(:delta)
+  for x in [200, 560, 900, 1240, 1440] {
+    for y in [50, 840] {
+      world.draw_lane([vec2(F32(x), F32(y)), vec2(F32(x + 20), F32(y))])
+    }
+  }
+
+  world.set_all(:marshaled)
+  world.start_night()
+  expect world.night.tracks.size == sketch.most_tracks
+  expect cars_timed_otherwise(world.layout(), times_at_end(edit world, :fast, 1.0 / 144.0)) == 0
+}
