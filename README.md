@@ -1,26 +1,42 @@
 # Zipping Out of the Field
 
-The festival is over, and fifty thousand cars have one road to leave by. If every merge takes turns one for one, the farthest field gets half of half of half of it, and waits for hours. The traffic is drawn as a braid, in which each field's stripe is as thick as its share. The grass that the cars leave behind is colored by how long each spot waited, from green to violet.
+The festival is over, and fifty thousand cars have one road to leave by, until you open a back gate. If every merge takes turns one for one, the farthest field gets half of half of half of it, and waits for hours. The traffic is drawn as a braid, in which each field's stripe is as thick as its share. The grass that the cars leave behind is colored by how long each spot waited, from green to violet.
 
     stet run     # serves it at http://127.0.0.1:8080, for a browser that has WebGPU
     stet test    # runs the tests
     stet prove   # proves the rules
 
 - **Drag across a field** to draw an exit lane. It merges with the first lane that it meets, and gathers the cars that are nearest to its tip. There can be 23.
-- **Press the sign at a merge** to set its ratio, from 1 to 16 turns a side. Its panel says so if the ratio is the marshal's count.
-- **Call the marshal,** to one merge or to all, who drives there and makes the ratio the number of cars behind each branch. The gate is no faster for it, but the fields share the wait more evenly.
-- **Tap a spot** to see how long its car waited, and when it passed the gate. Scroll or pinch to zoom, and drag with Shift, the right button or two fingers to move about.
+- **Drag from a back gate,** or to one, to open it. That's the way to shorten the night.
+- **Press the sign at a merge** to set its ratio, from 1 to 16 turns a side. Its panel says so if the ratio is the marshal's count, and its sign begins with "≈" if the numbers are rounded.
+- **Call the marshal,** to one merge or to all, who drives there and makes the ratio the number of cars behind each branch. No gate is faster for it, but the fields share the wait more evenly.
+- **Tap a spot** to see how long its car waited, which gate it leaves by, and when it passed. Scroll or pinch to zoom, and drag with Shift, the right button or two fingers to move about.
 - **With a keyboard,** Tab to the field and aim with the arrows. Enter starts a lane and then opens it, Escape gives it up, and Space asks about a spot. Zoom with + and -, and move about with Shift and the arrows.
-- The toolbar changes the pace, starts a new night, and has two ready-made sets of lanes and a bare road.
+- The toolbar changes the pace, starts a new night, and has three ready-made sets of lanes and a bare road. Only "Four gates" opens the back gates, and it ends before 02:00.
 - **Undo** any change to the lanes or their ratios with Ctrl+Z, ⌘Z or the Lanes menu, back to the last reload. If that changes the lanes, the night starts again.
 
 A night takes three minutes, and the next begins by itself. Until you set a merge, the nights are polite and marshaled in turn.
 
 The browser keeps your lanes and ratios, so a reload only starts the night again. Each tab has its own, and a new tab begins with those that were changed last. The page opens 25 minutes into the night, which is the same one that New night gives.
 
+## The gates
+
+The road leads to the main gate, which lets out a car at each tick. The west, north and east gates are narrow: the car that's waiting at one passes, unless one passed there on the tick before. No gate waits for another, and the night ends when the last car has passed any.
+
+- A back gate is shut until a lane runs to it. A stroke that begins or ends within 60 m of a shut gate becomes its lane, which has no merge, and whose tip is the stroke's other end. Between two shut gates, it opens the one where it began.
+- That lane stops 30 m short of the edge of the first lane or road in its way, and is refused if that leaves less than 60 m. Any other stroke makes a lane that merges, and it may merge with a gate's lane.
+- A gate's lane is one of the 23, and is saved, undone and removed as any other is. Its gate shuts when it goes. Opening it doesn't restart the night, and the cars that are already in a lane keep their gate.
+- A saved lane that merged still does, even if it ends beside a gate, as one from before there were back gates may.
+- The sign at the main gate, and at each open one, says how many cars have passed and how many are to come. Once none is to come, it says when the last one passed, if any did.
+- A field's share is of its own gate, which its sign names while any back gate is open.
+
+With all the grounds shown, the header and the buttons cover no field, gate or gate's sign, in windows down to 844x390 and 320x568.
+
 ## The two times
 
-A car's **wait** runs from the start of the night until it pulls out of its spot, and that's what colors the grass. Its **time to the gate** runs on until it passes the gate, so it includes the lanes. The fields' signs, the header's range and dots, last night's figures and the closing sentence all give the mean time to the gate. A car counts for the lane that it leaves by, and one that's still parked or in a lane counts with the time so far.
+A car's **wait** runs from the start of the night until it pulls out of its spot, and that's what colors the grass. Its **time to the gate** runs on until it passes whichever gate it leaves by, so it includes the lanes. The fields' signs, the header's range and dots, last night's figures and the closing sentence all give the mean time to the gate. A car counts for the lane that it leaves by, and one that's still parked or in a lane counts with the time so far.
+
+At a night's end, the header adds the mean of all 50,000 cars' times, and when the last one left. Both stay on as last night's.
 
 ## The marshal
 
