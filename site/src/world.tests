@@ -483,3 +483,25 @@ test "with as many lanes as there can be, a marshaled night is the same at any p
   expect world.night.tracks.size == sketch.most_tracks
   expect cars_timed_otherwise(world.layout(), times_at_end(edit world, :fast, 1.0 / 144.0)) == 0
 }
+
+// Every car's two times, boiled down to one number.
+fn fingerprint(times: (List<i32>, List<i32>)) -> Int {
+  var sum = 0
+  for time in times.0 + times.1 { sum = (sum * 31 + time) % 1_000_000_007 }
+  sum
+}
+
+// These numbers were taken from the page as it was before it had back gates.
+test "with the back gates shut, every car has the two times that it always had" {
+  set_time_limit(5m)
+  var world = World(), found = List<Int>()
+  for manner in [Manner.polite, :marshaled] {
+    world.set_all(manner)
+    for plan in [Plan.fishbone, :delta, :bare] {
+      world.use_plan(plan)
+      found.push(fingerprint(times_at_end(edit world, :fast, 0.5)))
+    }
+  }
+
+  expect found == [635_020_833, 775_948_835, 182_130_102, 350_597_293, 3_227_686, 182_130_102]
+}
