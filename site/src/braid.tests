@@ -23,8 +23,8 @@ test "a car is drawn moving from when it leaves its spot until it passes the gat
 test "the road's cars are on the road, face the gate, and only overlap where one strand is over another" {
   land = Grounds()
   (night, _, riders) = busy_night(land)
-  on_road = night.traffic.road.queue.map(driver => riders[driver.car])[24
-    ..night.traffic.road.queue.size - 24]
+  queue = night.traffic.exits[0].lane.queue
+  on_road = queue.map(driver => riders[driver.car])[24..queue.size - 24]
   expect on_road.size > 500
   for k, rider in on_road {
     offset = land.road.offset_of(rider.at)
@@ -37,7 +37,7 @@ test "the road's cars are on the road, face the gate, and only overlap where one
 
 test "the nearest field's stripe is half of each rank, and the next one's is a quarter" {
   (night, list, _) = busy_night(Grounds())
-  road = night.traffic.road
+  road = night.traffic.exits[0].lane
   first = 240 - road.passed % 24
   rank = List.filled_by(24, k => road.queue[first + k].car).sorted_by(car => list.seats[car])
   stripes = rank.map(car => night.homes[car]).filter(home => home is 1 | 2)

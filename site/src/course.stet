@@ -2,7 +2,7 @@
 // doesn't depend on how the night is watched.
 import ./grounds { Spot }
 import ./marshal { Call, Marshal }
-import ./merges { Truth, truths }
+import ./merges { Truth }
 import ./night { Night }
 import ./track { Track }
 import ./turns { goes_on }
@@ -44,7 +44,7 @@ spec fn has_first_count(truth: Truth) -> Bool {
 }
 
 pub spec fn is_counted_at_dusk(night: Night, manners: [Manner]) -> Bool {
-  every truth in truths(night.traffic.road) {
+  every truth in night.traffic.truths() {
     manners.get(truth.track) != some(:marshaled) or has_first_count(truth)
   }
 }
@@ -59,7 +59,7 @@ fn count_at_dusk(edit night: Night, edit marshal: Marshal, manners: [Manner]) {
 
   marshal = Marshal()
   for track in 1..manners.size {
-    invariant every truth in truths(night.traffic.road) {
+    invariant every truth in night.traffic.truths() {
       truth.track >= track or manners.get(truth.track) != some(:marshaled) or has_first_count(truth)
     }
 
@@ -79,7 +79,7 @@ pub spec fn others_go_on(before: Night, after: Night, manners: [Manner]) -> Bool
 
 // Whether each merge went on with its round, or else the marshal has just given it the true counts.
 pub spec fn only_marshal_steps_in(before: Night, after: Night, manners: [Manner]) -> Bool {
-  (merges_before, merges_after) = (before.zippers(), truths(after.traffic.road))
+  (merges_before, merges_after) = (before.zippers(), after.traffic.truths())
   merges_after.size == merges_before.size and every k, truth in merges_after {
     goes_on(merges_before[k], (truth.track, truth.zipper))
       or (manners.get(truth.track) == some(:marshaled)

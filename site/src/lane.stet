@@ -1,4 +1,4 @@
-// The exit lanes form a tree. Each lane is a queue, which is fed either by a field of parked cars
+// The lanes to a gate form a tree. Each is a queue, which is fed either by a field of parked cars
 // or by a merge of two more lanes. Time goes in ticks, and in one tick a car can move up one slot.
 import ./turns { slowed_no_car, took_all_turns }
 import ./zipper { Ratio, Zipper }

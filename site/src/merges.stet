@@ -42,10 +42,9 @@ pub spec fn obeys(before: Truth, after: Truth, track: Int, order: Order) -> Bool
   after == Truth { ..before, zipper: after.zipper } and after.zipper.starts_round_of(main, side)
 }
 
-pub spec fn all_obey(before: Lane, after: Lane, track: Int, order: Order) -> Bool {
-  truths(after).size == truths(before).size and every k in 0..truths(before).size {
-    obeys(truths(before)[k], truths(after)[k], track, order)
-  }
+pub spec fn all_obey(before: [Truth], after: [Truth], track: Int, order: Order) -> Bool {
+  after.size == before.size
+    and every k in 0..before.size { obeys(before[k], after[k], track, order) }
 }
 
 // Whether two trees have the same lanes, with every car in the same place and due at the same time.
@@ -72,7 +71,7 @@ fn count_behind(lane: Lane) -> Int {
 // for a marshal to settle if a branch has no cars left, so the ratio then stays as it is.
 pub fn set(edit lane: Lane, track: Int, order: Order) {
   claim cars_behind(lane) == cars_behind(old lane) and lane.track == old lane.track
-  claim all_obey(old lane, lane, track, order)
+  claim all_obey(truths(old lane), truths(lane), track, order)
   claim differ_only_in_zippers(old lane, lane)
   claim parked_in(lane.source) == parked_in(old lane.source)
 
@@ -115,7 +114,7 @@ pub fn survey(lane: Lane) -> List<Standing> {
   [here] + survey(merge.main) + survey(merge.side)
 }
 
-// The share of the road that each field gets from the ratios as they stand, with its track. A field
+// The share of its gate that each field gets from the ratios as they stand, with its track. A field
 // whose cars have all passed its merge is left out.
 pub fn shares(lane: Lane, share: F64 = 1.0) -> List<(Int, F64)> {
   if count_behind(lane) == 0 { return [] }

@@ -1,21 +1,21 @@
 // One night's departure: the traffic, the tracks that it follows, and how long each car took.
 import shading { Vec2 }
 import ./grounds { Spot }
-import ./lane { Car, copies, zippers }
+import ./lane { Car, copies }
 import ./merges { Order }
 import ./track { Track }
-import ./traffic { Traffic }
-import ./turns { all_go_on, none_goes_back, took_all_turns }
+import ./traffic { Traffic, took_every_tick }
+import ./turns { all_go_on, none_goes_back }
 import ./zipper { Zipper, one_for_one }
 
-// The gate lets out two cars a second.
+// The main gate lets out two cars a second.
 pub const ticks_per_hour = 7200
 
 pub const still_parked: i32 = -1
 pub const still_inside: i32 = -1
 
 // For each spot, `homes` has the track that its car leaves by, `waits` has the tick at which it
-// pulled out, and `gate_times` has the tick at which it passed the gate.
+// pulled out, and `gate_times` has the tick at which it passed its gate.
 pub type Night {
   pub readonly traffic: Traffic,
   pub readonly tracks: List<Track>,
@@ -52,7 +52,7 @@ pub type Night {
   // While a merge's ratio stays the same, nothing can give a branch its turn over again.
   claim every method { none_goes_back((old self).zippers(), @zippers()) }
 
-pub spec fn Night.zippers(self) -> [(Int, Zipper)] { zippers(@traffic.road) }
+pub spec fn Night.zippers(self) -> [(Int, Zipper)] { @traffic.zippers() }
 
 // Whether the cars that left their spots were given the time, and no other wait changed.
 spec fn timed_leavers(before: Night, after: Night) -> Bool {
@@ -114,26 +114,28 @@ pub fn Night.play(edit self, ticks: Int) {
 }
 
 fn Night.tick(edit self) {
-  claim took_all_turns(old @traffic.road.source, @traffic.road, old @traffic.now)
+  claim took_every_tick(old @traffic, @traffic)
   claim timed_leavers(old self, self) and timed_at_gate(old self, self)
 
   var pulled_out = List<Car>()
-  now = @traffic.now
-  if @traffic.step(edit pulled_out) is some(car) { @gate_times[car] = i32(now) }
-  end_waits(edit @waits, pulled_out, now)
+  (now, gone_before) = (@traffic.now, @traffic.gone.size)
+  @traffic.step(edit pulled_out)
+  stamp(edit @gate_times, @traffic.gone[gone_before..], now)
+  stamp(edit @waits, pulled_out, now)
 }
 
-fn end_waits(edit waits: List<i32>, pulled_out: [Car], now: Int) {
-  claim waits.size == old waits.size
-  claim every car, wait in old waits {
-    waits[car] == if pulled_out.has(car) { now } else { wait }
+// Gives these cars the time `now`.
+fn stamp(edit times: List<i32>, cars: [Car], now: Int) {
+  claim times.size == old times.size
+  claim every car, time in old times {
+    times[car] == if cars.has(car) { now } else { time }
   }
 
-  for car in pulled_out { waits[car] = i32(now) }
+  for car in cars { times[car] = i32(now) }
 }
 
 pub fn Night.set_ratio(edit self, track: Int, order: Order) {
-  claim merges.all_obey(old @traffic.road, @traffic.road, track, order)
+  claim merges.all_obey((old @traffic).truths(), @traffic.truths(), track, order)
   claim identical(self, Night { ..old self, traffic: @traffic })
 
   @traffic.set_ratio(track, order)
@@ -148,12 +150,19 @@ pub fn Night.open(edit self, take track: Track, spots: [Spot]) {
   junction = track.junction else panic("only the road joins nothing")
   distances = @catchment(track, spots)
   var pulled_out = List<Car>()
-  @traffic.open_lane(@tracks.size, track.length(), junction, car => distances[car], edit pulled_out)
+  @traffic.open_lane(
+    @tracks.size,
+    track.length(),
+    :main,
+    junction,
+    car => distances[car],
+    edit pulled_out,
+  )
   for car, distance in distances {
     if distance is not none { @homes[car] = i32(@tracks.size) }
   }
 
-  end_waits(edit @waits, pulled_out, @traffic.now)
+  stamp(edit @waits, pulled_out, @traffic.now)
   @tracks.push(track)
 }
 

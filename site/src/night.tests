@@ -64,10 +64,10 @@ test "all night long, every merge repeats its round, and holds no turn for an em
 
   // For each merge, this has who went on each turn that both branches wanted.
   var turns: List<Text> = List.filled(night.tracks.size, "")
-  var seen = look_at_merges(night.traffic.road, 0)
+  var seen = look_at_merges(night.traffic.exits[0].lane, 0)
   while not night.traffic.is_over() {
     night.play(1)
-    next = look_at_merges(night.traffic.road, night.traffic.now)
+    next = look_at_merges(night.traffic.exits[0].lane, night.traffic.now)
     for k, was in seen {
       (main, side) = (next[k].main.passed - was.main.passed, next[k].side.passed - was.side.passed)
       expect main + side == 1 or not (next[k].has_room and (was.main.has_car or was.side.has_car))
@@ -101,7 +101,7 @@ test "once the lanes have filled, a branch has a car at its merge until it has n
   var night = Night(land.spots, each(Plan.fishbone, Plan.delta).tracks(land.road))
   night.play(2000)
   while not night.traffic.is_over() {
-    expect has_no_gaps(night.traffic.road, night.traffic.now)
+    expect has_no_gaps(night.traffic.exits[0].lane, night.traffic.now)
     night.play(7)
   }
 }
@@ -191,7 +191,7 @@ test "a track's mean time to the gate is that of the cars that really leave by i
   land = Grounds()
   var night = Night(land.spots, Plan.delta.tracks(land.road))
   var fields: List<Int?> = List.filled(50_000, none)
-  note_fields(night.traffic.road, edit fields)
+  note_fields(night.traffic.exits[0].lane, edit fields)
 
   // Those that are in no field stood in a lane's way, and left by it.
   expect fields.count(field => field is not none) > 40_000

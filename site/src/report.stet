@@ -27,7 +27,7 @@ pub data Report {
 
 pub fn Report.of(world: World) -> Report {
   Report {
-    signs: merges.survey(world.night.traffic.road).map(standing => sign_for(standing, world)),
+    signs: world.night.traffic.survey().map(standing => sign_for(standing, world)),
     fortunes: fortunes(world),
     usual: world.usual,
     pace: world.pace,
@@ -55,7 +55,8 @@ fn sign_for(standing: Standing, world: World) -> Sign {
 }
 
 fn fortunes(world: World) -> List<Fortune> {
-  shares = Map.of(merges.shares(world.night.traffic.road), pair => pair)
+  shares =
+    Map.of(world.night.traffic.exits.flat_map(exit => merges.shares(exit.lane)), pair => pair)
   var all = List<Fortune>()
   for track, mean in world.night.mean_gate_times() {
     hours = mean else continue

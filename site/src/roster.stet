@@ -36,7 +36,7 @@ pub fn track_of(lane_number: i32) -> i32 { lane_number % most_tracks }
 
 pub fn Roster.update(edit self, night: Night) {
   @places.fill(nowhere)
-  @add_lane(night.traffic.road, night)
+  for exit in night.traffic.exits { @add_lane(exit.lane, night) }
 }
 
 fn Roster.add_lane(edit self, lane: Lane, night: Night) {

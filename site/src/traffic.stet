@@ -1,44 +1,66 @@
-// All the cars of one night, from their spots to the gate. Other modules can only change a Traffic
+// All the cars of one night, from their spots to the gates. Other modules can only change a Traffic
 // through these methods, so its rules hold whatever they do.
-import ./graft
-import ./lane {
-  Car, Lane, Slots, cars_behind, copies, delay, lists_leavers, parked_in, ratios, zippers,
+import ./exits {
+  Exit, all_behind, all_gone, all_parked, all_ratios, all_truths, all_zippers, took_its_tick,
 }
-import ./merges
-import ./turns { all_go_on, is_same_stretch, took_all_turns }
+import ./gates { Gate }
+import ./graft
+import ./lane { Car, Lane, Slots, copies, lists_leavers }
+import ./merges { Standing, Truth }
+import ./turns { all_go_on }
 import ./zipper { Zipper, one_for_one }
 
-// `road` is the lane that ends at the gate, and `gone` lists the cars that have passed it.
+// `exits` has the open gates, with the main one first. `gone` lists the cars that have passed any.
 pub type Traffic {
   pub readonly car_count: Size,
-  pub readonly road: Lane,
+  pub readonly exits: List<Exit>,
   pub readonly gone: List<Car> = [],
   pub readonly now: Int = 0,
 }
   // Each car is in exactly one place: parked, in a lane, or gone. So none is lost or leaves twice.
   claim every car: Car {
-    copies(cars_behind(@road), car) + copies(@gone, car)
+    copies(all_behind(@exits), car) + copies(@gone, car)
       == (if 0 <= car < @car_count { 1 } else { 0 })
   }
-  claim cars_behind(@road).size + @gone.size == @car_count
+  claim all_behind(@exits).size + @gone.size == @car_count
 
-pub spec fn Traffic.parked(self) -> [Car] { parked_in(@road.source) }
+  // A car that has gone passed just one of the open gates, at a tick that has been played.
+  claim every car: Car { copies(all_gone(@exits), car) == copies(@gone, car) }
+  claim every exit in @exits {
+    every pass in exit.passes { pass.tick < @now }
+  }
+
+  // A back gate never lets out cars on two ticks in a row, and no gate is open twice over.
+  claim every exit in @exits {
+    exit.gate == :main
+      or every k in 1..exit.passes.size { exit.passes[k].tick >= exit.passes[k - 1].tick + 2 }
+  }
+  claim every k, exit in @exits {
+    every earlier in 0..k { @exits[earlier].gate != exit.gate }
+  }
+
+pub spec fn Traffic.parked(self) -> [Car] { all_parked(@exits) }
+
+pub spec fn Traffic.zippers(self) -> [(Int, Zipper)] { all_zippers(@exits) }
+
+pub spec fn Traffic.truths(self) -> [Truth] { all_truths(@exits) }
 
 // At first there's only the road, which is track 0, and its field holds every car. They'll pull
 // out in the order of `rank`, lowest first.
 pub fn Traffic.new(car_count: Size, length: Slots, rank: fn(Car) -> Int) -> Traffic {
   claim result.car_count == car_count and result.gone.is_empty() and result.now == 0
-  claim zippers(result.road).is_empty()
+  claim result.zippers().is_empty()
   claim every car in 0..car_count { copies(result.parked(), car) == 1 }
 
   var parked = List<Car>()
   for car in 0..car_count { parked.push(car) }
   parked.sort_by(car => -rank(car))
-  Traffic { car_count, road: Lane { track: 0, start: 0, length, source: :field(parked) } }
+  road = Lane { track: 0, start: 0, length, source: :field(parked) }
+  Traffic { car_count, exits: [Exit { gate: :main, lane: road }] }
 }
 
 pub fn Traffic.is_over(self) -> Bool {
-  claim result == cars_behind(@road).is_empty()
+  claim result == all_behind(@exits).is_empty()
   claim if result {
     every car in 0..@car_count { copies(@gone, car) == 1 }
   }
@@ -46,63 +68,72 @@ pub fn Traffic.is_over(self) -> Bool {
   @gone.size == @car_count
 }
 
-// Plays one tick, and returns the car that passed the gate, if one did. Any cars that pull out of
-// their spots are added to `pulled_out`.
-pub fn Traffic.step(edit self, edit pulled_out: List<Car>) -> ignorable Car? {
-  spec at_gate = (old @road).waiting(old @now)
+// How every merge stands, behind every gate.
+pub fn Traffic.survey(self) -> List<Standing> { @exits.flat_map(exit => merges.survey(exit.lane)) }
 
+// Plays one tick. Any cars that pull out of their spots are added to `pulled_out`.
+pub fn Traffic.step(edit self, edit pulled_out: List<Car>) {
   claim @car_count == old @car_count and @now == old @now + 1
-  claim ratios(@road) == ratios(old @road)
+  claim all_ratios(@exits) == all_ratios(old @exits)
 
-  // Every merge in the tree goes on with its round, and holds no turn for an empty branch.
-  claim took_all_turns(old @road.source, @road, old @now) and is_same_stretch(old @road, @road)
-  claim all_go_on(zippers(old @road), zippers(@road))
+  // A car at a gate leaves, unless that gate rests. If none does, one gets nearer, so in the end
+  // every car leaves. Every merge goes on with its round, and holds no turn for an empty branch.
+  claim took_every_tick(old self, self)
+  claim all_go_on((old self).zippers(), @zippers())
+  claim @gone == old @gone + (old @exits).filter_map(exit => exit.due(old @now))
 
   claim lists_leavers((old self).parked(), @parked(), old pulled_out, pulled_out)
 
-  // A car at the gate leaves. If there's none, one gets nearer, so in the end every car leaves.
-  claim result == at_gate
-  claim if result is some(car) { copies((old self).parked(), car) == 0 }
-  claim if at_gate is some(car) { @gone == old @gone + [car] } else { @gone == old @gone }
-  claim if at_gate is none and not (old self).is_over() {
-    delay(@road, @now) < delay(old @road, old @now)
+  for edit exit in @exits {
+    if exit.step(@now, edit pulled_out) is some(car) { @gone.push(car) }
   }
 
-  leaver = @road.let_out(@now)
-  if leaver is some(car) { @gone.push(car) }
-  @road.advance(@now, edit pulled_out)
-  proof turns.turns_keep_rounds(old @road, @road, @now)
   @now += 1
-  leaver
+}
+
+pub spec fn took_every_tick(before: Traffic, after: Traffic) -> Bool {
+  after.exits.size == before.exits.size
+    and every k, was in before.exits { took_its_tick(was, after.exits[k], before.now) }
 }
 
 // Sets the ratio of the merge where `track` joins, and a new ratio starts a new round there. Every
 // other merge keeps its ratio and its place in its round, and no car moves.
 pub fn Traffic.set_ratio(edit self, track: Int, order: merges.Order) {
-  claim merges.all_obey(old @road, @road, track, order)
-  claim merges.differ_only_in_zippers(old @road, @road) and @parked() == (old self).parked()
-  claim identical(self, Traffic { ..old self, road: @road })
+  claim merges.all_obey((old self).truths(), @truths(), track, order)
+  claim @exits.size == old @exits.size and every k, was in old @exits {
+    merges.differ_only_in_zippers(was.lane, @exits[k].lane)
+      and identical(@exits[k], Exit { ..was, lane: @exits[k].lane })
+  }
 
-  merges.set(edit @road, track, order)
+  claim @parked() == (old self).parked()
+  claim identical(self, Traffic { ..old self, exits: @exits })
+
+  for edit exit in @exits { merges.set(edit exit.lane, track, order) }
 }
 
-// Opens a new lane as `track`. It takes over the parked cars that have a `distance` from its mouth.
+// Opens a new lane as `track`, which leads to `gate`. It either joins the gate's lanes at a
+// junction, or opens the gate. It takes over the parked cars that have a `distance` from its mouth.
 // Any that stand in its way pull out at once, and are added to `pulled_out`.
 pub fn Traffic.open_lane(
   edit self,
   track: Int,
   length: Slots,
-  junction: graft.Junction,
+  gate: Gate,
+  junction: graft.Junction?,
   distance: fn(Car) -> Int?,
   edit pulled_out: List<Car>,
 ) {
-  claim identical(self, Traffic { ..old self, road: @road })
+  claim identical(self, Traffic { ..old self, exits: @exits })
   claim lists_leavers((old self).parked(), @parked(), old pulled_out, pulled_out)
 
-  // The old merges keep their ratios and their places in their rounds. The new one is one for one.
-  claim is_permutation(zippers(@road), zippers(old @road) + [(track, Zipper(one_for_one))])
+  // The old merges keep their ratios and their places in their rounds. A new one is one for one.
+  claim is_permutation(@zippers(), (old self).zippers() + new_zippers(track, junction))
 
-  cars = graft.release(edit @road, car => distance(car) is not none)
+  var cars = List<Car>()
+  for edit exit in @exits {
+    cars.append(graft.release(edit exit.lane, car => distance(car) is not none))
+  }
+
   side = graft.branch(
     track,
     length,
@@ -111,5 +142,15 @@ pub fn Traffic.open_lane(
     @now,
     edit pulled_out,
   )
-  graft.join(edit @road, junction, side, @now)
+
+  match (@exits.find_where(exit => exit.gate == gate), junction) {
+    // allow(slow-guard): a lane is seldom added, and there are only a few dozen to search.
+    (some(open), some(place)) => graft.join(edit @exits[open].lane, place, side, @now)
+    (none, none) => @exits.push(Exit { gate, lane: side })
+    else => panic("a lane has a junction just when its gate is open already")
+  }
+}
+
+pub spec fn new_zippers(track: Int, junction: graft.Junction?) -> [(Int, Zipper)] {
+  if junction is none { [] } else { [(track, Zipper(one_for_one))] }
 }

@@ -31,6 +31,7 @@ test "a new lane takes over parked cars, and those in its way go first" {
   traffic.open_lane(
     1,
     2,
+    :main,
     graft.Junction { track: 0, slot: 1 },
     car => distances.get(car),
     edit pulled_out,
@@ -43,18 +44,54 @@ test "a new lane takes over parked cars, and those in its way go first" {
 test "a new lane leaves an old merge's ratio and round alone, wherever it joins" {
   var traffic = Traffic(90, 8, car => car), pulled_out = List<Car>()
   first = graft.Junction { track: 0, slot: 4 }
-  traffic.open_lane(1, 6, first, car => if car >= 60 { car - 60 } else { none }, edit pulled_out)
+  traffic.open_lane(
+    1,
+    6,
+    :main,
+    first,
+    car => if car >= 60 { car - 60 } else { none },
+    edit pulled_out,
+  )
   traffic.set_ratio(1, :given(zipper.Ratio { main: 3, side: 2 }))
   for _ in 0..7 { traffic.step(edit pulled_out) }
-  before = zipper_at(traffic.road, 1) else panic("track 1 was opened")
+  before = zipper_at(traffic.exits[0].lane, 1) else panic("track 1 was opened")
   expect (before.from_main, before.from_side) == (2, 1)
 
   // These are past the old merge, on its main branch and on its side branch.
   (track, slot) = each((0, 2), (0, 6), (1, 3))
   second = graft.Junction { track, slot }
-  traffic.open_lane(2, 6, second, car => if car % 2 == 0 { car } else { none }, edit pulled_out)
-  expect zipper_at(traffic.road, 1) == before
-  expect zipper_at(traffic.road, 2) == Zipper(one_for_one)
+  traffic.open_lane(
+    2,
+    6,
+    :main,
+    second,
+    car => if car % 2 == 0 { car } else { none },
+    edit pulled_out,
+  )
+  expect zipper_at(traffic.exits[0].lane, 1) == before
+  expect zipper_at(traffic.exits[0].lane, 2) == Zipper(one_for_one)
+}
+
+fn passes_at(traffic: Traffic, gate: Gate) -> List<(Car, Int)> {
+  exit = traffic.exits.first_where(open => open.gate == gate) else return []
+  exit.passes.map(pass => (pass.car, pass.tick))
+}
+
+test "a back gate lets out a car at every other tick, and the main gate doesn't wait for it" {
+  var traffic = Traffic(7, 3, car => car), pulled_out = List<Car>()
+  gate = each(Gate.west, Gate.north, Gate.east)
+  traffic.open_lane(1, 3, gate, none, car => if car >= 4 { car } else { none }, edit pulled_out)
+  run_out(edit traffic)
+  expect passes_at(traffic, :main) == [(0, 3), (1, 4), (2, 5), (3, 6)]
+  expect passes_at(traffic, gate) == [(4, 3), (5, 5), (6, 7)]
+  expect traffic.now == 8 and traffic.exits.size == 2
+}
+
+test "a back gate that has been idle lets the next car out at once, on an odd tick or an even one" {
+  var traffic = Traffic(4, 3, car => car), pulled_out = List<Car>()
+  traffic.open_lane(1, 20, :west, none, car => [0, 3, 4, 9][car], edit pulled_out)
+  run_out(edit traffic)
+  expect passes_at(traffic, :west) == [(0, 0), (1, 3), (2, 5), (3, 9)]
 }
 
 type Small = Int where 1 <= it <= 6
@@ -62,6 +99,7 @@ type Small = Int where 1 <= it <= 6
 type Event =
   | wait(Small)
   | open(track: Small, slot: Small, spacing: Small)
+  | open_gate(Gate, spacing: Small)
   | give(Small, Small, Small)
   | marshal(Small)
 
@@ -74,11 +112,24 @@ test "whatever is drawn or set, each car pulls out once and leaves once" (events
       :marshal(track) => traffic.set_ratio(track, :by_count)
       :open(track, slot, spacing) => {
         junction = graft.Junction { track: track % tracks, slot }
-        if not graft.has_room(traffic.road, junction) { continue }
+        exit = traffic.exits.first_where(open => graft.has_room(open.lane, junction)) else continue
         traffic.open_lane(
           tracks,
           7,
+          exit.gate,
           junction,
+          car => if car % spacing == 0 { car / 4 } else { none },
+          edit pulled_out,
+        )
+        tracks += 1
+      }
+      :open_gate(gate, spacing) => {
+        if traffic.exits.any(open => open.gate == gate) { continue }
+        traffic.open_lane(
+          tracks,
+          7,
+          gate,
+          none,
           car => if car % spacing == 0 { car / 4 } else { none },
           edit pulled_out,
         )
@@ -90,4 +141,6 @@ test "whatever is drawn or set, each car pulls out once and leaves once" (events
   pulled_out.append(run_out(edit traffic))
   everyone = List.filled_by(60, car => Int(car))
   expect traffic.gone.sorted() == everyone and pulled_out.sorted() == everyone
+  expect Gate.all.flat_map(gate => passes_at(traffic, gate)).map(pass => pass.0).sorted()
+    == everyone
 }

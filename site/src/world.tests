@@ -9,8 +9,7 @@ fn run_for(edit world: World, seconds: Int) {
 }
 
 fn standing(world: World, track: Int) -> Standing {
-  merges.survey(world.night.traffic.road).first_where(at => at.track == track)
-    else panic("no such merge")
+  world.night.traffic.survey().first_where(at => at.track == track) else panic("no such merge")
 }
 
 // Whether a merge's ratio is within a hundredth of the ratio of the cars behind it.
@@ -25,7 +24,7 @@ test "the marshal sets each merge on getting there, and then goes home" {
   expect is_fair(standing(world, 1)) and standing(world, 10).ratio == zipper.one_for_one
 
   run_for(edit world, 15)
-  expect merges.survey(world.night.traffic.road).all(is_fair)
+  expect world.night.traffic.survey().all(is_fair)
   expect (world.marshal.at - marshal.post).length() < 0.01
 }
 
@@ -36,7 +35,7 @@ test "a count that was taken before the lanes had filled is put right on the nex
   run_for(edit world, 15)
   expect not is_fair(standing(world, 1))
   run_for(edit world, 25)
-  expect merges.survey(world.night.traffic.road).all(is_fair)
+  expect world.night.traffic.survey().all(is_fair)
 }
 
 test "a new lane has the marshal count again, but not where the ratio was set by hand" {
@@ -47,7 +46,7 @@ test "a new lane has the marshal count again, but not where the ratio was set by
   world.draw_lane([vec2(1640, 680), vec2(1640, 880)])
   run_for(edit world, 15)
   expect standing(world, 4).ratio == Ratio { main: 5, side: 2 }
-  expect merges.survey(world.night.traffic.road).all(at => at.track == 4 or is_fair(at))
+  expect world.night.traffic.survey().all(at => at.track == 4 or is_fair(at))
 }
 
 test "a new lane's merge gets the ratio that was set for them all" {
@@ -232,7 +231,7 @@ test "whatever a person does, the page accounts for every car and every merge" (
 
     // Each car is drawn parked or drawn moving, or else it's counted as gone.
     news = Report.of(world)
-    moving = cars_in_lanes(world.night.traffic.road)
+    moving = world.night.traffic.exits.flat_map(exit => cars_in_lanes(exit.lane))
     expect moving.all(car => world.roster.places[car] != roster.nowhere)
     expect world.roster.places.count(place => place != roster.nowhere) == moving.size
     expect world.night.waits.count(wait => wait < 0) + moving.size + news.gone == 50_000
@@ -240,7 +239,7 @@ test "whatever a person does, the page accounts for every car and every merge" (
     expect news.signs.map(sign => sign.track).sorted()
       == List.filled_by(world.night.tracks.size - 1, k => k + 1)
     shares = news.fortunes.filter_map(fortune => fortune.share)
-    unsigned = share_of_stragglers(world.night.traffic.road)
+    unsigned = share_of_stragglers(world.night.traffic.exits[0].lane)
     expect shares.is_empty() or (shares.sum() + unsigned - 1.0).abs() < 1e-9
   }
 }
