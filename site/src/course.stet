@@ -118,7 +118,7 @@ pub fn tick(edit night: Night, edit marshal: Marshal, manners: [Manner]) {
 
 fn start_round(edit marshal: Marshal, tracks: [Track], manners: [Manner]) {
   for track in 1..manners.size {
-    if manners[track] == :marshaled {
+    if manners[track] == :marshaled and tracks[track].has_merge() {
       marshal.call(Call { track, at: tracks[track].path.points[0], is_routine: true })
     }
   }

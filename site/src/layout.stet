@@ -8,8 +8,9 @@ import ./words { most_turns }
 import ./world { Manner }
 
 // A lane is kept as its stroke and drawn again from that, so nothing that's read from the browser's
-// storage can make a lane that a person couldn't have drawn.
-pub data Drawn is Json { stroke: List<(F32, F32)>, manner: Offered }
+// storage can make a lane that a person couldn't have drawn. One that was saved before there were
+// back gates has to go on merging, even if it ends beside one, so it's marked if it `opens_gate`.
+pub data Drawn is Json { stroke: List<(F32, F32)>, manner: Offered, opens_gate: Bool = false }
 
 // The lanes are in the order that they were drawn, and the other two fields are as in a World.
 pub data Layout is Json {
@@ -26,7 +27,11 @@ fn is_offered(manner: Manner) -> Bool {
 }
 
 pub fn Drawn.of(track: Track, manner: Offered) -> Drawn {
-  Drawn { stroke: track.stroke.map(point => (point.x, point.y)), manner }
+  Drawn {
+    stroke: track.stroke.map(point => (point.x, point.y)),
+    manner,
+    opens_gate: not track.has_merge(),
+  }
 }
 
 // The road and the lanes, with a manner for each. A stroke that another version of the page saved
@@ -37,7 +42,10 @@ pub fn Layout.lay_out(self, road: Path) -> (List<Track>, List<Manner>) {
   var tracks: List<Track> = [Track { path: road, gauge: :road }], manners: List<Manner> = [@usual]
   for lane in @lanes {
     stroke = lane.stroke.map(((x, y)) => vec2(x, y))
-    tracks.push(sketch.track_from(stroke, tracks) catch _ { continue })
+    tracks.push(sketch.track_from(stroke, tracks, may_open_gate: lane.opens_gate) catch _ {
+      continue
+    })
+
     manners.push(lane.manner)
   }
 

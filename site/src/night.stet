@@ -4,7 +4,7 @@ import ./grounds { Spot }
 import ./lane { Car, copies }
 import ./merges { Order }
 import ./track { Track }
-import ./traffic { Traffic, took_every_tick }
+import ./traffic { Traffic, new_zippers, took_every_tick }
 import ./turns { all_go_on, none_goes_back }
 import ./zipper { Zipper, one_for_one }
 
@@ -43,10 +43,11 @@ pub type Night {
     every car, time in old @gate_times { time == still_inside or @gate_times.get(car) == time }
   }
 
-  // Each track but the road joins at just one merge, so an order for a track reaches one merge.
+  // A track joins at just one merge, unless it runs to a gate, so an order for it reaches no other.
   claim @tracks.size >= 1 and every merge in @zippers() { 1 <= merge.0 < @tracks.size }
   claim every track: Int {
-    @zippers().count(merge => merge.0 == track) == (if 1 <= track < @tracks.size { 1 } else { 0 })
+    @zippers().count(merge => merge.0 == track)
+      == Int(1 <= track < @tracks.size and @tracks[track].has_merge())
   }
 
   // While a merge's ratio stays the same, nothing can give a branch its turn over again.
@@ -144,17 +145,19 @@ pub fn Night.set_ratio(edit self, track: Int, order: Order) {
 // The new lane takes the parked cars that stand on it, and those that prefer its tip to their own.
 pub fn Night.open(edit self, take track: Track, spots: [Spot]) {
   claim @tracks.size == old @tracks.size + 1
-  claim is_permutation(@zippers(), (old self).zippers() + [(old @tracks.size, Zipper(one_for_one))])
+  claim is_permutation(
+    @zippers(),
+    (old self).zippers() + new_zippers(old @tracks.size, track.junction),
+  )
   claim timed_leavers(old self, self) and @gate_times == old @gate_times
 
-  junction = track.junction else panic("only the road joins nothing")
   distances = @catchment(track, spots)
   var pulled_out = List<Car>()
   @traffic.open_lane(
     @tracks.size,
     track.length(),
-    :main,
-    junction,
+    track.gate,
+    track.junction,
     car => distances[car],
     edit pulled_out,
   )

@@ -17,6 +17,7 @@ pub data Fortune { key track: Int, at: Vec2, share: F64?, hours: F32 }
 pub data Report {
   signs: List<Sign> = [],
   fortunes: List<Fortune> = [],
+  lane_count: Int = 0,
   usual: Manner = :polite,
   pace: Pace = :steady,
   hours: F32 = 0,
@@ -29,6 +30,7 @@ pub fn Report.of(world: World) -> Report {
   Report {
     signs: world.night.traffic.survey().map(standing => sign_for(standing, world)),
     fortunes: fortunes(world),
+    lane_count: world.night.tracks.size - 1,
     usual: world.usual,
     pace: world.pace,
     hours: world.night.hours(),
@@ -41,7 +43,7 @@ pub fn Report.of(world: World) -> Report {
 // A sign stands across the host from the lane that joins it, where it doesn't hide the merge.
 fn sign_for(standing: Standing, world: World) -> Sign {
   lane = world.night.tracks[standing.track]
-  junction = lane.junction else panic("only the road joins nothing")
+  junction = lane.junction else panic("a track with a merge has a junction")
   host = world.night.tracks[junction.track]
   (center, upstream) = host.path.at(host.along(junction.slot))
   side = shading.sign(upstream.cross(lane.path.at(lane.stop_line).0 - center))

@@ -47,3 +47,69 @@ test "merges keep apart, until there's no room for more" {
 expect track_from([vec2(600, 380), vec2(700, 430)], [road()]) fails Refusal.too_short
 expect track_from([], [road()]) fails Refusal.too_short
 expect track_from([vec2(600, 100)], List.filled(24, road())) fails Refusal.too_many
+
+test "a stroke that begins or ends at a shut gate is its lane, and has no merge" {
+  (near, far) = (Gate.north.at + each(vec2(0, 0), vec2(60, 0), vec2(0, -60)), vec2(700, 250))
+  lane = track_from([near, far], [road()])
+  expect (lane.gate, lane.junction) == (:north, none)
+  expect mouth(lane) == Gate.north.at and lane.tip() == far
+  expect track_from([far, near], [road()]).path == lane.path
+}
+
+test "a stroke that's farther from a gate, or only passes it, merges" {
+  stroke = each([vec2(821, 35), vec2(821, 200)], [vec2(600, 35), vec2(900, 35)])
+  lane = track_from(stroke, [road()])
+  expect lane.gate == :main and lane.junction?.track == 0
+}
+
+test "between two shut gates a stroke opens the first, and from an open one it opens the other" {
+  (first, second) = each((Gate.west, Gate.north), (Gate.north, Gate.west))
+  expect track_from([first.at, second.at], [road()]).gate == first
+
+  open = track_from([first.at, first.at - first.outward * 100], [road()])
+  lane = track_from([first.at, vec2(400, 200), second.at], [road(), open])
+  expect (lane.gate, lane.junction) == (second, none)
+}
+
+// The lane runs across the way from the north gate to the road.
+fn road_and_lane_at(y: F32) -> List<Track> {
+  [road(), track_from([vec2(600, y), vec2(1000, y), vec2(1000, 400)], [road()])]
+}
+
+test "a gate's lane stops short of the first track in its way" {
+  stroke = [Gate.north.at, vec2(760, 900)]
+  lane = track_from(stroke, [road()])
+  expect lane.junction is none and 344 <= lane.tip().y <= 350
+  expect 153 <= track_from(stroke, road_and_lane_at(200)).tip().y <= 159
+  expect track_from(stroke, road_and_lane_at(130)) fails Refusal.too_short
+}
+
+test "a lane that joins a gate's lane leads to that gate" {
+  first = track_from([Gate.north.at, vec2(760, 250)], [road()])
+  second = track_from([vec2(1000, 200), vec2(760, 200)], [road(), first])
+  expect second.gate == :north and second.junction?.track == 1
+}
+
+expect track_from([Gate.west.at], [road()]) fails Refusal.too_short
+expect track_from([Gate.west.at, vec2(9, 250)], [road()]) fails Refusal.too_short
+expect track_from([Gate.west.at, vec2(10, 250)], [road()]).gate == :west
+expect track_from([Gate.west.at, vec2(150, 250)], List.filled(24, road())) fails Refusal.too_many
+
+type Across = Int where -200 <= it <= 1900
+type Down = Int where -100 <= it <= 1100
+
+test "however it's scribbled, a gate's lane is long enough and touches no other" (
+  gate: Gate,
+  corners: List<(Across, Down)>,
+) {
+  tracks: List<Track> = [road(), track_from([vec2(600, 100), vec2(600, 400)], [road()])]
+  if gate == :main { return }
+  stroke = [gate.at] + corners.map(((x, y)) => vec2(F32(x), F32(y)))
+  lane = track_from(stroke, tracks) catch refusal {
+    expect refusal == :too_short
+    return
+  }
+
+  expect (lane.gate, lane.junction) == (gate, none) and lane.path.length >= 60
+  expect lane.path.points.all(point => clearance(point, tracks) > 25)
+}

@@ -87,7 +87,7 @@ view LanesMenu() {
     }
     <hr/>
     <menus.MenuItem
-      disabled={session.news.signs.is_empty()}
+      disabled={session.news.lane_count == 0}
       on.click={session.wish(:remove_last_lane)}
     >
       "Start again without the last lane"

@@ -1,6 +1,7 @@
 // A track is a line that cars leave by. It's where the slots of the rules meet the meters of the
 // ground.
 import shading { Vec2 }
+import ./gates { Gate }
 import ./graft { Junction }
 import ./lane { Slots }
 import ./path { Path }
@@ -17,17 +18,21 @@ pub table Gauge | rank_size: Int | half_width: F32 {
 }
 
 // The path runs from the mouth to the tip. Slot 0 is `stop_line` meters along it, where cars are
-// still clear of the track that they're about to join. Only the road has no junction, and no
-// `stroke`, which is what a lane was drawn from.
+// still clear of the track that they're about to join. Its cars leave by `gate`, and it has no
+// junction if it runs all the way there. Only the road has no `stroke`, which is what a lane was
+// drawn from.
 pub data Track {
   path: Path,
   gauge: Gauge,
   stop_line: F32 = 0,
+  gate: Gate = :main,
   junction: Junction? = none,
   stroke: List<Vec2> = [],
 }
 
 pub fn Track.tip(self) -> Vec2 { @path.end() }
+
+pub fn Track.has_merge(self) -> Bool { @junction is not none }
 
 pub fn Track.slot_at(self, along: F32) -> Int {
   ((along - @stop_line) * F32(@gauge.rank_size) / rank_length).to_int_clamped()

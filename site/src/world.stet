@@ -34,11 +34,11 @@ const cycle_seconds = F32(100.0 * tau)
 pub type Manner = polite | by_hand(Ratio) | marshaled
 pub Manner is Json
 
-// `manners` has an entry for each track, and a new track's is `usual`. `seconds` is the clock for
-// the lights, and `unplayed` is a fraction of a tick. `last_night` has the fields' mean times to
-// the gate on the last night that was played to its end, and `morning` is the time since this one's
-// end. Until someone sets a merge, the world `is_touring`, and has a marshal on every other
-// night.
+// `manners` has an entry for each track, even one with no merge, and a new track's is `usual`.
+// `seconds` is the clock for the lights, and `unplayed` is a fraction of a tick. `last_night` has
+// the fields' mean times to the gate on the last night that was played to its end, and `morning` is
+// the time since this one's end. Until someone sets a merge, the world `is_touring`, and has a
+// marshal on every other night.
 pub type World {
   pub readonly grounds: Grounds,
   pub readonly night: Night,
@@ -237,8 +237,9 @@ fn apply_manner(edit night: Night, edit marshal: Marshal, track: Int, manner: Ma
   match manner {
     :polite => night.set_ratio(track, :given(zipper.one_for_one))
     :by_hand(ratio) => night.set_ratio(track, :given(ratio))
-    :marshaled =>
+    :marshaled => if night.tracks[track].has_merge() {
       marshal.call(Call { track, at: night.tracks[track].path.points[0], is_routine: false })
+    }
   }
 }
 

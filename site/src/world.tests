@@ -1,5 +1,6 @@
 import json
 import shading { vec2 }
+import ./gates { Gate }
 import ./lane { Car, Lane }
 import ./merges { Standing }
 import ./report { Report }
@@ -156,6 +157,7 @@ type Few = Int where 1 <= it <= 16
 
 type Deed =
   | draw(from: (Column, Row), to: (Column, Row))
+  | open(Gate, to: (Column, Row))
   | choose(track: Few, manner: Choice)
   | choose_for_all(Choice)
   | wait(seconds: Few)
@@ -179,6 +181,7 @@ fn place_of(cell: (Column, Row)) -> Vec2 { vec2(F32(cell.0 * 100), F32(cell.1 * 
 fn carry_out(edit world: World, deed: Deed) {
   match deed {
     :draw(from, to) => world.draw_lane([place_of(from), place_of(to)]) catch _ {}
+    :open(gate, to) => world.draw_lane([gate.at, place_of(to)]) catch _ {}
     :choose(track, choice) => if track < world.manners.size {
       world.set_manner(track, manner_of(choice))
     }
@@ -196,7 +199,7 @@ fn cars_in_lanes(lane: Lane) -> List<Car> {
   here + cars_in_lanes(merge.main) + cars_in_lanes(merge.side)
 }
 
-// The share of the road that goes to the last cars from a merge, which has none left behind it.
+// The share of a gate that goes to the last cars from a merge, which has none left behind it.
 // Their fields' signs have turned to their waits, so no sign shows this.
 fn share_of_stragglers(lane: Lane) -> F64 {
   :merge(merge) = lane.source else return 0.0
@@ -236,11 +239,15 @@ test "whatever a person does, the page accounts for every car and every merge" (
     expect world.roster.places.count(place => place != roster.nowhere) == moving.size
     expect world.night.waits.count(wait => wait < 0) + moving.size + news.gone == 50_000
 
+    tracks = world.night.tracks
     expect news.signs.map(sign => sign.track).sorted()
-      == List.filled_by(world.night.tracks.size - 1, k => k + 1)
-    shares = news.fortunes.filter_map(fortune => fortune.share)
-    unsigned = share_of_stragglers(world.night.traffic.exits[0].lane)
-    expect shares.is_empty() or (shares.sum() + unsigned - 1.0).abs() < 1e-9
+      == List.filled_by(tracks.size, k => Int(k)).filter(k => tracks[k].junction is not none)
+    for exit in world.night.traffic.exits {
+      shares = news.fortunes
+        .filter(fortune => tracks[fortune.track].gate == exit.gate)
+        .filter_map(fortune => fortune.share)
+      expect shares.is_empty() or (shares.sum() + share_of_stragglers(exit.lane) - 1.0).abs() < 1e-9
+    }
   }
 }
 
@@ -503,4 +510,74 @@ test "with the back gates shut, every car has the two times that it always had" 
   }
 
   expect found == [635_020_833, 775_948_835, 182_130_102, 350_597_293, 3_227_686, 182_130_102]
+}
+
+fn open_gates(world: World) -> List<Gate> { world.night.traffic.exits.map(exit => exit.gate) }
+
+test "a gate is open just while it has its lane, through new nights, reloads and removals" {
+  var world = World()
+  world.use_plan(:bare)
+  bare = world.layout()
+  expect world.draw_lane([Gate.west.at, vec2(-10, 250)]) fails sketch.Refusal.too_short
+  expect world.layout() == bare
+
+  world.draw_lane([Gate.west.at, Gate.north.at])
+  expect open_gates(world) == [:main, :west]
+  world.start_night()
+  expect open_gates(world) == [:main, :west] and open_gates(reloaded(world)) == [:main, :west]
+
+  if each(true, false) { world.use_layout(bare) } else { world.remove_last_lane() }
+  expect open_gates(world) == [:main]
+}
+
+test "a lane that was saved before there were back gates still merges, though it ends beside one" {
+  var world = World(
+    saved: json.decode<Layout>(
+      `{"lanes": [{"stroke": [[760, 40], [760, 450]], "manner": "polite"}]}`
+    )
+  )
+  tracks = world.night.tracks
+  expect tracks[1].tip() == vec2(760, 40) and tracks[1].junction?.track == 0
+  for _ in 0..2 {
+    world = reloaded(world)
+    expect world.night.tracks == tracks and open_gates(world) == [:main]
+    world.set_manner(1, :by_hand(Ratio { main: 5, side: 2 }))
+  }
+}
+
+test "the marshal never drives to a gate's lane, which has no merge" {
+  var world = World()
+  world.set_all(:marshaled)
+  world.use_plan(:bare)
+  world.draw_lane([Gate.west.at, vec2(150, 250)])
+  for _ in 0..60 {
+    expect not world.marshal.is_busy() and world.marshal.at == marshal.post
+    world.step(0.5)
+  }
+}
+
+test "opening a gate at 23:00 leaves the clock, the merges and the cars in the lanes alone" {
+  var world = World()
+  world.start_night()
+  world.step(36)
+  world.pace = :paused
+  before = world.night.traffic.exits[0].lane
+  world.draw_lane([Gate.north.at, vec2(760, 600)])
+  world.step(1)
+
+  (lane, green) = (world.night.tracks[11], world.night.tracks[5])
+  expect lane.gate == :north and 41 <= green.tip().y - lane.tip().y <= 47
+  expect world.night.hours() == 1.5
+  expect zippers_in(world.night.traffic.exits[0].lane) == zippers_in(before)
+
+  _ = times_at_end(edit world, :fast, 0.5)
+  [main, north] = world.night.traffic.exits else panic("two gates are open")
+  by_main = Set.of(main.passes.map(pass => pass.car))
+  expect cars_in_lanes(before).size > 5000 and cars_in_lanes(before).all(car => by_main.has(car))
+  expect north.passes.size > 500 and main.passes.size + north.passes.size == 50_000
+}
+
+fn zippers_in(lane: Lane) -> List<zipper.Zipper> {
+  :merge(merge) = lane.source else return []
+  [merge.zipper] + zippers_in(merge.main) + zippers_in(merge.side)
 }
