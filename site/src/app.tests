@@ -337,7 +337,7 @@ test "a tap on a spot says how long it has waited" {
   expect tab.is_visible("This car hasn't moved for 28 min.")
   tap(tab, vec2(235, 300))
   expect tab.is_visible(
-    "The car in this spot waited 12 min to pull out, and is still in the lanes."
+    "The car in this spot waited 12 min to pull out, and is still in the lanes to the main gate."
   )
 }
 

@@ -63,6 +63,23 @@ pub fn Exit.step(edit self, now: Int, edit pulled_out: List<Car>) -> Car? {
   leaver
 }
 
+// How many cars have passed a gate, and how many are to come. `last_tick` is when the last one
+// passed, once none is to come.
+pub data Tally { passed: Int, to_come: Int, last_tick: Int? }
+
+pub fn Exit.tally(self) -> Tally {
+  claim result.passed == @gone().size and result.to_come == cars_behind(@lane).size
+  claim (result.last_tick is none) == (result.to_come > 0 or result.passed == 0)
+  claim if result.last_tick is some(tick) { tick == @passes[@passes.size - 1].tick }
+
+  to_come = merges.count_behind(@lane)
+  Tally {
+    passed: @passes.size,
+    to_come,
+    last_tick: if to_come == 0 { @passes.last()?.tick } else { none },
+  }
+}
+
 // These gather what's behind all the gates.
 
 pub spec fn all_behind(exits: [Exit]) -> [Car] { exits.flat_map(exit => cars_behind(exit.lane)) }

@@ -56,7 +56,7 @@ pub spec fn differ_only_in_zippers(a: Lane, b: Lane) -> Bool {
     and differ_only_in_zippers(first.side, second.side)
 }
 
-fn count_behind(lane: Lane) -> Int {
+pub fn count_behind(lane: Lane) -> Int {
   claim result == cars_behind(lane).size
 
   upstream = match lane.source {

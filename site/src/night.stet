@@ -1,5 +1,6 @@
 // One night's departure: the traffic, the tracks that it follows, and how long each car took.
 import shading { Vec2 }
+import ./gates { Gate }
 import ./grounds { Spot }
 import ./lane { Car, copies }
 import ./merges { Order }
@@ -43,6 +44,31 @@ pub type Night {
     every car, time in old @gate_times { time == still_inside or @gate_times.get(car) == time }
   }
 
+  // A car is behind the gate that its lane leads to, or has passed that one, at its own time.
+  claim @homes.size == @traffic.car_count and every home in @homes { 0 <= home < @tracks.size }
+  claim every exit in @traffic.exits {
+    every car, home in @homes {
+      copies(exit.cars(), car) == 0 or @tracks[home].gate == exit.gate
+    }
+  }
+  claim every exit in @traffic.exits {
+    every pass in exit.passes { @gate_times.get(pass.car) == pass.tick }
+  }
+
+  // A car that has pulled out keeps its lane, and so its gate.
+  claim every method {
+    every car, wait in old @waits {
+      wait == still_parked
+        or (@homes.get(car) == old @homes[car] and @gate_of(car) == old @gate_of(car))
+    }
+  }
+
+  // A gate is open just when a track runs to it. One that's shut has no exit, and lets out none.
+  claim every gate: Gate {
+    @traffic.exits.any(exit => exit.gate == gate)
+      == @tracks.any(track => track.gate == gate and not track.has_merge())
+  }
+
   // A track joins at just one merge, unless it runs to a gate, so an order for it reaches no other.
   claim @tracks.size >= 1 and every merge in @zippers() { 1 <= merge.0 < @tracks.size }
   claim every track: Int {
@@ -73,6 +99,7 @@ spec fn timed_at_gate(before: Night, after: Night) -> Bool {
 
 // The first track is the road.
 pub fn Night.new(spots: [Spot], tracks: [Track]) -> Night {
+  require tracks[0].gate == :main and not tracks[0].has_merge()
   claim identical(result.tracks[..], tracks)
   claim result.traffic.now == 0 and result.traffic.gone.is_empty()
   claim result.traffic.car_count == spots.size
@@ -93,6 +120,8 @@ pub fn Night.new(spots: [Spot], tracks: [Track]) -> Night {
 }
 
 pub fn Night.hours(self) -> F32 { F32(@traffic.now) / ticks_per_hour }
+
+pub fn Night.gate_of(self, car: Car) -> Gate { @tracks[@homes[car]].gate }
 
 // Plays this many ticks, or until the last car has gone.
 pub fn Night.play(edit self, ticks: Int) {

@@ -1,5 +1,7 @@
 // What the page says about the world, which is worked out a few times a second.
 import shading { Vec2, vec2 }
+import ./exits { Tally }
+import ./gates { Gate }
 import ./grounds
 import ./merges { Standing }
 import ./night { still_inside, still_parked, ticks_per_hour }
@@ -10,13 +12,17 @@ import ./world { Manner, Pace, World }
 // The sign for the merge where `track` joins `host`.
 pub data Sign { key track: Int, host: Int, at: Vec2, manner: Manner, standing: Standing }
 
-// How the cars that leave by `track` are doing. `share` is none once they've all merged, and
-// `hours` is their mean time to the gate so far.
-pub data Fortune { key track: Int, at: Vec2, share: F64?, hours: F32 }
+// How the cars that leave by `track` are doing. `share` is of their own gate, and is none once
+// they've all merged. `hours` is their mean time to that gate so far.
+pub data Fortune { key track: Int, at: Vec2, gate: Gate, share: F64?, hours: F32 }
+
+// `tally` is none while the gate is shut.
+pub data Gateway { key gate: Gate, tally: Tally? }
 
 pub data Report {
   signs: List<Sign> = [],
   fortunes: List<Fortune> = [],
+  gateways: List<Gateway> = [],
   lane_count: Int = 0,
   usual: Manner = :polite,
   pace: Pace = :steady,
@@ -30,6 +36,10 @@ pub fn Report.of(world: World) -> Report {
   Report {
     signs: world.night.traffic.survey().map(standing => sign_for(standing, world)),
     fortunes: fortunes(world),
+    gateways: Gate.all.map(gate => Gateway {
+      gate,
+      tally: world.night.traffic.exits.first_where(exit => exit.gate == gate)?.tally(),
+    }),
     lane_count: world.night.tracks.size - 1,
     usual: world.usual,
     pace: world.pace,
@@ -38,6 +48,10 @@ pub fn Report.of(world: World) -> Report {
     seconds_to_next: world.seconds_to_next_night().map(seconds => seconds.ceil().to_int_clamped()),
     last_night: world.last_night,
   }
+}
+
+pub fn Report.has_back_gate_open(self) -> Bool {
+  @gateways.any(gateway => gateway.gate != :main and gateway.tally is not none)
 }
 
 // A sign stands across the host from the lane that joins it, where it doesn't hide the merge.
@@ -65,6 +79,7 @@ fn fortunes(world: World) -> List<Fortune> {
     all.push(Fortune {
       track,
       at: beyond_tip(world.night.tracks[track]),
+      gate: world.night.tracks[track].gate,
       share: shares.get(track),
       hours,
     })
@@ -94,11 +109,11 @@ pub fn about_spot(place: Vec2, world: World) -> Text? {
     return "This car hasn't moved for {words.duration(world.night.hours())}."
   }
 
-  time = world.night.gate_times[car]
+  (time, gate) = (world.night.gate_times[car], world.night.gate_of(car))
   since = if time == still_inside {
-    "is still in the lanes"
+    "is still in the lanes to the {gate.name} gate"
   } else {
-    "passed the gate after {words.duration(F32(time) / ticks_per_hour)}"
+    "passed the {gate.name} gate after {words.duration(F32(time) / ticks_per_hour)}"
   }
 
   "The car in this spot waited {words.duration(F32(wait) / ticks_per_hour)} to pull out, and {since}."

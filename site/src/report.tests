@@ -82,13 +82,116 @@ test "an emptied spot gives both of its car's times, or says that it's still in 
   expect words.time_of_night(world.night.hours()) == "22:00"
   first = world.grounds.spots[world.night.waits.find(0) else panic("a car leaves at once")]
   expect about_spot(first.at, world)
-    == "The car in this spot waited 0 min to pull out, and is still in the lanes."
+    == "The car in this spot waited 0 min to pull out, and is still in the lanes to the main gate."
 
   while not world.night.traffic.is_over() { world.step(2) }
   last = world.grounds.spots[world.night.traffic.gone[49_999]]
   expect about_spot(first.at, world)
-    == "The car in this spot waited 0 min to pull out, and passed the gate after 1 h 08."
+    == "The car in this spot waited 0 min to pull out, and passed the main gate after 1 h 08."
   expect about_spot(last.at, world)
-    == "The car in this spot waited 6 h 57 to pull out, and passed the gate after 8 h 05."
+    == "The car in this spot waited 6 h 57 to pull out, and passed the main gate after 8 h 05."
   expect Report.of(world).fortunes.map(fortune => words.duration(fortune.hours)) == ["4 h 37"]
+}
+
+fn drawn(plan: Plan, strokes: [List<Vec2>]) -> World {
+  var world = World()
+  world.set_all(:polite)
+  world.use_plan(plan)
+  for stroke in strokes {
+    world.draw_lane(stroke) catch refusal { panic("{refusal.advice}") }
+  }
+
+  world.start_night()
+  world
+}
+
+fn play_out(edit world: World, pace: Pace = :fast) {
+  world.pace = pace
+  while not world.night.traffic.is_over() { world.step(0.5) }
+}
+
+fn tallies(world: World) -> List<Tally> {
+  Report.of(world).gateways.filter_map(gateway => gateway.tally)
+}
+
+// How many cars passed each open gate, and when the last one did.
+fn endings(world: World) -> List<(Int, Text)> {
+  tallies(world).map(tally => {
+    last = tally.last_tick else panic("the night is over")
+    (tally.passed, words.time_of_night(F32(last) / ticks_per_hour))
+  })
+}
+
+fn means(world: World) -> List<Text> {
+  Report.of(world).fortunes.map(fortune => words.duration(fortune.hours))
+}
+
+test "the polite fishbone's cars all leave by the main gate" {
+  var world = drawn(:fishbone, [])
+  expect tallies(world) == [Tally { passed: 0, to_come: 50_000, last_tick: none }]
+  play_out(edit world)
+  expect endings(world) == [(50_000, "05:07")] and means(world)[..2] == ["6 h 50", "1 h 20"]
+}
+
+test "the west gate takes over half of the bare road's cars, whichever way its lane is drawn" {
+  tip = vec2(150, 250)
+  var world = drawn(:bare, [each([Gate.west.at, tip], [tip, Gate.west.at])])
+  expect Report.of(world).signs.is_empty()
+  expect tallies(world).map(tally => tally.to_come) == [23_454, 26_546]
+
+  play_out(edit world)
+  expect endings(world) == [(23_454, "01:53"), (26_546, "04:53")]
+  expect words.time_of_night(world.night.hours()) == "04:53"
+  expect means(world) == ["2 h 46", "3 h 42"]
+  expect (about_spot(tip, world) else "").contains("passed the west gate")
+
+  cars = List.filled_by(50_000, car => Int(car)).filter(car => world.night.homes[car] == 1)
+  times = cars.map(car => world.night.gate_times[car]).sorted()
+  for k in 1..times.size { expect times[k] >= times[k - 1] + 2 }
+}
+
+fn gates_and_times(world: World) -> List<(Gate, i32, i32)> {
+  night = world.night
+  List.filled_by(50_000, car => (night.gate_of(car), night.waits[car], night.gate_times[car]))
+}
+
+test "three short lanes to the back gates shorten the fishbone's night, the same after a reload" {
+  var world = drawn(:fishbone, [
+    [Gate.north.at, vec2(760, 140)],
+    [Gate.west.at, vec2(80, 250)],
+    [Gate.east.at, vec2(1640, 650)],
+  ])
+  var reloaded = World(saved: world.layout())
+  play_out(edit world)
+  expect endings(world) == [(45_058, "04:26"), (1633, "21:58"), (1544, "21:56"), (1765, "22:00")]
+
+  play_out(edit reloaded, pace: each(Pace.slow, Pace.steady))
+  expect gates_and_times(reloaded) == gates_and_times(world)
+}
+
+test "a lane that joins a gate's lane shares that gate, and the marshal counts behind it" {
+  var world = drawn(:bare, [[Gate.west.at, vec2(150, 250)], [vec2(450, 200), vec2(150, 250)]])
+  expect Report.of(world).fortunes.map(fortune => (fortune.gate, fortune.share))
+    == [(:main, some(1.0)), (:west, some(0.5)), (:west, some(0.5))]
+
+  world.set_all(:marshaled)
+  world.start_night()
+  [sign] = Report.of(world).signs else panic("there's one merge")
+  ratio = sign.standing.ratio
+  expect (sign.host, ratio.main, ratio.side)
+    == (1, sign.standing.main_cars, sign.standing.side_cars)
+
+  // The cars that were parked where the lane runs, between the merge and the gate, are to come too.
+  // But they're behind neither branch, so the marshal doesn't count them.
+  past_merge =
+    world.night.traffic.exits[1].lane.queue.map(driver => world.grounds.spots[driver.car])
+  expect past_merge.size == 92 and past_merge.all(spot => spot.at.x < 110)
+  expect ratio.main + ratio.side + past_merge.size == tallies(world)[1].to_come
+}
+
+test "a gate that's opened when every car has left has no last car" {
+  var world = drawn(:bare, [])
+  play_out(edit world)
+  world.draw_lane([Gate.west.at, vec2(150, 250)])
+  expect tallies(world)[1] == Tally { passed: 0, to_come: 0, last_tick: none }
 }

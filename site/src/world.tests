@@ -239,6 +239,16 @@ test "whatever a person does, the page accounts for every car and every merge" (
     expect world.roster.places.count(place => place != roster.nowhere) == moving.size
     expect world.night.waits.count(wait => wait < 0) + moving.size + news.gone == 50_000
 
+    // Each gate's counts are those of the cars whose lanes lead to it.
+    var passed = [0; 4], to_come = [0; 4]
+    for car, time in world.night.gate_times {
+      gate = Int(world.night.gate_of(car))
+      if time < 0 { to_come[gate] += 1 } else { passed[gate] += 1 }
+    }
+
+    expect news.gateways.map(gateway => gateway.tally?.passed else 0) == passed
+    expect news.gateways.map(gateway => gateway.tally?.to_come else 0) == to_come
+
     tracks = world.night.tracks
     expect news.signs.map(sign => sign.track).sorted()
       == List.filled_by(tracks.size, k => Int(k)).filter(k => tracks[k].junction is not none)
