@@ -216,6 +216,7 @@ test "the menu changes the lanes, and keys work the toolbar" {
   for (item, merges) in [
     ("River delta", 13),
     ("Start again without the last lane", 12),
+    ("Four gates", 8),
     ("Just the road", 0),
   ] {
     tab.click("Lanes")
@@ -567,7 +568,7 @@ fn is_granted_by_keys(tab: BrowserTab, kind: Wish) -> Bool {
     }
     :remove_last_lane => {
       tab_to(tab, "Lanes")
-      press_each(tab, "enter down down down enter")
+      press_each(tab, "enter down down down down enter")
       tab.count(css(".ratio")) == merges - 1
     }
     :use_plan(_) => {

@@ -53,21 +53,25 @@ fn look_at_merges(lane: Lane, now: Int) -> List<MergeSight> {
   [here] + look_at_merges(merge.main, now) + look_at_merges(merge.side, now)
 }
 
+fn look_at_all_merges(traffic: Traffic) -> List<MergeSight> {
+  traffic.exits.flat_map(exit => look_at_merges(exit.lane, traffic.now))
+}
+
 fn look_at_branch(lane: Lane, now: Int) -> Sight {
   Sight { has_car: (lane.queue.first()?.due else now + 1) <= now, passed: lane.passed }
 }
 
 test "all night long, every merge repeats its round, and holds no turn for an empty branch" {
   land = Grounds()
-  var night = Night(land.spots, Plan.delta.tracks(land.road))
+  var night = Night(land.spots, each(Plan.delta, Plan.four_gates).tracks(land.road))
   for track in 1..night.tracks.size { night.set_ratio(track, :given(Ratio { main: 4, side: 3 })) }
 
   // For each merge, this has who went on each turn that both branches wanted.
   var turns: List<Text> = List.filled(night.tracks.size, "")
-  var seen = look_at_merges(night.traffic.exits[0].lane, 0)
+  var seen = look_at_all_merges(night.traffic)
   while not night.traffic.is_over() {
     night.play(1)
-    next = look_at_merges(night.traffic.exits[0].lane, night.traffic.now)
+    next = look_at_all_merges(night.traffic)
     for k, was in seen {
       (main, side) = (next[k].main.passed - was.main.passed, next[k].side.passed - was.side.passed)
       expect main + side == 1 or not (next[k].has_room and (was.main.has_car or was.side.has_car))
@@ -80,9 +84,33 @@ test "all night long, every merge repeats its round, and holds no turn for an em
   }
 
   for track in 1..turns.size {
+    if not night.tracks[track].has_merge() { continue }
     expect turns[track].size > 1000
     expect "mmsmsms".repeat(turns[track].size).starts_with(turns[track])
   }
+}
+
+test "all night long, a waiting car passes its own gate unless that's a back gate that was just used" {
+  land = Grounds()
+  var night = Night(land.spots, Plan.four_gates.tracks(land.road)), was_used = [false; 4]
+  while not night.traffic.is_over() {
+    (now, gone) = (night.traffic.now, night.traffic.gone.size)
+    var wanted = List<Car>()
+    for exit in night.traffic.exits {
+      may_pass = exit.gate == :main or not was_used[Int(exit.gate)]
+      was_used[Int(exit.gate)] = false
+      first = exit.lane.queue.first() else continue
+      if first.due > now or not may_pass { continue }
+      expect night.gate_of(first.car) == exit.gate
+      wanted.push(first.car)
+      was_used[Int(exit.gate)] = true
+    }
+
+    night.play(1)
+    expect night.traffic.gone[gone..] == wanted and wanted.all(car => night.gate_times[car] == now)
+  }
+
+  expect night.traffic.gone.sorted() == List.filled_by(50_000, car => Int(car))
 }
 
 // Whether every branch that has cars behind it has one at its merge.

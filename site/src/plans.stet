@@ -8,9 +8,10 @@ pub table Plan | label: Str {
   fishbone     | "Fishbone"
   delta        | "River delta"
   bare         | "Just the road"
+  four_gates   | "Four gates"
 }
 
-// Each stroke is written as x and y in turn, from its tip to the track that it joins.
+// Each stroke is written as x and y in turn, from its tip to the track or the gate that it joins.
 const fishbone_strokes: List<List<F32>> = [
   [150, 310, 150, 420, 110, 530],
   [230, 720, 250, 620, 225, 480],
@@ -40,11 +41,27 @@ const delta_strokes: List<List<F32>> = [
   [1340, 520, 1250, 550, 1160, 610],
 ]
 
+// The road keeps the most cars, since the main gate is twice as quick as the others.
+const four_gates_strokes: List<List<F32>> = [
+  [170, 270, -50, 250],
+  [440, 190, 300, 200, 130, 262],
+  [760, 240, 760, 35],
+  [1040, 220, 900, 170, 760, 150],
+  [1310, 230, 1150, 140, 950, 185],
+  [1560, 690, 1735, 700],
+  [1330, 690, 1450, 730, 1620, 700],
+  [230, 720, 250, 620, 225, 480],
+  [490, 660, 530, 540, 490, 400],
+  [770, 720, 810, 600, 780, 460],
+  [1050, 720, 1090, 610, 1060, 490],
+]
+
 pub fn Plan.tracks(self, road: Path) -> List<Track> {
   strokes = match self {
     :fishbone => fishbone_strokes
     :delta => delta_strokes
     :bare => []
+    :four_gates => four_gates_strokes
   }
 
   var tracks: List<Track> = [Track { path: road, gauge: :road }]

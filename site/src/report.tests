@@ -37,7 +37,7 @@ test "with a marshal on the fishbone, cream is said to have done worse than red,
   expect cream.hours > red.hours
 }
 
-// Each track's mean time in hours, as someone at the gate would make it after this many ticks.
+// Each track's mean time in hours, as people at the gates would make it after this many ticks.
 fn timed_at_gate(take night: Night, ticks: Int) -> List<F64> {
   var times = List.filled(night.homes.size, ticks)
   for now in 0..ticks {
@@ -194,4 +194,17 @@ test "a gate that's opened when every car has left has no last car" {
   play_out(edit world)
   world.draw_lane([Gate.west.at, vec2(150, 250)])
   expect tallies(world)[1] == Tally { passed: 0, to_come: 0, last_tick: none }
+}
+
+test "with Four gates, cars leave by all four, and the last before 02:00" {
+  var world = World()
+  world.set_all(each(Manner.polite, Manner.marshaled))
+  world.use_plan(:four_gates)
+  play_out(edit world)
+  expect tallies(world).count(tally => tally.passed > 5000) == 4 and world.night.hours() < 4.5
+}
+
+test "the other ready-made sets leave the back gates shut" {
+  world = drawn(each(Plan.fishbone, Plan.delta, Plan.bare), [])
+  expect not Report.of(world).has_back_gate_open()
 }
