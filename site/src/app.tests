@@ -176,6 +176,8 @@ test "a new night's signs have the marshal's counts at once" {
   for button in ["Marshal", "Pause", "New night"] { tab.click(button) }
   wait(500ms)
   expect tab.texts(css(".clock time")) == ["21:30"]
+  expect tab.texts(css(".ratio")).first() == "≈9.5:1"
+    and tab.texts(css(".ratio")).last() == "≈1:1.1"
   for (color, counts) in [("red", "45,257 to 4,743"), ("lime", "4,076 to 4,683")] {
     tab.click("Where the {color} lane joins")
     expect tab.texts(css(".branch output")).join(" to ") == counts and says_counted(tab)

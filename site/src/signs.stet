@@ -36,7 +36,11 @@ fn ovals(news: Report, lens: Lens, is_small: Bool) -> List<Oval> {
     Oval { center: lens.pixel_of(fortune.at), width, height }
   })
 
-  tips + news.signs.map(sign => Oval { center: lens.pixel_of(sign.at), width: 50.0, height: 26.0 })
+  tips + news.signs.map(sign => Oval {
+    center: lens.pixel_of(sign.at),
+    width: if sign.manner == :marshaled { 58.0 } else { 50.0 },
+    height: 26.0,
+  })
 }
 
 // Gives what's inside it a track's color, as --tint.

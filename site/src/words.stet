@@ -6,12 +6,16 @@ pub const most_turns = 16
 
 fn is_small(ratio: Ratio) -> Bool { max(ratio.main, ratio.side) <= most_turns }
 
-// The two sides of a ratio. Numbers that are too long for a sign are scaled, so that one is 1.
+// The two sides of a ratio. Numbers that are too long for a sign are scaled, so that one is 1. If
+// that rounds the other, the first begins with "≈".
 pub fn short_ratio(ratio: Ratio) -> (Text, Text) {
   if is_small(ratio) { return ("{ratio.main}", "{ratio.side}") }
-  times = F64(max(ratio.main, ratio.side)) / F64(min(ratio.main, ratio.side))
-  more = times.to_fixed(if times < 9.95 { 1 } else { 0 })
-  if ratio.main > ratio.side { (more, "1") } else { ("1", more) }
+  (most, fewest) = (max(ratio.main, ratio.side), min(ratio.main, ratio.side))
+  times = F64(most) / F64(fewest)
+  (decimals, scale) = if times < 9.95 { (1, 10) } else { (0, 1) }
+  more = times.to_fixed(decimals).replace(".0", "")
+  about = if most * scale % fewest == 0 { "" } else { "≈" }
+  if ratio.main > ratio.side { ("{about}{more}", "1") } else { ("{about}1", more) }
 }
 
 // A ratio that's like this one, and that could be set by hand.
@@ -59,8 +63,13 @@ pub fn time_of_night(hours: F32) -> Text {
 }
 
 expect short_ratio(Ratio { main: 6, side: 4 }) == ("6", "4")
-expect short_ratio(Ratio { main: 45_297, side: 4703 }) == ("9.6", "1")
-expect short_ratio(Ratio { main: 10, side: 4703 }) == ("1", "470")
+expect short_ratio(Ratio { main: 45_297, side: 4703 }) == ("≈9.6", "1")
+expect short_ratio(Ratio { main: 10, side: 4703 }) == ("≈1", "470")
+expect short_ratio(Ratio { main: 4700, side: 4703 }) == ("≈1", "1")
+expect short_ratio(Ratio { main: 5001, side: 1000 }) == ("≈5", "1")
+expect short_ratio(Ratio { main: 5000, side: 1000 }) == ("5", "1")
+expect short_ratio(Ratio { main: 10, side: 25 }) == ("1", "2.5")
+expect short_ratio(Ratio { main: 21, side: 2 }).0.starts_with("≈")
 expect by_hand(Ratio { main: 45_297, side: 4703 }) == Ratio { main: 10, side: 1 }
 expect by_hand(Ratio { main: 10, side: 4703 }) == Ratio { main: 1, side: 16 }
 expect [1.0, 0.125, 0.75, 0.0042, 0.0003].map(share) == ["all", "1/8", "75%", "0.4%", "<0.1%"]

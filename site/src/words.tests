@@ -21,3 +21,12 @@ test "a tiny share isn't written as a fraction that's wrong, or too long for a s
 }
 
 expect share((0.5).powi(23)) == "1/8388608" and share(1.0 / 3.0 / 7.0 / 11.0) == "1/231"
+
+type Count = Int where 1 <= it <= 400
+
+test "a sign's ratio is exact unless it says otherwise" (main: Count, side: Count, times: Setting) {
+  (left, right) = short_ratio(Ratio { main: main * times, side: side * times })
+  tenths = [left.replace("≈", ""), right].map(text => ((text.to_float() else 0.0) * 10.0).round())
+  expect (tenths[0] * F64(side) != tenths[1] * F64(main)) == left.starts_with("≈")
+  expect not left.ends_with(".0") and not right.ends_with(".0")
+}
