@@ -259,7 +259,8 @@ test "a polite night ends with the back fields violet, and the next one has a ma
   draw_frame(tab)
   expect tab.texts(role(:status))[0]
     == "Everyone's out. The cream cars took 5 h 30 longer than the red ones to get to the gate."
-  expect tab.texts(css("figcaption")) == ["Mean time to the gate: 1 h 20 to 6 h 50"]
+  expect tab.texts(css("figcaption"))
+    == ["Mean time to the gate: 1 h 20 to 6 h 50 All cars: 4 h 09, last at 05:07"]
   expect tab.texts(css(".key")) == ["Grass: wait to pull out"]
   signs = tab.texts(css(".tip"))
   expect [signs[1], signs[10], signs[0]]
@@ -272,7 +273,9 @@ test "a polite night ends with the back fields violet, and the next one has a ma
   expect 79.0 < (dot.x + dot.width / 2.0 - scale.x) / scale.width * 420.0 < 81.0
 
   wait(20s)
-  expect tab.texts(css("figcaption > span"))[1] == "Last night, to the gate: 1 h 20 to 6 h 50"
+  expect tab.texts(css("figcaption > div"))[1]
+    == "Last night, to the gate: 1 h 20 to 6 h 50 All cars: 4 h 09, last at 05:07"
+  expect tab.count(css(".all-cars")) == 1
   expect tab.attribute("Marshal", "aria-pressed") == "true"
 }
 

@@ -1,7 +1,8 @@
 // The bar along the top: what to do, how long each field has taken, and the time of night.
 import ./colors
 import ./grounds
-import ./report { Fortune }
+import ./night { Outcome }
+import ./report { Report }
 import ./session
 import ./signs { Tinted }
 import ./words
@@ -17,7 +18,7 @@ pub view Header() {
       <h1>"Zipping Out of the Field"</h1>
       <p role="status">{advice()}</p>
     </hgroup>
-    <WaitScale tonight={news.fortunes} last_night={news.last_night}/>
+    <WaitScale news={news}/>
     <div class="clock">
       <time>{words.time_of_night(news.hours)}</time>
       <small>
@@ -45,7 +46,8 @@ fn advice() -> Text {
 
 // This is the key to the grass's colors, and a chart too, with a dot for each field's mean time to
 // the gate. That can be longer than the colors go, and the scale then runs on in the last of them.
-view WaitScale(tonight: [Fortune], last_night: [F32]) {
+view WaitScale(news: Report) {
+  (tonight, last_night) = (news.fortunes, news.last_night)
   means = tonight.map(fortune => fortune.hours)
   length = max((means + last_night).max() else 0, colors.longest_hours).ceil()
   hours_shown = length.to_int_clamped()
@@ -53,15 +55,17 @@ view WaitScale(tonight: [Fortune], last_night: [F32]) {
 
   <figure>
     <figcaption>
-      <span>
+      <div>
         "Mean " <span class="wide-only">"time "</span> "to the gate: "
         <b class="tonight">{words.range(means)}</b>
-      </span>
+        if news.outcome is some(outcome) { <AllCars outcome={outcome}/> }
+      </div>
       if not last_night.is_empty() {
-        <span>
+        <div>
           "Last night" <span class="wide-only">", to the gate"</span> ": "
           <b class="last-night">{words.range(last_night)}</b>
-        </span>
+          if news.last_outcome is some(outcome) { <AllCars outcome={outcome}/> }
+        </div>
       }
     </figcaption>
     <small class="key">"Grass: wait to pull out"</small>
@@ -82,4 +86,11 @@ view WaitScale(tonight: [Fortune], last_night: [F32]) {
       }
     </div>
   </figure>
+}
+
+view AllCars(outcome: Outcome) {
+  <div class="all-cars">
+    "All cars: " <b>{words.duration(outcome.mean_hours)}</b> ", last at "
+    <b>{words.time_of_night(outcome.last_hours)}</b>
+  </div>
 }

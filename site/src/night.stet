@@ -251,3 +251,16 @@ pub fn Night.mean_gate_times(self) -> List<F32?> {
     none
   })
 }
+
+// How a whole night went: the mean of all the cars' times to the gate, and the last one's time.
+pub data Outcome { mean_hours: F32, last_hours: F32 }
+
+// This is none until the last car has gone.
+pub fn Night.outcome(self) -> Outcome? {
+  if not @traffic.is_over() { return none }
+  last = try @gate_times.max()
+  Outcome {
+    mean_hours: F32(@gate_times.sum(time => Int(time))) / F32(@gate_times.size) / ticks_per_hour,
+    last_hours: F32(last) / ticks_per_hour,
+  }
+}

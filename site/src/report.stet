@@ -4,7 +4,7 @@ import ./exits { Tally }
 import ./gates { Gate }
 import ./grounds
 import ./merges { Standing }
-import ./night { still_inside, still_parked, ticks_per_hour }
+import ./night { Outcome, still_inside, still_parked, ticks_per_hour }
 import ./words
 import ./track { Track }
 import ./world { Manner, Pace, World }
@@ -29,7 +29,9 @@ pub data Report {
   hours: F32 = 0,
   gone: Int = 0,
   seconds_to_next: Int? = none,
+  outcome: Outcome? = none,
   last_night: List<F32> = [],
+  last_outcome: Outcome? = none,
 }
 
 pub fn Report.of(world: World) -> Report {
@@ -46,7 +48,9 @@ pub fn Report.of(world: World) -> Report {
     hours: world.night.hours(),
     gone: world.night.traffic.gone.size,
     seconds_to_next: world.seconds_to_next_night().map(seconds => seconds.ceil().to_int_clamped()),
+    outcome: world.night.outcome(),
     last_night: world.last_night,
+    last_outcome: world.last_outcome,
   }
 }
 

@@ -126,6 +126,28 @@ fn means(world: World) -> List<Text> {
   Report.of(world).fortunes.map(fortune => words.duration(fortune.hours))
 }
 
+// The mean of all the cars' times, and when the last one left.
+fn in_words(outcome: Outcome?) -> (Text, Text)? {
+  outcome.map(it => (words.duration(it.mean_hours), words.time_of_night(it.last_hours)))
+}
+
+test "a night's outcome comes with its last car, and stays until another night has ended" {
+  var world = drawn(:fishbone, [])
+  world.step(180)
+  expect Report.of(world).outcome is none and world.night.traffic.gone.size > 49_000
+  play_out(edit world)
+  expect in_words(Report.of(world).outcome) == ("4 h 09", "05:07")
+  expect Report.of(world).last_outcome is none
+
+  world.use_plan(:bare)
+  world.step(10)
+  world.start_night()
+  expect Report.of(world).outcome is none
+  play_out(edit world)
+  expect in_words(Report.of(world).outcome) == ("4 h 37", "05:35")
+  expect in_words(Report.of(world).last_outcome) == ("4 h 09", "05:07")
+}
+
 test "the polite fishbone's cars all leave by the main gate" {
   var world = drawn(:fishbone, [])
   expect tallies(world) == [Tally { passed: 0, to_come: 50_000, last_tick: none }]
@@ -141,7 +163,7 @@ test "the west gate takes over half of the bare road's cars, whichever way its l
 
   play_out(edit world)
   expect endings(world) == [(23_454, "01:53"), (26_546, "04:53")]
-  expect words.time_of_night(world.night.hours()) == "04:53"
+  expect in_words(Report.of(world).outcome) == ("3 h 16", "04:53")
   expect means(world) == ["2 h 46", "3 h 42"]
   expect (about_spot(tip, world) else "").contains("passed the west gate")
 
@@ -164,6 +186,7 @@ test "three short lanes to the back gates shorten the fishbone's night, the same
   var reloaded = World(saved: world.layout())
   play_out(edit world)
   expect endings(world) == [(45_058, "04:26"), (1633, "21:58"), (1544, "21:56"), (1765, "22:00")]
+  expect in_words(Report.of(world).outcome) == ("3 h 27", "04:26")
 
   play_out(edit reloaded, pace: each(Pace.slow, Pace.steady))
   expect gates_and_times(reloaded) == gates_and_times(world)

@@ -6,7 +6,7 @@ import ./course
 import ./grounds { Grounds }
 import ./layout { Drawn, Layout }
 import ./marshal { Call, Marshal }
-import ./night { Night }
+import ./night { Night, Outcome }
 import ./plans { Plan }
 import ./roster { Roster }
 import ./sketch
@@ -36,9 +36,9 @@ pub Manner is Json
 
 // `manners` has an entry for each track, even one with no merge, and a new track's is `usual`.
 // `seconds` is the clock for the lights, and `unplayed` is a fraction of a tick. `last_night` has
-// the fields' mean times to the gate on the last night that was played to its end, and `morning` is
-// the time since this one's end. Until someone sets a merge, the world `is_touring`, and has a
-// marshal on every other night.
+// the fields' mean times to the gate on the last night that was played to its end, and
+// `last_outcome` is that night's too. `morning` is the time since this one's end. Until someone sets
+// a merge, the world `is_touring`, and has a marshal on every other night.
 pub type World {
   pub readonly grounds: Grounds,
   pub readonly night: Night,
@@ -50,6 +50,7 @@ pub type World {
   pub readonly night_number: Int = 1,
   pub readonly seconds: F32 = 0,
   pub readonly last_night: List<F32> = [],
+  pub readonly last_outcome: Outcome? = none,
   unplayed: F32 = 0,
   morning: F32 = 0,
   is_touring: Bool = true,
@@ -303,6 +304,7 @@ fn World.start_night_on(edit self, take tracks: List<Track>, take manners: List<
 
   if @night.traffic.is_over() {
     @last_night = @night.mean_gate_times().filter_map(hours => hours)
+    @last_outcome = @night.outcome()
   }
 
   @morning = 0
