@@ -44,8 +44,8 @@ fn color_at(tab: BrowserTab, place: Vec2) -> TestColor {
 }
 
 // Colors from along a line on the ground.
-fn colors_along(tab: BrowserTab, from: Vec2, to: Vec2) -> List<TestColor> {
-  List.filled_by(12, k => color_at(tab, from.mix(to, F32(k) / 11)))
+fn colors_along(tab: BrowserTab, from: Vec2, to: Vec2, count: Size = 12) -> List<TestColor> {
+  List.filled_by(count, k => color_at(tab, from.mix(to, F32(k) / F32(count - 1))))
 }
 
 fn is_red(color: TestColor) -> Bool { color.r > color.g + 40 and color.r > color.b + 30 }
@@ -318,7 +318,7 @@ test "from close by, an empty spot is a paler patch than the aisle behind it" {
   }
 
   draw_frame(tab)
-  spots = Grounds().spots.filter(spot => (spot.at - vec2(860, 550)).length() < 10)
+  spots = Grounds().spots.filter(spot => (spot.at - vec2(860, 535)).length() < 10)
   paler = spots.count(spot => {
     (patch, aisle) = (close.pixel_of(spot.at), close.pixel_of(spot.at - spot.facing * 4.5))
     brightness(tab.color_at(css("canvas"), patch.0, patch.1))
@@ -361,7 +361,7 @@ test "the night goes on from where it was when a lost GPU comes back" {
   wait(2s)
   draw_frame(tab)
   expect tab.texts(css(".clock time")) == ["21:57"]
-  expect colors_along(tab, vec2(500, 925), vec2(600, 960)).count(is_red) >= 2
+  expect colors_along(tab, vec2(500, 925), vec2(600, 960), count: 60).count(is_red) >= 8
 }
 
 test "the signs and the toolbar's buttons don't cover each other" {
@@ -719,4 +719,55 @@ test "at any width, by mouse or touch, each button of the toolbar and the zoom i
   }
 
   expect crowded == []
+}
+
+// The box round some places on the ground, in a window of this size.
+fn box_round(places: [Vec2], width: Int, height: Int) -> BoundingBox {
+  pixels = places.map(place => Lens { width: F64(width), height: F64(height) }.pixel_of(place))
+  (xs, ys) = (pixels.map(pixel => pixel.0).sorted(), pixels.map(pixel => pixel.1).sorted())
+  BoundingBox {
+    x: xs[0],
+    y: ys[0],
+    width: xs[xs.size - 1] - xs[0],
+    height: ys[ys.size - 1] - ys[0],
+  }
+}
+
+// The ticket's four sizes, and one on each side of every width at which the layout changes.
+const windows: List<(Int, Int)> = [
+  (1280, 800), (390, 800), (844, 390), (320, 568), (361, 640), (379, 568), (380, 568), (519, 568),
+  (520, 900), (600, 600), (660, 390), (661, 390), (701, 501), (900, 600), (901, 390), (901, 1200),
+  (1100, 600), (1101, 600), (1920, 1080),
+]
+
+// The header is at its fullest at the end of a second night.
+fn end_two_nights(tab: BrowserTab) {
+  for _ in 0..2 {
+    tab.click("New night")
+    wait(1s)
+    _ = signs_at_end(tab)
+  }
+
+  tab.click("Pause")
+  expect tab.count(css(".all-cars")) == 2
+}
+
+test "with all the grounds shown, the header and the buttons cover none of them" {
+  set_time_limit(6m)
+  tab = open_world(has_touch: each(false, true))
+  choose_from_lanes(tab, "Four gates")
+  end_two_nights(tab)
+  var covered = List<(Int, Int)>()
+  for (width, height) in windows {
+    tab.resize(width, height)
+    land = box_round([grounds.bounds.low, grounds.bounds.high], width, height)
+    bars = tab.bounding_boxes(css("header, footer button, .zoom button"))
+    if not is_within(land, window_of(width, height))
+        or bars.any(bar => bar.overlaps(land))
+        or tab.overflows_horizontally(css("header, figcaption")) {
+      covered.push((width, height))
+    }
+  }
+
+  expect covered == []
 }

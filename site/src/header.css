@@ -1,4 +1,5 @@
-header { position: fixed; inset: 0 0 auto; display: grid; grid-template-columns: 1fr minmax(0, 440px) 130px; align-items: start; gap: 4px 28px; padding: 10px 18px 22px; color: white; background: linear-gradient(#040a09e8 20%, #040a09a0 65%, transparent); pointer-events: none; }
+/* The header has to keep within the heights that lens.stet leaves for it. */
+header { position: fixed; inset: 0 0 auto; display: grid; grid-template-columns: 1fr minmax(0, 440px) 130px; align-items: start; gap: 4px 28px; padding: 10px 18px 8px; color: white; background: linear-gradient(#040a09e8 25%, #040a09a0 85%, transparent); pointer-events: none; }
 h1 { margin: 0; font: italic 600 22px/1.2 Georgia, serif; color: #fff3dc; }
 p { margin: 2px 0 0; font-size: 13px; line-height: 1.3; color: #d5e0db; }
 
@@ -8,6 +9,7 @@ p { margin: 2px 0 0; font-size: 13px; line-height: 1.3; color: #d5e0db; }
 
 figure { display: grid; grid-template-columns: 56px 1fr; align-items: end; column-gap: 4px; margin: 0; }
 figcaption { grid-column: span 2; display: flex; justify-content: space-between; margin: 0; font-size: 12px; line-height: 16px; color: #d5e0db; white-space: nowrap; }
+figcaption > div + div { text-align: end; }
 figcaption b { font-variant-numeric: tabular-nums; color: white; }
 .key { font-size: 10px; line-height: 11px; color: #d5e0db; text-shadow: 0 0 3px black; }
 .scale { position: relative; display: flex; margin-top: 15px; }
@@ -16,13 +18,22 @@ figcaption b { font-variant-numeric: tabular-nums; color: white; }
 .dot { position: absolute; top: -12px; width: 10px; height: 10px; border: 1px solid #040a09; border-radius: 50%; background: var(--tint); translate: -50% 0; }
 .mark { position: absolute; top: 15px; width: 2px; height: 6px; background: #fffc; translate: -50% 0; }
 
+@media (max-width: 1100px) {
+  p { font-size: 11px; }
+}
+
 @media (max-width: 900px) {
-  header { grid-template-columns: 1fr auto; gap: 2px 10px; padding: 6px 10px 16px; }
+  header { grid-template-columns: minmax(190px, 1fr) minmax(0, 410px) 100px; gap: 0 10px; padding: 6px 10px 8px; }
   h1, .clock time { font-size: 17px; }
-  p, .clock small, figcaption { font-size: 11px; }
+  .clock small, figcaption { font-size: 11px; line-height: 14px; }
+  p { margin: 1px 0 0; line-height: 14px; }
+}
+
+@media (max-width: 660px) {
+  header { grid-template-columns: 1fr auto; }
   figure { grid-row: 2; grid-column: span 2; }
 }
 
-@media (max-width: 340px) {
+@media (max-width: 360px) {
   figcaption { font-size: 10px; }
 }

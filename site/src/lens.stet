@@ -3,6 +3,7 @@ import shading { Camera2d, Vec2, vec2 }
 import extra/gestures { Motion }
 import extra/zoomable/zoom { Extent, Zoom }
 import ./grounds
+import ./path { Bounds }
 
 pub const most_zoom = 12.0
 
@@ -25,17 +26,35 @@ fn Lens.down(self) -> Extent { Extent.new(@height, @height) }
 
 fn Lens.size(self) -> Vec2 { vec2(F32(@width), F32(@height)) }
 
-// How many pixels the bars along the top and the bottom take. They wrap in a narrow window.
-fn Lens.bars_height(self) -> F64 {
-  if @width <= 900.0 { 210.0 } else { 130.0 }
+// The most pixels that the header takes at each width, as header.css lays it out.
+table header_height(width: Int) -> F32 {
+  0..=379   => 136
+  380..=660 => 122
+  else      => 82
+}
+
+// The pixels that the header and the buttons leave clear, even at their sizes for a touch screen.
+// In a narrow window the toolbar has two rows, and the zoom's buttons stand up the side.
+fn Lens.room(self) -> Bounds {
+  top = header_height(@width.to_int_clamped())
+  (right, bottom): (F32, F32) =
+    (if @width <= 900.0 { 42 } else { 0 }, if @width < 520.0 { 106 } else { 56 })
+
+  // A window that's too small for all of that still has to show something.
+  Bounds {
+    low: vec2(0, top).min(@size() * 0.4),
+    high: (@size() - vec2(right, bottom)).max(@size() * 0.7),
+  }
 }
 
 // How many meters the window covers each way, when it isn't zoomed in.
 fn Lens.reach(self) -> Vec2 {
-  room = vec2(F32(@width), F32(max(@height - @bars_height(), @height * 0.7)))
-  needed = @turn(grounds.bounds.size() + margin * 2) / room
+  needed = @turn(grounds.bounds.size() + margin * 2) / @room().size()
   @size() * max(needed.x, needed.y)
 }
+
+// Where the middle of the grounds is then, as shares of the window's width and height.
+fn Lens.middle(self) -> Vec2 { @room().center() / @size() }
 
 // The place on the ground that's at this pixel of the window.
 pub fn Lens.place_at(self, x: F64, y: F64) -> Vec2 {
@@ -43,11 +62,11 @@ pub fn Lens.place_at(self, x: F64, y: F64) -> Vec2 {
     F32(zoom.point_at(x, @zoom.x, @zoom.scale, @across())),
     F32(zoom.point_at(y, @zoom.y, @zoom.scale, @down())),
   )
-  grounds.bounds.center() + @turn((share - 0.5) * @reach())
+  grounds.bounds.center() + @turn((share - @middle()) * @reach())
 }
 
 pub fn Lens.pixel_of(self, place: Vec2) -> (F64, F64) {
-  share = @turn(place - grounds.bounds.center()) / @reach() + 0.5
+  share = @turn(place - grounds.bounds.center()) / @reach() + @middle()
   (
     zoom.drawn_at(share.x, @zoom.x, @zoom.scale, @across()),
     zoom.drawn_at(share.y, @zoom.y, @zoom.scale, @down()),

@@ -4,7 +4,7 @@ fn shows(lens: Lens, place: Vec2) -> Bool {
 }
 
 test "any window shows all of the grounds" {
-  size = each((1280.0, 800.0), (390.0, 800.0), (2000.0, 500.0))
+  size = each((1280.0, 800.0), (390.0, 800.0), (2000.0, 500.0), (200.0, 120.0))
   lens = Lens { width: size.0, height: size.1 }
   expect shows(lens, grounds.bounds.low) and shows(lens, grounds.bounds.high)
 }
