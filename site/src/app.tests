@@ -4,6 +4,7 @@ import test_tabs {
 }
 import extra/gestures { Motion }
 import ./colors
+import ./gates { Gate }
 import ./lens { Lens }
 import ./grounds { Grounds }
 import ./marshal
@@ -740,6 +741,87 @@ const windows: List<(Int, Int)> = [
   (1100, 600), (1101, 600), (1920, 1080),
 ]
 
+// Whether the back gates, and all four gates' signs with their words, are in the window with
+// nothing over them.
+fn gates_are_in_sight(tab: BrowserTab, width: Int, height: Int) -> Bool {
+  signs = tab.bounding_boxes(css(".gate"))
+  posts = [Gate.west, :north, :east].map(gate => {
+    (across, out) = (gate.side * 27, gate.outward * 14)
+    box_round([gate.at - across - out, gate.at + across + out], width, height)
+  })
+
+  all = posts + signs + tab.bounding_boxes(css("header, footer button, .zoom button, .tip, .ratio"))
+  signs.size == 4
+    and tab.bounding_boxes(css(".gate > *")).all(line => signs.any(sign => is_within(line, sign)))
+    and (posts + signs).all(box => {
+      is_within(box, window_of(width, height)) and all.count(other => other.overlaps(box)) == 1
+    })
+}
+
+test "the gates and their signs are in sight, open or shut, while the night goes on" {
+  set_time_limit(6m)
+  tab = open_world()
+  tab.click("Marshal")
+  choose_from_lanes(tab, each("Four gates", "Fishbone", "River delta"))
+  wait(30s)
+  tab.click("Pause")
+  var hidden = List<(Int, Int)>()
+  for (width, height) in windows {
+    tab.resize(width, height)
+    wait(1s)
+    if not gates_are_in_sight(tab, width, height) { hidden.push((width, height)) }
+  }
+
+  expect hidden == []
+}
+
+test "the gates' signs count their cars, and the fields' signs name their gates" {
+  set_time_limit(6m)
+  tab = open_world()
+  for button in ["Polite", "Pause"] { tab.click(button) }
+  choose_from_lanes(tab, "Just the road")
+  wait(1s)
+  expect tab.texts(css(".tip")) == ["all of the road"]
+  expect tab.texts(css(".gate"))
+    == ["Main gate 0 passed 50,000 to come", "West gate shut", "North gate shut", "East gate shut"]
+
+  draw(tab, Gate.west.at, vec2(150, 250))
+  expect tab.count(css(".ratio")) == 0
+  expect tab.texts(css(".gate"))[..3]
+    == ["Main gate 0 passed 23,454 to come", "West gate 0 passed 26,546 to come", "North gate shut"]
+
+  _ = signs_at_end(tab)
+  expect tab.texts(css(".gate"))[..2]
+    == ["Main gate 23,454 passed last at 01:53", "West gate 26,546 passed last at 04:53"]
+  expect tab.texts(css(".tip")) == ["2 h 46 to the main gate", "3 h 42 to the west gate"]
+  expect tab.texts(css(".all-cars")) == ["All cars: 3 h 16, last at 04:53"]
+
+  draw(tab, vec2(450, 200), vec2(150, 250))
+  for button in ["Pause", "New night"] { tab.click(button) }
+  wait(1s)
+  expect tab.texts(css(".tip"))
+    == ["all of the main gate", "1/2 of the west gate", "1/2 of the west gate"]
+  tab.resize(320, 568)
+  wait(1s)
+  expect tab.texts(css(".tip")) == ["all of main gate", "1/2 of west gate", "1/2 of west gate"]
+}
+
+test "a gate shuts when its lane is undone or removed, and stays open through a reload" {
+  set_time_limit(6m)
+  tab = open_world()
+  choose_from_lanes(tab, "Just the road")
+  draw(tab, Gate.west.at, Gate.north.at)
+  expect tab.texts(css(".gate.shut b")) == ["North gate", "East gate"]
+  press_each(tab, "ctrl+z")
+  expect tab.count(css(".gate.shut")) == 3
+
+  draw(tab, vec2(1600, 720), Gate.east.at)
+  reload(tab)
+  expect tab.texts(css(".gate.shut b")) == ["West gate", "North gate"]
+  make(tab, :removal)
+  expect tab.count(css(".gate.shut")) == 3
+}
+
 // The header is at its fullest at the end of a second night.
 fn end_two_nights(tab: BrowserTab) {
   for _ in 0..2 {
@@ -760,6 +842,8 @@ test "with all the grounds shown, the header and the buttons cover none of them"
   var covered = List<(Int, Int)>()
   for (width, height) in windows {
     tab.resize(width, height)
+    wait(1s)
+    expect gates_are_in_sight(tab, width, height)
     land = box_round([grounds.bounds.low, grounds.bounds.high], width, height)
     bars = tab.bounding_boxes(css("header, footer button, .zoom button"))
     if not is_within(land, window_of(width, height))

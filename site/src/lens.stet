@@ -73,6 +73,22 @@ pub fn Lens.pixel_of(self, place: Vec2) -> (F64, F64) {
   )
 }
 
+// The same, for sums with sizes.
+pub fn Lens.point_of(self, place: Vec2) -> Vec2 {
+  (x, y) = @pixel_of(place)
+  vec2(F32(x), F32(y))
+}
+
+// The pixels where a sign may stand. That's the clear room until the window is zoomed in, and then
+// it grows and moves with the grounds.
+pub fn Lens.room_for_signs(self) -> Bounds {
+  (room, whole) = (@room().grown(vec2(-4, 0)), Lens { ..self, zoom: Zoom.new() })
+  Bounds {
+    low: @point_of(whole.place_at(room.low.x, room.low.y)),
+    high: @point_of(whole.place_at(room.high.x, room.high.y)),
+  }
+}
+
 // What the window shows, before x and y are swapped.
 pub fn Lens.camera(self) -> Camera2d {
   top_left = @place_at(0.0, 0.0)

@@ -74,6 +74,10 @@ pub fn Path.offset_of(self, place: Vec2) -> Offset {
 
 pub data Bounds { low: Vec2, high: Vec2 }
 
+pub fn Bounds.around(center: Vec2, size: Vec2) -> Bounds {
+  Bounds { low: center - size / 2, high: center + size / 2 }
+}
+
 pub fn Path.bounds(self, margin: F32) -> Bounds {
   var low = @points[0], high = @points[0]
   for point in @points { (low, high) = (low.min(point), high.max(point)) }
@@ -89,3 +93,6 @@ pub fn Bounds.nearest(self, place: Vec2) -> Vec2 { place.max(@low).min(@high) }
 pub fn Bounds.size(self) -> Vec2 { @high - @low }
 
 pub fn Bounds.center(self) -> Vec2 { (@low + @high) / 2 }
+
+// Adds this much to the width and the height, about the same center.
+pub fn Bounds.grown(self, more: Vec2) -> Bounds { Bounds.around(@center(), @size() + more) }

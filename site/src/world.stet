@@ -37,8 +37,8 @@ pub Manner is Json
 // `manners` has an entry for each track, even one with no merge, and a new track's is `usual`.
 // `seconds` is the clock for the lights, and `unplayed` is a fraction of a tick. `last_night` has
 // the fields' mean times to the gate on the last night that was played to its end, and
-// `last_outcome` is that night's too. `morning` is the time since this one's end. Until someone sets
-// a merge, the world `is_touring`, and has a marshal on every other night.
+// `last_outcome` is that night's too. `morning` is the time since this one's end. Until someone
+// sets a merge, the world `is_touring`, and has a marshal on every other night.
 pub type World {
   pub readonly grounds: Grounds,
   pub readonly night: Night,
