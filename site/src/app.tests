@@ -855,3 +855,24 @@ test "with all the grounds shown, the header and the buttons cover none of them"
 
   expect covered == []
 }
+
+// Colors from along the bar that shuts a gate, and from the lamps at its ends.
+fn bar_and_lamps(tab: BrowserTab, gate: Gate) -> (List<TestColor>, List<TestColor>) {
+  lamps = [gate.at + gate.side * 21, gate.at - gate.side * 21].map(place => color_at(tab, place))
+  (colors_along(tab, gate.at + gate.side * 9, gate.at - gate.side * 9), lamps)
+}
+
+test "a back gate has a striped bar and red lamps until a lane runs to it" {
+  set_time_limit(6m)
+  tab = open_world()
+  tab.click("Pause")
+  draw(tab, Gate.north.at, vec2(760, 140))
+  draw_frame(tab)
+  for gate in [Gate.west, :east] {
+    (bar, lamps) = bar_and_lamps(tab, gate)
+    expect bar.any(is_red) and bar.any(color => color.b > 140) and lamps.all(is_red)
+  }
+
+  (bar, lamps) = bar_and_lamps(tab, :north)
+  expect not bar.any(color => is_red(color) or color.b > 140) and lamps.all(is_green)
+}

@@ -8,6 +8,7 @@ import ./buggy { Buggy }
 import ./cars { Body }
 import ./colors
 import ./crowd
+import ./gateposts
 import ./grass
 import ./grounds { Grounds, Spot }
 import ./lens { Lens }
@@ -67,6 +68,12 @@ pub fn Scene.draw(self, canvas: HTMLCanvasElement, world: World, lens: Lens, str
     @draw_parked(edit pass, homes, waits, light)
     @draw_moving(edit pass, homes, light)
     @scenery.draw_above(edit pass, light)
+    pass.draw_quads(
+      gpu.Buffer.of(gateposts.all(world.night.tracks)),
+      :premultiplied,
+      posts => posts.quad(),
+      (pixel, posts) => posts.color_at(pixel.position_2d(), light),
+    )
     pass.draw_quads(
       gpu.Buffer.of([Buggy.of(world.marshal)]),
       :premultiplied,
