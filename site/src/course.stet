@@ -112,11 +112,15 @@ pub fn tick(edit night: Night, edit marshal: Marshal, manners: [Manner]) {
   // Lanes and manners may have been changed since the night began, while it was paused.
   if night.traffic.now == 0 { count_at_dusk(edit night, edit marshal, manners) }
   night.play(1)
+  prove others_go_on(old night, night, manners)
   if marshal.idle_ticks > break_ticks { start_round(edit marshal, night.tracks, manners) }
   if marshal.tick() is some(track) { night.set_ratio(track, :by_count) }
 }
 
 fn start_round(edit marshal: Marshal, tracks: [Track], manners: [Manner]) {
+  claim if calls_are_wanted(old marshal, manners) { calls_are_wanted(marshal, manners) }
+  claim (old marshal).is_summoned() or not marshal.is_summoned()
+
   for track in 1..manners.size {
     if manners[track] == :marshaled and tracks[track].has_merge() {
       marshal.call(Call { track, at: tracks[track].path.points[0], is_routine: true })

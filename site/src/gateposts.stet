@@ -23,8 +23,8 @@ pub fn all(tracks: [Track]) -> List<Gateposts> {
 
 pub fn Gateposts.quad(self) -> Quad { Quad.square(@at, half_width * 2) }
 
-// A shut gate has a striped bar between two red lamps. An open one has swung its halves outward, and
-// its lamps are green. The result is premultiplied.
+// A shut gate has a striped bar between two red lamps. An open one has swung its halves outward,
+// and its lamps are green. The result is premultiplied.
 pub fn Gateposts.color_at(self, place: Vec2, light: Light) -> Rgba {
   offset = place - @at
   from_post = vec2(offset.dot(@outward), abs(offset.cross(@outward)) - post_offset)
@@ -37,7 +37,10 @@ pub fn Gateposts.color_at(self, place: Vec2, light: Light) -> Rgba {
   stripe = smoothstep(0.2, 0.3, abs(fract(from_post.y / 14) - 0.5))
   paint = gray(0.9).mix(red, stripe * (1 - @openness)).mix(lamp, light.coverage(post))
   outside = min(bar, post)
-  body = (gray(0.005).opaque() * light.coverage(outside - 1)).mix(paint.opaque(), light.coverage(outside))
+  body = (gray(0.005).opaque() * light.coverage(outside - 1)).mix(
+    paint.opaque(),
+    light.coverage(outside),
+  )
   glow = exp(-from_post.length() / 9) * smoothstep(half_width * 2, half_width, offset.length())
   body + (lamp * (glow * 0.6 * (1 - body.a))).with_alpha(0)
 }

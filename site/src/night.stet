@@ -1,11 +1,12 @@
 // One night's departure: the traffic, the tracks that it follows, and how long each car took.
 import shading { Vec2 }
+import ./exits { new_zippers }
 import ./gates { Gate }
 import ./grounds { Spot }
 import ./lane { Car, copies }
 import ./merges { Order }
 import ./track { Track }
-import ./traffic { Traffic, new_zippers, took_every_tick }
+import ./traffic { Traffic, took_every_tick }
 import ./turns { all_go_on, none_goes_back }
 import ./zipper { Zipper, one_for_one }
 
@@ -150,18 +151,28 @@ fn Night.tick(edit self) {
   var pulled_out = List<Car>()
   (now, gone_before) = (@traffic.now, @traffic.gone.size)
   @traffic.step(edit pulled_out)
+  proof leavers_have_left(old @traffic, @traffic, pulled_out, @waits)
   stamp(edit @gate_times, @traffic.gone[gone_before..], now)
   stamp(edit @waits, pulled_out, now)
 }
 
-// Gives these cars the time `now`.
-fn stamp(edit times: List<i32>, cars: [Car], now: Int) {
-  claim times.size == old times.size
-  claim every car, time in old times {
-    times[car] == if cars.has(car) { now } else { time }
+// Since no car is parked twice, those that are listed as pulling out are no longer parked.
+proof fn leavers_have_left(before: Traffic, after: Traffic, pulled_out: [Car], waits: [i32]) {
+  require lane.lists_leavers(before.parked(), after.parked(), [], pulled_out)
+  require every car, wait in waits { copies(before.parked(), car) == Int(wait == still_parked) }
+  claim every car, _ in waits {
+    pulled_out.has(car) == (before.parked().has(car) and not after.parked().has(car))
+  }
+}
+
+// Gives these cars a new value, in a list that has one for each car.
+fn stamp(edit values: List<i32>, cars: [Car], value: Int) {
+  claim values.size == old values.size
+  claim every car, was in old values {
+    values[car] == if cars.has(car) { value } else { was }
   }
 
-  for car in cars { times[car] = i32(now) }
+  for car in cars { values[car] = i32(value) }
 }
 
 pub fn Night.set_ratio(edit self, track: Int, order: Order) {
@@ -182,7 +193,7 @@ pub fn Night.open(edit self, take track: Track, spots: [Spot]) {
 
   distances = @catchment(track, spots)
   var pulled_out = List<Car>()
-  @traffic.open_lane(
+  taken = @traffic.open_lane(
     @tracks.size,
     track.length(),
     track.gate,
@@ -190,10 +201,7 @@ pub fn Night.open(edit self, take track: Track, spots: [Spot]) {
     car => distances[car],
     edit pulled_out,
   )
-  for car, distance in distances {
-    if distance is not none { @homes[car] = i32(@tracks.size) }
-  }
-
+  stamp(edit @homes, taken, @tracks.size)
   stamp(edit @waits, pulled_out, @traffic.now)
   @tracks.push(track)
 }

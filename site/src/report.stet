@@ -1,6 +1,6 @@
 // What the page says about the world, which is worked out a few times a second.
 import shading { Vec2, vec2 }
-import ./exits { Tally }
+import ./exit { Tally }
 import ./gates { Gate }
 import ./grounds
 import ./merges { Standing }

@@ -1,14 +1,15 @@
 // All the cars of one night, from their spots to the gates. Other modules can only change a Traffic
 // through these methods, so its rules hold whatever they do.
+import ./exit { Exit, took_its_tick }
 import ./exits {
-  Exit, all_behind, all_gone, all_parked, all_ratios, all_truths, all_zippers, took_its_tick,
+  all_behind, all_gone, all_parked, all_ratios, all_truths, all_zippers, keep_their_cars,
 }
 import ./gates { Gate }
 import ./graft
 import ./lane { Car, Lane, Slots, copies, lists_leavers }
 import ./merges { Standing, Truth }
 import ./turns { all_go_on }
-import ./zipper { Zipper, one_for_one }
+import ./zipper { Zipper }
 
 // `exits` has the open gates, with the main one first. `gone` lists the cars that have passed any.
 pub type Traffic {
@@ -79,13 +80,45 @@ pub fn Traffic.step(edit self, edit pulled_out: List<Car>) {
   // A car at a gate leaves, unless that gate rests. If none does, one gets nearer, so in the end
   // every car leaves. Every merge goes on with its round, and holds no turn for an empty branch.
   claim took_every_tick(old self, self)
-  claim all_go_on((old self).zippers(), @zippers())
+  claim all_go_on((old self).zippers(), @zippers()) and keep_their_cars(old @exits, @exits)
   claim @gone == old @gone + (old @exits).filter_map(exit => exit.due(old @now))
+  claim every car: Car {
+    copies(@gone, car) == copies(old @gone, car) + copies(@gone[old @gone.size..], car)
+      and copies(@gone, car) + copies((old self).parked(), car) <= Int(0 <= car < @car_count)
+  }
+
+  // The cars that were added to `gone` are those that the gates noted at this tick.
+  claim every k, exit in @exits {
+    every pass in exit.passes {
+      if @gone[old @gone.size..].has(pass.car) {
+        pass.tick == old @now and 0 <= pass.car < @car_count
+      } else {
+        (old @exits)[k].passes.has(pass)
+      }
+    }
+  }
 
   claim lists_leavers((old self).parked(), @parked(), old pulled_out, pulled_out)
 
-  for edit exit in @exits {
-    if exit.step(@now, edit pulled_out) is some(car) { @gone.push(car) }
+  proof exits.are_gathered(@exits)
+  exits.step_all(edit @exits, @now, edit @gone, edit pulled_out)
+  spec passed = @gone[old @gone.size..]
+  prove every car: Car {
+    copies(@gone, car) == copies(old @gone, car) + copies(passed, car)
+  }
+
+  prove every car: Car {
+    copies(passed, car) + copies(old @gone, car) <= Int(0 <= car < @car_count)
+  }
+
+  prove every was in old @exits {
+    every pass in was.passes {
+      copies(was.gone(), pass.car) > 0 and copies(passed, pass.car) == 0
+    }
+  }
+
+  prove every was in old @exits {
+    if was.due(@now) is some(car) { copies(passed, car) > 0 }
   }
 
   @now += 1
@@ -100,20 +133,20 @@ pub spec fn took_every_tick(before: Traffic, after: Traffic) -> Bool {
 // other merge keeps its ratio and its place in its round, and no car moves.
 pub fn Traffic.set_ratio(edit self, track: Int, order: merges.Order) {
   claim merges.all_obey((old self).truths(), @truths(), track, order)
-  claim @exits.size == old @exits.size and every k, was in old @exits {
-    merges.differ_only_in_zippers(was.lane, @exits[k].lane)
-      and identical(@exits[k], Exit { ..was, lane: @exits[k].lane })
+  claim exits.differ_only_in_zippers(old @exits, @exits) and keep_their_cars(old @exits, @exits)
+  claim @parked() == (old self).parked()
+  claim @zippers().size == (old self).zippers().size and every k, was in (old self).zippers() {
+    @zippers()[k] == was or (@zippers()[k].0 == was.0 and @zippers()[k].1.ratio != was.1.ratio)
   }
 
-  claim @parked() == (old self).parked()
   claim identical(self, Traffic { ..old self, exits: @exits })
 
-  for edit exit in @exits { merges.set(edit exit.lane, track, order) }
+  exits.set_all(edit @exits, track, order)
 }
 
 // Opens a new lane as `track`, which leads to `gate`. It either joins the gate's lanes at a
-// junction, or opens the gate. It takes over the parked cars that have a `distance` from its mouth.
-// Any that stand in its way pull out at once, and are added to `pulled_out`.
+// junction, or opens the gate. It takes over the parked cars that have a `distance` from its mouth,
+// and returns them. Any that stand in its way pull out at once, and are added to `pulled_out`.
 pub fn Traffic.open_lane(
   edit self,
   track: Int,
@@ -122,18 +155,29 @@ pub fn Traffic.open_lane(
   junction: graft.Junction?,
   distance: fn(Car) -> Int?,
   edit pulled_out: List<Car>,
-) {
+) -> ignorable List<Car> {
   claim identical(self, Traffic { ..old self, exits: @exits })
   claim lists_leavers((old self).parked(), @parked(), old pulled_out, pulled_out)
 
   // The old merges keep their ratios and their places in their rounds. A new one is one for one.
-  claim is_permutation(@zippers(), (old self).zippers() + new_zippers(track, junction))
+  claim is_permutation(@zippers(), (old self).zippers() + exits.new_zippers(track, junction))
 
-  var cars = List<Car>()
-  for edit exit in @exits {
-    cars.append(graft.release(edit exit.lane, car => distance(car) is not none))
+  // Only parked cars go over to the new lane's gate, and every other car keeps its own.
+  claim exits.keep_their_gates(old @exits, @exits, gate, junction)
+  claim every car: Car { copies(result, car) <= copies((old self).parked(), car) }
+  claim every k, exit in @exits {
+    every car: Car {
+      copies(exit.cars(), car) == 0
+        or if copies(result, car) > 0 {
+          exit.gate == gate
+        } else {
+          k < old @exits.size and copies((old @exits)[k].cars(), car) > 0
+        }
+    }
   }
 
+  cars = exits.release_all(edit @exits, car => distance(car) is not none)
+  proof exits.are_gathered(@exits)
   side = graft.branch(
     track,
     length,
@@ -143,14 +187,6 @@ pub fn Traffic.open_lane(
     edit pulled_out,
   )
 
-  match (@exits.find_where(exit => exit.gate == gate), junction) {
-    // allow(slow-guard): a lane is seldom added, and there are only a few dozen to search.
-    (some(open), some(place)) => graft.join(edit @exits[open].lane, place, side, @now)
-    (none, none) => @exits.push(Exit { gate, lane: side })
-    else => panic("a lane has a junction just when its gate is open already")
-  }
-}
-
-pub spec fn new_zippers(track: Int, junction: graft.Junction?) -> [(Int, Zipper)] {
-  if junction is none { [] } else { [(track, Zipper(one_for_one))] }
+  exits.add_lane(edit @exits, gate, junction, side, @now)
+  cars
 }

@@ -69,7 +69,7 @@ test "a new lane leaves an old merge's ratio and round alone, wherever it joins"
     edit pulled_out,
   )
   expect zipper_at(traffic.exits[0].lane, 1) == before
-  expect zipper_at(traffic.exits[0].lane, 2) == Zipper(one_for_one)
+  expect zipper_at(traffic.exits[0].lane, 2) == Zipper(zipper.one_for_one)
 }
 
 fn passes_at(traffic: Traffic, gate: Gate) -> List<(Car, Int)> {

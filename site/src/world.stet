@@ -183,6 +183,7 @@ pub fn World.draw_lane(edit self, stroke: [Vec2]) {
   // The old merges keep their manners, their ratios and their places in their rounds.
   claim if fails { identical(self, old self) } else { @manners == old @manners + [@usual] }
   claim every merge in (old @night).zippers() { @night.zippers().has(merge) }
+  claim @night.traffic.now == old @night.traffic.now and @night_number == old @night_number
 
   track = @night.tracks.size
   @night.open(sketch.track_from(stroke, @night.tracks), @grounds.spots)
