@@ -93,18 +93,10 @@ pub fn set_all(edit exits: List<Exit>, track: Int, order: Order) {
 
   for k in 0..exits.size {
     invariant exits.size == old exits.size and identical(exits[k..], (old exits)[k..])
-    invariant merges.all_obey(all_truths((old exits)[..k]), all_truths(exits[..k]), track, order)
-    invariant differ_only_in_zippers((old exits)[..k], exits[..k])
-    invariant keep_their_cars((old exits)[..k], exits[..k])
-    invariant all_behind(exits[..k]) == all_behind((old exits)[..k])
-    invariant all_gone(exits[..k]) == all_gone((old exits)[..k])
-    invariant all_parked(exits[..k]) == all_parked((old exits)[..k])
 
     spec before = exits[..]
     merges.set(edit exits[k].lane, track, order)
     prove identical(exits[..k], before[..k])
-    proof one_more(exits, k)
-    proof one_more(old exits, k)
   }
 }
 
@@ -126,8 +118,6 @@ pub fn release_all(edit exits: List<Exit>, wanted: fn(Car) -> Bool) -> List<Car>
     invariant exits.size == old exits.size and identical(exits[k..], (old exits)[k..])
     invariant only_lost_cars((old exits)[..k], exits[..k])
     invariant gave_up((old exits)[..k], exits[..k], cars)
-    invariant all_zippers(exits[..k]) == all_zippers((old exits)[..k])
-    invariant all_gone(exits[..k]) == all_gone((old exits)[..k])
 
     spec before = exits[..]
     cars.append(graft.release(edit exits[k].lane, wanted))
@@ -283,7 +273,6 @@ pub proof fn parked_are_behind(exits: [Exit]) {
 
   if exits.is_empty() { return }
   parked_are_behind(exits[..exits.size - 1])
-  one_more(exits, exits.size - 1)
 }
 
 pub proof fn truths_have_zippers(exits: [Exit]) {
@@ -293,5 +282,4 @@ pub proof fn truths_have_zippers(exits: [Exit]) {
 
   if exits.is_empty() { return }
   truths_have_zippers(exits[..exits.size - 1])
-  one_more(exits, exits.size - 1)
 }

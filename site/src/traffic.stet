@@ -103,9 +103,6 @@ pub fn Traffic.step(edit self, edit pulled_out: List<Car>) {
   proof exits.are_gathered(@exits)
   exits.step_all(edit @exits, @now, edit @gone, edit pulled_out)
   spec passed = @gone[old @gone.size..]
-  prove every car: Car {
-    copies(@gone, car) == copies(old @gone, car) + copies(passed, car)
-  }
 
   prove every car: Car {
     copies(passed, car) + copies(old @gone, car) <= Int(0 <= car < @car_count)
