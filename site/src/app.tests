@@ -633,14 +633,17 @@ test "two lanes that end side by side have signs that can both be read" {
   expect figures.all(figure => signs.count(sign => sign.overlaps(figure)) == 1)
 }
 
-test "with as many lanes as there can be, no sign of any kind covers another's figure" {
-  set_time_limit(6m)
-  tab = open_world()
+fn draw_all_the_lanes(tab: BrowserTab) {
   make(tab, :plan)
   for x in [200, 560, 900, 1240, 1440] {
     for y in [50, 840] { draw(tab, vec2(F32(x), F32(y)), vec2(F32(x + 20), F32(y))) }
   }
+}
 
+test "with as many lanes as there can be, no sign of any kind covers another's figure" {
+  set_time_limit(6m)
+  tab = open_world()
+  draw_all_the_lanes(tab)
   for (width, height) in [(1280, 800), (960, 600), (390, 800), (800, 360)] {
     tab.resize(width, height)
     wait(1s)
@@ -820,6 +823,55 @@ test "a gate shuts when its lane is undone or removed, and stays open through a 
   expect tab.texts(css(".gate.shut b")) == ["West gate", "North gate"]
   make(tab, :removal)
   expect tab.count(css(".gate.shut")) == 3
+}
+
+test "behind a back gate, the marshal's ratio is marked as rounded, and one set by hand isn't" {
+  set_time_limit(6m)
+  tab = open_world()
+  choose_from_lanes(tab, "Just the road")
+  draw(tab, Gate.west.at, vec2(150, 250))
+  draw(tab, vec2(450, 200), vec2(150, 250))
+  for button in ["Marshal", "Pause", "New night"] { tab.click(button) }
+  wait(1s)
+  expect tab.texts(css(".ratio"))[0].starts_with("≈")
+
+  tab.click("Where the sky blue lane joins")
+  for (slider, turns) in [("Turns from behind", "5"), ("Turns from the side", "1")] {
+    tab.type(slider, turns)
+    wait(1s)
+  }
+
+  expect tab.texts(css(".ratio")) == ["5:1"]
+}
+
+test "a stroke from a shut gate is refused if it's too short, or one too many" {
+  set_time_limit(6m)
+  tab = open_world()
+  draw(tab, Gate.west.at, vec2(-10, 250))
+  expect tab.is_visible("Draw a longer lane, out into the parked cars.")
+
+  draw_all_the_lanes(tab)
+  draw(tab, Gate.west.at, vec2(60, 250))
+  expect tab.is_visible("That's as many lanes as the farmer will allow.")
+  expect tab.count(css(".gate.shut")) == 3
+}
+
+test "a lane that the page saved beside the north gate, before there was one, leaves it shut" {
+  set_time_limit(6m)
+  tab = open_world()
+  tab.store(
+    :local,
+    "last layout",
+    `{"lanes":[{"stroke":[[760,40],[760,450]],"manner":"polite"}],"usual":"polite","is_touring":true}`,
+  )
+  for _ in 0..2 {
+    reload(tab)
+    expect tab.texts(css(".ratio")) == ["1:1"] and tab.count(css(".gate.shut")) == 3
+  }
+
+  make(tab, :ratio)
+  reload(tab)
+  expect tab.texts(css(".ratio")) == ["13:1"] and tab.count(css(".gate.shut")) == 3
 }
 
 // The header is at its fullest at the end of a second night.
