@@ -2,6 +2,8 @@
 
 The festival is over, and fifty thousand cars have one road to leave by, until you open a back gate. If every merge takes turns one for one, the farthest field gets half of half of half of it, and waits for hours. The traffic is drawn as a braid, in which each field's stripe is as thick as its share. The grass that the cars leave behind is colored by how long each spot waited, from green to violet.
 
+**An open question.** The ticket's case 4 has a marshaled merge's two numbers add up to its gate's cars to come. They come 92 short, at 30,882 of 30,974. That many cars were parked where the gate's lane runs, between the merge and the gate, so they drive off from there and are behind neither branch. The marshal's ratio has to be the true counts, so it leaves them out.
+
     stet run     # serves it at http://127.0.0.1:8080, for a browser that has WebGPU
     stet test    # runs the tests
     stet prove   # proves the rules
@@ -28,6 +30,7 @@ The road leads to the main gate, which lets out a car at each tick. The west, no
 - A gate's lane is one of the 23, and is saved, undone and removed as any other is. Its gate shuts when it goes. Opening it doesn't restart the night, and the cars that are already in a lane keep their gate.
 - A saved lane that merged still does, even if it ends beside a gate, as one from before there were back gates may.
 - The sign at the main gate, and at each open one, says how many cars have passed and how many are to come. Once none is to come, it says when the last one passed, if any did.
+- The marshal has nothing to do at a gate's lane, and works at the merges behind it as at any others.
 - A field's share is of its own gate, which its sign names while any back gate is open.
 
 With all the grounds shown, the header and the buttons cover no field, gate or gate's sign, in windows down to 844x390 and 320x568.
@@ -46,7 +49,7 @@ If you call the marshal, or open a lane, the buggy drives out at its own speed, 
 
 ## The rules, which are proved
 
-These hold at every merge of any tree of lanes, whenever lanes are added or ratios are changed.
+These hold behind every gate, at every merge of any tree of lanes, whenever lanes are added or ratios are changed.
 
 - **A merge follows its ratio exactly.** While both branches have a car waiting at it, neither gets a whole car ahead of its share, and any run of turns that's a whole number of rounds is split exactly in the ratio. At each tick, its round moves on by just the car that went, and only if both branches had one. (zipper.stet, turns.stet, traffic.stet)
 - **A merge keeps its place in a round.** Setting a new ratio starts a new round there, and setting the one that it has leaves its round alone. Neither moves a car, and every other merge keeps its ratio and its place. So does every old merge when a lane is opened. As a night runs by itself, only a marshal's count starts a round again. (merges.stet, traffic.stet, night.stet, course.stet, world.stet)
@@ -56,25 +59,30 @@ These hold at every merge of any tree of lanes, whenever lanes are added or rati
 - **A night that's left alone is always the same.** Whether it began with New night, with a reload or by itself, every car's two times depend only on the lanes and their settings, and not on the pace, the frame rate or any pause. (course.stet, world.stet)
 - **A merge has the ratio that you chose.** One that you made polite or set by hand keeps that ratio through new lanes and new nights, until you set it again, undo it or choose a ready-made set of lanes. The marshal is never on the way to it. (world.stet)
 - **The lanes outlast the night.** A new night has just the lanes that the last one had, whether you start it or it begins by itself. (night.stet, world.stet)
-- **Every car leaves once.** Each is always in exactly one place: parked, in a lane, or gone. At each tick either a car passes the gate, or a bound on the time until one does goes down, so the lanes can't lock up. (traffic.stet)
+- **Every car leaves once.** Each is always in exactly one place: parked, in a lane, or gone. At each tick, and at each gate that has cars to come, either one passes or a bound on the time until one does goes down, so the lanes can't lock up. (exit.stet, traffic.stet)
+- **A car leaves by the gate that its lane leads to.** Once it has pulled out, it keeps its lane and its gate, whatever lanes are opened. A gate that no lane runs to lets out none. (traffic.stet, night.stet)
+- **A back gate never lets out cars on two ticks in a row,** and the car that's waiting there passes at any other tick. The one that's waiting at the main gate passes at every tick. What happens at the other gates makes no difference. (exit.stet, traffic.stet)
+- **A gate's two counts are true.** They're the number of cars that have passed it, and the number that are behind it, parked or moving. It has a time for its last car just when some have passed and none is to come. (exit.stet, night.stet)
+- **Opening a lane doesn't restart the night,** or move its clock. (world.stet)
 - **A spot's wait is the tick at which its car left it.** A spot has a wait just when its car is no longer parked, whether that pulled out in its turn or stood in a new lane's way. The wait then stays the same for the rest of the night. (traffic.stet, night.stet)
-- **A car's time to the gate is the tick at which it passed the gate.** It has one just when it has passed. That's never before it pulled out, and never changes afterward. (night.stet)
+- **A car's time to the gate is the tick at which it passed its gate.** It has one just when it has passed. That's never before it pulled out, and never changes afterward. (night.stet)
 
 ### Where the proofs stop
 
 - They end at the World. That a press on the page reaches the right call, and that the page shows what the World holds, are only tested.
-- They say nothing about a call that panics, and it isn't proved that none does. In particular, that a new lane joins at a free place along another is checked each time that one is opened. Tests scribble lanes to try to break that.
+- They say nothing about a call that panics, and it isn't proved that none does. In particular, that a new lane either opens a shut gate, or joins at a free place along another that leads to the same gate, is checked each time that one is opened. Tests scribble lanes to try to break that.
 - They count in ticks. How many ticks a second plays is only tested.
 
 ## What's only tested
 
-- That a stroke becomes a lane in the right place, that the right cars choose it, and that the cars on the lane that it joins keep their order and their times.
-- That a reload or an undo brings back the same lanes and ratios.
+- That with the back gates shut, every car has the two times that it had before there were any. That's tested on the three older sets of lanes, polite and marshaled.
+- That a stroke becomes a lane in the right place and opens the right gate, that the right cars choose it, and that the cars on the lane that it joins keep their order and their times.
+- That a reload or an undo brings back the same lanes, gates and ratios.
 - That the marshal gets to each merge, and counts again after a new lane and after each break.
 - That a night whose lanes and settings were changed at 21:30, during a pause, is the same as one that began with them.
-- What's worked out from the two times, which is each field's mean and the grass's colors, and the shares of the road on the signs.
-- That a panel calls a ratio the marshal's count just when it is, that all of a panel shows in windows down to 320x568, and that no button of the toolbar or the zoom covers another.
-- The picture. Tests look in it for the parked cars, the braid, the colored grass, a lane that's being drawn, the marshal's buggy, the woods and the festival, and they read the page's text. They use a GPU that's drawn in software, and the page hasn't been run on a real one.
+- What's worked out from the two times, which is each field's mean, all the cars' mean and the grass's colors, and the shares and the rounded ratios on the signs.
+- That a panel calls a ratio the marshal's count just when it is, that all of a panel shows in windows down to 320x568, that no button of the toolbar or the zoom covers another, and that the header and the buttons leave the fields, the gates and their signs in sight. The room that's left for those bars is fixed for each width, and was measured in Chromium alone.
+- The picture. Tests look in it for the parked cars, the braid, the colored grass, a lane that's being drawn, the marshal's buggy, the back gates, the woods and the festival, and they read the page's text. They use a GPU that's drawn in software, and the page hasn't been run on a real one.
 
 The plait is only a way to draw a queue. Its strands pass over each other as real cars couldn't, and cars change seats within a rank, but they pass each merge in the order that the rules give.
 
@@ -84,12 +92,12 @@ It's all in site/src.
 
 | | |
 |-|-|
-| The rules, in whole numbers | zipper, lane, merges, graft, traffic |
+| The rules, in whole numbers | zipper, lane, merges, graft, exit, exits, traffic |
 | What a tick has to do, for the proofs | turns |
-| The ground | path, grounds, track, sketch, plans |
+| The ground | path, grounds, gates, track, sketch, plans |
 | What goes on | night, marshal, course, world, roster |
 | What's saved | layout |
-| The picture | scene, and then grass, roads, braid, plait, cars, buggy and scenery |
+| The picture | scene, and then grass, roads, braid, plait, cars, buggy, gateposts and scenery |
 | The page | app, session, hand, report, signs, header, toolbar |
 
 The page uses Stet's look, storage, icons, menus, toasts, tooltips, shortcuts and gestures. A merge's panel is a popover, restyled so that it moves to fit the window and needn't scroll. The page uses extra/zoomable's buttons and its rules for zooming, but not its frame, because a drag here draws a lane, and the canvas has to be drawn again at each scale.
