@@ -2,8 +2,6 @@
 
 The festival is over, and fifty thousand cars have one road to leave by, until you open a back gate. If every merge takes turns one for one, the farthest field gets half of half of half of it, and waits for hours. The traffic is drawn as a braid, in which each field's stripe is as thick as its share. The grass that the cars leave behind is colored by how long each spot waited, from green to violet.
 
-**An open question.** The ticket's case 4 has a marshaled merge's two numbers add up to its gate's cars to come. They come 92 short, at 30,882 of 30,974. That many cars were parked where the gate's lane runs, between the merge and the gate, so they drive off from there and are behind neither branch. The marshal's ratio has to be the true counts, so it leaves them out.
-
     stet run     # serves it at http://127.0.0.1:8080, for a browser that has WebGPU
     stet test    # runs the tests
     stet prove   # proves the rules
