@@ -2,13 +2,15 @@
 
 The festival is over, and fifty thousand cars have one road to leave by, until you open a back gate. If every merge takes turns one for one, the farthest field gets half of half of half of it, and waits for hours. The traffic is drawn as a braid, in which each field's stripe is as thick as its share. The grass that the cars leave behind is colored by how long each spot waited, from green to violet.
 
+**An open question.** What should 0:0 do? If both queues stood, their cars would never leave, and if either went, a branch at 0 would take a turn from the other. So there's no 0:0: sliding the second branch to 0 holds that one back, and moves the first up to 1.
+
     stet run     # serves it at http://127.0.0.1:8080, for a browser that has WebGPU
     stet test    # runs the tests
     stet prove   # proves the rules
 
 - **Drag across a field** to draw an exit lane. It merges with the first lane that it meets, and gathers the cars that are nearest to its tip. There can be 23.
-- **Drag from a back gate,** or to one, to open it. That's the way to shorten the night.
-- **Press the sign at a merge** to set its ratio, from 1 to 16 turns a side. Its panel says so if the ratio is the marshal's count, and its sign begins with "≈" if the numbers are rounded.
+- **Drag from a back gate's striped bar,** or to it, to open the gate. That's the way to shorten the night.
+- **Press the sign at a merge** to set its ratio, from 0 to 16 turns a side. Its panel says so if the ratio is the marshal's count, and its sign begins with "≈" if the numbers are rounded.
 - **Call the marshal,** to one merge or to all, who drives there and makes the ratio the number of cars behind each branch. No gate is faster for it, but the fields share the wait more evenly.
 - **Tap a spot** to see how long its car waited, which gate it leaves by, and when it passed. Scroll or pinch to zoom, and drag with Shift, the right button or two fingers to move about.
 - **With a keyboard,** Tab to the field and aim with the arrows. Enter starts a lane and then opens it, Escape gives it up, and Space asks about a spot. Zoom with + and -, and move about with Shift and the arrows.
@@ -32,6 +34,14 @@ The road leads to the main gate, which lets out a car at each tick. The west, no
 - A field's share is of its own gate, which its sign names while any back gate is open.
 
 With all the grounds shown, the header and the buttons cover no field, gate or gate's sign, in windows down to 844x390 and 320x568.
+
+## Holding a branch back
+
+A branch that's set to 0 gets no turn in a round, so its cars stand at the merge while the other branch's go through. It's a ratio set by hand like any other, and the sign gives it as it was set, such as "1:0" or "0:5".
+
+- No turn is held for an empty branch, even so. The cars at 0 go whenever the other branch has none waiting at the merge, which is while its lane fills, and after its last car. So every car still leaves.
+- A field that's held back has "none" for its share, and the other fields' shares grow to match. Shares go by the cars to come, so it reads "none" while the other branch's lane fills too, and has a share again once that branch has no cars left.
+- Only one branch of a merge can be at 0. Sliding the other to 0 moves the first up to 1.
 
 ## The two times
 
