@@ -522,6 +522,25 @@ test "with the back gates shut, every car has the two times that it always had" 
   expect found == [635_020_833, 775_948_835, 182_130_102, 350_597_293, 3_227_686, 182_130_102]
 }
 
+// These were taken from the page as it was before a slider went down to 0.
+test "with no branch at 0, every car has the two times that it always had" {
+  set_time_limit(5m)
+  var world = World(), found = List<Int>()
+  for (plan, choice) in [
+    (Plan.four_gates, Choice.polite),
+    (Plan.four_gates, Choice.marshaled),
+    (Plan.four_gates, Choice.by_hand(1, 16)),
+    (Plan.fishbone, Choice.by_hand(16, 1)),
+    (Plan.delta, Choice.by_hand(3, 5)),
+  ] {
+    world.set_all(manner_of(choice))
+    world.use_plan(plan)
+    found.push(fingerprint(times_at_end(edit world, :fast, 0.5)))
+  }
+
+  expect found == [213_200_026, 443_912_550, 417_689_655, 129_307_148, 569_290_902]
+}
+
 fn open_gates(world: World) -> List<Gate> { world.night.traffic.exits.map(exit => exit.gate) }
 
 test "a gate is open just while it has its lane, through new nights, reloads and removals" {
