@@ -38,7 +38,8 @@ pub spec fn obeys(before: Truth, after: Truth, track: Int, order: Order) -> Bool
   }
 
   is_same = before.zipper.ratio.main == main and before.zipper.ratio.side == side
-  if main == 0 or side == 0 or is_same { return after == before }
+  is_left_alone = order == :by_count and (main == 0 or side == 0)
+  if is_left_alone or is_same { return after == before }
   after == Truth { ..before, zipper: after.zipper } and after.zipper.starts_round_of(main, side)
 }
 

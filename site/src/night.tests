@@ -64,7 +64,9 @@ fn look_at_branch(lane: Lane, now: Int) -> Sight {
 test "all night long, every merge repeats its round, and holds no turn for an empty branch" {
   land = Grounds()
   var night = Night(land.spots, each(Plan.delta, Plan.four_gates).tracks(land.road))
-  for track in 1..night.tracks.size { night.set_ratio(track, :given(Ratio { main: 4, side: 3 })) }
+  (main_turns, side_turns, round) = each((4, 3, "mmsmsms"), (3, 0, "mmm"), (0, 1, "s"))
+  ratio = Ratio { main: main_turns, side: side_turns }
+  for track in 1..night.tracks.size { night.set_ratio(track, :given(ratio)) }
 
   // For each merge, this has who went on each turn that both branches wanted.
   var turns: List<Text> = List.filled(night.tracks.size, "")
@@ -86,7 +88,7 @@ test "all night long, every merge repeats its round, and holds no turn for an em
   for track in 1..turns.size {
     if not night.tracks[track].has_merge() { continue }
     expect turns[track].size > 1000
-    expect "mmsmsms".repeat(turns[track].size).starts_with(turns[track])
+    expect round.repeat(turns[track].size).starts_with(turns[track])
   }
 }
 

@@ -101,6 +101,8 @@ type Event =
   | open(track: Small, slot: Small, spacing: Small)
   | open_gate(Gate, spacing: Small)
   | give(Small, Small, Small)
+  | hold_main(track: Small, side: Small)
+  | hold_side(track: Small, main: Small)
   | marshal(Small)
 
 test "whatever is drawn or set, each car pulls out once and leaves once" (events: List<Event>) {
@@ -109,6 +111,8 @@ test "whatever is drawn or set, each car pulls out once and leaves once" (events
     match event {
       :wait(ticks) => for _ in 0..ticks { traffic.step(edit pulled_out) }
       :give(track, main, side) => traffic.set_ratio(track, :given(zipper.Ratio { main, side }))
+      :hold_main(track, side) => traffic.set_ratio(track, :given(zipper.Ratio { main: 0, side }))
+      :hold_side(track, main) => traffic.set_ratio(track, :given(zipper.Ratio { main, side: 0 }))
       :marshal(track) => traffic.set_ratio(track, :by_count)
       :open(track, slot, spacing) => {
         junction = graft.Junction { track: track % tracks, slot }

@@ -286,6 +286,13 @@ test "a saved lane that can't be drawn is left out, and the next keeps its own r
   expect json.decode<Layout>(saved.replace("16,", "17,")) fails _
 }
 
+test "a saved ratio may have one branch at 0, but not both" {
+  saved = `{"lanes": [{"stroke": [[1640, 680]], "manner": {"by_hand": {"main": 3, "side": 0}}}]}`
+  expect standing(World(saved: json.decode<Layout>(saved)), 1).ratio == Ratio { main: 3, side: 0 }
+  expect json.decode<Layout>(saved.replace("3,", "0,")) fails _
+  expect json.decode<Layout>(saved.replace("0}", "-1}")) fails _
+}
+
 test "going back to a layout with the same lanes doesn't start the night again" {
   var world = World()
   world.set_manner(4, :by_hand(Ratio { main: 5, side: 2 }))

@@ -3,10 +3,12 @@ import json { Json }
 
 pub type Branch = main | side
 
-pub type Turns = Int where it >= 1
+pub type Turns = Int where it >= 0
 
-// In each round, `main` cars go from the main lane and `side` cars from the side lane.
-pub data Ratio is Json { main: Turns, side: Turns }
+// In each round, `main` cars go from the main lane and `side` cars from the side lane. A branch
+// at 0 only goes when the other has no car waiting. They can't both be, or neither queue could
+// move.
+pub data Ratio is Json { main: Turns, side: Turns } where main > 0 or side > 0
 
 pub const one_for_one = Ratio { main: 1, side: 1 }
 

@@ -17,6 +17,7 @@ expect pattern(1, 1, 6) == "msmsms"
 expect pattern(3, 1, 8) == "mmmsmmms"
 expect pattern(1, 3, 8) == "msssmsss"
 expect pattern(3, 2, 10) == "mmsmsmmsms"
+expect pattern(1, 0, 6) == "mmmmmm" and pattern(0, 5, 6) == "ssssss"
 
 test "an empty branch is passed over, and the round goes on where it left off" {
   var zipper = Zipper(Ratio { main: 2, side: 1 })
@@ -29,9 +30,20 @@ test "an empty branch is passed over, and the round goes on where it left off" {
 }
 
 test "a round is split in the ratio, wherever it starts" (main: u8, side: u8, skipped: u8) {
-  ratio = Ratio { main: Int(main) + 1, side: Int(side) + 1 }
+  ratio = each(
+    Ratio { main: Int(main) + 1, side: Int(side) + 1 },
+    Ratio { main: Int(main) + 1, side: 0 },
+    Ratio { main: 0, side: Int(side) + 1 },
+  )
   var zipper = Zipper(ratio)
   _ = busy_turns(edit zipper, skipped)
   round = busy_turns(edit zipper, ratio.main + ratio.side)
   expect round.bytes.count(turn => turn == 'm') == ratio.main
+}
+
+test "a branch at 0 goes when it has the only car, and is owed nothing afterward" {
+  var zipper = Zipper(Ratio { main: 0, side: 2 })
+  expect busy_turns(edit zipper, 3) == "sss"
+  expect zipper.choose(true, false) == some(:main)
+  expect busy_turns(edit zipper, 3) == "sss"
 }
