@@ -116,13 +116,16 @@ pub fn survey(lane: Lane) -> List<Standing> {
 }
 
 // The share of its gate that each field gets from the ratios as they stand, with its track. A field
-// whose cars have all passed its merge is left out.
+// whose cars have all passed its merge is left out, and one that's held back gets 0.
 pub fn shares(lane: Lane, share: F64 = 1.0) -> List<(Int, F64)> {
   if count_behind(lane) == 0 { return [] }
   :merge(merge) = lane.source else return [(lane.track, share)]
-  main_turns = if count_behind(merge.main) > 0 { F64(merge.zipper.ratio.main) } else { 0.0 }
-  side_turns = if count_behind(merge.side) > 0 { F64(merge.zipper.ratio.side) } else { 0.0 }
-  per_turn = share / max(main_turns + side_turns, 1.0)
-  shares(merge.main, share: per_turn * main_turns)
-    + shares(merge.side, share: per_turn * side_turns)
+
+  // A branch that has the only cars gets every turn, even if it's at 0.
+  if count_behind(merge.main) == 0 { return shares(merge.side, share: share) }
+  if count_behind(merge.side) == 0 { return shares(merge.main, share: share) }
+  ratio = merge.zipper.ratio
+  per_turn = share / F64(ratio.main + ratio.side)
+  shares(merge.main, share: per_turn * F64(ratio.main))
+    + shares(merge.side, share: per_turn * F64(ratio.side))
 }

@@ -74,3 +74,17 @@ test "when the main branch is empty, the side has all of its share" {
   road = merged(merged(field_lane(0, 0), field_lane(100, 30)), field_lane(200, 10))
   expect shares(road) == [(100, 0.5), (200, 0.5)]
 }
+
+test "every field behind a branch at 0 has no share, and the others' grow to match" {
+  var road = three_fields()
+  set(edit road, 100, :given(Ratio { main: 3, side: 0 }))
+  expect shares(road) == [(0, 0.5), (100, 0.0), (200, 0.5)]
+  set(edit road, 200, :given(Ratio { main: 0, side: 5 }))
+  expect shares(road) == [(0, 0.0), (100, 0.0), (200, 1.0)]
+}
+
+test "a branch at 0 has all of the share once the other has no cars left" {
+  (some_cars, no_cars) = (field_lane(0, 9), field_lane(100, 0))
+  expect shares(merged(some_cars, no_cars, Ratio { main: 0, side: 5 })) == [(0, 1.0)]
+  expect shares(merged(no_cars, some_cars, Ratio { main: 5, side: 0 })) == [(0, 1.0)]
+}

@@ -33,6 +33,7 @@ const most_parts = 9_999_999.0
 
 // A share is written as a fraction if that's exact and fits on a sign, as in "1/8".
 pub fn share(part: F64) -> Text {
+  if part == 0.0 { return "none" }
   parts = 1.0 / part
   if parts > most_parts or (parts - parts.round()).abs() > parts * 1e-13 {
     return if part < 0.001 {
@@ -63,6 +64,7 @@ pub fn time_of_night(hours: F32) -> Text {
 }
 
 expect short_ratio(Ratio { main: 6, side: 4 }) == ("6", "4")
+expect short_ratio(Ratio { main: 0, side: 5 }) == ("0", "5")
 expect short_ratio(Ratio { main: 45_297, side: 4703 }) == ("≈9.6", "1")
 expect short_ratio(Ratio { main: 10, side: 4703 }) == ("≈1", "470")
 expect short_ratio(Ratio { main: 4700, side: 4703 }) == ("≈1", "1")
@@ -73,6 +75,7 @@ expect short_ratio(Ratio { main: 21, side: 2 }).0.starts_with("≈")
 expect by_hand(Ratio { main: 45_297, side: 4703 }) == Ratio { main: 10, side: 1 }
 expect by_hand(Ratio { main: 10, side: 4703 }) == Ratio { main: 1, side: 16 }
 expect [1.0, 0.125, 0.75, 0.0042, 0.0003].map(share) == ["all", "1/8", "75%", "0.4%", "<0.1%"]
+expect share(0.0) == "none" and share(1e-200) == "<0.1%"
 expect duration(0.5) == "30 min" and duration(2.1) == "2 h 06"
 expect range([2.5, 0.25, 1]) == "15 min to 2 h 30" and range([1]) == "1 h 00"
 expect time_of_night(0) == "21:30" and time_of_night(3.25) == "00:45"

@@ -165,7 +165,7 @@ type Deed =
   | remove_last_lane
   | use_plan(Plan)
 
-type Choice = polite | marshaled | by_hand(Few, Few)
+type Choice = polite | marshaled | by_hand(Few, Few) | hold_main(Few) | hold_side(Few)
 type Deeds = List<Deed> where it.size <= 12
 
 fn manner_of(choice: Choice) -> Manner {
@@ -173,6 +173,8 @@ fn manner_of(choice: Choice) -> Manner {
     :polite => :polite
     :marshaled => :marshaled
     :by_hand(main, side) => :by_hand(Ratio { main, side })
+    :hold_main(side) => :by_hand(Ratio { main: 0, side })
+    :hold_side(main) => :by_hand(Ratio { main, side: 0 })
   }
 }
 
@@ -204,9 +206,13 @@ fn cars_in_lanes(lane: Lane) -> List<Car> {
 fn share_of_stragglers(lane: Lane) -> F64 {
   :merge(merge) = lane.source else return 0.0
   at = merges.survey(lane)[0]
-  main = if at.main_cars > 0 { F64(at.ratio.main) } else { 0.0 }
-  side = if at.side_cars > 0 { F64(at.ratio.side) } else { 0.0 }
-  if main + side == 0.0 { return 1.0 }
+  (main, side) = match (at.main_cars > 0, at.side_cars > 0) {
+    (true, true) => (F64(at.ratio.main), F64(at.ratio.side))
+    (true, false) => (1.0, 0.0)
+    (false, true) => (0.0, 1.0)
+    (false, false) => return 1.0
+  }
+
   (main * share_of_stragglers(merge.main) + side * share_of_stragglers(merge.side)) / (main + side)
 }
 
