@@ -169,7 +169,7 @@ view RatioEditor(sign: Sign, title: Str) {
       is_counted={sign.standing.is_counted}
       setting={@rough.main}
       cars={sign.standing.main_cars}
-      on.set={set(Ratio { ..@rough, main: value })}
+      on.set={set(@rough.with_turns(:main, value))}
     />
     <Branch
       name="From the side"
@@ -178,7 +178,7 @@ view RatioEditor(sign: Sign, title: Str) {
       is_counted={sign.standing.is_counted}
       setting={@rough.side}
       cars={sign.standing.side_cars}
-      on.set={set(Ratio { ..@rough, side: value })}
+      on.set={set(@rough.with_turns(:side, value))}
     />
     <div class="teeth" aria-hidden="true">
       for k, is_side in first_turns(@ratio) key k {
@@ -216,7 +216,7 @@ view Branch(
     <input
       type="range"
       aria-label="Turns {name.lower_ascii()}"
-      min="1"
+      min="0"
       max={words.most_turns}
       value={setting}
       on.input={on.set(value)}

@@ -12,6 +12,15 @@ pub data Ratio is Json { main: Turns, side: Turns } where main > 0 or side > 0
 
 pub const one_for_one = Ratio { main: 1, side: 1 }
 
+// The ratio with one branch's turns changed. If that would leave both at 0, the other gets 1.
+pub fn Ratio.with_turns(self, branch: Branch, turns: Turns) -> Ratio {
+  fewest = if turns == 0 { 1 } else { 0 }
+  match branch {
+    :main => Ratio { main: turns, side: max(@side, fewest) }
+    :side => Ratio { main: max(@main, fewest), side: turns }
+  }
+}
+
 // The two counts are of the turns that each branch has had while the other had a car waiting too.
 pub type Zipper {
   pub readonly ratio: Ratio,

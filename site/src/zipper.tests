@@ -47,3 +47,13 @@ test "a branch at 0 goes when it has the only car, and is owed nothing afterward
   expect zipper.choose(true, false) == some(:main)
   expect busy_turns(edit zipper, 3) == "sss"
 }
+
+test "setting one branch's turns leaves the other's alone, unless both would be 0" {
+  (main_only, side_only) = (Ratio { main: 3, side: 0 }, Ratio { main: 0, side: 5 })
+  expect Ratio { main: 3, side: 5 }.with_turns(:side, 0) == main_only
+  expect Ratio { main: 3, side: 5 }.with_turns(:main, 0) == side_only
+  expect main_only.with_turns(:main, 1) == Ratio { main: 1, side: 0 }
+  expect side_only.with_turns(:side, 1) == Ratio { main: 0, side: 1 }
+  expect main_only.with_turns(:main, 0) == Ratio { main: 0, side: 1 }
+  expect side_only.with_turns(:side, 0) == Ratio { main: 1, side: 0 }
+}
