@@ -886,11 +886,7 @@ fn end_two_nights(tab: BrowserTab) {
   expect tab.count(css(".all-cars")) == 2
 }
 
-test "with all the grounds shown, the header and the buttons cover none of them" {
-  set_time_limit(6m)
-  tab = open_world(has_touch: each(false, true))
-  choose_from_lanes(tab, "Four gates")
-  end_two_nights(tab)
+fn windows_with_grounds_covered(tab: BrowserTab) -> List<(Int, Int)> {
   var covered = List<(Int, Int)>()
   for (width, height) in windows {
     tab.resize(width, height)
@@ -905,7 +901,15 @@ test "with all the grounds shown, the header and the buttons cover none of them"
     }
   }
 
-  expect covered == []
+  covered
+}
+
+test "with all the grounds shown, the header and the buttons cover none of them" {
+  set_time_limit(6m)
+  tab = open_world(has_touch: each(false, true))
+  choose_from_lanes(tab, "Four gates")
+  end_two_nights(tab)
+  expect windows_with_grounds_covered(tab) == []
 }
 
 // Colors from along the bar that shuts a gate, and from the lamps at its ends.
@@ -1058,4 +1062,17 @@ test "a 0 is undone, kept and replaced as any other ratio is" {
   expect ratio_at(tab, "red") == "3:0"
   make(tab, :polite_everywhere)
   expect ratio_at(tab, "red") == "1:1"
+}
+
+test "the advice says how to open a back gate, and still leaves the grounds clear on a second night" {
+  set_time_limit(6m)
+  tab = open_world()
+  advice = "Drag across a field to draw a lane, or from a gate's striped bar to open it. Press a sign to set a merge."
+  expect tab.texts(css("header p")) == [advice] and windows_with_grounds_covered(tab) == []
+
+  _ = signs_at_end(tab)
+  for button in ["Pause", "New night"] { tab.click(button) }
+  wait(1s)
+  expect tab.texts(css("header p")) == [advice] and tab.is_visible(css(".last-night"))
+  expect windows_with_grounds_covered(tab) == []
 }

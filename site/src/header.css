@@ -19,6 +19,7 @@ figcaption b { font-variant-numeric: tabular-nums; color: white; }
 .mark { position: absolute; top: 15px; width: 2px; height: 6px; background: #fffc; translate: -50% 0; }
 
 @media (max-width: 1100px) {
+  header { column-gap: 16px; }
   p { font-size: 11px; }
 }
 

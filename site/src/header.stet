@@ -35,7 +35,7 @@ pub view Header() {
 fn advice() -> Text {
   fortunes = session.news.fortunes
   if session.news.seconds_to_next is none or fortunes.size < 2 {
-    return "Drag across a field to draw an exit lane. Press a sign to change how its merge takes turns."
+    return "Drag across a field to draw a lane, or from a gate's striped bar to open it. Press a sign to set a merge."
   }
 
   ranked = fortunes.sorted_by(fortune => fortune.hours)
