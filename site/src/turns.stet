@@ -10,6 +10,7 @@ pub spec fn took_all_turns(before: Source, after: Lane, now: Int) -> Bool {
   kept_its_lanes(was, merge, now)
     and held_no_turn(was, merge, after, now)
     and counted_its_turn(was, merge, now)
+    and stood_at_zero(was, merge, now)
     and took_all_turns(was.main.source, merge.main, now)
     and took_all_turns(was.side.source, merge.side, now)
 }
@@ -75,6 +76,13 @@ spec fn counted_its_turn(was: Merge, merge: Merge, now: Int) -> Bool {
   merge.zipper.ratio == was.zipper.ratio
     and merge.zipper.from_main == was.zipper.from_main + from_main
     and merge.zipper.from_side == was.zipper.from_side + from_side
+}
+
+// No car came out of a branch at 0 while the other had one waiting.
+spec fn stood_at_zero(was: Merge, merge: Merge, now: Int) -> Bool {
+  (from_main, from_side) = went_through(was, merge)
+  (was.zipper.ratio.main > 0 or was.side.waiting(now) is none or from_main == 0)
+    and (was.zipper.ratio.side > 0 or was.main.waiting(now) is none or from_side == 0)
 }
 
 // What any number of ticks may do to a merge: it keeps its ratio, and never goes back in its round.

@@ -14,6 +14,10 @@ pub const one_for_one = Ratio { main: 1, side: 1 }
 
 // The ratio with one branch's turns changed. If that would leave both at 0, the other gets 1.
 pub fn Ratio.with_turns(self, branch: Branch, turns: Turns) -> Ratio {
+  spec had = if branch == :main { @side } else { @main }
+  spec other = if turns == 0 and had == 0 { 1 } else { had }
+  claim (result.main, result.side) == if branch == :main { (turns, other) } else { (other, turns) }
+
   fewest = if turns == 0 { 1 } else { 0 }
   match branch {
     :main => Ratio { main: turns, side: max(@side, fewest) }
@@ -29,6 +33,9 @@ pub type Zipper {
 }
   // Neither branch is ever a whole car ahead of its share, so the turns are spread evenly.
   claim 0 <= @from_main * @ratio.side - @from_side * @ratio.main < @ratio.main + @ratio.side
+
+  // A branch at 0 has never had a turn that the other wanted.
+  claim (@ratio.main > 0 or @from_main == 0) and (@ratio.side > 0 or @from_side == 0)
 
 pub spec fn Zipper.starts_round_of(self, main: Int, side: Int) -> Bool {
   @ratio.main == main and @ratio.side == side and @from_main == 0 and @from_side == 0
