@@ -497,8 +497,7 @@ test "the marshaled delta has the same night at Steady, at Fast, reloaded, and t
   expect times_at_end(edit world, :steady, 0.5) == wanted
 }
 
-test "with as many lanes as there can be, a marshaled night is the same at any pace" {
-  set_time_limit(5m)
+fn with_most_lanes() -> World {
   var world = World()
   world.use_plan(:delta)
   for x in [200, 560, 900, 1240, 1440] {
@@ -507,10 +506,26 @@ test "with as many lanes as there can be, a marshaled night is the same at any p
     }
   }
 
+  world
+}
+
+test "with as many lanes as there can be, a marshaled night is the same at any pace" {
+  set_time_limit(5m)
+  var world = with_most_lanes()
   world.set_all(:marshaled)
   world.start_night()
   expect world.night.tracks.size == sketch.most_tracks
   expect cars_timed_otherwise(world.layout(), times_at_end(edit world, :fast, 1.0 / 144.0)) == 0
+}
+
+test "with a branch at 0 at every one of 23 merges, the gate is as busy as on a polite night" {
+  set_time_limit(5m)
+  var world = with_most_lanes()
+  polite = times_at_end(edit world, :fast, 0.5).1
+  world.set_all(manner_of(each(Choice.hold_main(1), Choice.hold_side(16))))
+  world.start_night()
+  held = times_at_end(edit world, :fast, 0.5).1
+  expect held != polite and held.sorted() == polite.sorted()
 }
 
 // Every car's two times, boiled down to one number.
