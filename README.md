@@ -41,6 +41,7 @@ A branch that's set to 0 gets no turn in a round, so its cars stand at the merge
 
 - No turn is held for an empty branch, even so. The cars at 0 go whenever the other branch has none waiting at the merge, which is while its lane fills, and after its last car. So every car still leaves.
 - A field that's held back has "none" for its share, and the other fields' shares grow to match. Shares go by the cars to come, so it reads "none" while the other branch's lane fills too, and has a share again once that branch has no cars left.
+- A field whose last car has passed its own merge shows its time to the gate, even if those cars are then held back at a later one.
 - Only one branch of a merge can be at 0. Sliding the other to 0 moves the first up to 1.
 
 ## The two times
@@ -60,6 +61,7 @@ If you call the marshal, or open a lane, the buggy drives out at its own speed, 
 These hold behind every gate, at every merge of any tree of lanes, whenever lanes are added or ratios are changed.
 
 - **A merge follows its ratio exactly.** While both branches have a car waiting at it, neither gets a whole car ahead of its share, and any run of turns that's a whole number of rounds is split exactly in the ratio. At each tick, its round moves on by just the car that went, and only if both branches had one. (zipper.stet, turns.stet, traffic.stet)
+- **A branch at 0 never takes a turn from the other.** None of its cars goes through the merge at a tick when the other branch has one waiting there. No merge has both branches at 0. (zipper.stet, turns.stet, traffic.stet)
 - **A merge keeps its place in a round.** Setting a new ratio starts a new round there, and setting the one that it has leaves its round alone. Neither moves a car, and every other merge keeps its ratio and its place. So does every old merge when a lane is opened. As a night runs by itself, only a marshal's count starts a round again. (merges.stet, traffic.stet, night.stet, course.stet, world.stet)
 - **No turn is held for an empty branch.** At each tick, if a car is waiting on either side of a merge, one goes through, unless the lane past it is full. A branch has cars only when one is waiting at its merge, so the other goes freely while a lane fills. No tick holds back a car that's on the way: a field lets one pull out whenever its lane has room, and it reaches the next merge or the queue there in the time that the drive takes. (turns.stet, traffic.stet)
 - **The marshal's ratio is the true counts.** At the moment of counting, it's exactly the number of cars behind one branch, parked or moving, to the number behind the other. If a branch has none left during the night, the ratio and the round stay as they were. (merges.stet)
@@ -84,11 +86,12 @@ These hold behind every gate, at every merge of any tree of lanes, whenever lane
 ## What's only tested
 
 - That with the back gates shut, every car has the two times that it had before there were any. That's tested on the three older sets of lanes, polite and marshaled.
+- That with no branch at 0, every car has the two times that it had before there could be one. That's tested on all four sets of lanes, polite and marshaled, and under three ratios set by hand.
 - That a stroke becomes a lane in the right place and opens the right gate, that the right cars choose it, and that the cars on the lane that it joins keep their order and their times.
 - That a reload or an undo brings back the same lanes, gates and ratios.
 - That the marshal gets to each merge, and counts again after a new lane and after each break.
 - That a night whose lanes and settings were changed at 21:30, during a pause, is the same as one that began with them.
-- What's worked out from the two times, which is each field's mean, all the cars' mean and the grass's colors, and the shares and the rounded ratios on the signs.
+- What's worked out from the two times, which is each field's mean, all the cars' mean and the grass's colors, and the shares and the rounded ratios on the signs, including which fields have "none".
 - That a panel calls a ratio the marshal's count just when it is, that all of a panel shows in windows down to 320x568, that no button of the toolbar or the zoom covers another, and that the header and the buttons leave the fields, the gates and their signs in sight. The room that's left for those bars is fixed for each width, and was measured in Chromium alone.
 - The picture. Tests look in it for the parked cars, the braid, the colored grass, a lane that's being drawn, the marshal's buggy, the back gates, the woods and the festival, and they read the page's text. They use a GPU that's drawn in software, and the page hasn't been run on a real one.
 
