@@ -58,30 +58,34 @@ If you call the marshal, or open a lane, the buggy drives out at its own speed, 
 
 ## The rules, which are proved
 
-These hold behind every gate, at every merge of any tree of lanes, whenever lanes are added or ratios are changed.
+These hold at every merge and behind every gate, whatever lanes you add or ratios you set, within the limits under "Where the proofs stop". A tick is half a second of the night. A merge's two branches are the lanes that meet there, and a round at 3:1 is three cars from one and one from the other.
 
-- **A merge follows its ratio exactly.** While both branches have a car waiting at it, neither gets a whole car ahead of its share, and any run of turns that's a whole number of rounds is split exactly in the ratio. At each tick, its round moves on by just the car that went, and only if both branches had one. (zipper.stet, turns.stet, traffic.stet)
-- **A branch at 0 never takes a turn from the other.** None of its cars goes through the merge at a tick when the other branch has one waiting there. No merge has both branches at 0. (zipper.stet, turns.stet, traffic.stet)
-- **A merge keeps its place in a round.** Setting a new ratio starts a new round there, and setting the one that it has leaves its round alone. Neither moves a car, and every other merge keeps its ratio and its place. So does every old merge when a lane is opened. As a night runs by itself, only a marshal's count starts a round again. (merges.stet, traffic.stet, night.stet, course.stet, world.stet)
-- **No turn is held for an empty branch.** At each tick, if a car is waiting on either side of a merge, one goes through, unless the lane past it is full. A branch has cars only when one is waiting at its merge, so the other goes freely while a lane fills. No tick holds back a car that's on the way: a field lets one pull out whenever its lane has room, and it reaches the next merge or the queue there in the time that the drive takes. (turns.stet, traffic.stet)
+- **A merge follows its ratio exactly.** While both branches have a car waiting at it, neither gets a whole car ahead of its share, and any whole number of rounds is split exactly in the ratio. A car that goes while the other branch has none waiting doesn't use up a turn. (zipper.stet, turns.stet, traffic.stet)
+- **A branch at 0 never takes a turn from the other.** Its cars go through the merge only when the other branch has none waiting there. No merge has both branches at 0. (zipper.stet, turns.stet, traffic.stet)
+- **A merge keeps its place in a round.** A new ratio starts a new round at that merge alone, and moves no car. Setting the ratio that it already has, or opening a lane, starts no round again. When you leave a night alone, only a marshal's count does. (merges.stet, traffic.stet, night.stet, course.stet, world.stet)
+- **No turn is held for an empty branch.** At each tick, if a car is waiting on either side of a merge, one goes through, unless the lane past it is full. A branch is empty whenever no car is waiting at the merge, even if some are on the way. (turns.stet, traffic.stet)
+- **No car is held back on its way to a merge.** A field lets one pull out whenever its lane has room, and only the queue in front can delay it after that. (turns.stet, traffic.stet)
 - **The marshal's ratio is the true counts.** At the moment of counting, it's exactly the number of cars behind one branch, parked or moving, to the number behind the other. If a branch has none left during the night, the ratio and the round stay as they were. (merges.stet)
-- **A night begins with the marshal's ratios.** However it begins, each marshaled merge has the true counts before the first tick, or 1:1 if a branch is empty. (course.stet, world.stet)
-- **A night that's left alone is always the same.** Whether it began with New night, with a reload or by itself, every car's two times depend only on the lanes and their settings, and not on the pace, the frame rate or any pause. (course.stet, world.stet)
-- **A merge has the ratio that you chose.** One that you made polite or set by hand keeps that ratio through new lanes and new nights, until you set it again, undo it or choose a ready-made set of lanes. The marshal is never on the way to it. (world.stet)
-- **The lanes outlast the night.** A new night has just the lanes that the last one had, whether you start it or it begins by itself. (night.stet, world.stet)
-- **Every car leaves once.** Each is always in exactly one place: parked, in a lane, or gone. At each tick, and at each gate that has cars to come, either one passes or a bound on the time until one does goes down, so the lanes can't lock up. (exit.stet, traffic.stet)
-- **A car leaves by the gate that its lane leads to.** Once it has pulled out, it keeps its lane and its gate, whatever lanes are opened. A gate that no lane runs to lets out none. (traffic.stet, night.stet)
-- **A back gate never lets out cars on two ticks in a row,** and the car that's waiting there passes at any other tick. The one that's waiting at the main gate passes at every tick. What happens at the other gates makes no difference. (exit.stet, traffic.stet)
-- **A gate's two counts are true.** They're the number of cars that have passed it, and the number that are behind it, parked or moving. It has a time for its last car just when some have passed and none is to come. (exit.stet, night.stet)
+- **A night begins with the marshal's ratios.** However it begins, each marshaled merge has the true counts before the first tick, or 1:1 if a branch has no cars behind it. (course.stet, world.stet)
+- **The same lanes and settings give the same night,** if you leave it alone. Every car has the same two times at any pace or frame rate, with or without pauses, and however the night began. (course.stet, world.stet)
+- **A merge has the ratio that you chose.** One that you made polite or set by hand keeps that ratio through new lanes and new nights, until you set it again, undo it or choose a ready-made set of lanes. The marshal leaves it alone. (world.stet)
+- **The lanes outlast the night.** A new night has just the lanes that the last one had, whether you press New night or it begins by itself. (night.stet, world.stet)
+- **Every car leaves once.** Each is always in exactly one place: parked, in a lane, or gone. The lanes can't lock up: while a gate has cars to come, another always passes in the end. (exit.stet, traffic.stet)
+- **A car leaves by the gate that its lane leads to.** Once it has pulled out, it keeps its lane and its gate, whatever lanes are opened. A shut gate lets out none. (traffic.stet, night.stet)
+- **A back gate never lets out cars on two ticks in a row,** and the car that's waiting there passes at any other tick. At the main gate, a waiting car passes at every tick. No gate waits for another. (exit.stet, traffic.stet)
+- **A gate's two counts are true.** They're the number of cars that have passed it, and the number that are behind it, parked or moving. It gives its last car's time only once some have passed and none is to come. (exit.stet, night.stet)
 - **Opening a lane doesn't restart the night,** or move its clock. (world.stet)
-- **A spot's wait is the tick at which its car left it.** A spot has a wait just when its car is no longer parked, whether that pulled out in its turn or stood in a new lane's way. The wait then stays the same for the rest of the night. (traffic.stet, night.stet)
-- **A car's time to the gate is the tick at which it passed its gate.** It has one just when it has passed. That's never before it pulled out, and never changes afterward. (night.stet)
+- **A spot's wait is the tick at which its car left it,** whether that pulled out in its turn or stood in a new lane's way. A spot has no wait until then, and keeps it for the rest of the night. (traffic.stet, night.stet)
+- **A car's time to the gate is the tick at which it passed its gate.** It has none until then. That's never before it pulled out, and never changes afterward. (night.stet)
 
 ### Where the proofs stop
 
-- They end at the World. That a press on the page reaches the right call, and that the page shows what the World holds, are only tested.
-- They say nothing about a call that panics, and it isn't proved that none does. In particular, that a new lane either opens a shut gate, or joins at a free place along another that leads to the same gate, is checked each time that one is opened. Tests scribble lanes to try to break that.
-- They count in ticks. How many ticks a second plays is only tested.
+- **The page.** That a press does what it says, and that the signs and the picture show what happened, are only tested. So is how many ticks are played in a second.
+- **Reloads and undo.** That they bring back your lanes and settings isn't proved, and REVIEWS.md has two cases in which a reload doesn't.
+- **Setting the same ratio again.** A merge that's handed the ratio that it has is proved to keep its round. That pressing Polite again, or an undo, hands it nothing else on the way isn't proved.
+- **How long a drive takes.** It isn't proved that a car takes the whole of the drive's time, or that nothing slows it between the last merge and the gate.
+- **Which lane a car counts for.** That decides its color, and which field's mean it's in. It's proved to be a lane to the car's own gate, but not to be the one that the car drove down.
+- **Crashes.** The rules say nothing about a step that crashes, and it isn't proved that none does. In particular, each new lane is checked as it's opened, to see that it either opens a shut gate or joins at a free place on the way to its own. Tests scribble lanes to try to break that.
 
 ## What's only tested
 
