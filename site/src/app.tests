@@ -491,6 +491,28 @@ test "each tab keeps its own lanes, and a new one begins with those that were ch
   expect (first.count(css(".ratio")), second.count(css(".ratio"))) == (11, 13)
 }
 
+fn choose_delta_in_another_tab() {
+  other = open_world()
+  make(other, :plan)
+  other.close()
+}
+
+test "a tab in which nothing was changed comes back with what it had" {
+  set_time_limit(6m)
+  first = open_world()
+  make(first, :lane)
+  draw(first, Gate.west.at, vec2(80, 250))
+  make(first, :ratio)
+  first.close()
+
+  tab = open_world()
+  choose_delta_in_another_tab()
+  reload(tab)
+  expect tab.count(css(".ratio")) == 11 and ratio_at(tab, "red") == "13:1"
+  expect tab.texts(css(".gate.shut b")) == ["North gate", "East gate"]
+  expect open_world().count(css(".ratio")) == 13
+}
+
 test "a look at a ready-made set of lanes doesn't cost the ones that were drawn" {
   set_time_limit(6m)
   tab = open_world()
