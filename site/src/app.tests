@@ -1,3 +1,4 @@
+import random
 import shading { Vec2, vec2 }
 import test_tabs {
   BoundingBox, BrowserTab, TestColor, becomes_true, css, open_blank_tab, open_tab, role, wait,
@@ -511,6 +512,41 @@ test "a tab in which nothing was changed comes back with what it had" {
   expect tab.count(css(".ratio")) == 11 and ratio_at(tab, "red") == "13:1"
   expect tab.texts(css(".gate.shut b")) == ["North gate", "East gate"]
   expect open_world().count(css(".ratio")) == 13
+}
+
+type TabDeed = replace_with_new | reload | start_night | change
+
+// Every tab gets every deed, in a shuffled order, and has its turn to be reloaded at the end.
+fn tab_deeds(seed: u64, tab_count: Size) -> List<(Int, TabDeed)> {
+  numbers = List.filled_by(tab_count, k => Int(k))
+  var deeds = numbers.flat_map(k => TabDeed.all.map(deed => (k, deed))), dice = random.new(seed)
+  dice.shuffle(edit deeds)
+  deeds + numbers.map(k => (k, TabDeed.reload))
+}
+
+test "whatever is done in any tab, each keeps its own layout, and a new one gets the last change" {
+  set_time_limit(10m)
+  var tabs = List.filled_by(3, _ => open_world()), own = tabs.map(layout_shown), last = own[0]
+  var changes = 0
+  for (k, deed) in tab_deeds(1, tabs.size) {
+    match deed {
+      :replace_with_new => {
+        tabs[k].close()
+        (tabs[k], own[k]) = (open_world(), last)
+      }
+      :reload => reload(tabs[k])
+      :start_night => press_each(tabs[k], "n")
+      :change => {
+        make(tabs[k], [Change.lane, :ratio, :plan][changes])
+        changes += 1
+        last = layout_shown(tabs[k])
+        expect last != own[k]
+        own[k] = last
+      }
+    }
+
+    expect tabs.map(layout_shown) == own
+  }
 }
 
 test "a look at a ready-made set of lanes doesn't cost the ones that were drawn" {
