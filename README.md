@@ -19,7 +19,7 @@ The festival is over, and fifty thousand cars have one road to leave by, until y
 
 A night takes three minutes, and the next begins by itself. Until you set a merge, the nights are polite and marshaled in turn.
 
-The browser keeps your lanes and ratios, so a reload only starts the night again. Each tab has its own, and a new tab begins with those that were changed last. The page opens 25 minutes into the night, which is the same one that New night gives.
+The browser keeps your lanes and ratios, so a reload only starts the night again. Each tab has its own, even if you never changed anything in it, and a new tab begins with those that were changed last. Opening a tab, reloading it or leaving it to run isn't a change. The page opens 25 minutes into the night, which is the same one that New night gives.
 
 ## The gates
 

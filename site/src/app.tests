@@ -549,6 +549,18 @@ test "whatever is done in any tab, each keeps its own layout, and a new one gets
   }
 }
 
+test "when the browser can't save, the page says so at the first change, and not before" {
+  set_time_limit(6m)
+  tab = open_world()
+  tab.store(:session, "layout", none)
+  tab.set_storage_full(true)
+  reload(tab)
+  notice = "Your changes couldn't be saved on this device."
+  expect tab.stored(:session, "layout") is none and not tab.is_visible(notice)
+  make(tab, :lane)
+  expect tab.is_visible(notice)
+}
+
 test "a look at a ready-made set of lanes doesn't cost the ones that were drawn" {
   set_time_limit(6m)
   tab = open_world()
@@ -917,6 +929,7 @@ test "a stroke from a shut gate is refused if it's too short, or one too many" {
 test "a lane that the page saved beside the north gate, before there was one, leaves it shut" {
   set_time_limit(6m)
   tab = open_world()
+  tab.store(:session, "layout", none)
   tab.store(
     :local,
     "last layout",

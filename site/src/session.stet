@@ -35,19 +35,21 @@ pub var news = Report {}
 
 var wishes: List<Wish> = []
 
-// Each tab keeps its own layout, and a new tab begins with the one that was last changed in any.
-live saved_here = storage.slot("layout", Layout {}, area: :session)
-live saved_last = storage.slot("last layout", Layout {})
-
 // The layout as it was before each change, with the latest last.
 var earlier: List<Layout> = []
 pub live can_undo = not @earlier.is_empty()
+
+// Each tab keeps its own layout from the moment that it opens, and a new tab begins with the one
+// that was last changed in any. Someone who has changed nothing isn't told that a save failed.
+live saved_here = storage.slot("layout", Layout {}, area: :session, shows_notice: @can_undo)
+live saved_last = storage.slot("last layout", Layout {})
 
 pub fn wish(take wanted: Wish) { @wishes.push(wanted) }
 
 // A browser may take its GPU away, as after a long sleep. The world then waits for it to come back.
 pub fn run(canvas: HTMLCanvasElement) {
   var world = World(saved: @saved_here.found else @saved_last.found)
+  @saved_here.set(world.layout())
   loop {
     _ = await Window.next_frame()
     if @has_gpu == true { await show(edit world, canvas) }
