@@ -1147,3 +1147,61 @@ test "the advice says how to open a back gate, and still leaves the grounds clea
   expect tab.texts(css("header p")) == [advice] and tab.is_visible(css(".last-night"))
   expect windows_with_grounds_covered(tab) == []
 }
+
+fn open_phone() -> BrowserTab {
+  tab = open_world(has_touch: true)
+  tab.resize(390, 800)
+  press_each(tab, "1")
+  tab
+}
+
+// A finger lands on one pixel of the window, and slides to another.
+data Swipe { from: (F64, F64), to: (F64, F64) }
+
+fn pinch(tab: BrowserTab, swipes: [Swipe]) {
+  for k, swipe in swipes {
+    tab.finger_down(css("body"), swipe.from.0, swipe.from.1, finger: k + 1)
+  }
+
+  for k, swipe in swipes {
+    tab.finger_move(css("body"), swipe.to.0, swipe.to.1, finger: k + 1)
+  }
+
+  for k in 0..swipes.size { tab.finger_up(finger: k + 1) }
+  wait(1s)
+}
+
+fn can_undo(tab: BrowserTab) -> Bool {
+  tab.click("Lanes")
+  is_offered = tab.is_enabled("Undo the last change to a lane or a ratio")
+  tab.press("escape")
+  is_offered
+}
+
+test "a pinch with a finger on a merge's sign zooms in, and does nothing else" {
+  set_time_limit(6m)
+  tab = open_phone()
+  green = Swipe { from: (159.0, 345.0), to: (199.0, 305.0) }
+  orange = Swipe { from: (157.0, 466.0), to: (117.0, 506.0) }
+  field = Swipe { from: (89.0, 405.0), to: (49.0, 445.0) }
+  for swipes in [[green, field], [field, green], [green, orange]] {
+    pinch(tab, swipes)
+    expect tab.is_enabled("Zoom out") and tab.count(css(".ratio")) == 10
+    expect tab.count(role(:dialog)) == 0 and not can_undo(tab)
+    tab.click("Show all")
+  }
+
+  tab.tap("Where the green lane joins")
+  expect tab.is_visible(role(:dialog, "Where the green lane joins"))
+}
+
+test "the wheel zooms in over a merge's sign, but not over its panel" {
+  set_time_limit(6m)
+  tab = open_world()
+  open_panel(tab, "green")
+  tab.scroll_by(css(".editor h2"), 0.0, -200.0)
+  expect tab.is_disabled("Zoom out")
+  tab.press("escape")
+  tab.scroll_by(role(:button, "Where the green lane joins"), 0.0, -200.0)
+  expect tab.is_enabled("Zoom out")
+}
