@@ -1205,3 +1205,55 @@ test "the wheel zooms in over a merge's sign, but not over its panel" {
   tab.scroll_by(role(:button, "Where the green lane joins"), 0.0, -200.0)
   expect tab.is_enabled("Zoom out")
 }
+
+fn pixel_in(box: BoundingBox, edit dice: random.Rng) -> (F64, F64) {
+  (box.x + box.width * (0.3 + 0.4 * dice.float()), box.y + box.height * (0.3 + 0.4 * dice.float()))
+}
+
+// One finger lands on each sign in turn. The other lands on another sign or on the field, before it
+// or after it, and each then slides a little way in any direction but toward the other.
+fn pinches_on(signs: [BoundingBox]) -> List<List<Swipe>> {
+  field = BoundingBox { x: -100.0, y: -100.0, width: 550.0, height: 1000.0 }
+  var dice = random.new(1), pinches = List<List<Swipe>>()
+  for k, sign in signs {
+    other = if k % 2 == 0 { field } else { signs[(k + 1 + dice.below(9)) % signs.size] }
+    var pixels = [pixel_in(sign, edit dice), pixel_in(other, edit dice)]
+    dice.shuffle(edit pixels)
+    var swipes = List<Swipe>()
+    for finger, (x, y) in pixels {
+      down = (20.0 + 40.0 * dice.float()) * if y > pixels[1 - finger].1 { 1.0 } else { -1.0 }
+      swipes.push(Swipe { from: (x, y), to: (x + 40.0 * dice.float() - 20.0, y + down) })
+    }
+
+    pinches.push(swipes)
+  }
+
+  pinches
+}
+
+// Where the gates' signs stand after each pinch, which shows how it moved the view.
+fn views_after(tab: BrowserTab, pinches: [List<Swipe>]) -> List<List<BoundingBox>> {
+  var views = List<List<BoundingBox>>()
+  for swipes in pinches {
+    before = tab.texts(css(".ratio"))
+    pinch(tab, swipes)
+    expect tab.texts(css(".ratio")) == before and tab.count(role(:dialog)) == 0
+    views.push(tab.bounding_boxes(css(".gate")))
+    expect tab.is_enabled("Zoom out")
+    tab.click("Show all")
+  }
+
+  views
+}
+
+test "two fingers move the view on any sign just as they do on the field, and change nothing" {
+  set_time_limit(10m)
+  tab = open_phone()
+  pinches = pinches_on(tab.bounding_boxes(css(".signs > *")))
+  among_signs = views_after(tab, pinches)
+  expect pinches.size == 25 and not can_undo(tab)
+
+  choose_from_lanes(tab, "Just the road")
+  wait(1s)
+  expect views_after(tab, pinches) == among_signs
+}
