@@ -12,7 +12,7 @@ The festival is over, and fifty thousand cars have one road to leave by, until y
 - **Drag from a back gate's striped bar,** or to it, to open the gate. That's the way to shorten the night.
 - **Press the sign at a merge** to set its ratio, from 0 to 16 turns a side. Its panel says so if the ratio is the marshal's count, and its sign begins with "≈" if the numbers are rounded.
 - **Call the marshal,** to one merge or to all, who drives there and makes the ratio the number of cars behind each branch. No gate is faster for it, but the fields share the wait more evenly.
-- **Tap a spot** to see how long its car waited, which gate it leaves by, and when it passed. Scroll or pinch to zoom, and drag with Shift, the right button or two fingers to move about.
+- **Tap a spot** to see how long its car waited, which gate it leaves by, and when it passed. Scroll or pinch to zoom, and drag with Shift, the right button or two fingers to move about. The wheel and two fingers work over a sign as they do on the field, and never change a lane or a ratio.
 - **With a keyboard,** Tab to the field and aim with the arrows. Enter starts a lane and then opens it, Escape gives it up, and Space asks about a spot. Zoom with + and -, and move about with Shift and the arrows.
 - The toolbar changes the pace, starts a new night, and has three ready-made sets of lanes and a bare road. Only "Four gates" opens the back gates, and it ends before 02:00.
 - **Undo** any change to the lanes or their ratios with Ctrl+Z, ⌘Z or the Lanes menu, back to the last reload. If that changes the lanes, the night starts again.

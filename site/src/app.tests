@@ -1195,6 +1195,48 @@ test "a pinch with a finger on a merge's sign zooms in, and does nothing else" {
   expect tab.is_visible(role(:dialog, "Where the green lane joins"))
 }
 
+test "two fingers that stay still don't open a sign's panel, whichever lands or lifts first" {
+  set_time_limit(6m)
+  tab = open_phone()
+  green = (159.0, 345.0)
+  orange = (157.0, 466.0)
+  field = (89.0, 405.0)
+  for pixels in [[green, field], [field, green], [green, orange]] {
+    for lifts in [[1, 2], [2, 1]] {
+      for k, (x, y) in pixels { tab.finger_down(css("body"), x, y, finger: k + 1) }
+      for finger in lifts { tab.finger_up(finger: finger) }
+      wait(1s)
+      expect tab.count(role(:dialog)) == 0
+    }
+  }
+
+  expect not can_undo(tab)
+}
+
+test "one finger or a mouse that's dragged off a merge's sign does nothing, and the next can draw" {
+  set_time_limit(6m)
+  tab = open_phone()
+  tab.click("Zoom in")
+  sign = tab.bounding_box("Where the pink lane joins")
+  (x, y) = (sign.x + 10.0, sign.y + 10.0)
+  pinch(tab, [Swipe { from: (x, y), to: (x - 70.0, y + 60.0) }])
+
+  tab.finger_down(css("body"), x, y)
+  tab.cancel_touch()
+
+  tab.point_at(css("body"), x, y)
+  tab.pointer_down()
+  tab.point_at(css("body"), x - 70.0, y + 60.0)
+  tab.pointer_up()
+  wait(1s)
+  expect tab.bounding_box("Where the pink lane joins") == sign
+  expect tab.count(role(:dialog)) == 0 and not can_undo(tab)
+
+  tab.click("Show all")
+  pinch(tab, [Swipe { from: (89.0, 405.0), to: (49.0, 445.0) }])
+  expect tab.count(css(".ratio")) == 11
+}
+
 test "the wheel zooms in over a merge's sign, but not over its panel" {
   set_time_limit(6m)
   tab = open_world()

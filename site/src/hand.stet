@@ -1,6 +1,7 @@
 // The canvas, and what a hand does on it. One pointer draws a lane, or taps a spot to ask about it.
 // The wheel, two fingers, or a drag with Shift or another button moves the view. The keyboard does
-// the same with a crosshair.
+// the same with a crosshair. A merge's sign lies over the canvas, so it passes on its fingers and
+// its wheel.
 import browser
 import shading { Vec2 }
 import extra/gestures { Motion }
@@ -45,21 +46,43 @@ live aimed_at = @lens.place_at(@aim.0 * @lens.width, @aim.1 * @lens.height)
 // Whether the keyboard has been used here since a pointer was.
 var is_aiming = false
 
+// Whether a finger is alone on a merge's sign, where it neither draws nor moves the view.
+var is_alone_on_sign = false
+
 pub fn fit_window() {
   (width, height) = Window.size()
   fitted = Lens { ..@lens, width: F64(max(width, 1)), height: F64(max(height, 1)) }
   if fitted != @lens { @lens = fitted }
 }
 
+// An event's place is measured from its own element, and the lens needs it in the window.
+fn in_window(event: PointerEvent) -> PointerEvent {
+  PointerEvent { ..event, x: event.client_x, y: event.client_y }
+}
+
 fn press(event: PointerEvent) {
   @pointers.press(event)
-  @is_aiming = false
+  (@is_aiming, @is_alone_on_sign) = (false, false)
   draws = @pointers.count() == 1 and event.button == 0 and not event.shift
   @stroke = if draws { [@lens.place_at(event.x, event.y)] } else { [] }
 }
 
-fn move(event: PointerEvent) {
-  motion = @pointers.move(event) else return
+pub fn press_sign(event: PointerEvent) {
+  if not event.touch { return }
+  @pointers.press(in_window(event))
+  @is_alone_on_sign = @pointers.count() == 1
+  @stroke = []
+}
+
+pub fn leave_sign(event: PointerEvent) { @pointers.cancel(event) }
+
+pub fn turn_wheel(event: PointerEvent) {
+  @lens.follow(gestures.wheel(in_window(event), always_zooms: true))
+}
+
+pub fn move(event: PointerEvent) {
+  motion = @pointers.move(in_window(event)) else return
+  if @is_alone_on_sign { return }
   if @stroke.is_empty() { return @lens.follow(motion) }
   extend_stroke(@lens.place_at(motion.x, motion.y))
 }
@@ -122,7 +145,7 @@ pub view Field() {
     on.pointerup={lift(event)}
     on.pointercancel={cancel(event)}
     on.contextmenu.prevent={}
-    on.wheel.prevent={@lens.follow(gestures.wheel(event, always_zooms: true))}
+    on.wheel.prevent={turn_wheel(event)}
     on.keydown={press_key(event)}
   ></canvas>
   <div class="keyboard" class.aiming={@is_aiming}>

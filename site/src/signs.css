@@ -11,7 +11,7 @@
 .gate.shut { border-color: #ff6b5e; background: #3a0f0ce6; }
 .gate.shut small { color: #ffc9c2; }
 
-.ratio { display: block; min-height: 0; padding: 2px 8px; border: 1px solid #fff9; border-radius: 99px; font-size: 12px; font-weight: 700; color: white; background: #0b1413; cursor: pointer; pointer-events: auto; transition: scale 0.1s, opacity 0.5s; }
+.ratio { display: block; min-height: 0; padding: 2px 8px; border: 1px solid #fff9; border-radius: 99px; font-size: 12px; font-weight: 700; color: white; background: #0b1413; cursor: pointer; pointer-events: auto; touch-action: none; transition: scale 0.1s, opacity 0.5s; }
 .ratio.marshaled { border-color: #e6ff2a; }
 .ratio.idle { opacity: 0.75; }
 .ratio:hover, .ratio[aria-expanded=true] { scale: 1.2; opacity: 1; }

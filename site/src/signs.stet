@@ -137,7 +137,8 @@ view MergeSign(sign: Sign, center: (F64, F64)) {
   (main, side) = words.short_ratio(sign.standing.ratio)
   title = "Where the {colors.name_of(sign.track)} lane joins"
 
-  <div class="pin" style.left="{x}px" style.top="{y}px">
+  // If the button heard the moves too, it would follow a mouse that's dragged off it, and open.
+  <div class="pin" style.left="{x}px" style.top="{y}px" on.pointermove={hand.move(event)}>
     <menus.Popover
       class="ratio plain"
       class.marshaled={sign.manner == :marshaled}
@@ -145,6 +146,10 @@ view MergeSign(sign: Sign, center: (F64, F64)) {
       aria-label={title}
       popup_label={title}
       placement={floating.Placement { align: :center, gap: 48 }}
+      on.pointerdown={hand.press_sign(event)}
+      on.pointerup={hand.leave_sign(event)}
+      on.pointercancel={hand.leave_sign(event)}
+      on.wheel.prevent={hand.turn_wheel(event)}
     >
       view label() {
         "{main}:" <Tinted track={sign.track} class="figure">{side}</Tinted>
