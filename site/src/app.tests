@@ -430,6 +430,48 @@ test "a reload gives the same night as New night does" {
   expect signs_at_end(tab) == signs
 }
 
+fn await_next_night(tab: BrowserTab) {
+  _ = signs_at_end(tab)
+  expect becomes_true(25s, () => not tab.has_text(css(".clock"), "Next night"))
+}
+
+fn is_lit(tab: BrowserTab, button: Str) -> Bool { tab.attribute(button, "aria-pressed") == "true" }
+
+test "a night that was marshaled by itself still is after a reload, and the next is polite" {
+  set_time_limit(10m)
+  tab = open_world()
+  make(tab, :lane)
+  await_next_night(tab)
+  reload(tab)
+  expect is_lit(tab, "Marshal") and signs_at_end(tab)[..2] == ["4 h 33", "3 h 51"]
+  await_next_night(tab)
+  expect is_lit(tab, "Polite") and signs_at_end(tab)[..2] == ["6 h 29", "1 h 20"]
+}
+
+test "undoing a lane in a night that was marshaled by itself leaves the marshal on" {
+  set_time_limit(10m)
+  tab = open_world()
+  make(tab, :lane)
+  await_next_night(tab)
+  press_each(tab, "1 ctrl+z")
+  expect tab.count(css(".ratio")) == 10 and is_lit(tab, "Marshal")
+  expect ratio_at(tab, "red") == "≈9.5:1"
+  await_next_night(tab)
+  expect is_lit(tab, "Polite")
+}
+
+test "a night that begins by itself is kept for its own tab, and isn't a change for a new one" {
+  set_time_limit(10m)
+  tab = open_world()
+  choose_delta_in_another_tab()
+  await_next_night(tab)
+  other = open_world()
+  expect other.texts(css(".ratio")) == List.filled(13, "1:1") and is_lit(other, "Polite")
+  reload(tab)
+  expect tab.count(css(".ratio")) == 10 and is_lit(tab, "Marshal")
+  expect ratio_at(tab, "red") == "≈9.5:1"
+}
+
 // Every way in which a person changes the lanes or their ratios.
 type Change = plan | lane | marshal_everywhere | ratio | polite_here | removal | polite_everywhere
 
