@@ -594,7 +594,7 @@ test "whatever is done in any tab, each keeps its own layout, and a new one gets
 test "when the browser can't save, the page says so at the first change, and not before" {
   set_time_limit(6m)
   tab = open_world()
-  tab.store(:session, "layout", none)
+  tab.store(:session, "layout", none, is_heard: false)
   tab.set_storage_full(true)
   reload(tab)
   notice = "Your changes couldn't be saved on this device."
@@ -971,7 +971,7 @@ test "a stroke from a shut gate is refused if it's too short, or one too many" {
 test "a lane that the page saved beside the north gate, before there was one, leaves it shut" {
   set_time_limit(6m)
   tab = open_world()
-  tab.store(:session, "layout", none)
+  tab.store(:session, "layout", none, is_heard: false)
   tab.store(
     :local,
     "last layout",

@@ -44,6 +44,12 @@ pub live can_undo = not @earlier.is_empty()
 live saved_here = storage.slot("layout", Layout {}, area: :session, shows_notice: @can_undo)
 live saved_last = storage.slot("last layout", Layout {})
 
+// Once there's news, a reload would give the settings that it shows, however they came about.
+tested claim @news.gateways.is_empty()
+  or (@news.usual == @saved_here.value.usual
+    and @news.lane_count == @saved_here.value.lanes.size
+    and @news.signs.all(sign => sign.manner == @saved_here.value.lanes[sign.track - 1].manner))
+
 pub fn wish(take wanted: Wish) { @wishes.push(wanted) }
 
 // A browser may take its GPU away, as after a long sleep. The world then waits for it to come back.

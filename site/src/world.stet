@@ -283,6 +283,14 @@ pub fn World.layout(self) -> Layout {
 
 // This is for an undo. The night only starts again if the lanes are different.
 pub fn World.use_layout(edit self, wanted: Layout) {
+  // Nobody chose the manners of a layout that was touring, so going back to its lanes leaves the
+  // merges as they are tonight.
+  claim if wanted.is_touring and @night_number != old @night_number {
+    @usual == old @usual and every manner in @manners { manner == @usual }
+  }
+
+  claim @is_touring == (old @is_touring and wanted.is_touring)
+
   (tracks, manners) = wanted.lay_out(@grounds.road)
   (@usual, @is_touring) = (wanted.usual, @is_touring and wanted.is_touring)
   if tracks == @night.tracks {

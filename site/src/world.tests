@@ -396,6 +396,40 @@ test "a night that's left alone is the same, however it began and however it's w
   expect cars_timed_otherwise(layout, times_at_end(edit world, :fast, 0.7)) == 0
 }
 
+// Returns what Undo is given, which is the layout as it was before each change.
+fn carry_out_all(edit world: World, deeds: [Deed]) -> List<Layout> {
+  var earlier = List<Layout>()
+  for deed in deeds {
+    before = world.layout()
+    carry_out(edit world, deed)
+    if world.layout() != before { earlier.push(before) }
+  }
+
+  earlier
+}
+
+test "an undo takes back just what a person did, even if a night has begun by itself since" (
+  tonight: FewDeeds,
+  next_night: FewDeeds,
+) {
+  set_time_limit(10m)
+  var world = World()
+  var earlier = carry_out_all(edit world, tonight)
+  play_through_morning(edit world)
+
+  // The twin does it all in a night like the second, so it has no turn to take in between.
+  var twin =
+    World(saved: Layout { lanes: [], usual: if world.is_touring { :marshaled } else { :polite } })
+  twin.use_plan(:fishbone)
+  wanted = carry_out_all(edit twin, tonight + next_night)
+  earlier += carry_out_all(edit world, next_night)
+  was_touring = world.is_touring
+  for step, layout in reverse earlier {
+    world.use_layout(layout)
+    expect world.layout() == Layout { ..wanted[step], is_touring: was_touring }
+  }
+}
+
 test "a night begins with the marshal's counts" {
   var world = World()
   world.set_all(:marshaled)
