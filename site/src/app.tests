@@ -970,13 +970,15 @@ test "a stroke from a shut gate is refused if it's too short, or one too many" {
 
 test "a lane that the page saved beside the north gate, before there was one, leaves it shut" {
   set_time_limit(6m)
-  tab = open_world()
-  tab.store(:session, "layout", none, is_heard: false)
-  tab.store(
+  old_page = open_world()
+  old_page.store(
     :local,
     "last layout",
     `{"lanes":[{"stroke":[[760,40],[760,450]],"manner":"polite"}],"usual":"polite","is_touring":true}`,
   )
+  old_page.close()
+
+  tab = open_world()
   for _ in 0..2 {
     reload(tab)
     expect tab.texts(css(".ratio")) == ["1:1"] and tab.count(css(".gate.shut")) == 3

@@ -84,11 +84,16 @@ fn show(edit world: World, canvas: HTMLCanvasElement) {
 
     granted = replace(edit @wishes, [])
     for wanted in granted { grant_and_save(edit world, wanted) }
+    night_before = world.night_number
 
     // A hidden tab gets no frames, so the gap is limited.
     ticks = world.step(F32(min(now - last_frame, 500.0) / 1000.0))
     last_frame = now
-    if now >= next_report or not granted.is_empty() {
+
+    // A night that begins by itself may take its turn at being marshaled. That's nobody's change.
+    is_new_night = world.night_number != night_before
+    if is_new_night { @saved_here.set(world.layout()) }
+    if now >= next_report or is_new_night or not granted.is_empty() {
       @news = Report.of(world)
       next_report = now + report_gap_ms
     }

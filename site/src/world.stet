@@ -121,6 +121,10 @@ pub fn World.step(edit self, seconds: F32) -> ignorable F32 {
   claim old @is_touring or @manners == old @manners
   claim identical(@night.tracks, old @night.tracks)
 
+  // The settings only change by themselves as a night begins, so that's when they need saving.
+  claim @night_number != old @night_number or (@manners == old @manners and @usual == old @usual)
+  claim @is_touring == old @is_touring
+
   ticks = seconds * @pace.ticks_per_second
   @seconds = modulo(@seconds + seconds, cycle_seconds)
   @unplayed += ticks
@@ -292,10 +296,14 @@ pub fn World.use_layout(edit self, wanted: Layout) {
   claim @is_touring == (old @is_touring and wanted.is_touring)
 
   (tracks, manners) = wanted.lay_out(@grounds.road)
-  (@usual, @is_touring) = (wanted.usual, @is_touring and wanted.is_touring)
+  @is_touring = @is_touring and wanted.is_touring
   if tracks == @night.tracks {
+    @usual = wanted.usual
     for track in 1..manners.size { @give_manner(track, manners[track]) }
+  } else if wanted.is_touring {
+    @start_as_usual(tracks)
   } else {
+    @usual = wanted.usual
     @start_night_on(tracks, manners)
   }
 }
