@@ -968,6 +968,21 @@ test "a stroke from a shut gate is refused if it's too short, or one too many" {
   expect tab.count(css(".gate.shut")) == 3
 }
 
+test "a stroke from a gate that a lane cuts short is told to try another direction" {
+  set_time_limit(6m)
+  tab = open_world()
+  make(tab, :plan)
+  draw(tab, Gate.north.at, vec2(760, 300))
+  expect tab.is_visible("A lane or the road is in the way. Try another direction.")
+  expect tab.count(css(".gate.shut")) == 3
+  draw(tab, Gate.north.at, vec2(700, 300))
+  expect tab.texts(css(".gate.shut b")) == ["West gate", "East gate"]
+
+  choose_from_lanes(tab, "Just the road")
+  draw(tab, Gate.north.at, vec2(760, 75))
+  expect tab.is_visible("Draw a longer lane, out into the parked cars.")
+}
+
 test "a lane that the page saved beside the north gate, before there was one, leaves it shut" {
   set_time_limit(6m)
   old_page = open_world()
