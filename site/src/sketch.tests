@@ -1,4 +1,5 @@
 import shading { vec2 }
+import ./plans
 
 // A straight road, whose gate is at the left.
 fn road() -> Track {
@@ -112,4 +113,53 @@ test "however it's scribbled, a gate's lane is long enough and touches no other"
 
   expect (lane.gate, lane.junction) == (gate, none) and lane.path.length >= 60
   expect lane.path.points.all(point => clearance(point, tracks) > 25)
+}
+
+// What a stroke is told, which is none if it makes a lane.
+fn advice_for(stroke: [Vec2], tracks: [Track]) -> Text? {
+  _ = track_from(stroke, tracks) catch refusal { return refusal.advice }
+  none
+}
+
+const be_longer = "Draw a longer lane, out into the parked cars."
+const go_elsewhere = "A lane or the road is in the way. Try another direction."
+
+type Step = Int where -15 <= it <= 15
+
+test "a gate's stroke is told to be longer just if it would be with nothing in its way" (
+  gate: Gate,
+  lane_at: (Step, Step),
+  corners: List<(Step, Step)>,
+) {
+  if gate == :main { return }
+  near_gate = ([lane_at] + corners).map(((x, y)) => gate.at + vec2(F32(x), F32(y)) * 10)
+  stroke = [gate.at] + near_gate[1..]
+  far_road = Track { path: Path.through([vec2(0, 2000), vec2(1200, 2000)], 0), gauge: :road }
+  lane = Track { path: Path.through([near_gate[0], vec2(600, 400)], 0), gauge: :lane }
+  advice = advice_for(stroke, [far_road, lane])
+  if advice_for(stroke, [far_road]) == be_longer {
+    expect advice == be_longer
+  } else {
+    expect advice is none or advice == go_elsewhere
+  }
+}
+
+// The number was taken from the page as it was when it had one refusal for both.
+test "the strokes from a gate that are refused are those that always were" {
+  road = grounds.Grounds().road
+  var refused = 0, fingerprint = 0
+  for plan in [plans.Plan.fishbone, :delta, :bare] {
+    tracks = plan.tracks(road)
+    for gate in [Gate.west, :north, :east] {
+      for x in -200..=200 by 20 {
+        for y in -200..=200 by 20 {
+          is_refused = advice_for([gate.at, gate.at + vec2(F32(x), F32(y))], tracks) is not none
+          if is_refused { refused += 1 }
+          fingerprint = (fingerprint * 31 + refused) % 1_000_000_007
+        }
+      }
+    }
+  }
+
+  expect (refused, fingerprint) == (622, 607_286_148)
 }
