@@ -26,7 +26,7 @@ The browser keeps your lanes and ratios, so a reload only starts the night again
 The road leads to the main gate, which lets out a car at each tick. The west, north and east gates are narrow: the car that's waiting at one passes, unless one passed there on the tick before. No gate waits for another, and the night ends when the last car has passed any.
 
 - A back gate is shut until a lane runs to it. A stroke that begins or ends within 60 m of a shut gate becomes its lane, which has no merge, and whose tip is the stroke's other end. Between two shut gates, it opens the one where it began.
-- That lane stops 30 m short of the edge of the first lane or road in its way, and is refused if that leaves less than 60 m. Any other stroke makes a lane that merges, and it may merge with a gate's lane.
+- That lane stops 30 m short of the edge of the first lane or road in its way, and is refused if that leaves less than 60 m. The page then says to try another direction, or to draw a longer lane if the stroke would be too short with nothing in its way. Any other stroke makes a lane that merges, and it may merge with a gate's lane.
 - A gate's lane is one of the 23, and is saved, undone and removed as any other is. Its gate shuts when it goes. Opening it doesn't restart the night, and the cars that are already in a lane keep their gate.
 - A saved lane that merged still does, even if it ends beside a gate, as one from before there were back gates may.
 - The sign at the main gate, and at each open one, says how many cars have passed and how many are to come. Once none is to come, it says when the last one passed, if any did.

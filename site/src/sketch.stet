@@ -31,6 +31,7 @@ const smoothing = 30
 
 pub table Refusal | advice: Str {
   too_short       | "Draw a longer lane, out into the parked cars."
+  blocked         | "A lane or the road is in the way. Try another direction."
   crowded         | "There's no room for another merge there."
   too_many        | "That's as many lanes as the farmer will allow."
 }
@@ -79,11 +80,12 @@ fn gate_lane(gate: Gate, stroke: [Vec2], tracks: [Track]) -> Track {
 
   // Smoothing cuts corners, so it has to come before the search for what's in the way.
   var path = Path.through([gate.at] + corners, smoothing)
+  if path.length < shortest_to_gate { fail Refusal.too_short }
   if path.points.find_where(point => meets(point, tracks)) is some(meeting) {
     path = Path.through(path.points[..max(meeting, 1)], 0)
+    if path.length < shortest_to_gate { fail Refusal.blocked }
   }
 
-  if path.length < shortest_to_gate { fail Refusal.too_short }
   Track { path, gauge: :lane, gate }
 }
 

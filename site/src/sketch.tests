@@ -82,7 +82,7 @@ test "a gate's lane stops short of the first track in its way" {
   lane = track_from(stroke, [road()])
   expect lane.junction is none and 344 <= lane.tip().y <= 350
   expect 153 <= track_from(stroke, road_and_lane_at(200)).tip().y <= 159
-  expect track_from(stroke, road_and_lane_at(130)) fails Refusal.too_short
+  expect track_from(stroke, road_and_lane_at(130)) fails Refusal.blocked
 }
 
 test "a lane that joins a gate's lane leads to that gate" {
