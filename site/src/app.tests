@@ -1194,6 +1194,68 @@ test "a 0 is undone, kept and replaced as any other ratio is" {
   expect ratio_at(tab, "red") == "1:1"
 }
 
+// Presses a slider's knob, takes it to each of these places in turn, and lets go. The page has
+// `pause` to draw at each.
+fn drag_slider(
+  tab: BrowserTab,
+  slider: Str,
+  stops: [Int],
+  by_finger: Bool = false,
+  pause: Duration = 500ms,
+) {
+  target = "Turns {slider}"
+  box = tab.bounding_box(target)
+  start = tab.value(target).to_int() else panic("a slider holds a number")
+  for k, turns in [start] + stops {
+    (x, y) = (8.0 + (box.width - 16.0) * F64(turns) / 16.0, box.height / 2.0)
+    match (by_finger, k) {
+      (true, 0) => tab.finger_down(target, x, y)
+      (true, _) => tab.finger_move(target, x, y)
+      (false, _) => tab.point_at(target, x, y)
+    }
+
+    if k == 0 and not by_finger { tab.pointer_down() }
+    wait(pause)
+  }
+
+  if by_finger { tab.finger_up() } else { tab.pointer_up() }
+  wait(1s)
+}
+
+test "one drag of a slider is one step to undo" {
+  set_time_limit(6m)
+  tab = open_world()
+  open_panel(tab, "red")
+  drag_slider(tab, "from behind", List.filled_by(11, k => k + 2))
+  drag_slider(tab, "from behind", [9, 5])
+  expect ratio_at(tab, "red") == "5:1"
+  press_each(tab, "ctrl+z")
+  expect ratio_at(tab, "red") == "12:1"
+  press_each(tab, "ctrl+z")
+  expect ratio_at(tab, "red") == "1:1" and is_lit(tab, "Polite") and not can_undo(tab)
+}
+
+test "undoing a drag gives back a 0 that it let go, or the marshal that it sent away" {
+  set_time_limit(6m)
+  tab = open_world()
+  open_panel(tab, "red")
+  slide(tab, "from behind", 0)
+  slide(tab, "from the side", 2)
+  for pause in [500ms, 0ms] {
+    drag_slider(tab, "from the side", [1, 0, 3, 5], pause: pause)
+    expect ratio_at(tab, "red") == "1:5"
+    press_each(tab, "ctrl+z")
+    expect ratio_at(tab, "red") == "0:2"
+  }
+
+  press_each(tab, "escape m 1 n")
+  open_panel(tab, "red")
+  drag_slider(tab, "from the side", [2, 4, 6])
+  expect ratio_at(tab, "red") == "10:6"
+  press_each(tab, "ctrl+z")
+  expect is_lit(tab, "Marshal") and becomes_true(10s, () => ratio_at(tab, "red") == "≈9.5:1")
+}
+
 test "the advice says how to open a back gate, and still leaves the grounds clear on a second night" {
   set_time_limit(6m)
   tab = open_world()
