@@ -1256,6 +1256,52 @@ test "undoing a drag gives back a 0 that it let go, or the marshal that it sent 
   expect is_lit(tab, "Marshal") and becomes_true(10s, () => ratio_at(tab, "red") == "≈9.5:1")
 }
 
+type Gesture = mouse_drag | finger_drag | arrow | call_the_marshal | undo
+
+test "whatever is done in a merge's panel, each gesture is undone whole, and alone" {
+  set_time_limit(10m)
+  tab = open_world()
+  press_each(tab, "1")
+  open_panel(tab, "red")
+  var dice = random.new(1), earlier = List<(List<(F64, F64)>, List<Text>)>()
+  for _ in 0..30 {
+    (gesture, before) = (Gesture.all[dice.below(Gesture.all.size)], layout_shown(tab))
+    slider = if dice.below(2) == 0 { "from behind" } else { "from the side" }
+    match gesture {
+      :mouse_drag | :finger_drag => {
+        // Two of these stops differ, so the knob does move, though it may end where it began.
+        stops = [dice.below(4), 4 + dice.below(9), dice.below(9)]
+        pause = 500ms * dice.below(2)
+        drag_slider(tab, slider, stops, by_finger: gesture == :finger_drag, pause: pause)
+      }
+      :arrow => tab.press_in(
+        "Turns {slider}",
+        if tab.value("Turns {slider}") == "0" { "right" } else { "left" },
+      )
+      :call_the_marshal => {
+        if tab.count(css(".marshaled")) > 0 { continue }
+        tab.click("Call the marshal")
+      }
+      :undo => {
+        wanted = earlier.pop() else continue
+        press_each(tab, "ctrl+z")
+        expect layout_shown(tab) == wanted
+        continue
+      }
+    }
+
+    wait(1s)
+    earlier.push(before)
+  }
+
+  for wanted in reverse earlier {
+    press_each(tab, "ctrl+z")
+    expect layout_shown(tab) == wanted
+  }
+
+  expect not can_undo(tab)
+}
+
 test "the advice says how to open a back gate, and still leaves the grounds clear on a second night" {
   set_time_limit(6m)
   tab = open_world()
