@@ -15,7 +15,7 @@ The festival is over, and fifty thousand cars have one road to leave by, until y
 - **Tap a spot** to see how long its car waited, which gate it leaves by, and when it passed. Scroll or pinch to zoom, and drag with Shift, the right button or two fingers to move about. The wheel and two fingers work over a sign as they do on the field, and never change a lane or a ratio.
 - **With a keyboard,** Tab to the field and aim with the arrows. Enter starts a lane and then opens it, Escape gives it up, and Space asks about a spot. Zoom with + and -, and move about with Shift and the arrows.
 - The toolbar changes the pace, starts a new night, and has three ready-made sets of lanes and a bare road. Only "Four gates" opens the back gates, and it ends before 02:00.
-- **Undo** any change to the lanes or their ratios with Ctrl+Z, ⌘Z or the Lanes menu, back to the last reload. If that changes the lanes, the night starts again. It takes back only what you did, so undoing a lane leaves the other merges' settings alone.
+- **Undo** any change to the lanes or their ratios with Ctrl+Z, ⌘Z or the Lanes menu, back to the last reload. If that changes the lanes, the night starts again. It takes back only what you did, so undoing a lane leaves the other merges' settings alone. One drag of a slider is one step, even if it ends where it began, and so is each press of an arrow key.
 
 A night takes three minutes, and the next begins by itself. Until you set a merge, the nights are polite and marshaled in turn. A reload or an undo keeps tonight's turn, and the turns go on after it. Undoing a merge's setting doesn't start them again.
 

@@ -673,12 +673,19 @@ fn is_granted_by_keys(tab: BrowserTab, kind: Wish) -> Bool {
       press_each(tab, "enter down down down down enter")
       tab.count(css(".ratio")) == merges + 1
     }
-    :set_manner(_, _) => {
+    :slide(_, _, _, _) => {
       tab_to(tab, "Where the red lane joins")
       press_each(tab, "enter")
       tab_to(tab, "Turns from behind")
       press_each(tab, "right escape")
       tab.texts(css(".ratio")).has("2:1")
+    }
+    :set_manner(_, _) => {
+      tab_to(tab, "Where the red lane joins")
+      press_each(tab, "enter")
+      tab_to(tab, "Call the marshal")
+      press_each(tab, "enter escape")
+      tab.count(css(".marshaled")) == 1
     }
     :set_all(_) => {
       press_each(tab, "m")
@@ -705,8 +712,16 @@ test "everything that a person can ask of the world can be asked with keys alone
   set_time_limit(6m)
   tab = open_world()
   kinds: List<Wish> = [
-    :set_pace(:paused), :start_night, :ask_about(Vec2.zero()), :draw_lane([]),
-    :set_manner(1, :polite), :set_all(:marshaled), :remove_last_lane, :use_plan(:delta), :undo,
+    :set_pace(:paused),
+    :start_night,
+    :ask_about(Vec2.zero()),
+    :draw_lane([]),
+    :slide(1, :main, 2, none),
+    :set_manner(1, :marshaled),
+    :set_all(:marshaled),
+    :remove_last_lane,
+    :use_plan(:delta),
+    :undo,
   ]
   expect kinds.filter(kind => not is_granted_by_keys(tab, kind)) == []
 }
@@ -1254,6 +1269,25 @@ test "undoing a drag gives back a 0 that it let go, or the marshal that it sent 
   expect ratio_at(tab, "red") == "10:6"
   press_each(tab, "ctrl+z")
   expect is_lit(tab, "Marshal") and becomes_true(10s, () => ratio_at(tab, "red") == "≈9.5:1")
+}
+
+test "a drag that's let go over the field has ended, and each arrow after it is a step" {
+  set_time_limit(6m)
+  tab = open_world()
+  open_panel(tab, "red")
+  tab.point_at("Turns from behind", 100.0, 8.0)
+  tab.pointer_down()
+  wait(1s)
+  tab.point_at("Turns from behind", 600.0, 50.0)
+  tab.pointer_up()
+  wait(1s)
+  var seen: List<Text> = [ratio_at(tab, "red")]
+  for key in ["left", "left", "ctrl+z", "ctrl+z", "ctrl+z"] {
+    press_each(tab, key)
+    seen.push(ratio_at(tab, "red"))
+  }
+
+  expect seen == ["16:1", "15:1", "14:1", "15:1", "16:1", "1:1"]
 }
 
 type Gesture = mouse_drag | finger_drag | arrow | call_the_marshal | undo

@@ -10,14 +10,18 @@ import ./layout { Layout }
 import ./plans { Plan }
 import ./report { Report }
 import ./scene { Scene }
+import ./words
 import ./world { Manner, Pace, World }
+import ./zipper { Branch, Turns }
 
 const report_gap_ms = 200.0
 
+// All the slides of one drag have the same number for `drag`, and one by a key has none.
 pub type Wish =
   | draw_lane(List<Vec2>)
   | ask_about(Vec2)
   | set_manner(track: Int, manner: Manner)
+  | slide(track: Int, branch: Branch, turns: Turns, drag: Int?)
   | set_all(Manner)
   | set_pace(Pace)
   | start_night
@@ -35,8 +39,11 @@ pub var news = Report {}
 
 var wishes: List<Wish> = []
 
-// The layout as it was before each change, with the latest last.
-var earlier: List<Layout> = []
+// A change that one Undo takes back. A whole drag of a slider is one.
+data Step { before: Layout, drag: Int? }
+
+// The latest is last.
+var earlier: List<Step> = []
 pub live can_undo = not @earlier.is_empty()
 
 // Each tab keeps its own layout from the moment that it opens, and a new tab begins with the one
@@ -110,7 +117,9 @@ fn grant_and_save(edit world: World, wanted: Wish) {
   grant(edit world, wanted)
   after = world.layout()
   if after == before { return }
-  if wanted != :undo { @earlier.push(before) }
+  drag = if wanted is :slide(_, _, _, number) { number } else { none }
+  is_same_drag = drag is not none and drag == @earlier.last()?.drag
+  if wanted != :undo and not is_same_drag { @earlier.push(Step { before, drag }) }
   @saved_here.set(after)
   @saved_last.set(after)
 }
@@ -121,11 +130,18 @@ fn grant(edit world: World, wanted: Wish) {
     :ask_about(place) => if report.about_spot(place, world) is some(text) { toasts.show(text) }
     // The lane may have been removed since its sign was drawn.
     :set_manner(track, manner) => if track < world.manners.size { world.set_manner(track, manner) }
+    :slide(track, branch, turns, _) => slide(edit world, track, branch, turns)
     :set_all(manner) => world.set_all(manner)
     :set_pace(pace) => world.pace = pace
     :start_night => world.start_night()
     :remove_last_lane => world.remove_last_lane()
     :use_plan(plan) => world.use_plan(plan)
-    :undo => if @earlier.pop() is some(previous) { world.use_layout(previous) }
+    :undo => if @earlier.pop() is some(step) { world.use_layout(step.before) }
   }
+}
+
+// The other branch's turns come from the world, since a quick drag gets ahead of the news.
+fn slide(edit world: World, track: Int, branch: Branch, turns: Turns) {
+  standing = world.night.traffic.survey().first_where(at => at.track == track) else return
+  world.set_manner(track, :by_hand(words.by_hand(standing.ratio).with_turns(branch, turns)))
 }

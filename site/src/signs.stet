@@ -17,6 +17,9 @@ import ./zipper { Ratio, Turns, Zipper }
 
 const teeth_shown = 26
 
+// This gives each drag of a slider a number of its own.
+var drags_begun = 0
+
 pub view Signs() {
   live is_small = hand.lens.width <= 700.0 or hand.lens.height <= 500.0
   live boards = session.news.gateways.map(gateway => board_for(gateway, hand.lens, @is_small))
@@ -163,7 +166,13 @@ view RatioEditor(sign: Sign, title: Str) {
   live ratio = sign.standing.ratio
   live rough = words.by_hand(@ratio)
 
-  fn set(wanted: Ratio) { session.wish(:set_manner(sign.track, :by_hand(wanted))) }
+  // This is none unless a slider is being held.
+  var drag: Int? = none
+
+  fn hold(is_held: Bool) {
+    if is_held { @drags_begun += 1 }
+    @drag = if is_held { @drags_begun } else { none }
+  }
 
   <div class="editor stack">
     <h2>{title}</h2>
@@ -174,7 +183,8 @@ view RatioEditor(sign: Sign, title: Str) {
       is_counted={sign.standing.is_counted}
       setting={@rough.main}
       cars={sign.standing.main_cars}
-      on.set={set(@rough.with_turns(:main, value))}
+      on.hold={hold(value)}
+      on.set={session.wish(:slide(sign.track, :main, value, @drag))}
     />
     <Branch
       name="From the side"
@@ -183,7 +193,8 @@ view RatioEditor(sign: Sign, title: Str) {
       is_counted={sign.standing.is_counted}
       setting={@rough.side}
       cars={sign.standing.side_cars}
-      on.set={set(@rough.with_turns(:side, value))}
+      on.hold={hold(value)}
+      on.set={session.wish(:slide(sign.track, :side, value, @drag))}
     />
     <div class="teeth" aria-hidden="true">
       for k, is_side in first_turns(@ratio) key k {
@@ -210,6 +221,7 @@ view Branch(
   is_counted: Bool,
   setting: Turns,
   cars: Int,
+  on.hold: Bool,
   on.set: Turns,
 ) {
   <Tinted track={track} class="branch">
@@ -224,6 +236,9 @@ view Branch(
       min="0"
       max={words.most_turns}
       value={setting}
+      on.pointerdown={if event.button == 0 { on.hold(true) }}
+      on.pointerup={on.hold(false)}
+      on.pointercancel={on.hold(false)}
       on.input={on.set(value)}
     />
   </Tinted>
