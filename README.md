@@ -2,17 +2,16 @@
 
 The festival is over, and fifty thousand cars have one road to leave by, until you open a back gate. If every merge takes turns one for one, the farthest field gets half of half of half of it, and waits for hours. The traffic is drawn as a braid, in which each field's stripe is as thick as its share. The grass that the cars leave behind is colored by how long each spot waited, from green to violet.
 
-**An open question.** What should 0:0 do? If both queues stood, their cars would never leave, and if either went, a branch at 0 would take a turn from the other. So there's no 0:0: sliding the second branch to 0 holds that one back, and moves the first up to 1.
-
     stet run     # serves it at http://127.0.0.1:8080, for a browser that has WebGPU
     stet test    # runs the tests
     stet prove   # proves the rules
 
-- **Drag across a field** to draw an exit lane. It merges with the first lane that it meets, and gathers the cars that are nearest to its tip. There can be 23.
+- **Drag across a field** to draw an exit lane. It merges with the first lane that it meets, and gathers the cars that are nearest to its tip, though a hedge can keep cars from it: they only go through one if their own field has no tip. There can be 23. A stroke has a greatest length, of 1,000 points that are at least 4 m apart, and whatever you draw past that is left out.
 - **Drag from a back gate's striped bar,** or to it, to open the gate. That's the way to shorten the night.
 - **Press the sign at a merge** to set its ratio, from 0 to 16 turns a side. Its panel says so if the ratio is the marshal's count, and its sign begins with "≈" if the numbers are rounded.
-- **Call the marshal,** to one merge or to all, who drives there and makes the ratio the number of cars behind each branch. No gate is faster for it, but the fields share the wait more evenly.
-- **Tap a spot** to see how long its car waited, which gate it leaves by, and when it passed. Scroll or pinch to zoom, and drag with Shift, the right button or two fingers to move about. The wheel and two fingers work over a sign as they do on the field, and never change a lane or a ratio.
+- **Call the marshal,** to one merge or to all, who drives there and makes the ratio the number of cars behind each branch. No gate is faster for it. That usually evens out the fields' waits, but it may not.
+- **Tap a spot** to see how long its car waited. Once the car has pulled out, that also names its gate, and later says when it passed.
+- **Scroll or pinch** to zoom, and drag with Shift, the right button or two fingers to move about. The wheel and two fingers work over a sign as they do on the field, and never change a lane or a ratio.
 - **With a keyboard,** Tab to the field and aim with the arrows. Enter starts a lane and then opens it, Escape gives it up, and Space asks about a spot. Zoom with + and -, and move about with Shift and the arrows.
 - The toolbar changes the pace, starts a new night, and has three ready-made sets of lanes and a bare road. Only "Four gates" opens the back gates, and it ends before 02:00.
 - **Undo** any change to the lanes or their ratios with Ctrl+Z, ⌘Z or the Lanes menu, back to the last reload. If that changes the lanes, the night starts again. It takes back only what you did, so undoing a lane leaves the other merges' settings alone. One drag of a slider is one step, even if it ends where it began, and so is each press of an arrow key.
