@@ -73,6 +73,7 @@ These hold at every merge and behind every gate, whatever lanes you add or ratio
 - **A car leaves by the gate that its lane leads to.** Once it has pulled out, it keeps its lane and its gate, whatever lanes are opened. A shut gate lets out none. (traffic.stet, night.stet)
 - **A back gate never lets out cars on two ticks in a row,** and the car that's waiting there passes at any other tick. At the main gate, a waiting car passes at every tick. No gate waits for another. (exit.stet, traffic.stet)
 - **A gate's two counts are true.** They're the number of cars that have passed it, and the number that are behind it, parked or moving. It gives its last car's time only once some have passed and none is to come. (exit.stet, night.stet)
+- **An undo keeps tonight's turn.** If it starts the night again, and goes back to before any merge was set, every merge is polite or marshaled just as tonight was. Until you set a merge, no undo stops the nights from taking turns. (world.stet)
 - **Opening a lane doesn't restart the night,** or move its clock. (world.stet)
 - **A spot's wait is the tick at which its car left it,** whether that pulled out in its turn or stood in a new lane's way. A spot has no wait until then, and keeps it for the rest of the night. (traffic.stet, night.stet)
 - **A car's time to the gate is the tick at which it passed its gate.** It has none until then. That's never before it pulled out, and never changes afterward. (night.stet)
@@ -80,7 +81,7 @@ These hold at every merge and behind every gate, whatever lanes you add or ratio
 ### Where the proofs stop
 
 - **The page.** That a press does what it says, and that the signs and the picture show what happened, are only tested. So is how many ticks are played in a second.
-- **Reloads and undo.** That they bring back your lanes and settings isn't proved, and REVIEWS.md has two cases in which a reload doesn't.
+- **Reloads and undo.** That they bring back your lanes and settings isn't proved, and nor is what counts as one step to undo. It's proved that the settings only change by themselves as a night begins, but not that they're then saved.
 - **Setting the same ratio again.** A merge that's handed the ratio that it has is proved to keep its round. That pressing Polite again, or an undo, hands it nothing else on the way isn't proved.
 - **How long a drive takes.** It isn't proved that a car takes the whole of the drive's time, or that nothing slows it between the last merge and the gate.
 - **Which lane a car counts for.** That decides its color, and which field's mean it's in. It's proved to be a lane to the car's own gate, but not to be the one that the car drove down.
@@ -91,7 +92,10 @@ These hold at every merge and behind every gate, whatever lanes you add or ratio
 - That with the back gates shut, every car has the two times that it had before there were any. That's tested on the three older sets of lanes, polite and marshaled.
 - That with no branch at 0, every car has the two times that it had before there could be one. That's tested on all four sets of lanes, polite and marshaled, and under three ratios set by hand.
 - That a stroke becomes a lane in the right place and opens the right gate, that the right cars choose it, and that the cars on the lane that it joins keep their order and their times.
-- That a reload or an undo brings back the same lanes, gates and ratios.
+- That a reload or an undo brings back the same lanes, gates and ratios, whatever other tabs do and whichever night it is, and that a new tab begins with the last change. After each event of every page test, the settings on the signs are compared with those that are saved.
+- That a drag of a slider, by mouse or finger, is one step to undo.
+- That two fingers move the view on every sign as they do on the field, and change nothing else. Touch is Chromium's emulation, and the page hasn't been tried on a real phone.
+- That a gate's lane is refused for the right reason, and that the same strokes are refused as before there were two reasons.
 - That the marshal gets to each merge, and counts again after a new lane and after each break.
 - That a night whose lanes and settings were changed at 21:30, during a pause, is the same as one that began with them.
 - What's worked out from the two times, which is each field's mean, all the cars' mean and the grass's colors, and the shares and the rounded ratios on the signs, including which fields have "none".
