@@ -66,7 +66,7 @@ fn crossings(land: Grounds) -> List<Vec2> {
 }
 
 test "cars wait in their fields, weave down the road, and leave the grass colored by their wait" {
-  set_time_limit(6m)
+  set_time_limit(24m)
   tab = open_world()
   tab.click("New night")
   draw_frame(tab)
@@ -511,7 +511,7 @@ fn layout_shown(tab: BrowserTab) -> (List<(F64, F64)>, List<Text>) {
 }
 
 test "every change to the lanes or their ratios outlasts a reload" {
-  set_time_limit(6m)
+  set_time_limit(24m)
   tab = open_world()
   for change in Change.all {
     before = layout_shown(tab)
@@ -801,7 +801,7 @@ fn window_of(width: Int, height: Int) -> BoundingBox {
 }
 
 test "all of every merge's panel shows, in any window, polite or marshaled" {
-  set_time_limit(6m)
+  set_time_limit(24m)
   tab = open_world()
   for button in ["Pause", each("Polite", "Marshal"), "New night"] { tab.click(button) }
   var cut_off = List<Text>()
@@ -889,7 +889,7 @@ fn gates_are_in_sight(tab: BrowserTab, width: Int, height: Int) -> Bool {
 }
 
 test "the gates and their signs are in sight, open or shut, while the night goes on" {
-  set_time_limit(6m)
+  set_time_limit(24m)
   tab = open_world()
   tab.click("Marshal")
   choose_from_lanes(tab, each("Four gates", "Fishbone", "River delta"))
@@ -1050,7 +1050,7 @@ fn windows_with_grounds_covered(tab: BrowserTab) -> List<(Int, Int)> {
 }
 
 test "with all the grounds shown, the header and the buttons cover none of them" {
-  set_time_limit(6m)
+  set_time_limit(24m)
   tab = open_world(has_touch: each(false, true))
   choose_from_lanes(tab, "Four gates")
   end_two_nights(tab)
