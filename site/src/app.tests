@@ -1209,6 +1209,56 @@ test "a 0 is undone, kept and replaced as any other ratio is" {
   expect ratio_at(tab, "red") == "1:1"
 }
 
+fn knob(tab: BrowserTab, slider: Str) -> Int {
+  tab.value("Turns {slider}").to_int() else panic("a slider holds a number")
+}
+
+fn knobs(tab: BrowserTab) -> (Int, Int) { (knob(tab, "from behind"), knob(tab, "from the side")) }
+
+// A pointer on a slider. It's the mouse, unless it has a finger's number.
+data Pointer { tab: BrowserTab, slider: Text, finger: Int? = none }
+
+// The pixel of the slider at which its knob's middle is, for this many turns.
+fn Pointer.pixel_for(self, turns: F64) -> (F64, F64) {
+  box = @tab.bounding_box("Turns {@slider}")
+  (8.0 + (box.width - 16.0) * turns / 16.0, box.height / 2.0)
+}
+
+fn Pointer.press_at(self, turns: Int) {
+  (x, y) = @pixel_for(F64(turns))
+  if @finger is some(finger) {
+    return @tab.finger_down("Turns {@slider}", x, y, finger: finger)
+  }
+
+  @tab.point_at("Turns {@slider}", x, y)
+  @tab.pointer_down()
+}
+
+fn Pointer.press_knob(self) { @press_at(knob(@tab, @slider)) }
+
+fn Pointer.move_to(self, turns: F64) {
+  (x, y) = @pixel_for(turns)
+  if @finger is some(finger) {
+    return @tab.finger_move("Turns {@slider}", x, y, finger: finger)
+  }
+
+  @tab.point_at("Turns {@slider}", x, y)
+}
+
+fn Pointer.jump_to(self, turns: Int) {
+  @move_to(F64(turns))
+  wait(1s)
+}
+
+fn Pointer.lift(self) {
+  if @finger is some(finger) { @tab.finger_up(finger: finger) } else { @tab.pointer_up() }
+}
+
+fn Pointer.let_go(self) {
+  @lift()
+  wait(1s)
+}
+
 // Presses a slider's knob, takes it to each of these places in turn, and lets go. The page has
 // `pause` to draw at each.
 fn drag_slider(
@@ -1218,23 +1268,15 @@ fn drag_slider(
   by_finger: Bool = false,
   pause: Duration = 500ms,
 ) {
-  target = "Turns {slider}"
-  box = tab.bounding_box(target)
-  start = tab.value(target).to_int() else panic("a slider holds a number")
-  for k, turns in [start] + stops {
-    (x, y) = (8.0 + (box.width - 16.0) * F64(turns) / 16.0, box.height / 2.0)
-    match (by_finger, k) {
-      (true, 0) => tab.finger_down(target, x, y)
-      (true, _) => tab.finger_move(target, x, y)
-      (false, _) => tab.point_at(target, x, y)
-    }
-
-    if k == 0 and not by_finger { tab.pointer_down() }
+  pointer = Pointer { tab, slider, finger: if by_finger { 1 } else { none } }
+  pointer.press_knob()
+  wait(pause)
+  for turns in stops {
+    pointer.move_to(F64(turns))
     wait(pause)
   }
 
-  if by_finger { tab.finger_up() } else { tab.pointer_up() }
-  wait(1s)
+  pointer.let_go()
 }
 
 test "one drag of a slider is one step to undo" {
@@ -1334,6 +1376,120 @@ test "whatever is done in a merge's panel, each gesture is undone whole, and alo
   }
 
   expect not can_undo(tab)
+}
+
+// A first visit, paused, with the red merge's panel open.
+fn open_red_panel(keys: Str = "1") -> BrowserTab {
+  tab = open_world()
+  press_each(tab, keys)
+  open_panel(tab, "red")
+  tab
+}
+
+test "a slider that's dragged slowly, and one too far, can be brought back" {
+  set_time_limit(10m)
+  tab = open_red_panel()
+  mouse = Pointer { tab, slider: "from behind" }
+  mouse.press_knob()
+  var (x, y) = mouse.pixel_for(1.0)
+  while ratio_at(tab, "red") != "6:1" {
+    x += 1.0
+    expect x < mouse.pixel_for(6.0).0
+    tab.point_at("Turns from behind", x, y)
+    wait(500ms)
+  }
+
+  expect knobs(tab) == (6, 1)
+  for back in 1..=8 {
+    tab.point_at("Turns from behind", x - F64(back), y)
+    wait(500ms)
+  }
+
+  mouse.let_go()
+  expect ratio_at(tab, "red") == "5:1"
+}
+
+test "a slider that's flicked to 0 and back doesn't hold the field back" {
+  set_time_limit(6m)
+  tab = open_red_panel()
+  drag_slider(tab, "from the side", [0, 1], pause: 1s)
+  expect ratio_at(tab, "red") == "1:1" and shares(tab)[1] == "1/2"
+}
+
+test "a slider's knob comes to a press on the bar, and follows the ratio once it's let go" {
+  set_time_limit(6m)
+  tab = open_red_panel()
+  mouse = Pointer { tab, slider: "from behind" }
+  mouse.press_at(12)
+  wait(1s)
+  expect knobs(tab) == (12, 1) and ratio_at(tab, "red") == "12:1"
+  mouse.let_go()
+  tab.click("One for one")
+  wait(1s)
+  expect knobs(tab) == (1, 1)
+  press_each(tab, "ctrl+z")
+  expect knobs(tab) == (12, 1)
+}
+
+test "a slider that's dragged away and back ends where it began, by mouse or finger, at any frame rate" {
+  set_time_limit(10m)
+  tab = open_red_panel()
+  tab.set_frame_rate(each(2, 10, 60))
+  drag_slider(tab, "from behind", [6, 1], by_finger: each(false, true), pause: 1s)
+  expect ratio_at(tab, "red") == "1:1" and not is_lit(tab, "Polite")
+  press_each(tab, "ctrl+z")
+  expect is_lit(tab, "Polite") and not can_undo(tab)
+}
+
+test "a slider that's dragged to the second 0 moves the other knob up, and can come back" {
+  set_time_limit(6m)
+  tab = open_red_panel()
+  slide(tab, "from behind", 0)
+  slide(tab, "from the side", 2)
+  mouse = Pointer { tab, slider: "from the side" }
+  mouse.press_knob()
+  mouse.jump_to(0)
+  expect ratio_at(tab, "red") == "1:0" and knobs(tab) == (1, 0)
+  mouse.jump_to(2)
+  mouse.let_go()
+  expect ratio_at(tab, "red") == "1:2"
+  press_each(tab, "ctrl+z")
+  expect ratio_at(tab, "red") == "0:2"
+}
+
+test "a press on a slider's knob leaves the marshal's count, and a drag away and back replaces it" {
+  set_time_limit(6m)
+  tab = open_red_panel(keys: "1 m n")
+  expect knobs(tab) == (10, 1)
+  drag_slider(tab, "from behind", [])
+  expect ratio_at(tab, "red") == "≈9.5:1" and says_counted(tab)
+  drag_slider(tab, "from behind", [12, 10], pause: 1s)
+  expect ratio_at(tab, "red") == "10:1" and not tab.has_text(css(".editor"), "marshal's count")
+  press_each(tab, "ctrl+z")
+  expect is_lit(tab, "Marshal") and becomes_true(10s, () => ratio_at(tab, "red") == "≈9.5:1")
+  expect says_counted(tab)
+}
+
+// Each step of a test brings a frame. Without its GPU the world has none, so for the world all
+// these steps come within one frame, as they may on a slow machine.
+fn within_a_frame(tab: BrowserTab, steps: fn()) {
+  before = tab.texts(css(".ratio"))
+  tab.lose_gpu(missing_for: 1s)
+  steps()
+  expect tab.texts(css(".ratio")) == before
+  wait(4s)
+}
+
+test "a slider counts every press of an arrow key, however many come in one frame" {
+  set_time_limit(6m)
+  tab = open_red_panel()
+  within_a_frame(tab, () => {
+    for key in ["right", "right", "right", "left"] { tab.press_in("Turns from behind", key) }
+  })
+
+  expect ratio_at(tab, "red") == "3:1"
+  press_each(tab, "ctrl+z")
+  expect ratio_at(tab, "red") == "4:1"
 }
 
 test "the advice says how to open a back gate, and still leaves the grounds clear on a second night" {
