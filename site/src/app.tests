@@ -1492,6 +1492,74 @@ test "a slider counts every press of an arrow key, however many come in one fram
   expect ratio_at(tab, "red") == "4:1"
 }
 
+// What the turns from behind and from the side should be, once one slider is at `turns`.
+fn with_slider_at(ratio: (Int, Int), slider: Str, turns: Int) -> (Int, Int) {
+  match (slider, turns, ratio) {
+    ("from behind", 0, (_, 0)) => (0, 1)
+    ("from behind", _, (_, side)) => (turns, side)
+    (_, 0, (0, _)) => (1, 0)
+    (_, _, (behind, _)) => (behind, turns)
+  }
+}
+
+fn expect_turns(tab: BrowserTab, ratio: (Int, Int), has_frames: Bool) {
+  expect knobs(tab) == ratio
+  if has_frames { expect ratio_at(tab, "red") == "{ratio.0}:{ratio.1}" }
+}
+
+// Drags either slider about, from its knob or its bar, and checks the panel at every stop. The
+// stops are often at 0, or where the drag has already been.
+fn drag_at_random(
+  tab: BrowserTab,
+  edit ratio: (Int, Int),
+  edit dice: random.Rng,
+  finger: Int?,
+  has_frames: Bool,
+) {
+  slider = if dice.below(2) == 0 { "from behind" } else { "from the side" }
+  pointer = Pointer { tab, slider, finger }
+  var visited: List<Int> = [knob(tab, slider)]
+  for k in 0..4 {
+    turns = match dice.below(5) {
+      0 => 0
+      1 | 2 => visited[dice.below(visited.size)]
+      else => dice.below(17)
+    }
+
+    // The browser doesn't report a finger's first few pixels, so only the mouse stops off a notch.
+    offset = if finger is none { 0.8 * dice.float() - 0.4 } else { 0.0 }
+    if k == 0 { pointer.press_at(turns) } else { pointer.move_to(F64(turns) + offset) }
+    visited.push(turns)
+    ratio = with_slider_at(ratio, slider, turns)
+    expect_turns(tab, ratio, has_frames)
+    if has_frames { wait(100ms * dice.below(2)) }
+  }
+
+  pointer.lift()
+  expect_turns(tab, ratio, has_frames)
+}
+
+test "however a slider is dragged, its knob and its branch are at the pointer, and stay there" {
+  set_time_limit(20m)
+  tab = open_red_panel()
+  var dice = random.new(1), ratio = (1, 1)
+  for rate in [2, 10, 60] {
+    tab.set_frame_rate(rate)
+    for finger in [none, some(1), none] { drag_at_random(tab, edit ratio, edit dice, finger, true) }
+  }
+
+  tab.set_frame_rate(2)
+  for _ in 0..2 {
+    within_a_frame(tab, () => {
+      for finger in [none, some(1), none] {
+        drag_at_random(tab, edit ratio, edit dice, finger, false)
+      }
+    })
+
+    expect_turns(tab, ratio, true)
+  }
+}
+
 test "the advice says how to open a back gate, and still leaves the grounds clear on a second night" {
   set_time_limit(6m)
   tab = open_world()
