@@ -8,11 +8,11 @@ import widgets/toasts
 import ./hand
 import ./layout { Layout }
 import ./plans { Plan }
-import ./report { Report }
+import ./report { Report, Sign }
 import ./scene { Scene }
 import ./words
 import ./world { Manner, Pace, World }
-import ./zipper { Branch, Turns }
+import ./zipper { Branch, Ratio, Turns }
 
 const report_gap_ms = 200.0
 
@@ -58,6 +58,19 @@ tested claim @news.gateways.is_empty()
     and @news.signs.all(sign => sign.manner == @saved_here.value.lanes[sign.track - 1].manner))
 
 pub fn wish(take wanted: Wish) { @wishes.push(wanted) }
+
+// Where a merge's knobs belong. That can't wait for the news: a knob would be put back after each
+// move, and the browser doesn't report a move to where the knob already is.
+pub fn knobs_of(sign: Sign) -> Ratio {
+  var ratio = words.by_hand(sign.standing.ratio)
+  for wanted in @wishes {
+    if wanted is :slide(track, branch, turns, _) and track == sign.track {
+      ratio = ratio.with_turns(branch, turns)
+    }
+  }
+
+  ratio
+}
 
 // A browser may take its GPU away, as after a long sleep. The world then waits for it to come back.
 pub fn run(canvas: HTMLCanvasElement) {

@@ -164,7 +164,7 @@ view MergeSign(sign: Sign, center: (F64, F64)) {
 
 view RatioEditor(sign: Sign, title: Str) {
   live ratio = sign.standing.ratio
-  live rough = words.by_hand(@ratio)
+  live knobs = session.knobs_of(sign)
 
   // This is none unless a slider is being held.
   var drag: Int? = none
@@ -181,7 +181,7 @@ view RatioEditor(sign: Sign, title: Str) {
       track={sign.host}
       turns={@ratio.main}
       is_counted={sign.standing.is_counted}
-      setting={@rough.main}
+      setting={@knobs.main}
       cars={sign.standing.main_cars}
       on.hold={hold(value)}
       on.set={session.wish(:slide(sign.track, :main, value, @drag))}
@@ -191,7 +191,7 @@ view RatioEditor(sign: Sign, title: Str) {
       track={sign.track}
       turns={@ratio.side}
       is_counted={sign.standing.is_counted}
-      setting={@rough.side}
+      setting={@knobs.side}
       cars={sign.standing.side_cars}
       on.hold={hold(value)}
       on.set={session.wish(:slide(sign.track, :side, value, @drag))}
