@@ -1560,6 +1560,34 @@ test "however a slider is dragged, its knob and its branch are at the pointer, a
   }
 }
 
+test "a slider that's been dragged has the last word over a key, until it's let go" {
+  set_time_limit(6m)
+  tab = open_red_panel()
+  mouse = Pointer { tab, slider: "from behind" }
+  mouse.press_knob()
+  mouse.jump_to(6)
+  press_each(tab, "ctrl+z")
+  mouse.let_go()
+  expect ratio_at(tab, "red") == "6:1"
+  press_each(tab, "ctrl+z")
+  expect is_lit(tab, "Polite") and not can_undo(tab)
+}
+
+test "a finger that leaves one slider doesn't end the drag of the other" {
+  set_time_limit(6m)
+  tab = open_red_panel()
+  first = Pointer { tab, slider: "from behind", finger: 1 }
+  second = Pointer { tab, slider: "from the side", finger: 2 }
+  first.press_knob()
+  second.press_knob()
+  first.let_go()
+  second.jump_to(5)
+  second.let_go()
+  expect ratio_at(tab, "red") == "1:5"
+  press_each(tab, "ctrl+z")
+  expect is_lit(tab, "Polite") and not can_undo(tab)
+}
+
 test "the advice says how to open a back gate, and still leaves the grounds clear on a second night" {
   set_time_limit(6m)
   tab = open_world()
