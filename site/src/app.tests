@@ -1588,6 +1588,48 @@ test "a finger that leaves one slider doesn't end the drag of the other" {
   expect is_lit(tab, "Polite") and not can_undo(tab)
 }
 
+test "whatever key is pressed during a drag, the slider and its branch stay at the pointer" {
+  set_time_limit(20m)
+  tab = open_red_panel()
+  pointer = Pointer { tab, slider: "from behind", finger: each(none, some(1)) }
+  var keys = "p m n ctrl+z 2 1 left right up down home end pageup pagedown".split(' ').list()
+  var dice = random.new(1)
+  dice.shuffle(edit keys)
+  for k, key in keys {
+    turns = if k % 2 == 0 { 3 + dice.below(5) } else { 9 + dice.below(5) }
+    pointer.press_at(turns)
+    tab.press_in("Turns from behind", key)
+    expect_turns(tab, (turns, 1), true)
+    pointer.lift()
+    expect_turns(tab, (turns, 1), true)
+    expect tab.count(css(".ratio.marshaled[aria-expanded=true]")) == 0
+  }
+
+  // Once it's let go, the keys work on its merge again.
+  press_each(tab, "p")
+  expect_turns(tab, (1, 1), true)
+}
+
+test "with a finger on each slider, each keeps its own number, whichever lands or lifts first" {
+  set_time_limit(20m)
+  tab = open_red_panel()
+  fingers = [
+    Pointer { tab, slider: "from behind", finger: 1 },
+    Pointer { tab, slider: "from the side", finger: 2 },
+  ]
+  for (lands, lifts) in [(0, 0), (0, 1), (1, 0), (1, 1)] {
+    for k in [lands, 1 - lands] { fingers[k].press_knob() }
+    for k in [lands, 1 - lands] { fingers[k].move_to(4.0) }
+    expect_turns(tab, (4, 4), true)
+    fingers[lifts].lift()
+    fingers[1 - lifts].move_to(7.0)
+    fingers[1 - lifts].lift()
+    expect_turns(tab, if lifts == 0 { (4, 7) } else { (7, 4) }, true)
+    press_each(tab, "ctrl+z")
+    expect is_lit(tab, "Polite")
+  }
+}
+
 test "the advice says how to open a back gate, and still leaves the grounds clear on a second night" {
   set_time_limit(6m)
   tab = open_world()
