@@ -1630,6 +1630,30 @@ test "with a finger on each slider, each keeps its own number, whichever lands o
   }
 }
 
+test "a slider whose panel closes in the middle of a drag has been let go" {
+  set_time_limit(6m)
+  tab = open_red_panel()
+  mouse = Pointer { tab, slider: "from behind" }
+  mouse.press_at(6)
+  press_each(tab, "escape")
+  mouse.let_go()
+  expect tab.count(role(:dialog)) == 0 and ratio_at(tab, "red") == "6:1"
+  press_each(tab, "p")
+  expect ratio_at(tab, "red") == "1:1"
+}
+
+test "a slider that's held still stays put as the marshal counts, and follows once it's let go" {
+  set_time_limit(6m)
+  tab = open_red_panel(keys: "1 n")
+  pointer = Pointer { tab, slider: "from behind", finger: each(none, some(1)) }
+  tab.click("Call the marshal")
+  pointer.press_knob()
+  expect ratio_at(tab, "red") == "1:1"
+  expect becomes_true(10s, () => ratio_at(tab, "red") == "≈9.5:1") and knobs(tab) == (1, 1)
+  pointer.let_go()
+  expect ratio_at(tab, "red") == "≈9.5:1" and knobs(tab) == (10, 1)
+}
+
 test "the advice says how to open a back gate, and still leaves the grounds clear on a second night" {
   set_time_limit(6m)
   tab = open_world()

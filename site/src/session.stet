@@ -39,6 +39,17 @@ pub var news = Report {}
 
 var wishes: List<Wish> = []
 
+pub data Slider { track: Int, branch: Branch }
+
+// A slider that's being held. That sets nothing until its knob has moved.
+data Grip { slider: Slider, turns: Turns, has_moved: Bool }
+
+// The one that moved last is last.
+var grips: List<Grip> = []
+
+// This gives each drag of a slider a number of its own.
+var drags_begun = 0
+
 // A change that one Undo takes back. A whole drag of a slider is one.
 data Step { before: Layout, drag: Int? }
 
@@ -57,7 +68,36 @@ tested claim @news.gateways.is_empty()
     and @news.lane_count == @saved_here.value.lanes.size
     and @news.signs.all(sign => sign.manner == @saved_here.value.lanes[sign.track - 1].manner))
 
-pub fn wish(take wanted: Wish) { @wishes.push(wanted) }
+// A slider that's being dragged has the last word, whatever else is wished meanwhile.
+pub fn wish(take wanted: Wish) {
+  @wishes.push(wanted)
+  follow_grips()
+}
+
+fn follow_grips() {
+  for grip in @grips {
+    if not grip.has_moved { continue }
+    @wishes.push(:slide(grip.slider.track, grip.slider.branch, grip.turns, @drags_begun))
+  }
+}
+
+// Where a slider's knob is being held, if it is.
+pub fn held_at(slider: Slider) -> Turns? { @grips.first_where(grip => grip.slider == slider)?.turns }
+
+pub fn hold(slider: Slider, turns: Turns) {
+  @drags_begun += 1
+  let_go(slider)
+  @grips.push(Grip { slider, turns, has_moved: false })
+}
+
+pub fn let_go(slider: Slider) { @grips.retain(grip => grip.slider != slider) }
+
+pub fn move_knob(slider: Slider, turns: Turns) {
+  if held_at(slider) is none { return wish(:slide(slider.track, slider.branch, turns, none)) }
+  let_go(slider)
+  @grips.push(Grip { slider, turns, has_moved: true })
+  follow_grips()
+}
 
 // Where a merge's knobs belong. That can't wait for the news: a knob would be put back after each
 // move, and the browser doesn't report a move to where the knob already is.

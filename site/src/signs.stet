@@ -11,14 +11,16 @@ import ./lens { Lens }
 import ./night { ticks_per_hour }
 import ./path { Bounds }
 import ./report { Fortune, Gateway, Report, Sign }
-import ./session
+import ./session { Slider }
 import ./words
 import ./zipper { Ratio, Turns, Zipper }
 
 const teeth_shown = 26
 
-// This gives each drag of a slider a number of its own.
-var drags_begun = 0
+// The keys by which a browser moves a slider's knob.
+const knob_keys: List<Text> = [
+  "ArrowLeft", "ArrowRight", "ArrowUp", "ArrowDown", "Home", "End", "PageUp", "PageDown",
+]
 
 pub view Signs() {
   live is_small = hand.lens.width <= 700.0 or hand.lens.height <= 500.0
@@ -166,14 +168,6 @@ view RatioEditor(sign: Sign, title: Str) {
   live ratio = sign.standing.ratio
   live knobs = session.knobs_of(sign)
 
-  // This is none unless a slider is being held.
-  var drag: Int? = none
-
-  fn hold(is_held: Bool) {
-    if is_held { @drags_begun += 1 }
-    @drag = if is_held { @drags_begun } else { none }
-  }
-
   <div class="editor stack">
     <h2>{title}</h2>
     <Branch
@@ -183,8 +177,7 @@ view RatioEditor(sign: Sign, title: Str) {
       is_counted={sign.standing.is_counted}
       setting={@knobs.main}
       cars={sign.standing.main_cars}
-      on.hold={hold(value)}
-      on.set={session.wish(:slide(sign.track, :main, value, @drag))}
+      slider={Slider { track: sign.track, branch: :main }}
     />
     <Branch
       name="From the side"
@@ -193,8 +186,7 @@ view RatioEditor(sign: Sign, title: Str) {
       is_counted={sign.standing.is_counted}
       setting={@knobs.side}
       cars={sign.standing.side_cars}
-      on.hold={hold(value)}
-      on.set={session.wish(:slide(sign.track, :side, value, @drag))}
+      slider={Slider { track: sign.track, branch: :side }}
     />
     <div class="teeth" aria-hidden="true">
       for k, is_side in first_turns(@ratio) key k {
@@ -221,9 +213,17 @@ view Branch(
   is_counted: Bool,
   setting: Turns,
   cars: Int,
-  on.hold: Bool,
-  on.set: Turns,
+  slider: Slider,
 ) {
+  live held = session.held_at(slider)
+  live knob: Turns = @held else setting
+
+  // The panel may close in the middle of a drag, and then no pointer is seen to leave.
+  task let_go_on_closing {
+    on_exit(() => session.let_go(slider))
+    await sleep(forever)
+  }
+
   <Tinted track={track} class="branch">
     <span>{name} <small>"{cars.with_noun("car", "cars")} to come"</small></span>
     <span class="turns">
@@ -235,11 +235,14 @@ view Branch(
       aria-label="Turns {name.lower_ascii()}"
       min="0"
       max={words.most_turns}
-      value={setting}
-      on.pointerdown={if event.button == 0 { on.hold(true) }}
-      on.pointerup={on.hold(false)}
-      on.pointercancel={on.hold(false)}
-      on.input={on.set(value)}
+      value={@knob}
+      on.pointerdown={if event.button == 0 { session.hold(slider, setting) }}
+      on.pointerup={session.let_go(slider)}
+      on.pointercancel={session.let_go(slider)}
+      on.keydown={
+        if @held is not none and knob_keys.has(event.key) { event.prevent_default() }
+      }
+      on.input={session.move_knob(slider, value)}
     />
   </Tinted>
 }
