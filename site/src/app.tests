@@ -1642,6 +1642,17 @@ test "a slider whose panel closes in the middle of a drag has been let go" {
   expect ratio_at(tab, "red") == "1:1"
 }
 
+// That's all that a slider hears of a drag that ends while the mouse's other button is down.
+test "a slider that has lost its pointer has been let go" {
+  set_time_limit(6m)
+  tab = open_red_panel()
+  Pointer { tab, slider: "from behind" }.press_at(6)
+  expect ratio_at(tab, "red") == "6:1"
+  tab.fire_event("Turns from behind", "lostpointercapture")
+  press_each(tab, "p")
+  expect ratio_at(tab, "red") == "1:1"
+}
+
 test "a slider that's held still stays put as the marshal counts, and follows once it's let go" {
   set_time_limit(6m)
   tab = open_red_panel(keys: "1 n")

@@ -239,6 +239,7 @@ view Branch(
       on.pointerdown={if event.button == 0 { session.hold(slider, setting) }}
       on.pointerup={session.let_go(slider)}
       on.pointercancel={session.let_go(slider)}
+      on.lostpointercapture={session.let_go(slider)}
       on.keydown={
         if @held is not none and knob_keys.has(event.key) { event.prevent_default() }
       }
