@@ -1767,6 +1767,19 @@ test "one finger or a mouse that's dragged off a merge's sign does nothing, and 
   expect tab.count(css(".ratio")) == 11
 }
 
+test "a finger on an open panel or the toolbar isn't part of a pinch, so one on the field draws" {
+  set_time_limit(6m)
+  tab = open_phone()
+  open_panel(tab, "red")
+  box = tab.bounding_box(each(css(".editor h2"), "Pause"))
+  resting = (box.x + box.width / 2.0, box.y + box.height / 2.0)
+  pinch(tab, [
+    Swipe { from: resting, to: resting },
+    Swipe { from: (65.0, 220.0), to: (75.0, 165.0) },
+  ])
+  expect tab.is_disabled("Zoom out") and tab.count(css(".ratio")) == 11
+}
+
 test "the wheel zooms in over a merge's sign, but not over its panel" {
   set_time_limit(6m)
   tab = open_world()

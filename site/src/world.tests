@@ -308,6 +308,18 @@ test "going back to a layout with the same lanes doesn't start the night again" 
   expect standing(world, 4).ratio == Ratio { main: 5, side: 2 } and world.night.traffic.now == now
 }
 
+test "undoing a merge's setting sends the marshal to count again at the marshaled merges" {
+  var world = World()
+  world.set_manner(2, :marshaled)
+  world.set_manner(7, :marshaled)
+  world.start_night()
+  before = world.layout()
+  world.set_manner(4, :by_hand(Ratio { main: 5, side: 2 }))
+  expect not world.marshal.is_busy()
+  world.use_layout(before)
+  expect world.marshal.calls.map(call => call.track) == [2, 7]
+}
+
 // How far the lights' clock goes in a second of frames, on a page that has been open this long.
 fn second_measured(hours_open: Int, frames: Int) -> F32 {
   var world = World()
