@@ -11,10 +11,10 @@ The festival is over, and fifty thousand cars have one road to leave by, until y
 - **Press the sign at a merge** to set its ratio, from 0 to 16 turns a side. Its panel says so if the ratio is the marshal's count, and its sign begins with "≈" if the numbers are rounded.
 - **Call the marshal,** to one merge or to all, who drives there and makes the ratio the number of cars behind each branch. No gate is faster for it. That usually evens out the fields' waits, but it may not.
 - **Tap a spot** to see how long its car waited. Once the car has pulled out, that also names its gate, and later says when it passed.
-- **Scroll or pinch** to zoom, and drag with Shift, the right button or two fingers to move about. The wheel and two fingers work over a sign as they do on the field, and never change a lane or a ratio.
+- **Scroll or pinch** to zoom, and drag with Shift, the right button or two fingers to move about. The wheel and two fingers work over a sign as they do on the field, and never change a lane or a ratio. A finger on an open panel or the toolbar isn't part of a pinch.
 - **With a keyboard,** Tab to the field and aim with the arrows. Enter starts a lane and then opens it, Escape gives it up, and Space asks about a spot. Zoom with + and -, and move about with Shift and the arrows.
 - The toolbar changes the pace, starts a new night, and has three ready-made sets of lanes and a bare road. Only "Four gates" opens the back gates, and it ends before 02:00.
-- **Undo** any change to the lanes or their ratios with Ctrl+Z, ⌘Z or the Lanes menu, back to the last reload. If that changes the lanes, the night starts again. It takes back only what you did, so undoing a lane leaves the other merges' settings alone. One drag of a slider is one step, even if it ends where it began, and so is each press of an arrow key.
+- **Undo** any change to the lanes or their ratios with Ctrl+Z, ⌘Z or the Lanes menu, back to the last reload. If that changes the lanes, the night starts again. It takes back only what you did, so undoing a lane leaves the other merges' settings alone. Undoing a merge's setting sends the marshal to count again at the other marshaled merges. One drag of a slider is one step, even if it ends where it began, and so is each press of an arrow key.
 
 A night takes three minutes, and the next begins by itself. Until you set a merge, the nights are polite and marshaled in turn. A reload or an undo keeps tonight's turn, and the turns go on after it. Undoing a merge's setting doesn't start them again.
 
@@ -33,6 +33,15 @@ The road leads to the main gate, which lets out a car at each tick. The west, no
 - A field's share is of its own gate, which its sign names while any back gate is open.
 
 With all the grounds shown, the header and the buttons cover no field, gate or gate's sign, in windows down to 844x390 and 320x568.
+
+## The sliders
+
+While you hold a slider, its knob is at the number nearest to the pointer, and that's the branch's turns from the next frame on. The branch keeps the number at which you let go, by mouse or finger, at any frame rate. A knob that you aren't holding follows the merge's ratio.
+
+- Pressing a knob and letting go without moving it changes nothing, even if the marshal counts meanwhile.
+- Once a drag has moved a slider, it has the last word until you let go or close the panel. Polite, Marshal and Undo don't take the branch off its number meanwhile, and the arrow keys don't move the knob.
+- With a finger on each slider and both at 0, the one that got there last has the 0.
+- The sliders are the browser's own, and Chromium's don't follow a finger that sets off up or down, until it's lifted and pressed again.
 
 ## Holding a branch back
 
@@ -93,7 +102,8 @@ These hold at every merge and behind every gate, whatever lanes you add or ratio
 - That with no branch at 0, every car has the two times that it had before there could be one. That's tested on all four sets of lanes, polite and marshaled, and under three ratios set by hand.
 - That a stroke becomes a lane in the right place and opens the right gate, that the right cars choose it, and that the cars on the lane that it joins keep their order and their times.
 - That a reload or an undo brings back the same lanes, gates and ratios, whatever other tabs do and whichever night it is, and that a new tab begins with the last change. After each event of every page test, the settings on the signs are compared with those that are saved.
-- That a drag of a slider, by mouse or finger, is one step to undo.
+- That a drag of a slider, by mouse or finger, keeps the knob and the branch at the pointer, leaves them where it's let go, and is one step to undo. That's tested at 2, 10 and 60 frames a second, with several drags in one frame, and with keys and a second finger in the middle of one.
+- That an undo sends the marshal to count again, and that a finger on a panel or the toolbar isn't part of a pinch.
 - That two fingers move the view on every sign as they do on the field, and change nothing else. Touch is Chromium's emulation, and the page hasn't been tried on a real phone.
 - That a gate's lane is refused for the right reason, and that the same strokes are refused as before there were two reasons.
 - That the marshal gets to each merge, and counts again after a new lane and after each break.
