@@ -82,7 +82,9 @@ fn follow_grips() {
 }
 
 // Where a slider's knob is being held, if it is.
-pub fn held_at(slider: Slider) -> Turns? { @grips.first_where(grip => grip.slider == slider)?.turns }
+pub fn held_at(slider: Slider) -> Turns? {
+  @grips.first_where(grip => grip.slider == slider)?.turns
+}
 
 pub fn hold(slider: Slider, turns: Turns) {
   @drags_begun += 1
@@ -93,7 +95,10 @@ pub fn hold(slider: Slider, turns: Turns) {
 pub fn let_go(slider: Slider) { @grips.retain(grip => grip.slider != slider) }
 
 pub fn move_knob(slider: Slider, turns: Turns) {
-  if held_at(slider) is none { return wish(:slide(slider.track, slider.branch, turns, none)) }
+  if held_at(slider) is none {
+    return wish(:slide(slider.track, slider.branch, turns, none))
+  }
+
   let_go(slider)
   @grips.push(Grip { slider, turns, has_moved: true })
   follow_grips()

@@ -240,9 +240,7 @@ view Branch(
       on.pointerup={session.let_go(slider)}
       on.pointercancel={session.let_go(slider)}
       on.lostpointercapture={session.let_go(slider)}
-      on.keydown={
-        if @held is not none and knob_keys.has(event.key) { event.prevent_default() }
-      }
+      on.keydown={if @held is not none and knob_keys.has(event.key) { event.prevent_default() }}
       on.input={session.move_knob(slider, value)}
     />
   </Tinted>
