@@ -1,62 +1,31 @@
 import random
 import shading { Vec2, vec2 }
-import test_tabs {
-  BoundingBox, BrowserTab, TestColor, becomes_true, css, open_blank_tab, open_tab, role, wait,
-}
+import test_tabs { BoundingBox, BrowserTab, TestColor, becomes_true, css, open_tab, role, wait }
 import extra/gestures { Motion }
 import ./colors
 import ./gates { Gate }
-import ./lens { Lens }
 import ./grounds { Grounds }
+import ./lens { Lens }
 import ./marshal
 import ./plait
 import ./plans { Plan }
 import ./session { Wish }
+import ./page_tests/knobs { Pointer, drag_slider, knob, knobs }
+import ./page_tests/pixels {
+  brightness, color_at, colors_along, draw_frame, is_blue, is_dark, is_green, is_lime, is_magenta,
+  is_red, is_violet,
+}
+import ./page_tests/visitor {
+  Change, await_next_night, can_undo, choose_from_lanes, drag_through, draw, draw_all_the_lanes,
+  is_lit, layout_shown, make, open_panel, open_world, press_each, ratio_at, reload, says_counted,
+  shares, signs_at_end, slide,
+}
 
 with test_tabs
 
 test "a browser without WebGPU is told so" {
   expect open_tab("/").is_visible("This page needs WebGPU.")
 }
-
-// The page draws few frames, and none unless a test is looking, since its GPU is slow.
-fn open_world(has_touch: Bool = false) -> BrowserTab {
-  tab = open_blank_tab()
-  if has_touch { tab.add_touch_screen() }
-  tab.add_gpu()
-  tab.resize(960, 600)
-  tab.set_frame_rate(2)
-  tab.visit("/")
-  tab.set_gpu_drawing(false)
-  wait(1s)
-  tab
-}
-
-fn draw_frame(tab: BrowserTab) {
-  tab.set_gpu_drawing(true)
-  wait(500ms)
-  tab.set_gpu_drawing(false)
-}
-
-fn pixel_of(place: Vec2) -> (F64, F64) { Lens { width: 960.0, height: 600.0 }.pixel_of(place) }
-
-fn color_at(tab: BrowserTab, place: Vec2) -> TestColor {
-  (x, y) = pixel_of(place)
-  tab.color_at(css("canvas"), x, y)
-}
-
-// Colors from along a line on the ground.
-fn colors_along(tab: BrowserTab, from: Vec2, to: Vec2, count: Size = 12) -> List<TestColor> {
-  List.filled_by(count, k => color_at(tab, from.mix(to, F32(k) / F32(count - 1))))
-}
-
-fn is_red(color: TestColor) -> Bool { color.r > color.g + 40 and color.r > color.b + 30 }
-
-fn is_green(color: TestColor) -> Bool { color.g > color.r + 30 and color.g > color.b }
-
-fn is_blue(color: TestColor) -> Bool { color.b > color.r + 40 and color.b > color.g }
-
-fn is_dark(color: TestColor) -> Bool { max(color.r, max(color.g, color.b)) < 75 }
 
 // The places on the last stretch of the road where the first strand passes over another.
 fn crossings(land: Grounds) -> List<Vec2> {
@@ -89,20 +58,6 @@ test "cars wait in their fields, weave down the road, and leave the grass colore
   expect colors_along(tab, front_field, front_field + 20).all(is_green)
 }
 
-fn point_at(tab: BrowserTab, place: Vec2) {
-  (x, y) = pixel_of(place)
-  tab.point_at(css("canvas"), x, y)
-}
-
-// Presses at the first place and drags through the others, without letting go.
-fn drag_through(tab: BrowserTab, places: [Vec2]) {
-  point_at(tab, places[0])
-  tab.pointer_down()
-  for place in places[1..] { point_at(tab, place) }
-}
-
-fn is_magenta(color: TestColor) -> Bool { min(color.r, color.b) > color.g + 30 }
-
 test "a stroke shows as a lane while it's drawn, and then gathers the cars around its tip" {
   set_time_limit(6m)
   tab = open_world()
@@ -128,8 +83,6 @@ test "a stroke that stays by the road is refused, with a reason" {
   expect tab.is_visible("Draw a longer lane, out into the parked cars.")
 }
 
-fn shares(tab: BrowserTab) -> List<Text> { tab.texts(css(".tip .figure")) }
-
 test "each polite merge halves the share of the fields behind it, until its ratio is changed" {
   set_time_limit(6m)
   tab = open_world()
@@ -148,8 +101,6 @@ test "each polite merge halves the share of the fields behind it, until its rati
   expect shares(tab)[1..4] == ["1/2", "1/4", "1/8"]
 }
 
-fn is_lime(color: TestColor) -> Bool { color.g > 220 and color.r > 180 and color.b < 120 }
-
 test "the marshal's buggy goes round the merges, and leaves each field a fair share" {
   set_time_limit(6m)
   tab = open_world()
@@ -166,10 +117,6 @@ test "the marshal's buggy goes round the merges, and leaves each field a fair sh
   wait(10s)
   expect shares(tab).all(share => share is "8%" | "9%" | "10%" | "11%")
   expect tab.attribute("Marshal", "aria-pressed") == "true"
-}
-
-fn says_counted(tab: BrowserTab) -> Bool {
-  tab.count(css(".branch"), showing: "marshal's count") == 2
 }
 
 test "a new night's signs have the marshal's counts at once" {
@@ -234,10 +181,6 @@ test "the menu changes the lanes, and keys work the toolbar" {
   wait(1s)
   expect tab.attribute("Pause", "aria-pressed") == "true"
 }
-
-fn is_violet(color: TestColor) -> Bool { color.g + 40 < min(color.r, color.b) }
-
-fn brightness(color: TestColor) -> Int { color.r + color.g + color.b }
 
 test "the festival has a striped big top, and the woods have sunny sides and shadows" {
   set_time_limit(6m)
@@ -391,30 +334,12 @@ test "on a phone the grounds stand upright, and zooming in carries the signs alo
   expect apart > 300.0 and tab.bounding_box(last).y - tab.bounding_box(first).y > apart * 1.9
 }
 
-fn draw(tab: BrowserTab, from: Vec2, to: Vec2) {
-  drag_through(tab, [from, to])
-  tab.pointer_up()
-  wait(1s)
-}
-
-fn reload(tab: BrowserTab) {
-  tab.reload()
-  tab.set_gpu_drawing(false)
-  wait(2s)
-}
-
 test "a lane that was drawn is still there after a reload" {
   set_time_limit(6m)
   tab = open_world()
   draw(tab, vec2(1640, 680), vec2(1640, 880))
   reload(tab)
   expect tab.count(css(".ratio")) == 11
-}
-
-fn signs_at_end(tab: BrowserTab) -> List<Text> {
-  tab.click("Fast")
-  expect becomes_true(60s, () => tab.has_text(css(".clock"), "Next night"))
-  shares(tab)
 }
 
 test "a reload gives the same night as New night does" {
@@ -429,13 +354,6 @@ test "a reload gives the same night as New night does" {
   reload(tab)
   expect signs_at_end(tab) == signs
 }
-
-fn await_next_night(tab: BrowserTab) {
-  _ = signs_at_end(tab)
-  expect becomes_true(25s, () => not tab.has_text(css(".clock"), "Next night"))
-}
-
-fn is_lit(tab: BrowserTab, button: Str) -> Bool { tab.attribute(button, "aria-pressed") == "true" }
 
 test "a night that was marshaled by itself still is after a reload, and the next is polite" {
   set_time_limit(10m)
@@ -470,44 +388,6 @@ test "a night that begins by itself is kept for its own tab, and isn't a change 
   reload(tab)
   expect tab.count(css(".ratio")) == 10 and is_lit(tab, "Marshal")
   expect ratio_at(tab, "red") == "≈9.5:1"
-}
-
-// Every way in which a person changes the lanes or their ratios.
-type Change = plan | lane | marshal_everywhere | ratio | polite_here | removal | polite_everywhere
-
-fn make(tab: BrowserTab, change: Change) {
-  match change {
-    :plan => choose_from_lanes(tab, "River delta")
-    :lane => draw(tab, vec2(1640, 680), vec2(1640, 880))
-    :marshal_everywhere => tab.click("Marshal")
-    :ratio => {
-      tab.click("Where the red lane joins")
-      tab.type("Turns from behind", "13")
-      tab.press("escape")
-    }
-    :polite_here => {
-      tab.click("Where the pink lane joins")
-      tab.click("One for one")
-      tab.press("escape")
-    }
-    :removal => choose_from_lanes(tab, "Start again without the last lane")
-    :polite_everywhere => tab.click("Polite")
-  }
-
-  wait(1s)
-}
-
-fn choose_from_lanes(tab: BrowserTab, item: Str) {
-  tab.click("Lanes")
-  tab.click(item)
-}
-
-// Where each merge's sign stands, and the ratios that aren't the marshal's, which follow the
-// counts.
-fn layout_shown(tab: BrowserTab) -> (List<(F64, F64)>, List<Text>) {
-  centers = tab.bounding_boxes(css(".pin:has(.ratio)"))
-    .map(box => ((box.x + box.width / 2.0).round(), (box.y + box.height / 2.0).round()))
-  (centers, tab.texts(css(".ratio:not(.marshaled)")))
 }
 
 test "every change to the lanes or their ratios outlasts a reload" {
@@ -627,11 +507,6 @@ test "every change to the lanes or their ratios can be undone, back to the first
     wait(1s)
     expect layout_shown(tab) == wanted
   }
-}
-
-fn press_each(tab: BrowserTab, keys: Str) {
-  for key in keys.split(' ') { tab.press(key) }
-  wait(1s)
 }
 
 test "a lane can be drawn without a pointer" {
@@ -758,13 +633,6 @@ test "two lanes that end side by side have signs that can both be read" {
   draw(tab, vec2(100, 750), vec2(-40, 700))
   (figures, signs) = (tab.bounding_boxes(css(".tip .figure")), tab.bounding_boxes(css(".tip")))
   expect figures.all(figure => signs.count(sign => sign.overlaps(figure)) == 1)
-}
-
-fn draw_all_the_lanes(tab: BrowserTab) {
-  make(tab, :plan)
-  for x in [200, 560, 900, 1240, 1440] {
-    for y in [50, 840] { draw(tab, vec2(F32(x), F32(y)), vec2(F32(x + 20), F32(y))) }
-  }
 }
 
 test "with as many lanes as there can be, no sign of any kind covers another's figure" {
@@ -1097,15 +965,6 @@ fn play_minutes(tab: BrowserTab, minutes: Int) {
   wait(1s)
 }
 
-fn slide(tab: BrowserTab, slider: Str, turns: Int) {
-  tab.type("Turns {slider}", "{turns}")
-  wait(1s)
-}
-
-fn open_panel(tab: BrowserTab, color: Str) { tab.click("Where the {color} lane joins") }
-
-fn ratio_at(tab: BrowserTab, color: Str) -> Text { tab.texts("Where the {color} lane joins")[0] }
-
 // What a merge's panel says is to come, from behind and from the side.
 fn to_come(tab: BrowserTab, color: Str) -> Text {
   open_panel(tab, color)
@@ -1207,76 +1066,6 @@ test "a 0 is undone, kept and replaced as any other ratio is" {
   expect ratio_at(tab, "red") == "3:0"
   make(tab, :polite_everywhere)
   expect ratio_at(tab, "red") == "1:1"
-}
-
-fn knob(tab: BrowserTab, slider: Str) -> Int {
-  tab.value("Turns {slider}").to_int() else panic("a slider holds a number")
-}
-
-fn knobs(tab: BrowserTab) -> (Int, Int) { (knob(tab, "from behind"), knob(tab, "from the side")) }
-
-// A pointer on a slider. It's the mouse, unless it has a finger's number.
-data Pointer { tab: BrowserTab, slider: Text, finger: Int? = none }
-
-// The pixel of the slider at which its knob's middle is, for this many turns.
-fn Pointer.pixel_for(self, turns: F64) -> (F64, F64) {
-  box = @tab.bounding_box("Turns {@slider}")
-  (8.0 + (box.width - 16.0) * turns / 16.0, box.height / 2.0)
-}
-
-fn Pointer.press_at(self, turns: Int) {
-  (x, y) = @pixel_for(F64(turns))
-  if @finger is some(finger) {
-    return @tab.finger_down("Turns {@slider}", x, y, finger: finger)
-  }
-
-  @tab.point_at("Turns {@slider}", x, y)
-  @tab.pointer_down()
-}
-
-fn Pointer.press_knob(self) { @press_at(knob(@tab, @slider)) }
-
-fn Pointer.move_to(self, turns: F64) {
-  (x, y) = @pixel_for(turns)
-  if @finger is some(finger) {
-    return @tab.finger_move("Turns {@slider}", x, y, finger: finger)
-  }
-
-  @tab.point_at("Turns {@slider}", x, y)
-}
-
-fn Pointer.jump_to(self, turns: Int) {
-  @move_to(F64(turns))
-  wait(1s)
-}
-
-fn Pointer.lift(self) {
-  if @finger is some(finger) { @tab.finger_up(finger: finger) } else { @tab.pointer_up() }
-}
-
-fn Pointer.let_go(self) {
-  @lift()
-  wait(1s)
-}
-
-// Presses a slider's knob, takes it to each of these places in turn, and lets go. The page has
-// `pause` to draw at each.
-fn drag_slider(
-  tab: BrowserTab,
-  slider: Str,
-  stops: [Int],
-  by_finger: Bool = false,
-  pause: Duration = 500ms,
-) {
-  pointer = Pointer { tab, slider, finger: if by_finger { 1 } else { none } }
-  pointer.press_knob()
-  wait(pause)
-  for turns in stops {
-    pointer.move_to(F64(turns))
-    wait(pause)
-  }
-
-  pointer.let_go()
 }
 
 test "one drag of a slider is one step to undo" {
@@ -1699,13 +1488,6 @@ fn pinch(tab: BrowserTab, swipes: [Swipe]) {
 
   for k in 0..swipes.size { tab.finger_up(finger: k + 1) }
   wait(1s)
-}
-
-fn can_undo(tab: BrowserTab) -> Bool {
-  tab.click("Lanes")
-  is_offered = tab.is_enabled("Undo the last change to a lane or a ratio")
-  tab.press("escape")
-  is_offered
 }
 
 test "a pinch with a finger on a merge's sign zooms in, and does nothing else" {
