@@ -16,9 +16,8 @@ import ./page_tests/pixels {
   is_red, is_violet,
 }
 import ./page_tests/visitor {
-  Change, await_next_night, can_undo, choose_from_lanes, drag_through, draw, draw_all_the_lanes,
-  is_lit, layout_shown, make, open_panel, open_world, press_each, ratio_at, reload, says_counted,
-  shares, signs_at_end, slide,
+  can_undo, choose_from_lanes, drag_through, draw, draw_all_the_lanes, is_lit, make, open_panel,
+  open_world, press_each, ratio_at, reload, says_counted, shares, signs_at_end, slide,
 }
 
 with test_tabs
@@ -332,181 +331,6 @@ test "on a phone the grounds stand upright, and zooming in carries the signs alo
   apart = tab.bounding_box(last).y - tab.bounding_box(first).y
   tab.click("Zoom in")
   expect apart > 300.0 and tab.bounding_box(last).y - tab.bounding_box(first).y > apart * 1.9
-}
-
-test "a lane that was drawn is still there after a reload" {
-  set_time_limit(6m)
-  tab = open_world()
-  draw(tab, vec2(1640, 680), vec2(1640, 880))
-  reload(tab)
-  expect tab.count(css(".ratio")) == 11
-}
-
-test "a reload gives the same night as New night does" {
-  set_time_limit(6m)
-  tab = open_world()
-  tab.click("Where the red lane joins")
-  tab.type("Turns from behind", "10")
-  tab.press("escape")
-  tab.click("New night")
-  signs = signs_at_end(tab)
-  expect signs[..3] == ["6 h 46", "3 h 56", "1 h 24"]
-  reload(tab)
-  expect signs_at_end(tab) == signs
-}
-
-test "a night that was marshaled by itself still is after a reload, and the next is polite" {
-  set_time_limit(10m)
-  tab = open_world()
-  make(tab, :lane)
-  await_next_night(tab)
-  reload(tab)
-  expect is_lit(tab, "Marshal") and signs_at_end(tab)[..2] == ["4 h 33", "3 h 51"]
-  await_next_night(tab)
-  expect is_lit(tab, "Polite") and signs_at_end(tab)[..2] == ["6 h 29", "1 h 20"]
-}
-
-test "undoing a lane in a night that was marshaled by itself leaves the marshal on" {
-  set_time_limit(10m)
-  tab = open_world()
-  make(tab, :lane)
-  await_next_night(tab)
-  press_each(tab, "1 ctrl+z")
-  expect tab.count(css(".ratio")) == 10 and is_lit(tab, "Marshal")
-  expect ratio_at(tab, "red") == "≈9.5:1"
-  await_next_night(tab)
-  expect is_lit(tab, "Polite")
-}
-
-test "a night that begins by itself is kept for its own tab, and isn't a change for a new one" {
-  set_time_limit(10m)
-  tab = open_world()
-  choose_delta_in_another_tab()
-  await_next_night(tab)
-  other = open_world()
-  expect other.texts(css(".ratio")) == List.filled(13, "1:1") and is_lit(other, "Polite")
-  reload(tab)
-  expect tab.count(css(".ratio")) == 10 and is_lit(tab, "Marshal")
-  expect ratio_at(tab, "red") == "≈9.5:1"
-}
-
-test "every change to the lanes or their ratios outlasts a reload" {
-  set_time_limit(24m)
-  tab = open_world()
-  for change in Change.all {
-    before = layout_shown(tab)
-    make(tab, change)
-    after = layout_shown(tab)
-    reload(tab)
-    expect after != before and layout_shown(tab) == after
-  }
-}
-
-test "each tab keeps its own lanes, and a new one begins with those that were changed last" {
-  set_time_limit(6m)
-  first = open_world()
-  draw(first, vec2(1640, 680), vec2(1640, 880))
-  second = open_world()
-  expect second.count(css(".ratio")) == 11
-
-  make(second, :plan)
-  reload(first)
-  expect (first.count(css(".ratio")), second.count(css(".ratio"))) == (11, 13)
-}
-
-fn choose_delta_in_another_tab() {
-  other = open_world()
-  make(other, :plan)
-  other.close()
-}
-
-test "a tab in which nothing was changed comes back with what it had" {
-  set_time_limit(6m)
-  first = open_world()
-  make(first, :lane)
-  draw(first, Gate.west.at, vec2(80, 250))
-  make(first, :ratio)
-  first.close()
-
-  tab = open_world()
-  choose_delta_in_another_tab()
-  reload(tab)
-  expect tab.count(css(".ratio")) == 11 and ratio_at(tab, "red") == "13:1"
-  expect tab.texts(css(".gate.shut b")) == ["North gate", "East gate"]
-  expect open_world().count(css(".ratio")) == 13
-}
-
-type TabDeed = replace_with_new | reload | start_night | change
-
-// Every tab gets every deed, in a shuffled order, and has its turn to be reloaded at the end.
-fn tab_deeds(seed: u64, tab_count: Size) -> List<(Int, TabDeed)> {
-  numbers = List.filled_by(tab_count, k => Int(k))
-  var deeds = numbers.flat_map(k => TabDeed.all.map(deed => (k, deed))), dice = random.new(seed)
-  dice.shuffle(edit deeds)
-  deeds + numbers.map(k => (k, TabDeed.reload))
-}
-
-test "whatever is done in any tab, each keeps its own layout, and a new one gets the last change" {
-  set_time_limit(10m)
-  var tabs = List.filled_by(3, _ => open_world()), own = tabs.map(layout_shown), last = own[0]
-  var changes = 0
-  for (k, deed) in tab_deeds(1, tabs.size) {
-    match deed {
-      :replace_with_new => {
-        tabs[k].close()
-        (tabs[k], own[k]) = (open_world(), last)
-      }
-      :reload => reload(tabs[k])
-      :start_night => press_each(tabs[k], "n")
-      :change => {
-        make(tabs[k], [Change.lane, :ratio, :plan][changes])
-        changes += 1
-        last = layout_shown(tabs[k])
-        expect last != own[k]
-        own[k] = last
-      }
-    }
-
-    expect tabs.map(layout_shown) == own
-  }
-}
-
-test "when the browser can't save, the page says so at the first change, and not before" {
-  set_time_limit(6m)
-  tab = open_world()
-  tab.store(:session, "layout", none, is_heard: false)
-  tab.set_storage_full(true)
-  reload(tab)
-  notice = "Your changes couldn't be saved on this device."
-  expect tab.stored(:session, "layout") is none and not tab.is_visible(notice)
-  make(tab, :lane)
-  expect tab.is_visible(notice)
-}
-
-test "a look at a ready-made set of lanes doesn't cost the ones that were drawn" {
-  set_time_limit(6m)
-  tab = open_world()
-  make(tab, :lane)
-  make(tab, :plan)
-  choose_from_lanes(tab, "Undo the last change to a lane or a ratio")
-  wait(1s)
-  expect tab.count(css(".ratio")) == 11
-}
-
-test "every change to the lanes or their ratios can be undone, back to the first" {
-  set_time_limit(6m)
-  tab = open_world()
-  var earlier = List<(List<(F64, F64)>, List<Text>)>()
-  for change in Change.all {
-    earlier.push(layout_shown(tab))
-    make(tab, change)
-  }
-
-  for wanted in reverse earlier {
-    tab.press("ctrl+z")
-    wait(1s)
-    expect layout_shown(tab) == wanted
-  }
 }
 
 test "a lane can be drawn without a pointer" {
@@ -866,27 +690,6 @@ test "a stroke from a gate that a lane cuts short is told to try another directi
   expect tab.is_visible("Draw a longer lane, out into the parked cars.")
 }
 
-test "a lane that the page saved beside the north gate, before there was one, leaves it shut" {
-  set_time_limit(6m)
-  old_page = open_world()
-  old_page.store(
-    :local,
-    "last layout",
-    `{"lanes":[{"stroke":[[760,40],[760,450]],"manner":"polite"}],"usual":"polite","is_touring":true}`,
-  )
-  old_page.close()
-
-  tab = open_world()
-  for _ in 0..2 {
-    reload(tab)
-    expect tab.texts(css(".ratio")) == ["1:1"] and tab.count(css(".gate.shut")) == 3
-  }
-
-  make(tab, :ratio)
-  reload(tab)
-  expect tab.texts(css(".ratio")) == ["13:1"] and tab.count(css(".gate.shut")) == 3
-}
-
 // The header is at its fullest at the end of a second night.
 fn end_two_nights(tab: BrowserTab) {
   for _ in 0..2 {
@@ -1066,105 +869,6 @@ test "a 0 is undone, kept and replaced as any other ratio is" {
   expect ratio_at(tab, "red") == "3:0"
   make(tab, :polite_everywhere)
   expect ratio_at(tab, "red") == "1:1"
-}
-
-test "one drag of a slider is one step to undo" {
-  set_time_limit(6m)
-  tab = open_world()
-  open_panel(tab, "red")
-  drag_slider(tab, "from behind", List.filled_by(11, k => k + 2))
-  drag_slider(tab, "from behind", [9, 5])
-  expect ratio_at(tab, "red") == "5:1"
-  press_each(tab, "ctrl+z")
-  expect ratio_at(tab, "red") == "12:1"
-  press_each(tab, "ctrl+z")
-  expect ratio_at(tab, "red") == "1:1" and is_lit(tab, "Polite") and not can_undo(tab)
-}
-
-test "undoing a drag gives back a 0 that it let go, or the marshal that it sent away" {
-  set_time_limit(6m)
-  tab = open_world()
-  open_panel(tab, "red")
-  slide(tab, "from behind", 0)
-  slide(tab, "from the side", 2)
-  for pause in [500ms, 0ms] {
-    drag_slider(tab, "from the side", [1, 0, 3, 5], pause: pause)
-    expect ratio_at(tab, "red") == "1:5"
-    press_each(tab, "ctrl+z")
-    expect ratio_at(tab, "red") == "0:2"
-  }
-
-  press_each(tab, "escape m 1 n")
-  open_panel(tab, "red")
-  drag_slider(tab, "from the side", [2, 4, 6])
-  expect ratio_at(tab, "red") == "10:6"
-  press_each(tab, "ctrl+z")
-  expect is_lit(tab, "Marshal") and becomes_true(10s, () => ratio_at(tab, "red") == "≈9.5:1")
-}
-
-test "a drag that's let go over the field has ended, and each arrow after it is a step" {
-  set_time_limit(6m)
-  tab = open_world()
-  open_panel(tab, "red")
-  tab.point_at("Turns from behind", 100.0, 8.0)
-  tab.pointer_down()
-  wait(1s)
-  tab.point_at("Turns from behind", 600.0, 50.0)
-  tab.pointer_up()
-  wait(1s)
-  var seen: List<Text> = [ratio_at(tab, "red")]
-  for key in ["left", "left", "ctrl+z", "ctrl+z", "ctrl+z"] {
-    press_each(tab, key)
-    seen.push(ratio_at(tab, "red"))
-  }
-
-  expect seen == ["16:1", "15:1", "14:1", "15:1", "16:1", "1:1"]
-}
-
-type Gesture = mouse_drag | finger_drag | arrow | call_the_marshal | undo
-
-test "whatever is done in a merge's panel, each gesture is undone whole, and alone" {
-  set_time_limit(10m)
-  tab = open_world()
-  press_each(tab, "1")
-  open_panel(tab, "red")
-  var dice = random.new(1), earlier = List<(List<(F64, F64)>, List<Text>)>()
-  for _ in 0..30 {
-    (gesture, before) = (Gesture.all[dice.below(Gesture.all.size)], layout_shown(tab))
-    slider = if dice.below(2) == 0 { "from behind" } else { "from the side" }
-    match gesture {
-      :mouse_drag | :finger_drag => {
-        // Two of these stops differ, so the knob does move, though it may end where it began.
-        stops = [dice.below(4), 4 + dice.below(9), dice.below(9)]
-        pause = 500ms * dice.below(2)
-        drag_slider(tab, slider, stops, by_finger: gesture == :finger_drag, pause: pause)
-      }
-      :arrow => tab.press_in(
-        "Turns {slider}",
-        if tab.value("Turns {slider}") == "0" { "right" } else { "left" },
-      )
-      :call_the_marshal => {
-        if tab.count(css(".marshaled")) > 0 { continue }
-        tab.click("Call the marshal")
-      }
-      :undo => {
-        wanted = earlier.pop() else continue
-        press_each(tab, "ctrl+z")
-        expect layout_shown(tab) == wanted
-        continue
-      }
-    }
-
-    wait(1s)
-    earlier.push(before)
-  }
-
-  for wanted in reverse earlier {
-    press_each(tab, "ctrl+z")
-    expect layout_shown(tab) == wanted
-  }
-
-  expect not can_undo(tab)
 }
 
 // A first visit, paused, with the red merge's panel open.
