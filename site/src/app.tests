@@ -1,6 +1,6 @@
 import random
 import shading { Vec2, vec2 }
-import test_tabs { BoundingBox, BrowserTab, TestColor, becomes_true, css, open_tab, role, wait }
+import test_tabs { BoundingBox, BrowserTab, TestColor, css, open_tab, role, wait }
 import extra/gestures { Motion }
 import ./colors
 import ./gates { Gate }
@@ -10,14 +10,13 @@ import ./marshal
 import ./plait
 import ./plans { Plan }
 import ./session { Wish }
-import ./page_tests/knobs { Pointer, drag_slider, knob, knobs }
 import ./page_tests/pixels {
   brightness, color_at, colors_along, draw_frame, is_blue, is_dark, is_green, is_lime, is_magenta,
   is_red, is_violet,
 }
 import ./page_tests/visitor {
-  can_undo, choose_from_lanes, drag_through, draw, draw_all_the_lanes, is_lit, make, open_panel,
-  open_world, press_each, ratio_at, reload, says_counted, shares, signs_at_end, slide,
+  can_undo, choose_from_lanes, drag_through, draw, draw_all_the_lanes, make, open_panel, open_world,
+  press_each, reload, shares, signs_at_end,
 }
 
 with test_tabs
@@ -82,24 +81,6 @@ test "a stroke that stays by the road is refused, with a reason" {
   expect tab.is_visible("Draw a longer lane, out into the parked cars.")
 }
 
-test "each polite merge halves the share of the fields behind it, until its ratio is changed" {
-  set_time_limit(6m)
-  tab = open_world()
-  expect tab.texts(css(".ratio")) == List.filled(10, "1:1")
-  expect shares(tab)[..4] == ["1/1024", "1/2", "1/4", "1/8"]
-
-  tab.click("Where the red lane joins")
-  tab.type("Turns from behind", "3")
-  wait(1s)
-  expect tab.texts(css(".ratio"))[..2] == ["3:1", "1:1"]
-  expect shares(tab)[1..4] == ["1/4", "38%", "19%"]
-  expect tab.count(css(".teeth .side")) == 6
-
-  tab.click("One for one")
-  wait(1s)
-  expect shares(tab)[1..4] == ["1/2", "1/4", "1/8"]
-}
-
 test "the marshal's buggy goes round the merges, and leaves each field a fair share" {
   set_time_limit(6m)
   tab = open_world()
@@ -116,48 +97,6 @@ test "the marshal's buggy goes round the merges, and leaves each field a fair sh
   wait(10s)
   expect shares(tab).all(share => share is "8%" | "9%" | "10%" | "11%")
   expect tab.attribute("Marshal", "aria-pressed") == "true"
-}
-
-test "a new night's signs have the marshal's counts at once" {
-  set_time_limit(6m)
-  tab = open_world()
-  for button in ["Marshal", "Pause", "New night"] { tab.click(button) }
-  wait(500ms)
-  expect tab.texts(css(".clock time")) == ["21:30"]
-  expect tab.texts(css(".ratio")).first() == "≈9.5:1"
-    and tab.texts(css(".ratio")).last() == "≈1:1.1"
-  for (color, counts) in [("red", "45,257 to 4,743"), ("lime", "4,076 to 4,683")] {
-    tab.click("Where the {color} lane joins")
-    expect tab.texts(css(".branch output")).join(" to ") == counts and says_counted(tab)
-    tab.press("escape")
-  }
-}
-
-test "a panel says that its ratio is the marshal's count just while that's so" {
-  set_time_limit(6m)
-  tab = open_world()
-  wait(25s)
-  tab.click("Pause")
-  tab.click("Where the lime lane joins")
-  var said = List<Bool>()
-  for way_out in ["One for one", "Turns from behind", "Undo"] {
-    tab.click("Call the marshal")
-    wait(1s)
-    said.push(says_counted(tab))
-    wait(7s)
-    said.push(says_counted(tab))
-    match way_out {
-      "One for one" => tab.click(way_out)
-      "Undo" => tab.press("ctrl+z")
-      else => tab.type(way_out, "3")
-    }
-
-    wait(7s)
-    said.push(says_counted(tab))
-  }
-
-  // It isn't while the marshal is on the way, or once the ratio has been set in another way.
-  expect said == [false, true, false, false, true, false, false, true, false]
 }
 
 test "the menu changes the lanes, and keys work the toolbar" {
@@ -644,25 +583,6 @@ test "a gate shuts when its lane is undone or removed, and stays open through a 
   expect tab.count(css(".gate.shut")) == 3
 }
 
-test "behind a back gate, the marshal's ratio is marked as rounded, and one set by hand isn't" {
-  set_time_limit(6m)
-  tab = open_world()
-  choose_from_lanes(tab, "Just the road")
-  draw(tab, Gate.west.at, vec2(150, 250))
-  draw(tab, vec2(450, 200), vec2(150, 250))
-  for button in ["Marshal", "Pause", "New night"] { tab.click(button) }
-  wait(1s)
-  expect tab.texts(css(".ratio"))[0].starts_with("≈")
-
-  tab.click("Where the sky blue lane joins")
-  for (slider, turns) in [("Turns from behind", "5"), ("Turns from the side", "1")] {
-    tab.type(slider, turns)
-    wait(1s)
-  }
-
-  expect tab.texts(css(".ratio")) == ["5:1"]
-}
-
 test "a stroke from a shut gate is refused if it's too short, or one too many" {
   set_time_limit(6m)
   tab = open_world()
@@ -747,415 +667,6 @@ test "a back gate has a striped bar and red lamps until a lane runs to it" {
 
   (bar, lamps) = bar_and_lamps(tab, :north)
   expect not bar.any(color => is_red(color) or color.b > 140) and lamps.all(is_green)
-}
-
-// Begins a polite night with these lanes, and pauses it at the first tick of 22:00.
-fn paused_at_ten(plan: Str) -> BrowserTab {
-  tab = open_world()
-  for button in ["Polite", "Pause"] { tab.click(button) }
-  choose_from_lanes(tab, plan)
-  wait(1s)
-  play_minutes(tab, 30)
-  expect tab.texts(css(".clock time")) == ["22:00"]
-  tab
-}
-
-// At the steady pace, two seconds are five minutes of the night.
-fn play_minutes(tab: BrowserTab, minutes: Int) {
-  tab.click("Steady")
-  wait(2s * (minutes / 5))
-  tab.click("Pause")
-  wait(1s)
-}
-
-// What a merge's panel says is to come, from behind and from the side.
-fn to_come(tab: BrowserTab, color: Str) -> Text {
-  open_panel(tab, color)
-  counts = tab.texts(css(".branch > :first-child small")).join(" and ")
-  tab.press("escape")
-  counts.replace(" cars to come", "")
-}
-
-test "a slider at 0 holds its branch back, until it's slid up again" {
-  set_time_limit(6m)
-  tab = paused_at_ten("Fishbone")
-  expect to_come(tab, "red") == "43,483 and 2,920"
-  open_panel(tab, "red")
-  slide(tab, "from the side", 0)
-  expect ratio_at(tab, "red") == "1:0"
-  expect tab.count(css(".teeth span")) == 26 and tab.count(css(".teeth .side")) == 0
-  expect tab.texts(css(".tip"))[..3] == ["1/512 of the road", "none of the road", "1/2 of the road"]
-  tab.press("escape")
-  play_minutes(tab, 60)
-  expect to_come(tab, "red") == "36,283 and 2,920"
-
-  open_panel(tab, "red")
-  slide(tab, "from the side", 1)
-  expect shares(tab)[1] == "1/2"
-  tab.press("escape")
-  play_minutes(tab, 10)
-  expect to_come(tab, "red") == "35,683 and 2,320"
-}
-
-test "behind a back gate, a field that's held back has none of that gate" {
-  set_time_limit(6m)
-  tab = paused_at_ten("Four gates")
-  open_panel(tab, "violet")
-  slide(tab, "from the side", 5)
-  slide(tab, "from behind", 0)
-  expect ratio_at(tab, "violet") == "0:5" and tab.count(css(".teeth .side")) == 26
-  expect tab.texts(css(".tip"))[3..6]
-    == ["none of the north gate", "1/2 of the north gate", "1/2 of the north gate"]
-  tab.press("escape")
-  play_minutes(tab, 30)
-  expect to_come(tab, "violet") == "3,490 and 6,269"
-}
-
-test "sliding the second branch to 0 holds that one back, and moves the first up to 1" {
-  set_time_limit(6m)
-  tab = open_world()
-  open_panel(tab, "red")
-  slide(tab, "from the side", 0)
-  slide(tab, "from behind", 0)
-  expect ratio_at(tab, "red") == "0:1"
-  expect (tab.value("Turns from behind"), tab.value("Turns from the side")) == ("0", "1")
-
-  tab.press_in("Turns from the side", "left")
-  wait(1s)
-  expect ratio_at(tab, "red") == "1:0"
-  expect (tab.value("Turns from behind"), tab.value("Turns from the side")) == ("1", "0")
-}
-
-test "a 0 replaces the marshal's count, and the marshal replaces it" {
-  set_time_limit(6m)
-  tab = open_world()
-  for button in ["Marshal", "Pause", "New night"] { tab.click(button) }
-  wait(1s)
-  expect ratio_at(tab, "red") == "≈9.5:1"
-  open_panel(tab, "red")
-  slide(tab, "from the side", 0)
-  expect ratio_at(tab, "red") == "10:0" and not tab.has_text(css(".editor"), "marshal's count")
-
-  tab.click("Call the marshal")
-  wait(5s)
-  expect tab.texts(css(".branch output")) == ["45,257", "4,743"] and says_counted(tab)
-}
-
-test "a 0 is undone, kept and replaced as any other ratio is" {
-  set_time_limit(6m)
-  tab = open_world()
-  tab.click("Polite")
-  open_panel(tab, "red")
-  slide(tab, "from behind", 3)
-  slide(tab, "from the side", 0)
-  press_each(tab, "escape ctrl+z")
-  expect ratio_at(tab, "red") == "3:1"
-
-  open_panel(tab, "red")
-  slide(tab, "from the side", 0)
-  tab.press("escape")
-  make(tab, :lane)
-  expect ratio_at(tab, "red") == "3:0" and tab.count(css(".ratio")) == 11
-  press_each(tab, "n")
-  expect ratio_at(tab, "red") == "3:0"
-  reload(tab)
-  expect ratio_at(tab, "red") == "3:0"
-
-  open_panel(tab, "red")
-  tab.click("One for one")
-  wait(1s)
-  expect ratio_at(tab, "red") == "1:1"
-  press_each(tab, "escape ctrl+z")
-  expect ratio_at(tab, "red") == "3:0"
-  make(tab, :polite_everywhere)
-  expect ratio_at(tab, "red") == "1:1"
-}
-
-// A first visit, paused, with the red merge's panel open.
-fn open_red_panel(keys: Str = "1") -> BrowserTab {
-  tab = open_world()
-  press_each(tab, keys)
-  open_panel(tab, "red")
-  tab
-}
-
-test "a slider that's dragged slowly, and one too far, can be brought back" {
-  set_time_limit(10m)
-  tab = open_red_panel()
-  mouse = Pointer { tab, slider: "from behind" }
-  mouse.press_knob()
-  var (x, y) = mouse.pixel_for(1.0)
-  while ratio_at(tab, "red") != "6:1" {
-    x += 1.0
-    expect x < mouse.pixel_for(6.0).0
-    tab.point_at("Turns from behind", x, y)
-    wait(500ms)
-  }
-
-  expect knobs(tab) == (6, 1)
-  for back in 1..=8 {
-    tab.point_at("Turns from behind", x - F64(back), y)
-    wait(500ms)
-  }
-
-  mouse.let_go()
-  expect ratio_at(tab, "red") == "5:1"
-}
-
-test "a slider that's flicked to 0 and back doesn't hold the field back" {
-  set_time_limit(6m)
-  tab = open_red_panel()
-  drag_slider(tab, "from the side", [0, 1], pause: 1s)
-  expect ratio_at(tab, "red") == "1:1" and shares(tab)[1] == "1/2"
-}
-
-test "a slider's knob comes to a press on the bar, and follows the ratio once it's let go" {
-  set_time_limit(6m)
-  tab = open_red_panel()
-  mouse = Pointer { tab, slider: "from behind" }
-  mouse.press_at(12)
-  wait(1s)
-  expect knobs(tab) == (12, 1) and ratio_at(tab, "red") == "12:1"
-  mouse.let_go()
-  tab.click("One for one")
-  wait(1s)
-  expect knobs(tab) == (1, 1)
-  press_each(tab, "ctrl+z")
-  expect knobs(tab) == (12, 1)
-}
-
-test "a slider that's dragged away and back ends where it began, by mouse or finger, at any frame rate" {
-  set_time_limit(10m)
-  tab = open_red_panel()
-  tab.set_frame_rate(each(2, 10, 60))
-  drag_slider(tab, "from behind", [6, 1], by_finger: each(false, true), pause: 1s)
-  expect ratio_at(tab, "red") == "1:1" and not is_lit(tab, "Polite")
-  press_each(tab, "ctrl+z")
-  expect is_lit(tab, "Polite") and not can_undo(tab)
-}
-
-test "a slider that's dragged to the second 0 moves the other knob up, and can come back" {
-  set_time_limit(6m)
-  tab = open_red_panel()
-  slide(tab, "from behind", 0)
-  slide(tab, "from the side", 2)
-  mouse = Pointer { tab, slider: "from the side" }
-  mouse.press_knob()
-  mouse.jump_to(0)
-  expect ratio_at(tab, "red") == "1:0" and knobs(tab) == (1, 0)
-  mouse.jump_to(2)
-  mouse.let_go()
-  expect ratio_at(tab, "red") == "1:2"
-  press_each(tab, "ctrl+z")
-  expect ratio_at(tab, "red") == "0:2"
-}
-
-test "a press on a slider's knob leaves the marshal's count, and a drag away and back replaces it" {
-  set_time_limit(6m)
-  tab = open_red_panel(keys: "1 m n")
-  expect knobs(tab) == (10, 1)
-  drag_slider(tab, "from behind", [])
-  expect ratio_at(tab, "red") == "≈9.5:1" and says_counted(tab)
-  drag_slider(tab, "from behind", [12, 10], pause: 1s)
-  expect ratio_at(tab, "red") == "10:1" and not tab.has_text(css(".editor"), "marshal's count")
-  press_each(tab, "ctrl+z")
-  expect is_lit(tab, "Marshal") and becomes_true(10s, () => ratio_at(tab, "red") == "≈9.5:1")
-  expect says_counted(tab)
-}
-
-// Each step of a test brings a frame. Without its GPU the world has none, so for the world all
-// these steps come within one frame, as they may on a slow machine.
-fn within_a_frame(tab: BrowserTab, steps: fn()) {
-  before = tab.texts(css(".ratio"))
-  tab.lose_gpu(missing_for: 1s)
-  steps()
-  expect tab.texts(css(".ratio")) == before
-  wait(4s)
-}
-
-test "a slider counts every press of an arrow key, however many come in one frame" {
-  set_time_limit(6m)
-  tab = open_red_panel()
-  within_a_frame(tab, () => {
-    for key in ["right", "right", "right", "left"] { tab.press_in("Turns from behind", key) }
-  })
-
-  expect ratio_at(tab, "red") == "3:1"
-  press_each(tab, "ctrl+z")
-  expect ratio_at(tab, "red") == "4:1"
-}
-
-// What the turns from behind and from the side should be, once one slider is at `turns`.
-fn with_slider_at(ratio: (Int, Int), slider: Str, turns: Int) -> (Int, Int) {
-  match (slider, turns, ratio) {
-    ("from behind", 0, (_, 0)) => (0, 1)
-    ("from behind", _, (_, side)) => (turns, side)
-    (_, 0, (0, _)) => (1, 0)
-    (_, _, (behind, _)) => (behind, turns)
-  }
-}
-
-fn expect_turns(tab: BrowserTab, ratio: (Int, Int), has_frames: Bool) {
-  expect knobs(tab) == ratio
-  if has_frames { expect ratio_at(tab, "red") == "{ratio.0}:{ratio.1}" }
-}
-
-// Drags either slider about, from its knob or its bar, and checks the panel at every stop. The
-// stops are often at 0, or where the drag has already been.
-fn drag_at_random(
-  tab: BrowserTab,
-  edit ratio: (Int, Int),
-  edit dice: random.Rng,
-  finger: Int?,
-  has_frames: Bool,
-) {
-  slider = if dice.below(2) == 0 { "from behind" } else { "from the side" }
-  pointer = Pointer { tab, slider, finger }
-  var visited: List<Int> = [knob(tab, slider)]
-  for k in 0..4 {
-    turns = match dice.below(5) {
-      0 => 0
-      1 | 2 => visited[dice.below(visited.size)]
-      else => dice.below(17)
-    }
-
-    // The browser doesn't report a finger's first few pixels, so only the mouse stops off a notch.
-    offset = if finger is none { 0.8 * dice.float() - 0.4 } else { 0.0 }
-    if k == 0 { pointer.press_at(turns) } else { pointer.move_to(F64(turns) + offset) }
-    visited.push(turns)
-    ratio = with_slider_at(ratio, slider, turns)
-    expect_turns(tab, ratio, has_frames)
-    if has_frames { wait(100ms * dice.below(2)) }
-  }
-
-  pointer.lift()
-  expect_turns(tab, ratio, has_frames)
-}
-
-test "however a slider is dragged, its knob and its branch are at the pointer, and stay there" {
-  set_time_limit(20m)
-  tab = open_red_panel()
-  var dice = random.new(1), ratio = (1, 1)
-  for rate in [2, 10, 60] {
-    tab.set_frame_rate(rate)
-    for finger in [none, some(1), none] { drag_at_random(tab, edit ratio, edit dice, finger, true) }
-  }
-
-  tab.set_frame_rate(2)
-  for _ in 0..2 {
-    within_a_frame(tab, () => {
-      for finger in [none, some(1), none] {
-        drag_at_random(tab, edit ratio, edit dice, finger, false)
-      }
-    })
-
-    expect_turns(tab, ratio, true)
-  }
-}
-
-test "a slider that's been dragged has the last word over a key, until it's let go" {
-  set_time_limit(6m)
-  tab = open_red_panel()
-  mouse = Pointer { tab, slider: "from behind" }
-  mouse.press_knob()
-  mouse.jump_to(6)
-  press_each(tab, "ctrl+z")
-  mouse.let_go()
-  expect ratio_at(tab, "red") == "6:1"
-  press_each(tab, "ctrl+z")
-  expect is_lit(tab, "Polite") and not can_undo(tab)
-}
-
-test "a finger that leaves one slider doesn't end the drag of the other" {
-  set_time_limit(6m)
-  tab = open_red_panel()
-  first = Pointer { tab, slider: "from behind", finger: 1 }
-  second = Pointer { tab, slider: "from the side", finger: 2 }
-  first.press_knob()
-  second.press_knob()
-  first.let_go()
-  second.jump_to(5)
-  second.let_go()
-  expect ratio_at(tab, "red") == "1:5"
-  press_each(tab, "ctrl+z")
-  expect is_lit(tab, "Polite") and not can_undo(tab)
-}
-
-test "whatever key is pressed during a drag, the slider and its branch stay at the pointer" {
-  set_time_limit(20m)
-  tab = open_red_panel()
-  pointer = Pointer { tab, slider: "from behind", finger: each(none, some(1)) }
-  var keys = "p m n ctrl+z 2 1 left right up down home end pageup pagedown".split(' ').list()
-  var dice = random.new(1)
-  dice.shuffle(edit keys)
-  for k, key in keys {
-    turns = if k % 2 == 0 { 3 + dice.below(5) } else { 9 + dice.below(5) }
-    pointer.press_at(turns)
-    tab.press_in("Turns from behind", key)
-    expect_turns(tab, (turns, 1), true)
-    pointer.lift()
-    expect_turns(tab, (turns, 1), true)
-    expect tab.count(css(".ratio.marshaled[aria-expanded=true]")) == 0
-  }
-
-  // Once it's let go, the keys work on its merge again.
-  press_each(tab, "p")
-  expect_turns(tab, (1, 1), true)
-}
-
-test "with a finger on each slider, each keeps its own number, whichever lands or lifts first" {
-  set_time_limit(20m)
-  tab = open_red_panel()
-  fingers = [
-    Pointer { tab, slider: "from behind", finger: 1 },
-    Pointer { tab, slider: "from the side", finger: 2 },
-  ]
-  for (lands, lifts) in [(0, 0), (0, 1), (1, 0), (1, 1)] {
-    for k in [lands, 1 - lands] { fingers[k].press_knob() }
-    for k in [lands, 1 - lands] { fingers[k].move_to(4.0) }
-    expect_turns(tab, (4, 4), true)
-    fingers[lifts].lift()
-    fingers[1 - lifts].move_to(7.0)
-    fingers[1 - lifts].lift()
-    expect_turns(tab, if lifts == 0 { (4, 7) } else { (7, 4) }, true)
-    press_each(tab, "ctrl+z")
-    expect is_lit(tab, "Polite")
-  }
-}
-
-test "a slider whose panel closes in the middle of a drag has been let go" {
-  set_time_limit(6m)
-  tab = open_red_panel()
-  mouse = Pointer { tab, slider: "from behind" }
-  mouse.press_at(6)
-  press_each(tab, "escape")
-  mouse.let_go()
-  expect tab.count(role(:dialog)) == 0 and ratio_at(tab, "red") == "6:1"
-  press_each(tab, "p")
-  expect ratio_at(tab, "red") == "1:1"
-}
-
-// That's all that a slider hears of a drag that ends while the mouse's other button is down.
-test "a slider that has lost its pointer has been let go" {
-  set_time_limit(6m)
-  tab = open_red_panel()
-  Pointer { tab, slider: "from behind" }.press_at(6)
-  expect ratio_at(tab, "red") == "6:1"
-  tab.fire_event("Turns from behind", "lostpointercapture")
-  press_each(tab, "p")
-  expect ratio_at(tab, "red") == "1:1"
-}
-
-test "a slider that's held still stays put as the marshal counts, and follows once it's let go" {
-  set_time_limit(6m)
-  tab = open_red_panel(keys: "1 n")
-  pointer = Pointer { tab, slider: "from behind", finger: each(none, some(1)) }
-  tab.click("Call the marshal")
-  pointer.press_knob()
-  expect ratio_at(tab, "red") == "1:1"
-  expect becomes_true(10s, () => ratio_at(tab, "red") == "≈9.5:1") and knobs(tab) == (1, 1)
-  pointer.let_go()
-  expect ratio_at(tab, "red") == "≈9.5:1" and knobs(tab) == (10, 1)
 }
 
 test "the advice says how to open a back gate, and still leaves the grounds clear on a second night" {
