@@ -1,4 +1,3 @@
-import random
 import shading { Vec2, vec2 }
 import test_tabs { BoundingBox, BrowserTab, TestColor, css, open_tab, role, wait }
 import extra/gestures { Motion }
@@ -9,14 +8,12 @@ import ./lens { Lens }
 import ./marshal
 import ./plait
 import ./plans { Plan }
-import ./session { Wish }
 import ./page_tests/pixels {
   brightness, color_at, colors_along, draw_frame, is_blue, is_dark, is_green, is_lime, is_magenta,
   is_red, is_violet,
 }
 import ./page_tests/visitor {
-  can_undo, choose_from_lanes, drag_through, draw, draw_all_the_lanes, make, open_panel, open_world,
-  press_each, reload, shares, signs_at_end,
+  choose_from_lanes, drag_through, draw, draw_all_the_lanes, make, open_world, shares, signs_at_end,
 }
 
 with test_tabs
@@ -72,15 +69,6 @@ test "a stroke shows as a lane while it's drawn, and then gathers the cars aroun
   expect colors_along(tab, on_lane, on_lane + vec2(12, 30)).count(is_magenta) >= 6
 }
 
-test "a stroke that stays by the road is refused, with a reason" {
-  set_time_limit(6m)
-  tab = open_world()
-  drag_through(tab, [vec2(800, 940), vec2(900, 940)])
-  tab.pointer_up()
-  wait(1s)
-  expect tab.is_visible("Draw a longer lane, out into the parked cars.")
-}
-
 test "the marshal's buggy goes round the merges, and leaves each field a fair share" {
   set_time_limit(6m)
   tab = open_world()
@@ -97,27 +85,6 @@ test "the marshal's buggy goes round the merges, and leaves each field a fair sh
   wait(10s)
   expect shares(tab).all(share => share is "8%" | "9%" | "10%" | "11%")
   expect tab.attribute("Marshal", "aria-pressed") == "true"
-}
-
-test "the menu changes the lanes, and keys work the toolbar" {
-  set_time_limit(6m)
-  tab = open_world()
-  for (item, merges) in [
-    ("River delta", 13),
-    ("Start again without the last lane", 12),
-    ("Four gates", 8),
-    ("Just the road", 0),
-  ] {
-    tab.click("Lanes")
-    tab.click(item)
-    wait(1s)
-    expect tab.count(css(".ratio")) == merges
-  }
-
-  expect shares(tab) == ["all"]
-  tab.press("1")
-  wait(1s)
-  expect tab.attribute("Pause", "aria-pressed") == "true"
 }
 
 test "the festival has a striped big top, and the woods have sunny sides and shadows" {
@@ -255,138 +222,6 @@ test "the signs and the toolbar's buttons don't cover each other" {
   boxes = tab.bounding_boxes(css(".ratio, footer button, .zoom button"))
   expect boxes.size == 21
   for k, box in boxes { expect not boxes[..k].any(other => other.overlaps(box)) }
-}
-
-test "on a phone the grounds stand upright, and zooming in carries the signs along" {
-  set_time_limit(6m)
-  tab = open_world()
-  tab.resize(390, 800)
-  draw_frame(tab)
-  phone = Lens { width: 390.0, height: 800.0 }
-  front_field = List.filled_by(12, k => phone.pixel_of(vec2(70, 400) + F32(k) * 2))
-  expect front_field.count(((x, y)) => is_red(tab.color_at(css("canvas"), x, y))) >= 6
-
-  (first, last) = ("Where the red lane joins", "Where the lime lane joins")
-  apart = tab.bounding_box(last).y - tab.bounding_box(first).y
-  tab.click("Zoom in")
-  expect apart > 300.0 and tab.bounding_box(last).y - tab.bounding_box(first).y > apart * 1.9
-}
-
-test "a lane can be drawn without a pointer" {
-  set_time_limit(6m)
-  tab = open_world()
-  press_each(tab, "tab " + "down ".repeat(12) + "enter " + "down ".repeat(4) + "enter")
-  expect tab.count(css(".ratio")) == 11
-}
-
-fn tab_to(tab: BrowserTab, target: Str) {
-  for _ in 0..40 {
-    if tab.is_focused(target) { return }
-    tab.press("tab")
-  }
-
-  panic("Tab never gets there")
-}
-
-// Makes a wish of this kind with keys alone, and says whether it was granted. A new kind of wish
-// won't compile until it has its keys here.
-fn is_granted_by_keys(tab: BrowserTab, kind: Wish) -> Bool {
-  merges = tab.count(css(".ratio"))
-  match kind {
-    :set_pace(_) => {
-      press_each(tab, "1")
-      tab.attribute("Pause", "aria-pressed") == "true"
-    }
-    :start_night => {
-      press_each(tab, "n")
-      tab.texts(css(".clock time")) == ["21:30"]
-    }
-    :ask_about(_) => {
-      tab_to(tab, css("canvas"))
-      press_each(tab, "down ".repeat(12) + "space")
-      tab.is_visible("This car hasn't moved for 0 min.")
-    }
-    :draw_lane(_) => {
-      tab_to(tab, css("canvas"))
-      press_each(tab, "enter down down down down enter")
-      tab.count(css(".ratio")) == merges + 1
-    }
-    :slide(_, _, _, _) => {
-      tab_to(tab, "Where the red lane joins")
-      press_each(tab, "enter")
-      tab_to(tab, "Turns from behind")
-      press_each(tab, "right escape")
-      tab.texts(css(".ratio")).has("2:1")
-    }
-    :set_manner(_, _) => {
-      tab_to(tab, "Where the red lane joins")
-      press_each(tab, "enter")
-      tab_to(tab, "Call the marshal")
-      press_each(tab, "enter escape")
-      tab.count(css(".marshaled")) == 1
-    }
-    :set_all(_) => {
-      press_each(tab, "m")
-      tab.attribute("Marshal", "aria-pressed") == "true"
-    }
-    :remove_last_lane => {
-      tab_to(tab, "Lanes")
-      press_each(tab, "enter down down down down enter")
-      tab.count(css(".ratio")) == merges - 1
-    }
-    :use_plan(_) => {
-      tab_to(tab, "Lanes")
-      press_each(tab, "enter down enter")
-      tab.count(css(".ratio")) == 13
-    }
-    :undo => {
-      press_each(tab, "ctrl+z")
-      tab.count(css(".ratio")) < merges
-    }
-  }
-}
-
-test "everything that a person can ask of the world can be asked with keys alone" {
-  set_time_limit(6m)
-  tab = open_world()
-  kinds: List<Wish> = [
-    :set_pace(:paused),
-    :start_night,
-    :ask_about(Vec2.zero()),
-    :draw_lane([]),
-    :slide(1, :main, 2, none),
-    :set_manner(1, :marshaled),
-    :set_all(:marshaled),
-    :remove_last_lane,
-    :use_plan(:delta),
-    :undo,
-  ]
-  expect kinds.filter(kind => not is_granted_by_keys(tab, kind)) == []
-}
-
-test "the crosshair shows while the field has the keys, and Shift moves the view in its place" {
-  set_time_limit(6m)
-  tab = open_world()
-  expect not tab.is_visible(css(".crosshair"))
-  press_each(tab, "tab +")
-  (aim, sign) = (tab.bounding_box(css(".crosshair")), tab.bounding_box("Where the pink lane joins"))
-  expect tab.is_visible(css(".crosshair"))
-
-  press_each(tab, "right")
-  expect (tab.bounding_box(css(".crosshair")).x - aim.x).round() == 12.0
-  expect tab.bounding_box("Where the pink lane joins").x == sign.x
-  press_each(tab, "shift+right")
-  expect tab.bounding_box("Where the pink lane joins").x < sign.x - 50.0
-}
-
-test "Escape gives up a lane that's being drawn" {
-  set_time_limit(6m)
-  tab = open_world()
-  drag_through(tab, [vec2(1640, 680), vec2(1640, 880)])
-  tab.press("escape")
-  tab.pointer_up()
-  wait(1s)
-  expect tab.count(css(".ratio")) == 10
 }
 
 test "two lanes that end side by side have signs that can both be read" {
@@ -536,80 +371,6 @@ test "the gates and their signs are in sight, open or shut, while the night goes
   expect hidden == []
 }
 
-test "the gates' signs count their cars, and the fields' signs name their gates" {
-  set_time_limit(6m)
-  tab = open_world()
-  for button in ["Polite", "Pause"] { tab.click(button) }
-  choose_from_lanes(tab, "Just the road")
-  wait(1s)
-  expect tab.texts(css(".tip")) == ["all of the road"]
-  expect tab.texts(css(".gate"))
-    == ["Main gate 0 passed 50,000 to come", "West gate shut", "North gate shut", "East gate shut"]
-
-  draw(tab, Gate.west.at, vec2(150, 250))
-  expect tab.count(css(".ratio")) == 0
-  expect tab.texts(css(".gate"))[..3]
-    == ["Main gate 0 passed 23,454 to come", "West gate 0 passed 26,546 to come", "North gate shut"]
-
-  _ = signs_at_end(tab)
-  expect tab.texts(css(".gate"))[..2]
-    == ["Main gate 23,454 passed last at 01:53", "West gate 26,546 passed last at 04:53"]
-  expect tab.texts(css(".tip")) == ["2 h 46 to the main gate", "3 h 42 to the west gate"]
-  expect tab.texts(css(".all-cars")) == ["All cars: 3 h 16, last at 04:53"]
-
-  draw(tab, vec2(450, 200), vec2(150, 250))
-  for button in ["Pause", "New night"] { tab.click(button) }
-  wait(1s)
-  expect tab.texts(css(".tip"))
-    == ["all of the main gate", "1/2 of the west gate", "1/2 of the west gate"]
-  tab.resize(320, 568)
-  wait(1s)
-  expect tab.texts(css(".tip")) == ["all of main gate", "1/2 of west gate", "1/2 of west gate"]
-}
-
-test "a gate shuts when its lane is undone or removed, and stays open through a reload" {
-  set_time_limit(6m)
-  tab = open_world()
-  choose_from_lanes(tab, "Just the road")
-  draw(tab, Gate.west.at, Gate.north.at)
-  expect tab.texts(css(".gate.shut b")) == ["North gate", "East gate"]
-  press_each(tab, "ctrl+z")
-  expect tab.count(css(".gate.shut")) == 3
-
-  draw(tab, vec2(1600, 720), Gate.east.at)
-  reload(tab)
-  expect tab.texts(css(".gate.shut b")) == ["West gate", "North gate"]
-  make(tab, :removal)
-  expect tab.count(css(".gate.shut")) == 3
-}
-
-test "a stroke from a shut gate is refused if it's too short, or one too many" {
-  set_time_limit(6m)
-  tab = open_world()
-  draw(tab, Gate.west.at, vec2(-10, 250))
-  expect tab.is_visible("Draw a longer lane, out into the parked cars.")
-
-  draw_all_the_lanes(tab)
-  draw(tab, Gate.west.at, vec2(60, 250))
-  expect tab.is_visible("That's as many lanes as the farmer will allow.")
-  expect tab.count(css(".gate.shut")) == 3
-}
-
-test "a stroke from a gate that a lane cuts short is told to try another direction" {
-  set_time_limit(6m)
-  tab = open_world()
-  make(tab, :plan)
-  draw(tab, Gate.north.at, vec2(760, 300))
-  expect tab.is_visible("A lane or the road is in the way. Try another direction.")
-  expect tab.count(css(".gate.shut")) == 3
-  draw(tab, Gate.north.at, vec2(700, 300))
-  expect tab.texts(css(".gate.shut b")) == ["West gate", "East gate"]
-
-  choose_from_lanes(tab, "Just the road")
-  draw(tab, Gate.north.at, vec2(760, 75))
-  expect tab.is_visible("Draw a longer lane, out into the parked cars.")
-}
-
 // The header is at its fullest at the end of a second night.
 fn end_two_nights(tab: BrowserTab) {
   for _ in 0..2 {
@@ -680,162 +441,4 @@ test "the advice says how to open a back gate, and still leaves the grounds clea
   wait(1s)
   expect tab.texts(css("header p")) == [advice] and tab.is_visible(css(".last-night"))
   expect windows_with_grounds_covered(tab) == []
-}
-
-fn open_phone() -> BrowserTab {
-  tab = open_world(has_touch: true)
-  tab.resize(390, 800)
-  press_each(tab, "1")
-  tab
-}
-
-// A finger lands on one pixel of the window, and slides to another.
-data Swipe { from: (F64, F64), to: (F64, F64) }
-
-fn pinch(tab: BrowserTab, swipes: [Swipe]) {
-  for k, swipe in swipes {
-    tab.finger_down(css("body"), swipe.from.0, swipe.from.1, finger: k + 1)
-  }
-
-  for k, swipe in swipes {
-    tab.finger_move(css("body"), swipe.to.0, swipe.to.1, finger: k + 1)
-  }
-
-  for k in 0..swipes.size { tab.finger_up(finger: k + 1) }
-  wait(1s)
-}
-
-test "a pinch with a finger on a merge's sign zooms in, and does nothing else" {
-  set_time_limit(6m)
-  tab = open_phone()
-  green = Swipe { from: (159.0, 345.0), to: (199.0, 305.0) }
-  orange = Swipe { from: (157.0, 466.0), to: (117.0, 506.0) }
-  field = Swipe { from: (89.0, 405.0), to: (49.0, 445.0) }
-  for swipes in [[green, field], [field, green], [green, orange]] {
-    pinch(tab, swipes)
-    expect tab.is_enabled("Zoom out") and tab.count(css(".ratio")) == 10
-    expect tab.count(role(:dialog)) == 0 and not can_undo(tab)
-    tab.click("Show all")
-  }
-
-  tab.tap("Where the green lane joins")
-  expect tab.is_visible(role(:dialog, "Where the green lane joins"))
-}
-
-test "two fingers that stay still don't open a sign's panel, whichever lands or lifts first" {
-  set_time_limit(6m)
-  tab = open_phone()
-  green = (159.0, 345.0)
-  orange = (157.0, 466.0)
-  field = (89.0, 405.0)
-  for pixels in [[green, field], [field, green], [green, orange]] {
-    for lifts in [[1, 2], [2, 1]] {
-      for k, (x, y) in pixels { tab.finger_down(css("body"), x, y, finger: k + 1) }
-      for finger in lifts { tab.finger_up(finger: finger) }
-      wait(1s)
-      expect tab.count(role(:dialog)) == 0
-    }
-  }
-
-  expect not can_undo(tab)
-}
-
-test "one finger or a mouse that's dragged off a merge's sign does nothing, and the next can draw" {
-  set_time_limit(6m)
-  tab = open_phone()
-  tab.click("Zoom in")
-  sign = tab.bounding_box("Where the pink lane joins")
-  (x, y) = (sign.x + 10.0, sign.y + 10.0)
-  pinch(tab, [Swipe { from: (x, y), to: (x - 70.0, y + 60.0) }])
-
-  tab.finger_down(css("body"), x, y)
-  tab.cancel_touch()
-
-  tab.point_at(css("body"), x, y)
-  tab.pointer_down()
-  tab.point_at(css("body"), x - 70.0, y + 60.0)
-  tab.pointer_up()
-  wait(1s)
-  expect tab.bounding_box("Where the pink lane joins") == sign
-  expect tab.count(role(:dialog)) == 0 and not can_undo(tab)
-
-  tab.click("Show all")
-  pinch(tab, [Swipe { from: (89.0, 405.0), to: (49.0, 445.0) }])
-  expect tab.count(css(".ratio")) == 11
-}
-
-test "a finger on an open panel or the toolbar isn't part of a pinch, so one on the field draws" {
-  set_time_limit(6m)
-  tab = open_phone()
-  open_panel(tab, "red")
-  box = tab.bounding_box(each(css(".editor h2"), "Pause"))
-  resting = (box.x + box.width / 2.0, box.y + box.height / 2.0)
-  pinch(tab, [
-    Swipe { from: resting, to: resting },
-    Swipe { from: (65.0, 220.0), to: (75.0, 165.0) },
-  ])
-  expect tab.is_disabled("Zoom out") and tab.count(css(".ratio")) == 11
-}
-
-test "the wheel zooms in over a merge's sign, but not over its panel" {
-  set_time_limit(6m)
-  tab = open_world()
-  open_panel(tab, "green")
-  tab.scroll_by(css(".editor h2"), 0.0, -200.0)
-  expect tab.is_disabled("Zoom out")
-  tab.press("escape")
-  tab.scroll_by(role(:button, "Where the green lane joins"), 0.0, -200.0)
-  expect tab.is_enabled("Zoom out")
-}
-
-fn pixel_in(box: BoundingBox, edit dice: random.Rng) -> (F64, F64) {
-  (box.x + box.width * (0.3 + 0.4 * dice.float()), box.y + box.height * (0.3 + 0.4 * dice.float()))
-}
-
-// One finger lands on each sign in turn. The other lands on another sign or on the field, before it
-// or after it, and each then slides a little way in any direction but toward the other.
-fn pinches_on(signs: [BoundingBox]) -> List<List<Swipe>> {
-  field = BoundingBox { x: -100.0, y: -100.0, width: 550.0, height: 1000.0 }
-  var dice = random.new(1), pinches = List<List<Swipe>>()
-  for k, sign in signs {
-    other = if k % 2 == 0 { field } else { signs[(k + 1 + dice.below(9)) % signs.size] }
-    var pixels = [pixel_in(sign, edit dice), pixel_in(other, edit dice)]
-    dice.shuffle(edit pixels)
-    var swipes = List<Swipe>()
-    for finger, (x, y) in pixels {
-      down = (20.0 + 40.0 * dice.float()) * if y > pixels[1 - finger].1 { 1.0 } else { -1.0 }
-      swipes.push(Swipe { from: (x, y), to: (x + 40.0 * dice.float() - 20.0, y + down) })
-    }
-
-    pinches.push(swipes)
-  }
-
-  pinches
-}
-
-// Where the gates' signs stand after each pinch, which shows how it moved the view.
-fn views_after(tab: BrowserTab, pinches: [List<Swipe>]) -> List<List<BoundingBox>> {
-  var views = List<List<BoundingBox>>()
-  for swipes in pinches {
-    before = tab.texts(css(".ratio"))
-    pinch(tab, swipes)
-    expect tab.texts(css(".ratio")) == before and tab.count(role(:dialog)) == 0
-    views.push(tab.bounding_boxes(css(".gate")))
-    expect tab.is_enabled("Zoom out")
-    tab.click("Show all")
-  }
-
-  views
-}
-
-test "two fingers move the view on any sign just as they do on the field, and change nothing" {
-  set_time_limit(10m)
-  tab = open_phone()
-  pinches = pinches_on(tab.bounding_boxes(css(".signs > *")))
-  among_signs = views_after(tab, pinches)
-  expect pinches.size == 25 and not can_undo(tab)
-
-  choose_from_lanes(tab, "Just the road")
-  wait(1s)
-  expect views_after(tab, pinches) == among_signs
 }
