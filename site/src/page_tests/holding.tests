@@ -2,7 +2,7 @@
 import test_tabs { BrowserTab, css, wait }
 import ./visitor {
   choose_from_lanes, make, open_panel, open_world, press_each, ratio_at, reload, says_counted,
-  shares, slide,
+  set_turns, shares, slide,
 }
 
 with test_tabs
@@ -109,9 +109,7 @@ test "a 0 is undone, kept and replaced as any other ratio is" {
   press_each(tab, "escape ctrl+z")
   expect ratio_at(tab, "red") == "3:1"
 
-  open_panel(tab, "red")
-  slide(tab, "from the side", 0)
-  tab.press("escape")
+  set_turns(tab, "red", "from the side", 0)
   make(tab, :lane)
   expect ratio_at(tab, "red") == "3:0" and tab.count(css(".ratio")) == 11
   press_each(tab, "n")

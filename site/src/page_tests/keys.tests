@@ -2,7 +2,7 @@
 import shading { Vec2 }
 import test_tabs { BrowserTab, css, wait }
 import ../session { Wish }
-import ./visitor { open_world, press_each, shares }
+import ./visitor { choose_from_lanes, is_lit, open_world, press_each, shares }
 
 with test_tabs
 
@@ -15,16 +15,14 @@ test "the menu changes the lanes, and keys work the toolbar" {
     ("Four gates", 8),
     ("Just the road", 0),
   ] {
-    tab.click("Lanes")
-    tab.click(item)
+    choose_from_lanes(tab, item)
     wait(1s)
     expect tab.count(css(".ratio")) == merges
   }
 
   expect shares(tab) == ["all"]
-  tab.press("1")
-  wait(1s)
-  expect tab.attribute("Pause", "aria-pressed") == "true"
+  press_each(tab, "1")
+  expect is_lit(tab, "Pause")
 }
 
 test "a lane can be drawn without a pointer" {
@@ -65,7 +63,7 @@ fn is_granted_by_keys(tab: BrowserTab, kind: Wish) -> Bool {
   match kind {
     :set_pace(_) => {
       press_each(tab, "1")
-      tab.attribute("Pause", "aria-pressed") == "true"
+      is_lit(tab, "Pause")
     }
     :start_night => {
       press_each(tab, "n")
@@ -97,7 +95,7 @@ fn is_granted_by_keys(tab: BrowserTab, kind: Wish) -> Bool {
     }
     :set_all(_) => {
       press_each(tab, "m")
-      tab.attribute("Marshal", "aria-pressed") == "true"
+      is_lit(tab, "Marshal")
     }
     :remove_last_lane => {
       tab_to(tab, "Lanes")

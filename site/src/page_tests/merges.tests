@@ -2,7 +2,9 @@
 import shading { vec2 }
 import test_tabs { css, wait }
 import ../gates { Gate }
-import ./visitor { choose_from_lanes, draw, open_world, says_counted, shares }
+import ./visitor {
+  choose_from_lanes, draw, open_panel, open_world, ratio_at, says_counted, shares, slide,
+}
 
 with test_tabs
 
@@ -12,9 +14,8 @@ test "each polite merge halves the share of the fields behind it, until its rati
   expect tab.texts(css(".ratio")) == List.filled(10, "1:1")
   expect shares(tab)[..4] == ["1/1024", "1/2", "1/4", "1/8"]
 
-  tab.click("Where the red lane joins")
-  tab.type("Turns from behind", "3")
-  wait(1s)
+  open_panel(tab, "red")
+  slide(tab, "from behind", 3)
   expect tab.texts(css(".ratio"))[..2] == ["3:1", "1:1"]
   expect shares(tab)[1..4] == ["1/4", "38%", "19%"]
   expect tab.count(css(".teeth .side")) == 6
@@ -30,10 +31,9 @@ test "a new night's signs have the marshal's counts at once" {
   for button in ["Marshal", "Pause", "New night"] { tab.click(button) }
   wait(500ms)
   expect tab.texts(css(".clock time")) == ["21:30"]
-  expect tab.texts(css(".ratio")).first() == "≈9.5:1"
-    and tab.texts(css(".ratio")).last() == "≈1:1.1"
+  expect ratio_at(tab, "red") == "≈9.5:1" and ratio_at(tab, "lime") == "≈1:1.1"
   for (color, counts) in [("red", "45,257 to 4,743"), ("lime", "4,076 to 4,683")] {
-    tab.click("Where the {color} lane joins")
+    open_panel(tab, color)
     expect tab.texts(css(".branch output")).join(" to ") == counts and says_counted(tab)
     tab.press("escape")
   }
@@ -44,7 +44,7 @@ test "a panel says that its ratio is the marshal's count just while that's so" {
   tab = open_world()
   wait(25s)
   tab.click("Pause")
-  tab.click("Where the lime lane joins")
+  open_panel(tab, "lime")
   var said = List<Bool>()
   for way_out in ["One for one", "Turns from behind", "Undo"] {
     tab.click("Call the marshal")
@@ -74,13 +74,10 @@ test "behind a back gate, the marshal's ratio is marked as rounded, and one set 
   draw(tab, vec2(450, 200), vec2(150, 250))
   for button in ["Marshal", "Pause", "New night"] { tab.click(button) }
   wait(1s)
-  expect tab.texts(css(".ratio"))[0].starts_with("≈")
+  expect ratio_at(tab, "sky blue").starts_with("≈")
 
-  tab.click("Where the sky blue lane joins")
-  for (slider, turns) in [("Turns from behind", "5"), ("Turns from the side", "1")] {
-    tab.type(slider, turns)
-    wait(1s)
-  }
-
+  open_panel(tab, "sky blue")
+  slide(tab, "from behind", 5)
+  slide(tab, "from the side", 1)
   expect tab.texts(css(".ratio")) == ["5:1"]
 }

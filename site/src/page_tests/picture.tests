@@ -12,7 +12,7 @@ import ./pixels {
   brightness, color_at, colors_along, draw_frame, is_blue, is_dark, is_green, is_lime, is_magenta,
   is_red,
 }
-import ./visitor { drag_through, draw, open_world, shares }
+import ./visitor { drag_through, draw, is_lit, open_world, shares }
 
 with test_tabs
 
@@ -78,7 +78,7 @@ test "the marshal's buggy goes round the merges, and leaves each field a fair sh
 
   wait(10s)
   expect shares(tab).all(share => share is "8%" | "9%" | "10%" | "11%")
-  expect tab.attribute("Marshal", "aria-pressed") == "true"
+  expect is_lit(tab, "Marshal")
 }
 
 test "the festival has a striped big top, and the woods have sunny sides and shadows" {

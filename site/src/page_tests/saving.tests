@@ -5,18 +5,10 @@ import test_tabs { css }
 import ../gates { Gate }
 import ./visitor {
   Change, await_next_night, draw, is_lit, layout_shown, make, open_world, press_each, ratio_at,
-  reload, signs_at_end,
+  reload, set_turns, signs_at_end,
 }
 
 with test_tabs
-
-test "a lane that was drawn is still there after a reload" {
-  set_time_limit(6m)
-  tab = open_world()
-  draw(tab, vec2(1640, 680), vec2(1640, 880))
-  reload(tab)
-  expect tab.count(css(".ratio")) == 11
-}
 
 test "every change to the lanes or their ratios outlasts a reload" {
   set_time_limit(24m)
@@ -33,9 +25,7 @@ test "every change to the lanes or their ratios outlasts a reload" {
 test "a reload gives the same night as New night does" {
   set_time_limit(6m)
   tab = open_world()
-  tab.click("Where the red lane joins")
-  tab.type("Turns from behind", "10")
-  tab.press("escape")
+  set_turns(tab, "red", "from behind", 10)
   tab.click("New night")
   signs = signs_at_end(tab)
   expect signs[..3] == ["6 h 46", "3 h 56", "1 h 24"]
@@ -90,7 +80,7 @@ test "when the browser can't save, the page says so at the first change, and not
 test "each tab keeps its own lanes, and a new one begins with those that were changed last" {
   set_time_limit(6m)
   first = open_world()
-  draw(first, vec2(1640, 680), vec2(1640, 880))
+  make(first, :lane)
   second = open_world()
   expect second.count(css(".ratio")) == 11
 

@@ -9,9 +9,7 @@ with test_tabs
 test "a stroke that stays by the road is refused, with a reason" {
   set_time_limit(6m)
   tab = open_world()
-  drag_through(tab, [vec2(800, 940), vec2(900, 940)])
-  tab.pointer_up()
-  wait(1s)
+  draw(tab, vec2(800, 940), vec2(900, 940))
   expect tab.is_visible("Draw a longer lane, out into the parked cars.")
 }
 

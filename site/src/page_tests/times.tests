@@ -2,7 +2,7 @@
 import shading { Vec2, vec2 }
 import test_tabs { BrowserTab, css, role, wait }
 import ./pixels { colors_along, draw_frame, is_green, is_violet }
-import ./visitor { drag_through, open_world, shares }
+import ./visitor { drag_through, is_lit, open_world, set_turns, shares }
 
 with test_tabs
 
@@ -34,15 +34,13 @@ test "a polite night ends with the back fields violet, and the next one has a ma
   expect tab.texts(css("figcaption > div"))[1]
     == "Last night, to the gate: 1 h 20 to 6 h 50 All cars: 4 h 09, last at 05:07"
   expect tab.count(css(".all-cars")) == 1
-  expect tab.attribute("Marshal", "aria-pressed") == "true"
+  expect is_lit(tab, "Marshal")
 }
 
 test "a mean of over seven hours has its dot in the right place, on a longer scale" {
   set_time_limit(6m)
   tab = open_world()
-  tab.click("Where the lime lane joins")
-  tab.type("Turns from the side", "16")
-  tab.press("escape")
+  set_turns(tab, "lime", "from the side", 16)
   tab.click("New night")
   tab.click("Fast")
   wait(52s)

@@ -77,6 +77,13 @@ pub fn slide(tab: BrowserTab, slider: Str, turns: Int) {
   wait(1s)
 }
 
+// Opens a merge's panel, sets one of its sliders, and closes it again.
+pub fn set_turns(tab: BrowserTab, color: Str, slider: Str, turns: Int) {
+  open_panel(tab, color)
+  slide(tab, slider, turns)
+  tab.press("escape")
+}
+
 pub fn ratio_at(tab: BrowserTab, color: Str) -> Text {
   tab.texts("Where the {color} lane joins")[0]
 }
@@ -113,13 +120,9 @@ pub fn make(tab: BrowserTab, change: Change) {
     :plan => choose_from_lanes(tab, "River delta")
     :lane => draw(tab, vec2(1640, 680), vec2(1640, 880))
     :marshal_everywhere => tab.click("Marshal")
-    :ratio => {
-      tab.click("Where the red lane joins")
-      tab.type("Turns from behind", "13")
-      tab.press("escape")
-    }
+    :ratio => set_turns(tab, "red", "from behind", 13)
     :polite_here => {
-      tab.click("Where the pink lane joins")
+      open_panel(tab, "pink")
       tab.click("One for one")
       tab.press("escape")
     }

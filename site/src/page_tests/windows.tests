@@ -5,11 +5,14 @@ import ../colors
 import ../gates { Gate }
 import ../grounds
 import ../lens { Lens }
-import ./visitor { choose_from_lanes, draw, draw_all_the_lanes, make, open_world, signs_at_end }
+import ./visitor {
+  choose_from_lanes, draw, draw_all_the_lanes, make, open_panel, open_world, signs_at_end,
+}
 
 with test_tabs
 
-// The ticket's four sizes, and one on each side of every width at which the layout changes.
+// A laptop, a phone held each way and a small phone, and then a window on each side of every width
+// at which the layout changes.
 const windows: List<(Int, Int)> = [
   (1280, 800), (390, 800), (844, 390), (320, 568), (361, 640), (379, 568), (380, 568), (519, 568),
   (520, 900), (600, 600), (660, 390), (661, 390), (701, 501), (900, 600), (901, 390), (901, 1200),
@@ -85,14 +88,6 @@ test "with as many lanes as there can be, no sign of any kind covers another's f
   }
 }
 
-test "the red merge's panel shows both of its buttons" {
-  set_time_limit(6m)
-  tab = open_world()
-  tab.click("Where the red lane joins")
-  panel = tab.bounding_box(role(:dialog))
-  expect tab.bounding_boxes(css(".editor button")).count(button => is_within(button, panel)) == 2
-}
-
 test "all of every merge's panel shows, in any window, polite or marshaled" {
   set_time_limit(24m)
   tab = open_world()
@@ -102,7 +97,7 @@ test "all of every merge's panel shows, in any window, polite or marshaled" {
     tab.resize(width, height)
     wait(1s)
     for track in 1..=10 {
-      tab.click("Where the {colors.name_of(track)} lane joins")
+      open_panel(tab, colors.name_of(track))
       panel = tab.bounding_box(role(:dialog))
       expect tab.bounding_boxes(css(".editor :is(h2, input, button)")).size == 5
       if not is_within(panel, window_of(width, height))
@@ -117,6 +112,8 @@ test "all of every merge's panel shows, in any window, polite or marshaled" {
   expect cut_off == []
 }
 
+// The next test only compares the buttons with each other. A press shows that nothing else is over
+// this one.
 test "Zoom in can be pressed on a small phone" {
   set_time_limit(6m)
   tab = open_world()
