@@ -52,3 +52,17 @@ test "a gate shuts when its lane is undone or removed, and stays open through a 
   make(tab, :removal)
   expect tab.count(css(".gate.shut")) == 3
 }
+
+test "a stroke that runs on through a gate only opens it if it ends within 60 m" {
+  set_time_limit(6m)
+  tab = open_world()
+  draw(tab, vec2(760, 140), vec2(760, -20))
+  expect tab.texts(css(".gate.shut b")) == ["West gate", "East gate"]
+  expect tab.count(css(".ratio")) == 10
+
+  press_each(tab, "ctrl+z")
+  draw(tab, vec2(760, 140), vec2(760, -35))
+  expect tab.count(css(".ratio")) == 11 and tab.count(css(".gate.shut")) == 3
+  draw(tab, Gate.north.at, vec2(680, 140))
+  expect tab.is_visible("A lane or the road is in the way. Try another direction.")
+}

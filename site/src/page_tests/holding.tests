@@ -2,7 +2,7 @@
 import test_tabs { BrowserTab, css, wait }
 import ./visitor {
   choose_from_lanes, make, open_panel, open_world, press_each, ratio_at, reload, says_counted,
-  set_turns, shares, slide,
+  set_turns, shares, slide, to_come,
 }
 
 with test_tabs
@@ -26,14 +26,6 @@ fn play_minutes(tab: BrowserTab, minutes: Int) {
   wait(1s)
 }
 
-// What a merge's panel says is to come, from behind and from the side.
-fn to_come(tab: BrowserTab, color: Str) -> Text {
-  open_panel(tab, color)
-  counts = tab.texts(css(".branch > :first-child small")).join(" and ")
-  tab.press("escape")
-  counts.replace(" cars to come", "")
-}
-
 test "a slider at 0 holds its branch back, until it's slid up again" {
   set_time_limit(6m)
   tab = paused_at_ten("Fishbone")
@@ -53,6 +45,33 @@ test "a slider at 0 holds its branch back, until it's slid up again" {
   tab.press("escape")
   play_minutes(tab, 10)
   expect to_come(tab, "red") == "35,683 and 2,320"
+}
+
+test "a field that's held back has none for its share, even while its cars go as the road fills" {
+  set_time_limit(6m)
+  tab = open_world()
+  tab.click("Pause")
+  set_turns(tab, "red", "from the side", 0)
+  press_each(tab, "n")
+  expect to_come(tab, "red") == "45,257 and 4,743" and shares(tab)[1] == "none"
+  play_minutes(tab, 30)
+  expect tab.texts(css(".clock time")) == ["22:00"]
+  expect to_come(tab, "red") == "41,958 and 4,445" and shares(tab)[1] == "none"
+}
+
+test "a field whose last cars are held back at a later merge shows its time to the gate" {
+  set_time_limit(6m)
+  tab = open_world()
+  tab.click("Pause")
+  set_turns(tab, "red", "from the side", 0)
+  set_turns(tab, "sky blue", "from behind", 0)
+  press_each(tab, "n")
+  play_minutes(tab, 45)
+  set_turns(tab, "red", "from behind", 0)
+  expect tab.texts(css(".clock time")) == ["22:15"] and ratio_at(tab, "red") == "0:1"
+  expect tab.texts(css(".tip"))[2] == "45 min to the gate"
+  play_minutes(tab, 15)
+  expect tab.texts(css(".tip"))[2] == "56 min to the gate"
 }
 
 test "behind a back gate, a field that's held back has none of that gate" {

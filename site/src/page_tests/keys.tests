@@ -2,7 +2,7 @@
 import shading { Vec2 }
 import test_tabs { BrowserTab, css, wait }
 import ../session { Wish }
-import ./visitor { choose_from_lanes, is_lit, open_world, press_each, shares }
+import ./visitor { choose_from_lanes, is_lit, open_panel, open_world, press_each, shares }
 
 with test_tabs
 
@@ -29,6 +29,18 @@ test "a lane can be drawn without a pointer" {
   set_time_limit(6m)
   tab = open_world()
   press_each(tab, "tab " + "down ".repeat(12) + "enter " + "down ".repeat(4) + "enter")
+  expect tab.count(css(".ratio")) == 11
+}
+
+test "a click on a merge's sign neither opens nor gives up a lane that the keys are drawing" {
+  set_time_limit(6m)
+  tab = open_world()
+  press_each(tab, "tab " + "down ".repeat(12) + "enter down down down down")
+  open_panel(tab, "red")
+  press_each(tab, "escape")
+  expect tab.count(css(".ratio")) == 10
+  tab.focus(css("canvas"))
+  press_each(tab, "enter")
   expect tab.count(css(".ratio")) == 11
 }
 

@@ -1,5 +1,6 @@
 // Dragging the sliders of a merge's panel, for the page tests of the sliders and of Undo.
-import test_tabs { BrowserTab, wait }
+import test_tabs { BrowserTab, css, wait }
+import ./visitor { open_panel, open_world, press_each }
 
 pub fn knob(tab: BrowserTab, slider: Str) -> Int {
   tab.value("Turns {slider}").to_int() else panic("a slider holds a number")
@@ -71,4 +72,22 @@ pub fn drag_slider(
   }
 
   pointer.let_go()
+}
+
+// A first visit, paused, with the red merge's panel open.
+pub fn open_red_panel(keys: Str = "1") -> BrowserTab {
+  tab = open_world()
+  press_each(tab, keys)
+  open_panel(tab, "red")
+  tab
+}
+
+// Each step of a test brings a frame. Without its GPU the world has none, so for the world all
+// these steps come within one frame, as they may on a slow machine.
+pub fn within_a_frame(tab: BrowserTab, steps: fn()) {
+  before = tab.texts(css(".ratio"))
+  tab.lose_gpu(missing_for: 1s)
+  steps()
+  expect tab.texts(css(".ratio")) == before
+  wait(4s)
 }

@@ -1,30 +1,10 @@
 // A slider's knob and its branch stay at the pointer. undo.tests has what a drag is to Undo.
 import random
 import test_tabs { BrowserTab, becomes_true, css, role, wait }
-import ./knobs { Pointer, drag_slider, knob, knobs }
-import ./visitor {
-  can_undo, is_lit, open_panel, open_world, press_each, ratio_at, says_counted, shares, slide,
-}
+import ./knobs { Pointer, drag_slider, knob, knobs, open_red_panel, within_a_frame }
+import ./visitor { can_undo, is_lit, press_each, ratio_at, says_counted, shares, slide }
 
 with test_tabs
-
-// A first visit, paused, with the red merge's panel open.
-fn open_red_panel(keys: Str = "1") -> BrowserTab {
-  tab = open_world()
-  press_each(tab, keys)
-  open_panel(tab, "red")
-  tab
-}
-
-// Each step of a test brings a frame. Without its GPU the world has none, so for the world all
-// these steps come within one frame, as they may on a slow machine.
-fn within_a_frame(tab: BrowserTab, steps: fn()) {
-  before = tab.texts(css(".ratio"))
-  tab.lose_gpu(missing_for: 1s)
-  steps()
-  expect tab.texts(css(".ratio")) == before
-  wait(4s)
-}
 
 fn expect_turns(tab: BrowserTab, ratio: (Int, Int), has_frames: Bool) {
   expect knobs(tab) == ratio
@@ -258,6 +238,23 @@ test "with a finger on each slider, each keeps its own number, whichever lands o
     press_each(tab, "ctrl+z")
     expect is_lit(tab, "Polite")
   }
+}
+
+test "with a finger on each slider and both at 0, the one that got there last has the 0" {
+  set_time_limit(6m)
+  tab = open_red_panel()
+  behind = Pointer { tab, slider: "from behind", finger: 1 }
+  side = Pointer { tab, slider: "from the side", finger: 2 }
+  for finger in [behind, side] { finger.press_knob() }
+  for finger in [behind, side] { finger.jump_to(4) }
+  behind.jump_to(0)
+  expect ratio_at(tab, "red") == "0:4"
+  side.jump_to(0)
+  expect ratio_at(tab, "red") == "1:0" and knobs(tab) == (0, 0)
+  for finger in [behind, side] { finger.let_go() }
+  expect knobs(tab) == (1, 0)
+  press_each(tab, "ctrl+z")
+  expect ratio_at(tab, "red") == "1:1"
 }
 
 test "a slider whose panel closes in the middle of a drag has been let go" {

@@ -1,10 +1,21 @@
-// A stroke that makes no lane. picture.tests has one that does.
+// What becomes of a stroke: the cars that its lane takes, or the reason that it makes none.
 import shading { vec2 }
 import test_tabs { css, wait }
 import ../gates { Gate }
-import ./visitor { choose_from_lanes, drag_through, draw, draw_all_the_lanes, make, open_world }
+import ./visitor {
+  choose_from_lanes, drag_through, draw, draw_all_the_lanes, make, open_world, press_each, to_come,
+}
 
 with test_tabs
+
+test "a hedge keeps some of the nearest cars from a new lane's tip" {
+  set_time_limit(6m)
+  tab = open_world()
+  for button in ["Polite", "Pause"] { tab.click(button) }
+  draw(tab, vec2(600, 200), vec2(600, 390))
+  press_each(tab, "n")
+  expect to_come(tab, "magenta") == "31,056 and 1,175"
+}
 
 test "a stroke that stays by the road is refused, with a reason" {
   set_time_limit(6m)

@@ -2,7 +2,9 @@
 import shading { Vec2, vec2 }
 import test_tabs { BrowserTab, css, role, wait }
 import ./pixels { colors_along, draw_frame, is_green, is_violet }
-import ./visitor { drag_through, is_lit, open_world, set_turns, shares }
+import ./visitor {
+  choose_from_lanes, drag_through, draw, is_lit, open_world, set_turns, shares, signs_at_end,
+}
 
 with test_tabs
 
@@ -47,6 +49,22 @@ test "a mean of over seven hours has its dot in the right place, on a longer sca
   expect shares(tab)[0] == "7 h 18" and tab.texts(css(".step:not(:empty)")).last() == "7h"
   (scale, dot) = (tab.bounding_box(css(".scale")), tab.bounding_boxes(css(".dot"))[0])
   expect 437.0 < (dot.x + dot.width / 2.0 - scale.x) / scale.width * 480.0 < 439.0
+}
+
+test "a marshal can leave two fields farther apart, and the night no shorter" {
+  set_time_limit(10m)
+  tab = open_world()
+  for button in ["Polite", "Pause"] { tab.click(button) }
+  choose_from_lanes(tab, "Just the road")
+  draw(tab, vec2(500, 780), vec2(1300, 940))
+  tab.click("New night")
+  expect signs_at_end(tab) == ["3 h 46", "3 h 47"]
+  expect tab.texts(css(".all-cars")) == ["All cars: 3 h 47, last at 04:44"]
+
+  for button in ["Marshal", "New night"] { tab.click(button) }
+  wait(1s)
+  expect signs_at_end(tab) == ["4 h 12", "3 h 31"]
+  expect tab.texts(css(".all-cars")) == List.filled(2, "All cars: 3 h 47, last at 04:44")
 }
 
 fn tap(tab: BrowserTab, place: Vec2) {

@@ -1,7 +1,7 @@
 // What Undo takes back, and what counts as one step.
 import random
 import test_tabs { becomes_true, css, wait }
-import ./knobs { drag_slider }
+import ./knobs { Pointer, drag_slider, open_red_panel, within_a_frame }
 import ./visitor {
   Change, await_next_night, can_undo, choose_from_lanes, is_lit, layout_shown, make, open_panel,
   open_world, press_each, ratio_at, slide,
@@ -47,6 +47,20 @@ test "undoing a lane in a night that was marshaled by itself leaves the marshal 
   expect is_lit(tab, "Polite")
 }
 
+test "pressing Polite while it's lit is a step, and undoing it doesn't start the turns again" {
+  set_time_limit(10m)
+  tab = open_world()
+  make(tab, :lane)
+  expect is_lit(tab, "Polite")
+  tab.click("Polite")
+  press_each(tab, "ctrl+z")
+  expect tab.count(css(".ratio")) == 11
+  press_each(tab, "ctrl+z")
+  expect tab.count(css(".ratio")) == 10 and not can_undo(tab)
+  await_next_night(tab)
+  expect is_lit(tab, "Polite")
+}
+
 test "one drag of a slider is one step to undo" {
   set_time_limit(6m)
   tab = open_world()
@@ -58,6 +72,43 @@ test "one drag of a slider is one step to undo" {
   expect ratio_at(tab, "red") == "12:1"
   press_each(tab, "ctrl+z")
   expect ratio_at(tab, "red") == "1:1" and is_lit(tab, "Polite") and not can_undo(tab)
+}
+
+test "two drags that come in one frame are two steps to undo" {
+  set_time_limit(6m)
+  tab = open_red_panel()
+  mouse = Pointer { tab, slider: "from behind" }
+  within_a_frame(tab, () => {
+    for (from, to) in [(4, 6.0), (9, 12.0)] {
+      mouse.press_at(from)
+      mouse.move_to(to)
+      mouse.lift()
+    }
+  })
+
+  expect ratio_at(tab, "red") == "12:1"
+  press_each(tab, "ctrl+z")
+  expect ratio_at(tab, "red") == "6:1"
+  press_each(tab, "ctrl+z")
+  expect ratio_at(tab, "red") == "1:1" and not can_undo(tab)
+}
+
+test "Marshal in the middle of a drag is a step of its own, between the drag's two halves" {
+  set_time_limit(6m)
+  tab = open_red_panel()
+  mouse = Pointer { tab, slider: "from behind" }
+  mouse.press_knob()
+  mouse.jump_to(6)
+  press_each(tab, "m")
+  mouse.jump_to(8)
+  mouse.let_go()
+  expect ratio_at(tab, "red") == "8:1" and tab.count(css(".marshaled")) == 9
+  press_each(tab, "ctrl+z")
+  expect tab.count(css(".marshaled")) == 10
+  press_each(tab, "ctrl+z")
+  expect ratio_at(tab, "red") == "6:1" and tab.count(css(".marshaled")) == 0
+  press_each(tab, "ctrl+z")
+  expect ratio_at(tab, "red") == "1:1"
 }
 
 test "undoing a drag gives back a 0 that it let go, or the marshal that it sent away" {

@@ -88,6 +88,14 @@ pub fn ratio_at(tab: BrowserTab, color: Str) -> Text {
   tab.texts("Where the {color} lane joins")[0]
 }
 
+// What a merge's panel says is to come, from behind and from the side.
+pub fn to_come(tab: BrowserTab, color: Str) -> Text {
+  open_panel(tab, color)
+  counts = tab.texts(css(".branch > :first-child small")).join(" and ")
+  tab.press("escape")
+  counts.replace(" cars to come", "")
+}
+
 pub fn says_counted(tab: BrowserTab) -> Bool {
   tab.count(css(".branch"), showing: "marshal's count") == 2
 }
