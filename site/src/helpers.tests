@@ -1,5 +1,13 @@
+// What the tests of the rules share: ranges to draw numbers from, and small trees of lanes.
 import ./lane { Car, Lane, Merge }
 import ./zipper { Ratio, Zipper }
+
+// There are as many of these as there are turns on a slider.
+pub type Few = Int where 1 <= it <= 16
+
+// These cover the grounds, and some of the country round them, in meters.
+pub type Across = Int where -200 <= it <= 1900
+pub type Down = Int where -100 <= it <= 1100
 
 // A lane of three slots, whose field holds the cars from `first` up, which leave in that order.
 pub fn field_lane(first: Car, count: Int) -> Lane {
@@ -21,4 +29,11 @@ pub fn drain(take road: Lane, ticks: Int) -> List<Car> {
   }
 
   out
+}
+
+// Each merge's zipper with the track that joins there, in the order of `merges.survey`. The proofs
+// have their own `lane.zippers`, which a test can't run.
+pub fn zippers_in(lane: Lane) -> List<(Int, Zipper)> {
+  :merge(merge) = lane.source else return []
+  [(merge.side.track, merge.zipper)] + zippers_in(merge.main) + zippers_in(merge.side)
 }

@@ -1,4 +1,4 @@
-import ./helpers { drain, field_lane, merged }
+import ./helpers { drain, field_lane, merged, zippers_in }
 
 // Fields of 60, 30 and 10 cars. The second joins the first, and the third joins nearer the gate.
 fn three_fields() -> Lane {
@@ -15,8 +15,7 @@ test "a ratio is given to one merge alone" {
 
 // Each merge's place in its round, in the order of `survey`.
 fn rounds(road: Lane) -> List<(Int, Int)> {
-  :merge(merge) = road.source else return []
-  [(merge.zipper.from_main, merge.zipper.from_side)] + rounds(merge.main) + rounds(merge.side)
+  zippers_in(road).map(((_, at)) => (at.from_main, at.from_side))
 }
 
 test "a new ratio starts a new round there and nowhere else, and the same ratio starts none" {

@@ -1,5 +1,6 @@
 import shading { vec2 }
 import ./grounds { Grounds }
+import ./helpers { Across, Down }
 import ./lane { Lane }
 import ./path { Path }
 import ./plans { Plan }
@@ -8,7 +9,8 @@ import ./zipper { Ratio }
 
 fn fishbone_night(land: Grounds) -> Night { Night(land.spots, Plan.fishbone.tracks(land.road)) }
 
-fn play_out(edit night: Night) {
+// A Night alone has no pace and no marshal. `whole_nights.play_out` is for a World, which has both.
+fn play_all_ticks(edit night: Night) {
   night.play(60_000)
   expect night.traffic.is_over()
 }
@@ -27,14 +29,18 @@ fn hours_waited(night: Night) -> List<F64> {
 
 test "under every plan, all fifty thousand cars leave once, without a pause" {
   land = Grounds()
-  var night = Night(land.spots, each(Plan.fishbone, Plan.delta, Plan.bare).tracks(land.road))
-  play_out(edit night)
+  var night = Night(land.spots, each(Plan.all).tracks(land.road))
+  play_all_ticks(edit night)
   expect night.traffic.gone.sorted() == List.filled_by(50_000, car => Int(car))
   expect not night.waits.has(still_parked)
   expect night.traffic.gone.map(car => night.gate_times[car]) == night.gate_times.sorted()
 
-  // The gate is only idle while the first cars are on their way to it.
+  // A gate is only idle while the first cars are on their way to it.
   expect night.traffic.now <= 50_000 + night.tracks[0].length()
+  for exit in night.traffic.exits {
+    busy_ticks = exit.passes.size * if exit.gate == :main { 1 } else { 2 }
+    expect exit.passes.all(pass => pass.tick < busy_ticks + night.tracks[exit.lane.track].length())
+  }
 }
 
 // What someone standing at a merge can see of one branch.
@@ -138,7 +144,7 @@ test "once the lanes have filled, a branch has a car at its merge until it has n
 
 test "with polite merges the back fields wait for hours, and the front one doesn't" {
   var night = fishbone_night(Grounds())
-  play_out(edit night)
+  play_all_ticks(edit night)
   waits = hours_waited(night)
   expect waits[1] < 0.7 and waits[10] > 4
 }
@@ -147,8 +153,8 @@ test "a marshal evens out the fields' waits, without making the night any longer
   land = Grounds()
   var polite = fishbone_night(land), night = fishbone_night(land)
   for track in 1..night.tracks.size { night.set_ratio(track, :by_count) }
-  play_out(edit polite)
-  play_out(edit night)
+  play_all_ticks(edit polite)
+  play_all_ticks(edit night)
   waits = hours_waited(night).sorted()
   expect waits.size == 11 and waits[10] - waits[0] < 0.5
   expect night.traffic.now == polite.traffic.now
@@ -166,7 +172,7 @@ test "a lane drawn late takes the parked cars near its tip, and no others" {
   taken = List.filled_by(50_000, car => Int(car)).filter(car => night.homes[car] == 11)
   expect taken.size > 1000
   expect taken.all(car => before.waits[car] == still_parked and land.spots[car].field is 2 | 3)
-  play_out(edit night)
+  play_all_ticks(edit night)
   expect not night.waits.has(still_parked)
 }
 
@@ -237,9 +243,6 @@ test "a track's mean time to the gate is that of the cars that really leave by i
     expect (F64(means[track] else -1) - hours).abs() < 0.00001
   }
 }
-
-type Across = Int where -200 <= it <= 1900
-type Down = Int where -100 <= it <= 1100
 
 test "whatever is scribbled, and whenever, every car leaves" (strokes: List<List<(Across, Down)>>) {
   spots = List.filled_by(200, k => Spot {

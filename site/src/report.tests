@@ -1,6 +1,8 @@
 import ./colors
+import ./helpers { Few }
 import ./night { Night }
 import ./plans { Plan }
+import ./whole_nights { play_out }
 import ./zipper { Ratio, one_for_one }
 
 test "a merge's sign stands just across the road from its lane" {
@@ -33,7 +35,7 @@ test "with a marshal on the fishbone, cream is said to have done worse than red,
   var world = World()
   world.set_all(:marshaled)
   world.start_night()
-  while not world.night.traffic.is_over() { world.step(0.5) }
+  play_out(edit world, pace: :steady)
   [cream, red, ..] = Report.of(world).fortunes else panic("the fishbone has eleven fields")
   expect cream.hours > red.hours
 }
@@ -52,8 +54,6 @@ fn timed_at_gate(take night: Night, ticks: Int) -> List<F64> {
     F64(cars.sum(car => times[car])) / F64(cars.size) / 7200.0
   })
 }
-
-type Few = Int where 1 <= it <= 16
 
 test "at any time of night, a field's figure is its cars' mean time to the gate" (
   plan: Plan,
@@ -85,7 +85,7 @@ test "an emptied spot gives both of its car's times, or says that it's still in 
   expect about_spot(first.at, world)
     == "The car in this spot waited 0 min to pull out, and is still in the lanes to the main gate."
 
-  while not world.night.traffic.is_over() { world.step(2) }
+  play_out(edit world, pace: :steady, frame: 2)
   last = world.grounds.spots[world.night.traffic.gone[49_999]]
   expect about_spot(first.at, world)
     == "The car in this spot waited 0 min to pull out, and passed the main gate after 1 h 08."
@@ -104,11 +104,6 @@ fn drawn(plan: Plan, strokes: [List<Vec2>]) -> World {
 
   world.start_night()
   world
-}
-
-fn play_out(edit world: World, pace: Pace = :fast) {
-  world.pace = pace
-  while not world.night.traffic.is_over() { world.step(0.5) }
 }
 
 fn tallies(world: World) -> List<Tally> {

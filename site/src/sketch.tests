@@ -1,4 +1,5 @@
 import shading { vec2 }
+import ./helpers { Across, Down }
 import ./plans
 
 // A straight road, whose gate is at the left.
@@ -95,9 +96,6 @@ expect track_from([Gate.west.at], [road()]) fails Refusal.too_short
 expect track_from([Gate.west.at, vec2(9, 250)], [road()]) fails Refusal.too_short
 expect track_from([Gate.west.at, vec2(10, 250)], [road()]).gate == :west
 expect track_from([Gate.west.at, vec2(150, 250)], List.filled(24, road())) fails Refusal.too_many
-
-type Across = Int where -200 <= it <= 1900
-type Down = Int where -100 <= it <= 1100
 
 test "however it's scribbled, a gate's lane is long enough and touches no other" (
   gate: Gate,

@@ -1,3 +1,4 @@
+import ./helpers { zippers_in }
 import ./zipper
 
 // Plays until every car is gone, and returns those that pulled out meanwhile.
@@ -5,12 +6,6 @@ fn run_out(edit traffic: Traffic) -> ignorable List<Car> {
   var pulled_out = List<Car>()
   while not traffic.is_over() { traffic.step(edit pulled_out) }
   pulled_out
-}
-
-fn zipper_at(lane: Lane, track: Int) -> Zipper? {
-  :merge(merge) = lane.source else return none
-  if merge.side.track == track { return merge.zipper }
-  if zipper_at(merge.main, track) is some(found) { found } else { zipper_at(merge.side, track) }
 }
 
 test "cars leave in the order of their rank, one at each tick" {
@@ -54,7 +49,7 @@ test "a new lane leaves an old merge's ratio and round alone, wherever it joins"
   )
   traffic.set_ratio(1, :given(zipper.Ratio { main: 3, side: 2 }))
   for _ in 0..7 { traffic.step(edit pulled_out) }
-  before = zipper_at(traffic.exits[0].lane, 1) else panic("track 1 was opened")
+  [(1, before)] = zippers_in(traffic.exits[0].lane) else panic("track 1 has the only merge")
   expect (before.from_main, before.from_side) == (2, 1)
 
   // These are past the old merge, on its main branch and on its side branch.
@@ -68,8 +63,8 @@ test "a new lane leaves an old merge's ratio and round alone, wherever it joins"
     car => if car % 2 == 0 { car } else { none },
     edit pulled_out,
   )
-  expect zipper_at(traffic.exits[0].lane, 1) == before
-  expect zipper_at(traffic.exits[0].lane, 2) == Zipper(zipper.one_for_one)
+  expect zippers_in(traffic.exits[0].lane).sorted_by(merge => merge.0)
+    == [(1, before), (2, Zipper(zipper.one_for_one))]
 }
 
 fn passes_at(traffic: Traffic, gate: Gate) -> List<(Car, Int)> {

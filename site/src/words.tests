@@ -1,5 +1,6 @@
-type Setting = Int where 1 <= it <= 16
-type Merges = List<(Setting, Setting)> where it.size <= 23
+import ./helpers { Few }
+
+type Merges = List<(Few, Few)> where it.size <= 23
 
 test "behind any merges, a share fits on a sign, and a fraction is exact" (merges: Merges) {
   var part = 1.0, turns: i128 = 1, out_of: i128 = 1
@@ -24,7 +25,7 @@ expect share((0.5).powi(23)) == "1/8388608" and share(1.0 / 3.0 / 7.0 / 11.0) ==
 
 type Count = Int where 1 <= it <= 400
 
-test "a sign's ratio is exact unless it says otherwise" (main: Count, side: Count, times: Setting) {
+test "a sign's ratio is exact unless it says otherwise" (main: Count, side: Count, times: Few) {
   (left, right) = short_ratio(Ratio { main: main * times, side: side * times })
   tenths = [left.replace("≈", ""), right].map(text => ((text.to_float() else 0.0) * 10.0).round())
   expect (tenths[0] * F64(side) != tenths[1] * F64(main)) == left.starts_with("≈")

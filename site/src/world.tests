@@ -1,9 +1,11 @@
 import json
 import shading { vec2 }
 import ./gates { Gate }
+import ./helpers { Few, zippers_in }
 import ./lane { Car, Lane }
 import ./merges { Standing }
 import ./report { Report }
+import ./whole_nights { play_out }
 
 fn run_for(edit world: World, seconds: Int) {
   for _ in 0..seconds * 10 { world.step(0.1) }
@@ -143,7 +145,7 @@ test "a night that's cut short isn't kept as last night" {
 
 test "a pause holds the empty fields on the screen, and puts off the next night" {
   var world = World()
-  while not world.night.traffic.is_over() { world.step(2) }
+  play_out(edit world, pace: :steady, frame: 2)
   left = world.seconds_to_next_night()
   world.pace = :paused
   for _ in 0..20 { world.step(2) }
@@ -153,7 +155,6 @@ test "a pause holds the empty fields on the screen, and puts off the next night"
 // These are places on a grid that covers the grounds, so that most strokes make a lane.
 type Column = Int where 0 <= it <= 17
 type Row = Int where 0 <= it <= 9
-type Few = Int where 1 <= it <= 16
 
 type Deed =
   | draw(from: (Column, Row), to: (Column, Row))
@@ -337,20 +338,14 @@ test "the lights keep time at any frame rate, however long the page has been ope
   expect (seconds - 1).abs() < 0.02
 }
 
-// Every car's two times, once the night has been played to its end in frames of this length.
-fn times_at_end(edit world: World, pace: Pace, seconds: F32) -> (List<i32>, List<i32>) {
-  world.pace = pace
-  while not world.night.traffic.is_over() { world.step(seconds) }
-  (world.night.waits, world.night.gate_times)
-}
-
 test "a marshaled night is the same at Slow as at Fast" {
   set_time_limit(5m)
   var slow = World()
   slow.set_all(:marshaled)
   slow.start_night()
   var fast = copy slow
-  (_, _) = (times_at_end(edit slow, :slow, 2), times_at_end(edit fast, :fast, 0.05))
+  play_out(edit slow, pace: :slow, frame: 2)
+  play_out(edit fast, frame: 0.05)
   expect slow.night.mean_gate_times() == fast.night.mean_gate_times()
 }
 
@@ -360,7 +355,7 @@ fn cars_timed_otherwise(layout: Layout, times: (List<i32>, List<i32>)) -> Int {
   var plain = World()
   plain.use_layout(layout)
   plain.start_night()
-  (waits, gate_times) = times_at_end(edit plain, :steady, 2)
+  (waits, gate_times) = play_out(edit plain, pace: :steady, frame: 2)
   List
     .filled_by(50_000, car => (waits[car], gate_times[car]) != (times.0[car], times.1[car]))
     .count(differs => differs)
@@ -405,7 +400,7 @@ test "a night that's left alone is the same, however it began and however it's w
     }
   }
 
-  expect cars_timed_otherwise(layout, times_at_end(edit world, :fast, 0.7)) == 0
+  expect cars_timed_otherwise(layout, play_out(edit world, frame: 0.7)) == 0
 }
 
 // Returns what Undo is given, which is the layout as it was before each change.
@@ -517,7 +512,7 @@ test "a round that the night's end overtakes is finished, and the buggy goes hom
   var world = World()
   world.set_all(:marshaled)
   world.use_plan(each(Plan.fishbone, Plan.delta))
-  _ = times_at_end(edit world, :fast, 0.5)
+  play_out(edit world)
   run_for(edit world, 15)
   expect not world.marshal.is_busy() and (world.marshal.at - marshal.post).length() < 0.01
 }
@@ -528,9 +523,9 @@ test "the marshaled delta has the same night at Steady, at Fast, reloaded, and t
   world.use_plan(:delta)
   world.set_all(:marshaled)
   world.start_night()
-  wanted = times_at_end(edit world, :steady, 0.1)
+  wanted = play_out(edit world, pace: :steady, frame: 0.1)
   world.start_night()
-  expect times_at_end(edit world, :fast, 1.0 / 60.0) == wanted
+  expect play_out(edit world, frame: 1.0 / 60.0) == wanted
 
   world = reloaded(world)
   for k in 0..60 {
@@ -538,9 +533,9 @@ test "the marshaled delta has the same night at Steady, at Fast, reloaded, and t
     run_for(edit world, 1)
   }
 
-  expect times_at_end(edit world, :fast, 0.5) == wanted
+  expect play_out(edit world) == wanted
   play_through_morning(edit world)
-  expect times_at_end(edit world, :steady, 0.5) == wanted
+  expect play_out(edit world, pace: :steady) == wanted
 }
 
 fn with_most_lanes() -> World {
@@ -561,16 +556,16 @@ test "with as many lanes as there can be, a marshaled night is the same at any p
   world.set_all(:marshaled)
   world.start_night()
   expect world.night.tracks.size == sketch.most_tracks
-  expect cars_timed_otherwise(world.layout(), times_at_end(edit world, :fast, 1.0 / 144.0)) == 0
+  expect cars_timed_otherwise(world.layout(), play_out(edit world, frame: 1.0 / 144.0)) == 0
 }
 
 test "with a branch at 0 at every one of 23 merges, the gate is as busy as on a polite night" {
   set_time_limit(5m)
   var world = with_most_lanes()
-  polite = times_at_end(edit world, :fast, 0.5).1
+  polite = play_out(edit world).1
   world.set_all(manner_of(each(Choice.hold_main(1), Choice.hold_side(16))))
   world.start_night()
-  held = times_at_end(edit world, :fast, 0.5).1
+  held = play_out(edit world).1
   expect held != polite and held.sorted() == polite.sorted()
 }
 
@@ -589,7 +584,7 @@ test "with the back gates shut, every car has the two times that it always had" 
     world.set_all(manner)
     for plan in [Plan.fishbone, :delta, :bare] {
       world.use_plan(plan)
-      found.push(fingerprint(times_at_end(edit world, :fast, 0.5)))
+      found.push(fingerprint(play_out(edit world)))
     }
   }
 
@@ -609,7 +604,7 @@ test "with no branch at 0, every car has the two times that it always had" {
   ] {
     world.set_all(manner_of(choice))
     world.use_plan(plan)
-    found.push(fingerprint(times_at_end(edit world, :fast, 0.5)))
+    found.push(fingerprint(play_out(edit world)))
   }
 
   expect found == [213_200_026, 443_912_550, 417_689_655, 129_307_148, 569_290_902]
@@ -673,14 +668,9 @@ test "opening a gate at 23:00 leaves the clock, the merges and the cars in the l
   expect world.night.hours() == 1.5
   expect zippers_in(world.night.traffic.exits[0].lane) == zippers_in(before)
 
-  _ = times_at_end(edit world, :fast, 0.5)
+  play_out(edit world)
   [main, north] = world.night.traffic.exits else panic("two gates are open")
   by_main = Set.of(main.passes.map(pass => pass.car))
   expect cars_in_lanes(before).size > 5000 and cars_in_lanes(before).all(car => by_main.has(car))
   expect north.passes.size > 500 and main.passes.size + north.passes.size == 50_000
-}
-
-fn zippers_in(lane: Lane) -> List<zipper.Zipper> {
-  :merge(merge) = lane.source else return []
-  [merge.zipper] + zippers_in(merge.main) + zippers_in(merge.side)
 }
