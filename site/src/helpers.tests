@@ -31,6 +31,12 @@ pub fn drain(take road: Lane, ticks: Int) -> List<Car> {
   out
 }
 
+pub fn cars_in_lanes(lane: Lane) -> List<Car> {
+  here = lane.queue.map(driver => driver.car)
+  :merge(merge) = lane.source else return here
+  here + cars_in_lanes(merge.main) + cars_in_lanes(merge.side)
+}
+
 // Each merge's zipper with the track that joins there, in the order of `merges.survey`. The proofs
 // have their own `lane.zippers`, which a test can't run.
 pub fn zippers_in(lane: Lane) -> List<(Int, Zipper)> {

@@ -1,11 +1,11 @@
 import json
 import shading { vec2 }
 import ./gates { Gate }
-import ./helpers { Few, zippers_in }
-import ./lane { Car, Lane }
+import ./helpers { Few, cars_in_lanes }
+import ./lane { Lane }
 import ./merges { Standing }
 import ./report { Report }
-import ./whole_nights { play_out }
+import ./whole_nights { play_out, reloaded }
 
 fn run_for(edit world: World, seconds: Int) {
   for _ in 0..seconds * 10 { world.step(0.1) }
@@ -137,10 +137,10 @@ test "a night that's cut short isn't kept as last night" {
   expect world.last_night.is_empty()
 
   play_through_morning(edit world)
-  waits = world.last_night
+  times = world.last_night
   run_for(edit world, 5)
   world.start_night()
-  expect world.last_night == waits
+  expect world.last_night == times
 }
 
 test "a pause holds the empty fields on the screen, and puts off the next night" {
@@ -196,14 +196,8 @@ fn carry_out(edit world: World, deed: Deed) {
   }
 }
 
-fn cars_in_lanes(lane: Lane) -> List<Car> {
-  here = lane.queue.map(driver => driver.car)
-  :merge(merge) = lane.source else return here
-  here + cars_in_lanes(merge.main) + cars_in_lanes(merge.side)
-}
-
 // The share of a gate that goes to the last cars from a merge, which has none left behind it.
-// Their fields' signs have turned to their waits, so no sign shows this.
+// Their fields' signs have turned to their times to the gate, so no sign shows this.
 fn share_of_stragglers(lane: Lane) -> F64 {
   :merge(merge) = lane.source else return 0.0
   at = merges.survey(lane)[0]
@@ -266,10 +260,6 @@ test "whatever a person does, the page accounts for every car and every merge" (
       expect shares.is_empty() or (shares.sum() + share_of_stragglers(exit.lane) - 1.0).abs() < 1e-9
     }
   }
-}
-
-fn reloaded(world: World) -> World {
-  World(saved: json.decode<Layout>(json.encode(world.layout())) catch e { panic("{e}") })
 }
 
 test "whatever a person does, what's saved makes the same lanes and manners" (deeds: Deeds) {
@@ -608,69 +598,4 @@ test "with no branch at 0, every car has the two times that it always had" {
   }
 
   expect found == [213_200_026, 443_912_550, 417_689_655, 129_307_148, 569_290_902]
-}
-
-fn open_gates(world: World) -> List<Gate> { world.night.traffic.exits.map(exit => exit.gate) }
-
-test "a gate is open just while it has its lane, through new nights, reloads and removals" {
-  var world = World()
-  world.use_plan(:bare)
-  bare = world.layout()
-  expect world.draw_lane([Gate.west.at, vec2(-10, 250)]) fails sketch.Refusal.too_short
-  expect world.layout() == bare
-
-  world.draw_lane([Gate.west.at, Gate.north.at])
-  expect open_gates(world) == [:main, :west]
-  world.start_night()
-  expect open_gates(world) == [:main, :west] and open_gates(reloaded(world)) == [:main, :west]
-
-  if each(true, false) { world.use_layout(bare) } else { world.remove_last_lane() }
-  expect open_gates(world) == [:main]
-}
-
-test "a lane that was saved before there were back gates still merges, though it ends beside one" {
-  var world = World(
-    saved: json.decode<Layout>(
-      `{"lanes": [{"stroke": [[760, 40], [760, 450]], "manner": "polite"}]}`
-    )
-  )
-  tracks = world.night.tracks
-  expect tracks[1].tip() == vec2(760, 40) and tracks[1].junction?.track == 0
-  for _ in 0..2 {
-    world = reloaded(world)
-    expect world.night.tracks == tracks and open_gates(world) == [:main]
-    world.set_manner(1, :by_hand(Ratio { main: 5, side: 2 }))
-  }
-}
-
-test "the marshal never drives to a gate's lane, which has no merge" {
-  var world = World()
-  world.set_all(:marshaled)
-  world.use_plan(:bare)
-  world.draw_lane([Gate.west.at, vec2(150, 250)])
-  for _ in 0..60 {
-    expect not world.marshal.is_busy() and world.marshal.at == marshal.post
-    world.step(0.5)
-  }
-}
-
-test "opening a gate at 23:00 leaves the clock, the merges and the cars in the lanes alone" {
-  var world = World()
-  world.start_night()
-  world.step(36)
-  world.pace = :paused
-  before = world.night.traffic.exits[0].lane
-  world.draw_lane([Gate.north.at, vec2(760, 600)])
-  world.step(1)
-
-  (lane, green) = (world.night.tracks[11], world.night.tracks[5])
-  expect lane.gate == :north and 41 <= green.tip().y - lane.tip().y <= 47
-  expect world.night.hours() == 1.5
-  expect zippers_in(world.night.traffic.exits[0].lane) == zippers_in(before)
-
-  play_out(edit world)
-  [main, north] = world.night.traffic.exits else panic("two gates are open")
-  by_main = Set.of(main.passes.map(pass => pass.car))
-  expect cars_in_lanes(before).size > 5000 and cars_in_lanes(before).all(car => by_main.has(car))
-  expect north.passes.size > 500 and main.passes.size + north.passes.size == 50_000
 }
