@@ -4,9 +4,9 @@ import ./grounds { Spot }
 import ./marshal { Call, Marshal }
 import ./merges { Truth }
 import ./night { Night }
+import ./settings { Manner, allows }
 import ./track { Track }
 import ./turns { goes_on }
-import ./world { Manner, allows }
 import ./zipper { one_for_one }
 
 // The marshal goes round again after a break this long, since a ratio drifts from the counts

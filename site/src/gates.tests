@@ -6,10 +6,11 @@ import ./layout { Layout }
 import ./marshal
 import ./plans { Plan }
 import ./report { Report, about_spot }
+import ./settings { Manner }
 import ./sketch
 import ./whole_nights { drawn, endings, in_words, play_out, reloaded, tallies }
 import ./words
-import ./world { Manner, Pace, World }
+import ./world { Pace, World }
 import ./zipper { Ratio }
 
 fn means(world: World) -> List<Text> {

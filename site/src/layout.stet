@@ -2,10 +2,9 @@
 import json { Json }
 import shading { vec2 }
 import ./path { Path }
+import ./settings { Manner, Offered }
 import ./sketch
 import ./track { Track }
-import ./words { most_turns }
-import ./world { Manner }
 
 // A lane is kept as its stroke and drawn again from that, so nothing that's read from the browser's
 // storage can make a lane that a person couldn't have drawn. One that was saved before there were
@@ -17,13 +16,6 @@ pub data Layout is Json {
   lanes: List<Drawn> = [],
   usual: Offered = :polite,
   is_touring: Bool = true,
-}
-
-pub type Offered = Manner where is_offered(it)
-
-fn is_offered(manner: Manner) -> Bool {
-  :by_hand(ratio) = manner else return true
-  max(ratio.main, ratio.side) <= most_turns
 }
 
 pub fn Drawn.of(track: Track, manner: Offered) -> Drawn {

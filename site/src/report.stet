@@ -5,9 +5,10 @@ import ./gates { Gate }
 import ./grounds
 import ./merges { Standing }
 import ./night { Outcome, still_inside, still_parked, ticks_per_hour }
-import ./words
+import ./settings { Manner }
 import ./track { Track }
-import ./world { Manner, Pace, World }
+import ./words
+import ./world { Pace, World }
 
 // The sign for the merge where `track` joins `host`.
 pub data Sign { key track: Int, host: Int, at: Vec2, manner: Manner, standing: Standing }

@@ -10,8 +10,8 @@ import ./layout { Layout }
 import ./plans { Plan }
 import ./report { Report, Sign }
 import ./scene { Scene }
-import ./words
-import ./world { Manner, Pace, World }
+import ./settings { Manner }
+import ./world { Pace, World }
 import ./zipper { Branch, Ratio, Turns }
 
 const report_gap_ms = 200.0
@@ -107,7 +107,7 @@ pub fn move_knob(slider: Slider, turns: Turns) {
 // Where a merge's knobs belong. That can't wait for the news: a knob would be put back after each
 // move, and the browser doesn't report a move to where the knob already is.
 pub fn knobs_of(sign: Sign) -> Ratio {
-  var ratio = words.by_hand(sign.standing.ratio)
+  var ratio = settings.fit_to_sliders(sign.standing.ratio)
   for wanted in @wishes {
     if wanted is :slide(track, branch, turns, _) and track == sign.track {
       ratio = ratio.with_turns(branch, turns)
@@ -201,5 +201,8 @@ fn grant(edit world: World, wanted: Wish) {
 // The other branch's turns come from the world, since a quick drag gets ahead of the news.
 fn slide(edit world: World, track: Int, branch: Branch, turns: Turns) {
   standing = world.night.traffic.survey().first_where(at => at.track == track) else return
-  world.set_manner(track, :by_hand(words.by_hand(standing.ratio).with_turns(branch, turns)))
+  world.set_manner(
+    track,
+    :by_hand(settings.fit_to_sliders(standing.ratio).with_turns(branch, turns)),
+  )
 }

@@ -12,6 +12,7 @@ import ./night { ticks_per_hour }
 import ./path { Bounds }
 import ./report { Fortune, Gateway, Report, Sign }
 import ./session { Slider }
+import ./settings
 import ./words
 import ./zipper { Ratio, Turns, Zipper }
 
@@ -234,7 +235,7 @@ view Branch(
       type="range"
       aria-label="Turns {name.lower_ascii()}"
       min="0"
-      max={words.most_turns}
+      max={settings.most_turns}
       value={@knob}
       on.pointerdown={if event.button == 0 { session.hold(slider, setting) }}
       on.pointerup={session.let_go(slider)}

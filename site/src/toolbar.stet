@@ -5,7 +5,8 @@ import widgets/menus
 import widgets/shortcuts { Command }
 import ./plans { Plan }
 import ./session { Wish }
-import ./world { Manner, Pace }
+import ./settings { Manner }
+import ./world { Pace }
 
 const commands: List<Command<Wish>> = [
   Command { id: :set_all(:polite), label: "Polite", keys: "p" },

@@ -1,31 +1,17 @@
 // How the page writes its numbers.
+import ./settings
 import ./zipper { Ratio }
-
-// Ratios that are set by hand go up to this many turns a side.
-pub const most_turns = 16
-
-fn is_small(ratio: Ratio) -> Bool { max(ratio.main, ratio.side) <= most_turns }
 
 // The two sides of a ratio. Numbers that are too long for a sign are scaled, so that one is 1. If
 // that rounds the other, the first begins with "≈".
 pub fn short_ratio(ratio: Ratio) -> (Text, Text) {
-  if is_small(ratio) { return ("{ratio.main}", "{ratio.side}") }
+  if settings.fits_sliders(ratio) { return ("{ratio.main}", "{ratio.side}") }
   (most, fewest) = (max(ratio.main, ratio.side), min(ratio.main, ratio.side))
   times = F64(most) / F64(fewest)
   (decimals, scale) = if times < 9.95 { (1, 10) } else { (0, 1) }
   more = times.to_fixed(decimals).replace(".0", "")
   about = if most * scale % fewest == 0 { "" } else { "≈" }
   if ratio.main > ratio.side { ("{about}{more}", "1") } else { ("{about}1", more) }
-}
-
-// A ratio that's like this one, and that could be set by hand.
-pub fn by_hand(ratio: Ratio) -> Ratio {
-  if is_small(ratio) { return ratio }
-  fewer = min(ratio.main, ratio.side)
-  Ratio {
-    main: ((ratio.main + fewer / 2) / fewer).clamp(1, most_turns),
-    side: ((ratio.side + fewer / 2) / fewer).clamp(1, most_turns),
-  }
 }
 
 // This is enough for the last field behind as many polite merges as there can be.
@@ -72,8 +58,6 @@ expect short_ratio(Ratio { main: 5001, side: 1000 }) == ("≈5", "1")
 expect short_ratio(Ratio { main: 5000, side: 1000 }) == ("5", "1")
 expect short_ratio(Ratio { main: 10, side: 25 }) == ("1", "2.5")
 expect short_ratio(Ratio { main: 21, side: 2 }).0.starts_with("≈")
-expect by_hand(Ratio { main: 45_297, side: 4703 }) == Ratio { main: 10, side: 1 }
-expect by_hand(Ratio { main: 10, side: 4703 }) == Ratio { main: 1, side: 16 }
 expect [1.0, 0.125, 0.75, 0.0042, 0.0003].map(share) == ["all", "1/8", "75%", "0.4%", "<0.1%"]
 expect share(0.0) == "none" and share(1e-200) == "<0.1%"
 expect duration(0.5) == "30 min" and duration(2.1) == "2 h 06"

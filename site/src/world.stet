@@ -1,5 +1,4 @@
 // Everything that goes on, apart from how it's drawn.
-import json { Json }
 import math { tau }
 import shading { Vec2, modulo }
 import ./course
@@ -9,9 +8,10 @@ import ./marshal { Call, Marshal }
 import ./night { Night, Outcome }
 import ./plans { Plan }
 import ./roster { Roster }
+import ./settings { Manner, allows }
 import ./sketch
 import ./track { Track }
-import ./zipper { Ratio }
+import ./zipper
 
 pub table Pace | label: Str | ticks_per_second: F32 {
   paused       | "Pause"    | 0
@@ -29,10 +29,6 @@ const morning_seconds: F32 = 20
 // A large F32 can't count a frame, so the lights' clock goes round in this time. They all turn at
 // whole hundredths of a radian a second, so none of them jumps.
 const cycle_seconds = F32(100.0 * tau)
-
-// How a merge gets its ratio.
-pub type Manner = polite | by_hand(Ratio) | marshaled
-pub Manner is Json
 
 // `manners` has an entry for each track, even one with no merge, and a new track's is `usual`.
 // `seconds` is the clock for the lights, and `unplayed` is a fraction of a tick. `last_night` has
@@ -64,14 +60,6 @@ pub type World {
 
   // Once someone has set a merge, the world never goes back to choosing for itself.
   claim every method { old @is_touring or not @is_touring }
-
-pub spec fn allows(manner: Manner, ratio: Ratio) -> Bool {
-  match manner {
-    :polite => ratio.main == 1 and ratio.side == 1
-    :by_hand(chosen) => ratio == chosen
-    :marshaled => true
-  }
-}
 
 // With no saved layout, the world has the fishbone's lanes.
 pub fn World.new(saved: Layout? = none) -> World {

@@ -6,6 +6,7 @@ import ./lane { Lane }
 import ./merges { Standing }
 import ./report { Report }
 import ./whole_nights { play_out, reloaded }
+import ./zipper { Ratio }
 
 fn run_for(edit world: World, seconds: Int) {
   for _ in 0..seconds * 10 { world.step(0.1) }
