@@ -66,10 +66,7 @@ pub fn World.new(saved: Layout? = none) -> World {
   claim result.is_on_course()
 
   land = Grounds()
-  layout = saved else Layout {
-    lanes: Plan.fishbone.tracks(land.road)[1..].map(track => Drawn.of(track, :polite)),
-  }
-
+  layout = saved else Plan.fishbone.layout()
   (tracks, manners) = layout.lay_out(land.road)
   (night, marshal) = course.begin(land.spots, tracks, manners)
   var world = World {
@@ -284,18 +281,22 @@ pub fn World.use_layout(edit self, wanted: Layout) {
   claim @is_touring == (old @is_touring and wanted.is_touring)
 
   (tracks, manners) = wanted.lay_out(@grounds.road)
+  has_same_lanes = tracks == @night.tracks
+  keeps_tonights_turn = wanted.is_touring and not has_same_lanes
   @is_touring = @is_touring and wanted.is_touring
-  if tracks == @night.tracks {
-    @usual = wanted.usual
-    for track in 1..manners.size { @give_manner(track, manners[track]) }
-  } else if wanted.is_touring {
-    @start_as_usual(tracks)
-  } else {
-    @usual = wanted.usual
-    @start_night_on(tracks, manners)
-  }
+  if keeps_tonights_turn { return @start_as_usual(tracks) }
+
+  @usual = wanted.usual
+  if has_same_lanes { @give_manners(manners) } else { @start_night_on(tracks, manners) }
 }
 
+// The night goes on. Each merge is given its manner even if it has it already, so the marshal is
+// recalled to every marshaled one.
+fn World.give_manners(edit self, manners: [Manner]) {
+  for track in 1..manners.size { @give_manner(track, manners[track]) }
+}
+
+// Starts a night on these lanes, with the usual manner at every merge.
 fn World.start_as_usual(edit self, take tracks: List<Track>) {
   manners = List.filled(tracks.size, @usual)
   @start_night_on(tracks, manners)
