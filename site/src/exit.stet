@@ -1,7 +1,7 @@
 // An exit is an open gate, with the tree of lanes that leads to it.
 import ./gates { Gate }
 import ./lane {
-  Car, Lane, cars_behind, copies, copies_in, delay, lists_leavers, parked_in, ratios, zippers,
+  Car, Lane, cars_behind, copies, copies_in, delay, lists_leavers, parked_in, zippers,
 }
 import ./merges
 import ./turns { all_go_on, is_same_stretch, took_all_turns }
@@ -56,7 +56,7 @@ pub fn Exit.step(edit self, now: Int, edit pulled_out: List<Car>) -> Car? {
   }
 
   claim cars_behind(@lane).size + Int(result is not none) == cars_behind(old @lane).size
-  claim ratios(@lane) == ratios(old @lane) and all_go_on(zippers(old @lane), zippers(@lane))
+  claim all_go_on(zippers(old @lane), zippers(@lane))
   claim lists_leavers(
     parked_in(old @lane.source),
     parked_in(@lane.source),

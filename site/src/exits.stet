@@ -3,10 +3,10 @@
 import ./exit { Exit, took_its_tick }
 import ./gates { Gate }
 import ./graft
-import ./lane { Car, Lane, cars_behind, copies, lists_leavers, parked_in, ratios, zippers }
+import ./lane { Car, Lane, cars_behind, copies, lists_leavers, parked_in, zippers }
 import ./merges { Order, Truth, truths }
 import ./turns { all_go_on }
-import ./zipper { Ratio, Zipper }
+import ./zipper { Zipper }
 
 pub spec fn all_behind(exits: [Exit]) -> [Car] { exits.flat_map(exit => cars_behind(exit.lane)) }
 
@@ -15,8 +15,6 @@ pub spec fn all_parked(exits: [Exit]) -> [Car] {
 }
 
 pub spec fn all_gone(exits: [Exit]) -> [Car] { exits.flat_map(exit => exit.gone()) }
-
-pub spec fn all_ratios(exits: [Exit]) -> [Ratio] { exits.flat_map(exit => ratios(exit.lane)) }
 
 pub spec fn all_zippers(exits: [Exit]) -> [(Int, Zipper)] {
   exits.flat_map(exit => zippers(exit.lane))
@@ -48,7 +46,6 @@ pub fn step_all(
   claim gone == old gone + (old exits).filter_map(exit => exit.due(now))
   claim moved_on(old exits, exits, old gone, gone)
   claim lists_leavers(all_parked(old exits), all_parked(exits), old pulled_out, pulled_out)
-  claim all_ratios(exits) == all_ratios(old exits)
   claim all_go_on(all_zippers(old exits), all_zippers(exits))
 
   for k in 0..exits.size {
@@ -63,7 +60,6 @@ pub fn step_all(
       old pulled_out,
       pulled_out,
     )
-    invariant all_ratios(exits[..k]) == all_ratios((old exits)[..k])
     invariant all_go_on(all_zippers((old exits)[..k]), all_zippers(exits[..k]))
 
     spec before = exits[..]
@@ -227,7 +223,6 @@ proof fn one_more(exits: [Exit], k: Int) {
   claim all_behind(exits[..k + 1]) == all_behind(exits[..k]) + cars_behind(exit.lane)
   claim all_parked(exits[..k + 1]) == all_parked(exits[..k]) + parked_in(exit.lane.source)
   claim all_gone(exits[..k + 1]) == all_gone(exits[..k]) + exit.gone()
-  claim all_ratios(exits[..k + 1]) == all_ratios(exits[..k]) + ratios(exit.lane)
   claim all_zippers(exits[..k + 1]) == all_zippers(exits[..k]) + zippers(exit.lane)
   claim all_truths(exits[..k + 1]) == all_truths(exits[..k]) + truths(exit.lane)
 }

@@ -1,7 +1,7 @@
 // The lanes to a gate form a tree. Each is a queue, which is fed either by a field of parked cars
 // or by a merge of two more lanes. Time goes in ticks, and in one tick a car can move up one slot.
 import ./turns { slowed_no_car, took_all_turns }
-import ./zipper { Ratio, Zipper }
+import ./zipper { Zipper }
 
 // A car is known by the number of the spot that it was parked in.
 pub type Car = Int
@@ -63,11 +63,6 @@ pub spec fn lists_leavers(before: [Car], after: [Car], listed: [Car], pulled_out
   pulled_out.size >= listed.size and pulled_out[..listed.size] == listed and every car: Car {
     copies(pulled_out, car) - copies(listed, car) == copies(before, car) - copies(after, car)
   }
-}
-
-pub spec fn ratios(lane: Lane) -> [Ratio] {
-  :merge(merge) = lane.source else return []
-  [merge.zipper.ratio] + ratios(merge.main) + ratios(merge.side)
 }
 
 // Each merge's ratio and its place in its round, with the track that joins there.
@@ -148,15 +143,13 @@ pub fn Lane.advance(edit self, now: Int, edit pulled_out: List<Car>) {
 
   claim lists_leavers(parked_in(old @source), parked_in(@source), old pulled_out, pulled_out)
 
-  // If there's room past a merge, a waiting car goes through it, and no ratio changes by itself.
+  // If there's room past a merge, a waiting car goes through it.
   claim if (old self).source is :merge(before) and (old self).queue.size < old @length {
     before.main.waiting(now) is none and before.side.waiting(now) is none
       or @queue.size == (old self).queue.size + 1
   }
 
-  claim ratios(self) == ratios(old self)
-
-  // Every merge upstream does the same, and keeps its place in its round.
+  // Every merge upstream does the same, and each keeps its ratio and its place in its round.
   claim took_all_turns(old @source, self, now) and slowed_no_car(old self, self, 0, now)
 
   // The lanes never lock up: if no car is at the mouth, one gets nearer to it.

@@ -1,9 +1,7 @@
 // All the cars of one night, from their spots to the gates. Other modules can only change a Traffic
 // through these methods, so its rules hold whatever they do.
 import ./exit { Exit, took_its_tick }
-import ./exits {
-  all_behind, all_gone, all_parked, all_ratios, all_truths, all_zippers, keep_their_cars,
-}
+import ./exits { all_behind, all_gone, all_parked, all_truths, all_zippers, keep_their_cars }
 import ./gates { Gate }
 import ./graft
 import ./lane { Car, Lane, Slots, copies, lists_leavers }
@@ -75,10 +73,10 @@ pub fn Traffic.survey(self) -> List<Standing> { @exits.flat_map(exit => merges.s
 // Plays one tick. Any cars that pull out of their spots are added to `pulled_out`.
 pub fn Traffic.step(edit self, edit pulled_out: List<Car>) {
   claim @car_count == old @car_count and @now == old @now + 1
-  claim all_ratios(@exits) == all_ratios(old @exits)
 
   // A car at a gate leaves, unless that gate rests. If none does, one gets nearer, so in the end
-  // every car leaves. Every merge goes on with its round, and holds no turn for an empty branch.
+  // every car leaves. Every merge keeps its ratio, goes on with its round, and holds no turn for an
+  // empty branch.
   claim took_every_tick(old self, self)
   claim all_go_on((old self).zippers(), @zippers()) and keep_their_cars(old @exits, @exits)
   claim @gone == old @gone + (old @exits).filter_map(exit => exit.due(old @now))
