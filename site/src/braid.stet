@@ -29,7 +29,7 @@ pub fn follow(
   tracks: [Track],
   ticks: F32,
 ) {
-  (courses, points) = plait.courses(tracks)
+  (routes, points) = plait.routes(tracks)
   (lanes, seats, places) = (list.lanes[..], list.seats[..], list.places[..])
   riders.each((car, edit rider) => {
     spot = spots.items().get(car) else return
@@ -40,8 +40,8 @@ pub fn follow(
       return
     }
 
-    course = courses.get(roster.track_of(lane)) else return
-    goal = course.goal(points, spot.at, place, seat) else return
+    route = routes.get(roster.track_of(lane)) else return
+    goal = route.goal(points, spot.at, place, seat) else return
     rider.steer(goal, lane, place, ticks)
   })
 }

@@ -81,7 +81,7 @@ spec fn moved_on(before: [Exit], after: [Exit], was_gone: [Car], gone: [Car]) ->
 }
 
 // Gives an order to the merge where `track` joins, whichever gate that's behind.
-pub fn set_all(edit exits: List<Exit>, track: Int, order: Order) {
+pub fn set_ratio(edit exits: List<Exit>, track: Int, order: Order) {
   claim merges.all_obey(all_truths(old exits), all_truths(exits), track, order)
   claim differ_only_in_zippers(old exits, exits) and keep_their_cars(old exits, exits)
   claim all_behind(exits) == all_behind(old exits) and all_gone(exits) == all_gone(old exits)
@@ -151,7 +151,7 @@ pub fn add_lane(
   now: Int,
 ) {
   proved require side.source is :field(_)
-  claim gave_up_lane(exits, old exits, side) and all_gone(exits) == all_gone(old exits)
+  claim gained_lane(old exits, exits, side) and all_gone(exits) == all_gone(old exits)
   claim is_permutation(
     all_zippers(exits),
     all_zippers(old exits) + new_zippers(side.track, junction),
@@ -184,12 +184,13 @@ pub fn add_lane(
   }
 }
 
-spec fn gave_up_lane(before: [Exit], after: [Exit], side: Lane) -> Bool {
-  all_behind(after).size + cars_behind(side).size == all_behind(before).size and every car: Car {
-    copies(all_behind(after), car) + copies(cars_behind(side), car)
-        == copies(all_behind(before), car)
-      and copies(all_parked(after), car) + copies(parked_in(side.source), car)
-        == copies(all_parked(before), car)
+// Whether just the cars of the lane `side` were added, and those that are parked there still are.
+spec fn gained_lane(before: [Exit], after: [Exit], side: Lane) -> Bool {
+  all_behind(before).size + cars_behind(side).size == all_behind(after).size and every car: Car {
+    copies(all_behind(before), car) + copies(cars_behind(side), car)
+        == copies(all_behind(after), car)
+      and copies(all_parked(before), car) + copies(parked_in(side.source), car)
+        == copies(all_parked(after), car)
   }
 }
 

@@ -18,7 +18,7 @@ pub view Header() {
       <h1>"Zipping Out of the Field"</h1>
       <p role="status">{advice()}</p>
     </hgroup>
-    <WaitScale news={news}/>
+    <TimeScale news={news}/>
     <div class="clock">
       <time>{words.time_of_night(news.hours)}</time>
       <small>
@@ -46,7 +46,7 @@ fn advice() -> Text {
 
 // This is the key to the grass's colors, and a chart too, with a dot for each field's mean time to
 // the gate. That can be longer than the colors go, and the scale then runs on in the last of them.
-view WaitScale(news: Report) {
+view TimeScale(news: Report) {
   (tonight, last_night) = (news.fortunes, news.last_night)
   means = tonight.map(fortune => fortune.hours)
   length = max((means + last_night).max() else 0, colors.longest_hours).ceil()

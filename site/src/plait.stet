@@ -1,5 +1,5 @@
 // The shape of the braid. A rank of cars is dealt among three strands, which are plaited along the
-// track, and it has two rows in each. All of this but `courses` runs on the GPU.
+// track, and it has two rows in each. All of this but `routes` runs on the GPU.
 import math { tau }
 import shading { Vec2, direction, floor, saturate }
 import ./track { Track, approach_slots, rank_length }
@@ -17,12 +17,12 @@ pub data Goal { at: Vec2, heading: Vec2, lift: F32 = 1 }
 
 // A track as the GPU sees it. Its path is `steps` long, from point `first` of a list that all the
 // tracks share. Each of its strands is `files` cars wide.
-pub data Course { first: i32, steps: F32, length: F32, tip: Vec2, half_width: F32, files: F32 }
+pub data Route { first: i32, steps: F32, length: F32, tip: Vec2, half_width: F32, files: F32 }
 
-pub fn courses(tracks: [Track]) -> (List<Course>, List<Vec2>) {
-  var all = List<Course>(), points = List<Vec2>()
+pub fn routes(tracks: [Track]) -> (List<Route>, List<Vec2>) {
+  var all = List<Route>(), points = List<Vec2>()
   for track in tracks {
-    all.push(Course {
+    all.push(Route {
       first: i32(points.size),
       steps: F32(track.path.points.size - 1),
       length: track.path.length,
@@ -38,7 +38,7 @@ pub fn courses(tracks: [Track]) -> (List<Course>, List<Vec2>) {
 }
 
 // The goal of a car from this spot, given its place and its seat in the roster.
-pub fn Course.goal(self, points: [Vec2], spot: Vec2, place: F32, seat: i32) -> Goal? {
+pub fn Route.goal(self, points: [Vec2], spot: Vec2, place: F32, seat: i32) -> Goal? {
   if place > @length {
     return cross_grass(spot, @tip, (place - @length) / approach_slots)
   }
@@ -52,7 +52,7 @@ pub fn Course.goal(self, points: [Vec2], spot: Vec2, place: F32, seat: i32) -> G
 }
 
 // A strand swings from side to side, and rises and falls twice as often as it swings.
-fn Course.strand_at(self, points: [Vec2], strand: F32, along: F32) -> Goal? {
+fn Route.strand_at(self, points: [Vec2], strand: F32, along: F32) -> Goal? {
   wavelength = widths_per_wave * 2 * @half_width
   wave = direction(F32(tau) * (strand / strands + along / wavelength))
   (center, upstream) = try @path_at(points, along)
@@ -64,7 +64,7 @@ fn Course.strand_at(self, points: [Vec2], strand: F32, along: F32) -> Goal? {
   }
 }
 
-fn Course.path_at(self, points: [Vec2], along: F32) -> (Vec2, Vec2)? {
+fn Route.path_at(self, points: [Vec2], along: F32) -> (Vec2, Vec2)? {
   steps = along / @length * @steps
   whole = max(min(floor(steps), @steps - 1), 0)
   k = @first +% i32(whole.to_int_clamped(0, 1_000_000))

@@ -136,7 +136,7 @@ pub fn Traffic.set_ratio(edit self, track: Int, order: merges.Order) {
 
   claim identical(self, Traffic { ..old self, exits: @exits })
 
-  exits.set_all(edit @exits, track, order)
+  exits.set_ratio(edit @exits, track, order)
 }
 
 // Opens a new lane as `track`, which leads to `gate`. It either joins the gate's lanes at a

@@ -37,9 +37,9 @@ pub fn duration(hours: F32) -> Text {
   if minutes < 60 { "{minutes} min" } else { "{minutes / 60} h {(minutes % 60).zero_pad(2)}" }
 }
 
-// From the shortest of some waits to the longest.
-pub fn range(waits: [F32]) -> Text {
-  (least, most) = (duration(waits.min() else 0), duration(waits.max() else 0))
+// From the shortest of some times to the longest.
+pub fn range(times: [F32]) -> Text {
+  (least, most) = (duration(times.min() else 0), duration(times.max() else 0))
   if least == most { least } else { "{least} to {most}" }
 }
 

@@ -99,8 +99,9 @@ pub fn World.step(edit self, seconds: F32) -> ignorable F32 {
   // Neither the pace nor the length of a frame makes any difference to the night.
   claim if (old self).is_on_course() or @night_number != old @night_number { @is_on_course() }
 
-  // Only a marshal's count or a new night starts a round again, as the three that are let off
-  // claim.
+  // Only a marshal's count or a new night starts a round again. A step can only set a ratio through
+  // the three functions that are listed here. The first two claim that they just give the marshal's
+  // counts, and `pass_morning` that it changes no merge unless it begins a night.
   claim never uses Night.set_ratio except [course.tick, World.hurry_marshal, World.pass_morning]
   claim if @night_number == old @night_number { course.others_go_on(old @night, @night, @manners) }
   claim old @is_touring or @manners == old @manners

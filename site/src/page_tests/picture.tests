@@ -18,8 +18,8 @@ with test_tabs
 
 // The places on the last stretch of the road where the first strand passes over another.
 fn crossings(land: Grounds) -> List<Vec2> {
-  (courses, points) = plait.courses(Plan.bare.tracks(land.road))
-  goals = List.filled_by(100, k => courses[0].goal(points, Vec2.zero(), F32(900 + k * 3), 3))
+  (routes, points) = plait.routes(Plan.bare.tracks(land.road))
+  goals = List.filled_by(100, k => routes[0].goal(points, Vec2.zero(), F32(900 + k * 3), 3))
   goals.filter_map(goal => goal).filter(goal => goal.lift > 0.9).map(goal => goal.at)
 }
 
