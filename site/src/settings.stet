@@ -1,6 +1,6 @@
 // What a merge can be set to.
 import json { Json }
-import ./zipper { Ratio }
+import ./zipper { Branch, Ratio, Turns }
 
 // How a merge gets its ratio.
 pub type Manner = polite | by_hand(Ratio) | marshaled
@@ -35,6 +35,17 @@ pub fn fit_to_sliders(ratio: Ratio) -> Ratio {
     main: ((ratio.main + fewer / 2) / fewer).clamp(1, most_turns),
     side: ((ratio.side + fewer / 2) / fewer).clamp(1, most_turns),
   }
+}
+
+// A merge's panel has a slider for each branch. The merge is the one where `track` joins.
+pub data Slider { track: Int, branch: Branch }
+
+// A slider's move to a number of turns.
+pub data Slide { slider: Slider, turns: Turns }
+
+// The ratio that a slide leaves its merge with. The other branch keeps what its own slider shows.
+pub fn Slide.applied_to(self, ratio: Ratio) -> Ratio {
+  fit_to_sliders(ratio).with_turns(@slider.branch, @turns)
 }
 
 expect fit_to_sliders(Ratio { main: 45_297, side: 4703 }) == Ratio { main: 10, side: 1 }

@@ -28,9 +28,7 @@
 .branch output { font-size: 1.5rem; }
 .turns { text-align: end; }
 .turns:has(small) output { font-size: 1.25rem; line-height: 1; }
-
-/* If the browser took a finger for scrolling, it would end the drag and still move the knob. */
-.branch input { grid-column: span 2; accent-color: var(--tint); touch-action: none; }
+.branch :global(input) { grid-column: span 2; }
 
 /* The turns are drawn as the teeth of a zipper. */
 .teeth { display: flex; gap: 2px; height: 26px; }

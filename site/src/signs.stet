@@ -11,17 +11,13 @@ import ./lens { Lens }
 import ./night { ticks_per_hour }
 import ./path { Bounds }
 import ./report { Fortune, Gateway, Report, Sign }
-import ./session { Slider }
-import ./settings
+import ./session
+import ./settings { Slider }
+import ./sliders { SliderInput }
 import ./words
-import ./zipper { Ratio, Turns, Zipper }
+import ./zipper { Branch, Ratio, Zipper }
 
 const teeth_shown = 26
-
-// The keys by which a browser moves a slider's knob.
-const knob_keys: List<Text> = [
-  "ArrowLeft", "ArrowRight", "ArrowUp", "ArrowDown", "Home", "End", "PageUp", "PageDown",
-]
 
 pub view Signs() {
   live is_small = hand.lens.width <= 700.0 or hand.lens.height <= 500.0
@@ -167,28 +163,11 @@ view MergeSign(sign: Sign, center: (F64, F64)) {
 
 view RatioEditor(sign: Sign, title: Str) {
   live ratio = sign.standing.ratio
-  live knobs = session.knobs_of(sign)
 
   <div class="editor stack">
     <h2>{title}</h2>
-    <Branch
-      name="From behind"
-      track={sign.host}
-      turns={@ratio.main}
-      is_counted={sign.standing.is_counted}
-      setting={@knobs.main}
-      cars={sign.standing.main_cars}
-      slider={Slider { track: sign.track, branch: :main }}
-    />
-    <Branch
-      name="From the side"
-      track={sign.track}
-      turns={@ratio.side}
-      is_counted={sign.standing.is_counted}
-      setting={@knobs.side}
-      cars={sign.standing.side_cars}
-      slider={Slider { track: sign.track, branch: :side }}
-    />
+    <BranchRow sign={sign} branch={:main}/>
+    <BranchRow sign={sign} branch={:side}/>
     <div class="teeth" aria-hidden="true">
       for k, is_side in first_turns(@ratio) key k {
         <Tinted track={if is_side { sign.track } else { sign.host }} class.side={is_side}>
@@ -207,42 +186,25 @@ view RatioEditor(sign: Sign, title: Str) {
   </div>
 }
 
-view Branch(
-  name: Str,
-  track: Int,
-  turns: Int,
-  is_counted: Bool,
-  setting: Turns,
-  cars: Int,
-  slider: Slider,
-) {
-  live held = session.held_at(slider)
-  live knob: Turns = @held else setting
+view BranchRow(sign: Sign, branch: Branch) {
+  standing = sign.standing
 
-  // The panel may close in the middle of a drag, and then no pointer is seen to leave.
-  task let_go_on_closing {
-    on_exit(() => session.let_go(slider))
-    await sleep(forever)
+  // A row has the color of the track that its cars come from.
+  (name, from_track, turns, cars) = match branch {
+    :main => ("From behind", sign.host, standing.ratio.main, standing.main_cars)
+    :side => ("From the side", sign.track, standing.ratio.side, standing.side_cars)
   }
 
-  <Tinted track={track} class="branch">
+  <Tinted track={from_track} class="branch">
     <span>{name} <small>"{cars.with_noun("car", "cars")} to come"</small></span>
     <span class="turns">
       <output class="figure">{turns.with_commas()}</output>
-      if is_counted { <small>"marshal's count"</small> }
+      if standing.is_counted { <small>"marshal's count"</small> }
     </span>
-    <input
-      type="range"
-      aria-label="Turns {name.lower_ascii()}"
-      min="0"
-      max={settings.most_turns}
-      value={@knob}
-      on.pointerdown={if event.button == 0 { session.hold(slider, setting) }}
-      on.pointerup={session.let_go(slider)}
-      on.pointercancel={session.let_go(slider)}
-      on.lostpointercapture={session.let_go(slider)}
-      on.keydown={if @held is not none and knob_keys.has(event.key) { event.prevent_default() }}
-      on.input={session.move_knob(slider, value)}
+    <SliderInput
+      slider={Slider { track: sign.track, branch }}
+      ratio={standing.ratio}
+      label="Turns {name.lower_ascii()}"
     />
   </Tinted>
 }

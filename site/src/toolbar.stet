@@ -4,8 +4,10 @@ import widgets/floating
 import widgets/menus
 import widgets/shortcuts { Command }
 import ./plans { Plan }
-import ./session { Wish }
+import ./session
 import ./settings { Manner }
+import ./undo
+import ./wishes { Wish }
 import ./world { Pace }
 
 const commands: List<Command<Wish>> = [
@@ -93,7 +95,7 @@ view LanesMenu() {
     >
       "Start again without the last lane"
     </menus.MenuItem>
-    <menus.MenuItem disabled={not session.can_undo} on.click={session.wish(:undo)}>
+    <menus.MenuItem disabled={not undo.can_undo} on.click={session.wish(:undo)}>
       "Undo the last change to a lane or a ratio"
     </menus.MenuItem>
   </menus.Menu>

@@ -1,7 +1,8 @@
 // The toolbar's menu, and the whole page by keyboard.
 import shading { Vec2 }
 import test_tabs { BrowserTab, css, wait }
-import ../session { Wish }
+import ../settings { Slide, Slider }
+import ../wishes { Wish }
 import ./visitor { choose_from_lanes, is_lit, open_panel, open_world, press_each, shares }
 
 with test_tabs
@@ -91,7 +92,8 @@ fn is_granted_by_keys(tab: BrowserTab, kind: Wish) -> Bool {
       press_each(tab, "enter down down down down enter")
       tab.count(css(".ratio")) == merges + 1
     }
-    :slide(_, _, _, _) => {
+    // What a pointer asks for with a drag, the keys ask for with a slide.
+    :slide(_) | :begin_drag | :drag(_) => {
       tab_to(tab, "Where the red lane joins")
       press_each(tab, "enter")
       tab_to(tab, "Turns from behind")
@@ -134,7 +136,7 @@ test "everything that a person can ask of the world can be asked with keys alone
     :start_night,
     :ask_about(Vec2.zero()),
     :draw_lane([]),
-    :slide(1, :main, 2, none),
+    :slide(Slide { slider: Slider { track: 1, branch: :main }, turns: 2 }),
     :set_manner(1, :marshaled),
     :set_all(:marshaled),
     :remove_last_lane,
