@@ -1,17 +1,17 @@
 // The page: the field, with its controls laid over it.
 import widgets/toasts
 import widgets/tooltips
-import ./toolbar
+import ./gpu_watch
 import ./hand
 import ./header
-import ./session
 import ./signs
+import ./toolbar
 
 view Page() {
   <main class="dark" on.keydown={toolbar.press(event)}>
     <hand.Field/>
     <signs.Signs/>
-    if session.has_gpu == false { <p class="no-gpu">"This page needs WebGPU."</p> }
+    if gpu_watch.has_gpu == false { <p class="no-gpu">"This page needs WebGPU."</p> }
     <header.Header/>
     <toolbar.Toolbar/>
     <tooltips.Tooltips/>

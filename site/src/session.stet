@@ -1,12 +1,11 @@
-// Runs the world. The rest of the page sends it wishes, which it grants at the next frame.
+// Runs the world, a frame at a time. The rest of the page sends it wishes, and reads its news.
 import browser
-import gpu
 import graphics
-import storage
 import widgets/toasts
+import ./gpu_watch
 import ./hand
-import ./layout { Layout }
 import ./report { Report }
+import ./saving
 import ./scene { Scene }
 import ./settings { Slide }
 import ./sliders
@@ -16,72 +15,40 @@ import ./world { World }
 
 const report_gap_ms = 200.0
 
-// This is none until the browser has answered, and again for a moment if the GPU is lost.
-pub var has_gpu: Bool? = none
-
-// A Scene is no use after a loss, even if the GPU is back by the next frame.
-var gpus_lost = 0
-
 pub var news = Report {}
-
-// Each tab keeps its own layout from the moment that it opens, and a new tab begins with the one
-// that was last changed in any. Someone who has changed nothing isn't told that a save failed.
-live saved_here = storage.slot("layout", Layout {}, area: :session, shows_notice: undo.can_undo)
-live saved_last = storage.slot("last layout", Layout {})
 
 // Once there's news, a reload would give the settings that it shows, however they came about.
 tested claim @news.gateways.is_empty()
-  or (@news.usual == @saved_here.value.usual
-    and @news.lane_count == @saved_here.value.lanes.size
-    and @news.signs.all(sign => sign.manner == @saved_here.value.lanes[sign.track - 1].manner))
+  or (@news.usual == saving.after_reload.usual
+    and @news.lane_count == saving.after_reload.lanes.size
+    and @news.signs.all(sign => sign.manner == saving.after_reload.lanes[sign.track - 1].manner))
 
 pub fn wish(take wanted: Wish) {
   wishes.add(wanted)
   sliders.have_last_word()
 }
 
-// A browser may take its GPU away, as after a long sleep. The world then waits for it to come back.
+// While there's no GPU, the world waits for it to come back.
 pub fn run(canvas: HTMLCanvasElement) {
-  var world = World(saved: @saved_here.found else @saved_last.found)
-  @saved_here.set(world.layout())
+  var world = saving.open_world()
   loop {
     _ = await Window.next_frame()
-    if @has_gpu == true { await show(edit world, canvas) }
+    if gpu_watch.has_gpu == true { await show(edit world, canvas) }
   }
 }
 
-task find_gpu {
-  loop {
-    @has_gpu = await gpu.start()
-    if @has_gpu == true {
-      await gpu.lost()
-      @has_gpu = none
-      @gpus_lost += 1
-    }
-
-    await sleep(2s)
-  }
-}
-
+// Plays and draws one frame after another, until the GPU is lost.
 fn show(edit world: World, canvas: HTMLCanvasElement) {
-  lost_before = @gpus_lost
+  losses_before = gpu_watch.losses
   var picture = Scene(world.grounds), last_frame = await Window.next_frame(), next_report = 0.0
   loop {
     now = await Window.next_frame()
-    if @gpus_lost != lost_before { return }
-
-    granted = wishes.take_all()
-    for wanted in granted { grant_and_save(edit world, wanted) }
-    night_before = world.night_number
+    if gpu_watch.losses != losses_before { return }
 
     // A hidden tab gets no frames, so the gap is limited.
-    ticks = world.step(F32(min(now - last_frame, 500.0) / 1000.0))
+    (ticks, has_news) = play_frame(edit world, F32(min(now - last_frame, 500.0) / 1000.0))
     last_frame = now
-
-    // A night that begins by itself may take its turn at being marshaled. That's nobody's change.
-    is_new_night = world.night_number != night_before
-    if is_new_night { @saved_here.set(world.layout()) }
-    if now >= next_report or is_new_night or not granted.is_empty() {
+    if has_news or now >= next_report {
       @news = Report.of(world)
       next_report = now + report_gap_ms
     }
@@ -93,14 +60,25 @@ fn show(edit world: World, canvas: HTMLCanvasElement) {
   }
 }
 
-fn grant_and_save(edit world: World, wanted: Wish) {
-  before = world.layout()
-  grant(edit world, wanted)
-  after = world.layout()
-  if after == before { return }
-  undo.record(wanted, before)
-  @saved_here.set(after)
-  @saved_last.set(after)
+// Grants the wishes that are waiting, and lets the time pass. Returns how many ticks that was, and
+// whether there's news that can't wait for the next report.
+fn play_frame(edit world: World, seconds: F32) -> (F32, Bool) {
+  granted = wishes.take_all()
+  for wanted in granted {
+    before = world.layout()
+    grant(edit world, wanted)
+    after = world.layout()
+    if after == before { continue }
+    undo.record(wanted, before)
+    saving.keep_change(after)
+  }
+
+  // A night that begins by itself may take its turn at being marshaled.
+  night_before = world.night_number
+  ticks = world.step(seconds)
+  is_new_night = world.night_number != night_before
+  if is_new_night { saving.keep_for_this_tab(world.layout()) }
+  (ticks, is_new_night or not granted.is_empty())
 }
 
 fn grant(edit world: World, wanted: Wish) {
