@@ -6,6 +6,9 @@
 html, body { margin: 0; height: 100%; overflow: hidden; background: #060d0c; }
 canvas { position: fixed; inset: 0; width: 100%; height: 100%; max-width: none; touch-action: none; cursor: crosshair; outline: none; }
 
+/* A number in its track's color, which a Tinted gives it. */
+.figure { color: color-mix(in srgb, var(--tint) 78%, white); font-weight: 700; font-variant-numeric: tabular-nums; }
+
 .zoom { position: fixed; right: 0; bottom: 0; }
 .no-gpu { position: fixed; inset: 45% 0 auto; text-align: center; font-size: 1.4rem; }
 .toasts { --toasts-inset: auto 1rem 5rem auto; }

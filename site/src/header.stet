@@ -4,7 +4,7 @@ import ./grounds
 import ./night { Outcome }
 import ./report { Report }
 import ./session
-import ./signs { Tinted }
+import ./tinted { Tinted }
 import ./words
 
 const steps_per_hour = 4
