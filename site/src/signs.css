@@ -1,3 +1,4 @@
+/* A sign has to keep within the size that sign_places.stet gives it. */
 .signs { position: fixed; inset: 0; overflow: clip; pointer-events: none; }
 .pin { position: absolute; translate: -50% -50%; white-space: nowrap; }
 

@@ -1,80 +1,31 @@
 // The signs that stand on the field: one at each merge, which opens to set its ratio, one at each
 // tip, which says how that field's cars are doing, and one at each gate.
-import shading { vec2 }
 import widgets/floating
 import widgets/menus
 import ./colors
-import ./elbow_room { Oval }
 import ./gates { Gate }
 import ./hand
-import ./lens { Lens }
 import ./night { ticks_per_hour }
 import ./panel { Panel }
 import ./path { Bounds }
-import ./report { Fortune, Gateway, Report, Sign }
+import ./report { Fortune, Gateway, Sign }
 import ./session
+import ./sign_places { Places }
 import ./tinted { Tinted }
 import ./words
 
 pub view Signs() {
-  live is_small = hand.lens.width <= 700.0 or hand.lens.height <= 500.0
-  live boards = session.news.gateways.map(gateway => board_for(gateway, hand.lens, @is_small))
-  live centers = elbow_room.spread(
-    ovals(session.news, hand.lens, @is_small),
-    hand.lens.room_for_signs(),
-    @boards + Gate.all.map(gate => room_of(gate, hand.lens)),
-  )
-  live tips = session.news.fortunes.size
+  live places = Places(session.news, hand.lens)
 
-  <div class="signs" class.small-signs={@is_small}>
-    for k, gateway in session.news.gateways { <GateSign gateway={gateway} board={@boards[k]}/> }
-    for k, fortune in session.news.fortunes { <TipSign fortune={fortune} center={@centers[k]}/> }
-    for k, sign in session.news.signs { <MergeSign sign={sign} center={@centers[@tips + k]}/> }
-  </div>
-}
-
-// The pixels that a gate takes up.
-fn room_of(gate: Gate, lens: Lens) -> Bounds {
-  Bounds {
-    low: lens.point_of(gate.at - gates.half_width),
-    high: lens.point_of(gate.at + gates.half_width),
-  }
-}
-
-// A gate's sign stands beside it, and as far outside the grounds as there's room for.
-fn board_for(gateway: Gateway, lens: Lens, is_small: Bool) -> Bounds {
-  size = match (is_small, gateway.tally) {
-    (false, some(_)) => vec2(92, 46)
-    (false, none) => vec2(74, 33)
-    (true, some(_)) => vec2(72, 35)
-    (true, none) => vec2(56, 25)
-  }
-
-  gate = gateway.gate
-  corner = lens.point_of(gate.at + gate.side * gates.half_width)
-  center = corner + lens.turn(gate.side + gate.outward) * size / 2
-  Bounds.around(lens.room_for_signs().grown(-size).nearest(center), size)
-}
-
-// The room that each tip's sign needs, and then each merge's.
-fn ovals(news: Report, lens: Lens, is_small: Bool) -> List<Oval> {
-  tips = news.fortunes.map(fortune => {
-    (width, height) = match (is_small, news.has_back_gate_open(), fortune.share) {
-      (false, false, _) => (80.0, 44.0)
-      (false, true, _) => (106.0, 44.0)
-      (true, false, some(_)) => (60.0, 24.0)
-      (true, false, none) => (66.0, 36.0)
-      (true, true, _) => (72.0, 36.0)
+  <div class="signs" class.small-signs={@places.are_small}>
+    for k, gateway in session.news.gateways {
+      <GateSign gateway={gateway} board={@places.gates[k]}/>
     }
-
-    Oval { center: lens.pixel_of(fortune.at), width, height }
-  })
-
-  tips + news.signs.map(sign => Oval {
-    center: lens.pixel_of(sign.at),
-    width: if sign.manner == :marshaled { 58.0 } else { 50.0 },
-    height: 26.0,
-  })
+    for k, fortune in session.news.fortunes {
+      <TipSign fortune={fortune} center={@places.tips[k]}/>
+    }
+    for k, sign in session.news.signs { <MergeSign sign={sign} center={@places.merges[k]}/> }
+  </div>
 }
 
 view GateSign(gateway: Gateway, board: Bounds) {
