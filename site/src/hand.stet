@@ -1,7 +1,6 @@
 // The canvas, and what a hand does on it. One pointer draws a lane, or taps a spot to ask about it.
 // The wheel, two fingers, or a drag with Shift or another button moves the view. The keyboard does
-// the same with a crosshair. A merge's sign lies over the canvas, so it passes on its fingers and
-// its wheel.
+// the same with a crosshair.
 import browser
 import shading { Vec2 }
 import extra/gestures { Motion }
@@ -18,6 +17,9 @@ const most_stroke_points = 1000
 
 // An arrow key moves the crosshair this many pixels.
 const aim_step = 12.0
+
+// What a pointer can land on. A merge's sign lies over the field, so it passes its events on here.
+pub type Surface = field | sign
 
 type Keystroke = aim(F64, F64) | start_or_finish | ask | give_up
 
@@ -37,6 +39,11 @@ pub var lens = Lens {}
 pub var stroke: List<Vec2> = []
 
 var pointers = gestures.Pointers.new()
+
+// A gesture belongs to whatever its one pointer landed on, and to the field once it has two. Only
+// the field's gestures draw or move the view.
+var gesture_owner = Surface.field
+
 var listener = shortcuts.Listener()
 
 // Where the crosshair is, as shares of the window's width and height, so it's always in sight.
@@ -46,35 +53,32 @@ live aimed_at = @lens.place_at(@aim.0 * @lens.width, @aim.1 * @lens.height)
 // Whether the keyboard has been used here since a pointer was.
 var is_aiming = false
 
-// Whether a finger is alone on a merge's sign, where it neither draws nor moves the view.
-var is_alone_on_sign = false
-
 pub fn fit_window() {
   (width, height) = Window.size()
   fitted = Lens { ..@lens, width: F64(max(width, 1)), height: F64(max(height, 1)) }
   if fitted != @lens { @lens = fitted }
 }
 
-// An event's place is measured from its own element, and the lens needs it in the window.
+// An event's place is measured from its own element, and the lens needs it in the window. So every
+// pointer's event goes through this.
 fn in_window(event: PointerEvent) -> PointerEvent {
   PointerEvent { ..event, x: event.client_x, y: event.client_y }
 }
 
-fn press(event: PointerEvent) {
-  @pointers.press(event)
-  (@is_aiming, @is_alone_on_sign) = (false, false)
-  draws = @pointers.count() == 1 and event.button == 0 and not event.shift
-  @stroke = if draws { [@lens.place_at(event.x, event.y)] } else { [] }
+pub fn press(event: PointerEvent, surface: Surface) {
+  // Only a finger can become part of a pinch, so a sign keeps any other pointer to itself.
+  if surface == :sign and not event.touch { return }
+
+  pointer = in_window(event)
+  @pointers.press(pointer)
+  is_alone = @pointers.count() == 1
+  @gesture_owner = if is_alone { surface } else { :field }
+  draws = is_alone and surface == :field and pointer.button == 0 and not pointer.shift
+  @stroke = if draws { [@lens.place_at(pointer.x, pointer.y)] } else { [] }
 }
 
-pub fn press_sign(event: PointerEvent) {
-  if not event.touch { return }
-  @pointers.press(in_window(event))
-  @is_alone_on_sign = @pointers.count() == 1
-  @stroke = []
-}
-
-pub fn leave_sign(event: PointerEvent) { @pointers.cancel(event) }
+// Takes a pointer out of the gesture, without finishing a lane or making a tap.
+pub fn forget(event: PointerEvent) { @pointers.cancel(in_window(event)) }
 
 pub fn turn_wheel(event: PointerEvent) {
   @lens.follow(gestures.wheel(in_window(event), always_zooms: true))
@@ -82,7 +86,7 @@ pub fn turn_wheel(event: PointerEvent) {
 
 pub fn move(event: PointerEvent) {
   motion = @pointers.move(in_window(event)) else return
-  if @is_alone_on_sign { return }
+  if @gesture_owner != :field { return }
   if @stroke.is_empty() { return @lens.follow(motion) }
   extend_stroke(@lens.place_at(motion.x, motion.y))
 }
@@ -95,14 +99,14 @@ fn extend_stroke(place: Vec2) {
 }
 
 fn lift(event: PointerEvent) {
-  is_tap = @pointers.lift(event)
+  is_tap = @pointers.lift(in_window(event))
   drawn = replace(edit @stroke, [])
   first = drawn.first() else return
   session.wish(if is_tap { :ask_about(first) } else { :draw_lane(drawn) })
 }
 
 fn cancel(event: PointerEvent) {
-  @pointers.cancel(event)
+  forget(event)
   @stroke = []
 }
 
@@ -140,7 +144,10 @@ pub view Field() {
     aria-describedby="keys"
     tabindex="0"
     on.mount={await session.run(element)}
-    on.pointerdown={press(event)}
+    on.pointerdown={
+      @is_aiming = false
+      press(event, :field)
+    }
     on.pointermove={move(event)}
     on.pointerup={lift(event)}
     on.pointercancel={cancel(event)}

@@ -90,9 +90,9 @@ view MergeSign(sign: Sign, center: (F64, F64)) {
       aria-label={title}
       popup_label={title}
       placement={floating.Placement { align: :center, gap: 48 }}
-      on.pointerdown={hand.press_sign(event)}
-      on.pointerup={hand.leave_sign(event)}
-      on.pointercancel={hand.leave_sign(event)}
+      on.pointerdown={hand.press(event, :sign)}
+      on.pointerup={hand.forget(event)}
+      on.pointercancel={hand.forget(event)}
       on.wheel.prevent={hand.turn_wheel(event)}
     >
       view label() {
