@@ -63,8 +63,11 @@ pub fn step_all(
     invariant all_go_on(all_zippers((old exits)[..k]), all_zippers(exits[..k]))
 
     spec before = exits[..]
+    spec gone_before = gone[..]
     if exits[k].step(now, edit pulled_out) is some(car) { gone.push(car) }
     prove identical(exits[..k], before[..k])
+    prove moved_on((old exits)[..k], exits[..k], old gone, gone_before)
+    prove moved_on([(old exits)[k]], [exits[k]], gone_before, gone)
     proof one_more(exits, k)
     proof one_more(old exits, k)
   }
